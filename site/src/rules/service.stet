@@ -1,0 +1,36 @@
+// What the records say: each bus and sailing, as it was timetabled and as it ran.
+
+// Minutes after midnight. A day lasts until 03:00, so that a late run still belongs to its own day.
+pub const last_minute = 27 * 60
+pub type Minute = Int where 0 <= it <= last_minute
+
+pub data Times { departs: Minute, arrives: Minute } where departs <= arrives
+
+pub type Reason = waves | wind | fault | ice | no_driver
+pub type Fate = ran(Times) | cancelled(Reason)
+
+// One bus or sailing. It may leave late, but it never leaves early.
+pub data Run { planned: Times, fate: Fate } where not leaves_early(planned, fate)
+
+fn leaves_early(planned: Times, fate: Fate) -> Bool {
+  fate is :ran(actual) and actual.departs < planned.departs
+}
+
+// A question can be asked of what the timetable promised, or of what really happened.
+pub type Basis = timetable | actual
+
+// A cancelled run has no actual times.
+pub fn Run.times(self, basis: Basis) -> Times? {
+  claim if basis == :timetable { result == @planned }
+  claim if basis == :actual and @fate is :ran(actual) { result == actual }
+  claim if basis == :actual and @fate is :cancelled(_) { result is none }
+
+  if basis == :timetable { return @planned }
+  :ran(actual) = @fate else return none
+  actual
+}
+
+pub fn Run.is_cancelled(self) -> Bool { @fate is :cancelled(_) }
+
+// A day's runs in one direction. Every trip is a bus, the ferry, and another bus.
+pub data Way { first_bus: List<Run>, ferry: List<Run>, last_bus: List<Run> }
