@@ -1,5 +1,7 @@
 // Runs for tests to build days from. A time is written as on a timetable, so 745 is 07:45.
-import ./service { Minute, Run, Times }
+import time
+import ./plan { Hours, Plan }
+import ./service { Day, Minute, Run, Sea, Times, Way }
 
 pub fn at(clock: Int) -> Minute { clock / 100 * 60 + clock % 100 }
 
@@ -17,4 +19,34 @@ pub fn late(departs: Int, arrives: Int, minutes: Int) -> Run {
 
 pub fn cancelled(departs: Int, arrives: Int) -> Run {
   Run { planned: times(departs, arrives), fate: :cancelled(:waves) }
+}
+
+pub fn hours(from: Int, until: Int) -> Hours { Hours { from: at(from), until: at(until) } }
+
+pub fn visit(from: Int, until: Int) -> Plan { Plan { hours: hours(from, until), transfer: 5 } }
+
+// One trip out, which reaches town at 08:10, and two home, which leave it at 15:30 and 18:30.
+pub fn calm_day() -> Day {
+  Day {
+    date: time.Date { year: 2026, month: 3, day: 2 },
+    sea: Sea { wind: 5, waves: 12 },
+    outward: Way {
+      first_bus: [on_time(610, 630)],
+      ferry: [on_time(645, 730)],
+      last_bus: [on_time(745, 810)],
+    },
+    homeward: Way {
+      first_bus: [on_time(1530, 1600), on_time(1830, 1900)],
+      ferry: [on_time(1615, 1700), on_time(1915, 2000)],
+      last_bus: [on_time(1710, 1730), on_time(2010, 2030)],
+    },
+  }
+}
+
+// The same day, with other sailings.
+pub fn sailing(out: Run, home: List<Run>) -> Day {
+  var day = calm_day()
+  day.outward.ferry = [out]
+  day.homeward.ferry = home
+  day
 }

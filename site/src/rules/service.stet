@@ -1,4 +1,5 @@
 // What the records say: each bus and sailing, as it was timetabled and as it ran.
+import time
 
 // Minutes after midnight. A day lasts until 03:00, so that a late run still belongs to its own day.
 pub const last_minute = 27 * 60
@@ -34,3 +35,8 @@ pub fn Run.is_cancelled(self) -> Bool { @fate is :cancelled(_) }
 
 // A day's runs in one direction. Every trip is a bus, the ferry, and another bus.
 pub data Way { first_bus: List<Run>, ferry: List<Run>, last_bus: List<Run> }
+
+// The strongest wind of a day in metres a second, and its highest waves in tenths of a metre.
+pub data Sea { wind: u8, waves: u8 }
+
+pub data Day { date: time.Date, sea: Sea, outward: Way, homeward: Way }

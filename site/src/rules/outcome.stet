@@ -1,0 +1,65 @@
+// The one outcome that each day has.
+import ./journey { can_travel, has_trip }
+import ./plan { Plan }
+import ./service { Basis, Day }
+
+// A day is impossible for one of two reasons, which are never added up without saying so: the
+// timetable had no such round trip, or it had one and the trip out broke.
+pub type Outcome = possible | not_offered | no_way_out | stranded
+
+pub spec fn gets_there(day: Day, plan: Plan, basis: Basis) -> Bool {
+  has_trip(day.outward, basis, plan.outward())
+}
+
+pub spec fn gets_home(day: Day, plan: Plan, basis: Basis) -> Bool {
+  has_trip(day.homeward, basis, plan.homeward())
+}
+
+pub fn judge(day: Day, plan: Plan) -> Outcome {
+  spec there = gets_there(day, plan, :actual)
+  spec home = gets_home(day, plan, :actual)
+  spec offered = gets_there(day, plan, :timetable) and gets_home(day, plan, :timetable)
+  claim (result == :possible) == (there and home)
+  claim (result == :not_offered) == (not offered and not (there and home))
+  claim (result == :no_way_out) == (offered and not there)
+  claim (result == :stranded) == (offered and there and not home)
+
+  (out, back) = (plan.outward(), plan.homeward())
+  got_there = can_travel(day.outward, :actual, out)
+  if got_there and can_travel(day.homeward, :actual, back) { return :possible }
+
+  // Nobody sets out on a trip that the timetable has no way back from, so that strands nobody.
+  if not can_travel(day.outward, :timetable, out) { return :not_offered }
+  if not can_travel(day.homeward, :timetable, back) { return :not_offered }
+
+  if got_there { :stranded } else { :no_way_out }
+}
+
+spec fn kept_to_time(way: service.Way) -> Bool {
+  every run in way.first_bus + way.ferry + way.last_bus { run.fate == :ran(run.planned) }
+}
+
+// The harms that the page must never do, said without the rules above.
+pub proof fn never_misleads(day: Day, plan: Plan) {
+  // She's never told that she'd get home on a day when no ferry sailed home after her appointment.
+  claim if judge(day, plan) == :possible {
+    any run in day.homeward.ferry { run.fate is :ran(t) and t.departs >= plan.hours.until }
+  }
+
+  // She's never counted as stranded unless a ferry really took her off the island in time.
+  claim if judge(day, plan) == :stranded {
+    any run in day.outward.ferry { run.fate is :ran(t) and t.arrives <= plan.hours.from }
+  }
+
+  // The operators are never blamed for a day when everything ran on time.
+  claim if kept_to_time(day.outward) and kept_to_time(day.homeward) {
+    judge(day, plan) is :possible | :not_offered
+  }
+}
+
+// Asking for less never turns a possible day into one that isn't.
+pub proof fn less_is_never_harder(day: Day, more: Plan, less: Plan) {
+  require more.hours.from <= less.hours.from and less.hours.until <= more.hours.until
+  require less.transfer <= more.transfer
+  claim if judge(day, more) == :possible { judge(day, less) == :possible }
+}

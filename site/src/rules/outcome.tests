@@ -1,0 +1,42 @@
+import ./samples { calm_day, cancelled, late, on_time, sailing, visit }
+
+test "a calm day is possible between the first bus in and the last bus out" {
+  expect judge(calm_day(), visit(815, 1815)) == :possible
+}
+
+test "the walk to and from the appointment takes the transfer time too" {
+  expect judge(calm_day(), Plan { ..visit(815, 1200), transfer: 6 }) == :not_offered
+  expect judge(calm_day(), visit(1000, 1830)) == :not_offered
+}
+
+test "she's stranded only once the last ferry that she could catch is cancelled" {
+  out = on_time(645, 730)
+  first_off = sailing(out, [cancelled(1615, 1700), on_time(1915, 2000)])
+  last_off = sailing(out, [on_time(1615, 1700), cancelled(1915, 2000)])
+  expect judge(first_off, visit(1000, 1200)) == :possible
+  expect judge(last_off, visit(1000, 1200)) == :possible
+  expect judge(last_off, visit(1000, 1600)) == :stranded
+}
+
+test "a storm that stops every sailing leaves her at home, and not stranded" {
+  storm = sailing(cancelled(645, 730), [cancelled(1615, 1700), cancelled(1915, 2000)])
+  expect judge(storm, visit(1000, 1200)) == :no_way_out
+}
+
+test "a trip that was never offered isn't put down to the storm" {
+  storm = sailing(cancelled(645, 730), [cancelled(1615, 1700), cancelled(1915, 2000)])
+  expect judge(storm, visit(700, 1200)) == :not_offered
+  expect judge(storm, visit(1000, 2100)) == :not_offered
+}
+
+test "every sailing can run and the trip still break" {
+  home = [on_time(1615, 1700), late(1915, 2000, 6)]
+  expect judge(sailing(late(645, 730, 11), home), visit(1000, 1200)) == :no_way_out
+  expect judge(sailing(late(645, 730, 10), home), visit(1000, 1700)) == :stranded
+}
+
+test "actual times decide, even where a delay makes a trip that the timetable hadn't" {
+  var day = calm_day()
+  day.homeward.first_bus[1] = late(1830, 1900, 5)
+  expect judge(day, visit(1000, 1830)) == :possible
+}

@@ -1,0 +1,32 @@
+// What a resident asks of a day.
+import ./journey { Need, Transfer }
+import ./service
+
+pub const opening = 6 * 60
+pub const closing = 23 * 60
+pub const quarter_hour = 15
+
+pub type TownTime = Int where opening <= it <= closing and it % quarter_hour == 0
+
+// The hours that she needs in town.
+pub data Hours { from: TownTime, until: TownTime } where from < until
+
+pub fn Hours.length(self) -> Int { @until - @from }
+
+pub data Plan { hours: Hours, transfer: Transfer }
+
+// She may leave home as early as she likes, and needs time to walk from the bus.
+pub fn Plan.outward(self) -> Need {
+  claim result.ready == 0 and result.transfer == @transfer
+  claim result.deadline + @transfer == @hours.from
+
+  Need { ready: 0, deadline: @hours.from - @transfer, transfer: @transfer }
+}
+
+// She needs time to walk back to the bus, and any run that gets her home that night will do.
+pub fn Plan.homeward(self) -> Need {
+  claim result.deadline == service.last_minute and result.transfer == @transfer
+  claim result.ready == @hours.until + @transfer
+
+  Need { ready: @hours.until + @transfer, deadline: service.last_minute, transfer: @transfer }
+}
