@@ -50,6 +50,29 @@ pub fn soonest_arrival(runs: [Run], basis: Basis, ready: Int) -> service.Minute?
   best
 }
 
+// The latest that she can board any of these runs, and still be off it by `deadline`.
+pub fn latest_departure(runs: [Run], basis: Basis, deadline: Int) -> service.Minute? {
+  claim if result is some(latest) {
+    any run in runs {
+      run.times(basis) is some(t) and t.arrives <= deadline and t.departs == latest
+    }
+  }
+
+  claim every run in runs {
+    if run.times(basis) is some(t) and t.arrives <= deadline {
+      result is some(latest) and t.departs <= latest
+    }
+  }
+
+  var best: service.Minute? = none
+  for run in runs {
+    times = run.times(basis) else continue
+    if times.arrives <= deadline { best = max(times.departs, best else times.departs) }
+  }
+
+  best
+}
+
 // Arriving sooner never loses a connection, so it's enough to take the soonest arrival on each leg.
 pub fn can_travel(way: Way, basis: Basis, need: Need) -> Bool {
   claim result == has_trip(way, basis, need)

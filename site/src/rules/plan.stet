@@ -30,3 +30,7 @@ pub fn Plan.homeward(self) -> Need {
 
   Need { ready: @hours.until + @transfer, deadline: service.last_minute, transfer: @transfer }
 }
+
+pub fn Plan.need(self, direction: service.Direction) -> Need {
+  if direction == :outward { @outward() } else { @homeward() }
+}

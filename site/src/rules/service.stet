@@ -36,7 +36,23 @@ pub fn Run.is_cancelled(self) -> Bool { @fate is :cancelled(_) }
 // A day's runs in one direction. Every trip is a bus, the ferry, and another bus.
 pub data Way { first_bus: List<Run>, ferry: List<Run>, last_bus: List<Run> }
 
+pub type Leg = first_bus | ferry | last_bus
+
+pub fn Way.runs(self, leg: Leg) -> [Run] {
+  match leg {
+    :first_bus => @first_bus
+    :ferry => @ferry
+    :last_bus => @last_bus
+  }
+}
+
 // The strongest wind of a day in metres a second, and its highest waves in tenths of a metre.
 pub data Sea { wind: u8, waves: u8 }
 
 pub data Day { date: time.Date, sea: Sea, outward: Way, homeward: Way }
+
+pub type Direction = outward | homeward
+
+pub fn Day.way(self, direction: Direction) -> read Way {
+  if direction == :outward { @outward } else { @homeward }
+}
