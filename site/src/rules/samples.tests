@@ -29,7 +29,7 @@ pub fn visit(from: Int, until: Int) -> Plan { Plan { hours: hours(from, until), 
 pub fn calm_day() -> Day {
   Day {
     date: time.Date { year: 2026, month: 3, day: 2 },
-    sea: Sea { wind: 5, waves: 12 },
+    readings: [Sea { wind: 5, waves: 12 }],
     outward: Way {
       first_bus: [on_time(610, 630)],
       ferry: [on_time(645, 730)],

@@ -46,10 +46,22 @@ pub fn Way.runs(self, leg: Leg) -> [Run] {
   }
 }
 
-// The strongest wind of a day in metres a second, and its highest waves in tenths of a metre.
+// The wind in metres a second, and the height of the waves in tenths of a metre.
 pub data Sea { wind: u8, waves: u8 }
 
-pub data Day { date: time.Date, sea: Sea, outward: Way, homeward: Way }
+// The sea is read every three hours, from 06:00 to midnight.
+pub const first_reading = 6 * 60
+pub const reading_gap = 3 * 60
+
+pub data Day { date: time.Date, readings: List<Sea>, outward: Way, homeward: Way }
+
+// The day's strongest wind and its highest waves, which may have come at different times.
+pub fn Day.worst_sea(self) -> Sea {
+  Sea {
+    wind: @readings.map(sea => sea.wind).max() else 0,
+    waves: @readings.map(sea => sea.waves).max() else 0,
+  }
+}
 
 pub type Direction = outward | homeward
 
