@@ -1,0 +1,41 @@
+test "every day of six years is there once, in order" {
+  days = invent(1)
+  expect days.size == 6 * 365 + 1
+  expect "{days[0].date}" == "2021-01-01"
+  for i in 1..days.size {
+    expect time.days_between(days[i - 1].date, days[i].date) == 1
+  }
+}
+
+test "a seed always gives the same years, and another seed gives others" {
+  expect invent(1) == invent(1)
+  expect invent(1) != invent(2)
+}
+
+test "most sailings run, as the ferry company says" {
+  sailings = invent(each(1..6)).flat_map(day => day.outward.ferry + day.homeward.ferry)
+  expect 88 <= sailings.count(run => not run.is_cancelled()) * 100 / sailings.size <= 97
+}
+
+test "the one ferry is never in two places at once" {
+  for day in invent(each(1..6)) {
+    var moored_at = 0
+    for i, out in day.outward.ferry {
+      back = day.homeward.ferry[i]
+      expect out.is_cancelled() == back.is_cancelled()
+      for times in [out, back].filter_map(run => run.times(:actual)) {
+        expect moored_at < times.departs
+        moored_at = times.arrives
+      }
+    }
+  }
+}
+
+test "a sailing is only cancelled for the weather on a rough day" {
+  for day in invent(1) {
+    for run in day.outward.ferry {
+      if run.fate == :cancelled(:wind) { expect day.worst_sea().wind >= 21 }
+      if run.fate == :cancelled(:waves) { expect day.worst_sea().waves >= 24 }
+    }
+  }
+}
