@@ -34,7 +34,7 @@ fn draw_conditions(edit rng: Rng, date: time.Date, readings: List<Sea>) -> Condi
   is_in_dock = date.month == 10 and date.day >= 18
   Conditions {
     readings,
-    wave_limit: (if is_in_dock { 28 } else { 42 }) + rng.between(-4, 4),
+    wave_limit: (if is_in_dock { 26 } else { 35 }) + rng.between(-4, 4),
     broken_from: if rng.chance(0.012) { rng.between(5 * 60, 19 * 60) } else { none },
     is_icy: rng.chance(0.12 * weather.winterness(date).powi(4)),
   }
@@ -77,7 +77,7 @@ fn sail(edit rng: Rng, round: Round, conditions: Conditions) -> (Run, Run) {
 
 fn reason_not_to_sail(round: Round, sea: Sea, conditions: Conditions) -> Reason? {
   if conditions.broken_from is some(minute) and minute <= round.out.departs { return :fault }
-  if sea.wind >= 21 { return :wind }
+  if sea.wind >= 19 { return :wind }
   if sea.waves >= conditions.wave_limit { return :waves }
   none
 }

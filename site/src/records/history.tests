@@ -34,8 +34,8 @@ test "the one ferry is never in two places at once" {
 test "a sailing is only cancelled for the weather on a rough day" {
   for day in invent(1) {
     for run in day.outward.ferry {
-      if run.fate == :cancelled(:wind) { expect day.worst_sea().wind >= 21 }
-      if run.fate == :cancelled(:waves) { expect day.worst_sea().waves >= 24 }
+      if run.fate == :cancelled(:wind) { expect day.worst_sea().wind >= 19 }
+      if run.fate == :cancelled(:waves) { expect day.worst_sea().waves >= 22 }
     }
   }
 }

@@ -1,0 +1,70 @@
+// Every day's outcome for one plan, and the totals that the page shows.
+import time
+import ./blame { Culprit }
+import ./outcome { Outcome, judge }
+import ./plan { Plan }
+import ./service { Day, Sea, Way }
+
+// All that the charts need to know about one day.
+pub data Entry {
+  date: time.Date,
+  sea: Sea,
+  outcome: Outcome,
+  culprit: Culprit?,
+  sailings: Int,
+  sailings_run: Int,
+}
+
+pub fn entries(days: [Day], plan: Plan) -> List<Entry> {
+  // No day is left out or counted twice.
+  claim result.size == days.size
+  claim every i, day in days {
+    result[i].date == day.date
+      and result[i].outcome == judge(day, plan)
+      and result[i].culprit == blame.culprit(day, plan)
+  }
+
+  days.map(day => Entry {
+    date: day.date,
+    sea: day.worst_sea(),
+    outcome: judge(day, plan),
+    culprit: blame.culprit(day, plan),
+    sailings: day.outward.ferry.size + day.homeward.ferry.size,
+    sailings_run: sailings_run(day.outward) + sailings_run(day.homeward),
+  })
+}
+
+fn sailings_run(way: Way) -> Size { way.ferry.count(run => not run.is_cancelled()) }
+
+pub data Tally { possible: Size, not_offered: Size, no_way_out: Size, stranded: Size }
+
+pub fn tally(days: [Entry]) -> Tally {
+  claim every outcome: Outcome {
+    result.of(outcome) == days.count(day => day.outcome == outcome)
+  }
+
+  claim result.total() == days.size
+
+  var counts = Tally { possible: 0, not_offered: 0, no_way_out: 0, stranded: 0 }
+  for day in days {
+    match day.outcome {
+      :possible => counts.possible += 1
+      :not_offered => counts.not_offered += 1
+      :no_way_out => counts.no_way_out += 1
+      :stranded => counts.stranded += 1
+    }
+  }
+
+  counts
+}
+
+pub fn Tally.of(self, outcome: Outcome) -> Size {
+  match outcome {
+    :possible => @possible
+    :not_offered => @not_offered
+    :no_way_out => @no_way_out
+    :stranded => @stranded
+  }
+}
+
+pub fn Tally.total(self) -> Int { Int(@possible) + @not_offered + @no_way_out + @stranded }
