@@ -1,16 +1,20 @@
 import ./records/history
+import ./rules/journey { Transfer }
 import ./rules/ledger
 import ./rules/plan { Hours, Plan }
+import ./views/planner { Planner }
 import ./views/scoreboard { Headline, Outcomes }
 
 view Page() {
-  var hours = Hours { from: 10 * 60, until: 16 * 60 }
+  var hours = Hours { from: 11 * 60, until: 15 * 60 }
+  var transfer: Transfer = 5
 
   live days = history.invent(1)
-  live entries = ledger.entries(@days, Plan { hours: @hours, transfer: 5 })
+  live entries = ledger.entries(@days, Plan { hours: @hours, transfer: @transfer })
 
-  <main class="flow">
+  <main>
     <h1>"There and Back Today"</h1>
+    <Planner hours={edit @hours} transfer={edit @transfer}/>
     <Headline days={@entries} hours={@hours}/>
     <Outcomes tally={ledger.tally(@entries)}/>
   </main>

@@ -2,7 +2,8 @@
 import ./service { Basis, Run, Times, Way }
 
 // The minutes that it takes to get from one vehicle to the next, or to walk to an appointment.
-pub type Transfer = Int where 0 <= it <= 60
+pub type Transfer = Int where 0 <= it <= longest_transfer
+pub const longest_transfer = 15
 
 // She can board from `ready` on, and has to be off the last bus by `deadline`.
 pub data Need { ready: Int, deadline: Int, transfer: Transfer }

@@ -1,0 +1,61 @@
+// How dragging along the day changes the hours. Positions are in minutes after midnight.
+import ./plan { Hours, TownTime, closing, opening, quarter_hour }
+import ./service
+
+// What the pointer took hold of. Moving an edge is the same as drawing anew from the other one.
+pub type Grip = edge(anchor: TownTime) | middle(pressed_at: service.Minute)
+
+// The nearest quarter of an hour that's within the day.
+pub fn snap(minute: Int) -> TownTime {
+  claim if opening <= minute <= closing { (result - minute).abs() <= quarter_hour / 2 }
+
+  (minute.clamp(opening, closing) + quarter_hour / 2) / quarter_hour * quarter_hour
+}
+
+// `reach` is how near to an edge a press has to be. A short visit keeps a middle to hold it by.
+pub fn grab(hours: Hours, minute: service.Minute, reach: service.Minute) -> Grip {
+  inside = min(reach, hours.length() / 4)
+  if hours.from - reach <= minute <= hours.from + inside { return :edge(hours.until) }
+  if hours.until - inside <= minute <= hours.until + reach { return :edge(hours.from) }
+  if hours.from < minute < hours.until { :middle(minute) } else { :edge(snap(minute)) }
+}
+
+// `before` is the hours as they were at the press.
+pub fn drag(before: Hours, grip: Grip, minute: service.Minute) -> Hours {
+  claim never panics
+  claim if grip is :middle(_) { result.length() == before.length() }
+
+  match grip {
+    :middle(pressed_at) => slide(before, before.from + minute - pressed_at)
+    :edge(anchor) => between(anchor, snap(minute))
+  }
+}
+
+// The same length of visit, starting as near to `from` as the day allows.
+pub fn slide(hours: Hours, from: Int) -> Hours {
+  claim result.length() == hours.length()
+
+  start = min(snap(from), closing - hours.length())
+  Hours { from: start, until: start + hours.length() }
+}
+
+fn between(a: TownTime, b: TownTime) -> Hours {
+  if a != b { return Hours { from: min(a, b), until: max(a, b) } }
+  start = min(a, closing - quarter_hour)
+  Hours { from: start, until: start + quarter_hour }
+}
+
+// An end that's set past the other end takes the visit along with it.
+pub fn start_at(hours: Hours, from: TownTime) -> Hours {
+  claim if from < closing { result.from == from }
+  claim if from < hours.until { result.until == hours.until }
+
+  between(from, if from < hours.until { hours.until } else { snap(from + hours.length()) })
+}
+
+pub fn end_at(hours: Hours, until: TownTime) -> Hours {
+  claim if until > opening { result.until == until }
+  claim if until > hours.from { result.from == hours.from }
+
+  between(if until > hours.from { hours.from } else { snap(until - hours.length()) }, until)
+}

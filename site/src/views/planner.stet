@@ -1,0 +1,74 @@
+// The controls with which a resident says what she needs of a day.
+import ../rules/brush
+import ../rules/journey { Transfer }
+import ../rules/plan { Hours, closing, opening, quarter_hour }
+import ./timeline { Timeline }
+import ./words
+
+table Errand | label: Str        | hours: Hours {
+  doctor     | "Doctor"          | Hours { from: 9 * 60, until: 10 * 60 }
+  hospital   | "Hospital clinic" | Hours { from: 11 * 60, until: 15 * 60 }
+  work       | "A day's work"    | Hours { from: 8 * 60 + 30, until: 17 * 60 }
+  cinema     | "Cinema"          | Hours { from: 19 * 60 + 30, until: 21 * 60 + 15 }
+}
+
+pub view Planner(edit hours: Hours, edit transfer: Transfer) {
+  <section class="panel planner" aria-labelledby="planner-title">
+    <header>
+      <hgroup>
+        <h2 id="planner-title">"When do you need to be in {words.town}?"</h2>
+        <p>"Drag across the day, or pull the edges of your visit."</p>
+      </hgroup>
+      <div class="errands" role="group" aria-label="Usual errands">
+        for errand in Errand.all {
+          <button
+            class="small"
+            aria-pressed={@hours == errand.hours}
+            on.click={@hours = errand.hours}
+          >
+            {errand.label}
+          </button>
+        }
+      </div>
+    </header>
+    <Timeline hours={edit @hours}><div></div></Timeline>
+    <div class="fields">
+      <TimeField
+        label="From"
+        minute={@hours.from}
+        first={opening}
+        last={closing - quarter_hour}
+        on.pick={@hours = brush.start_at(@hours, brush.snap(value))}
+      />
+      <TimeField
+        label="Until"
+        minute={@hours.until}
+        first={opening + quarter_hour}
+        last={closing}
+        on.pick={@hours = brush.end_at(@hours, brush.snap(value))}
+      />
+      <label class="transfer">
+        "Time to change"
+        <input
+          type="range"
+          aria-label="Time to change"
+          min="0"
+          max={journey.longest_transfer}
+          value={edit @transfer}
+        />
+        <output>"{@transfer} min"</output>
+      </label>
+    </div>
+  </section>
+}
+
+view TimeField(label: Str, minute: Int, first: Int, last: Int, on.pick: Int) {
+  <label>
+    {label}
+    <select value={minute} on.change={on.pick(value)}>
+      for choice in first..=last by quarter_hour {
+        <option value={choice}>{words.clock(choice)}</option>
+      }
+    </select>
+  </label>
+}

@@ -1,0 +1,65 @@
+import test_tabs { BrowserTab, css, open_tab }
+import ../reading { counts_of, outcomes_for, shown_counts, shown_hours }
+
+with test_tabs
+
+fn x_of(tab: BrowserTab, hour: F64) -> F64 {
+  tab.bounding_box(css(".timeline")).width * (hour - 6.0) / 17.0
+}
+
+fn point_at_hour(tab: BrowserTab, hour: F64) {
+  tab.point_at(css(".timeline"), x_of(tab, hour), 30.0)
+}
+
+fn begin_drag(tab: BrowserTab, from: F64, to: F64) {
+  point_at_hour(tab, from)
+  tab.pointer_down()
+  point_at_hour(tab, to)
+}
+
+test "brushing draws, stretches and slides the hours, and the figures follow" {
+  tab = open_tab("/")
+  begin_drag(tab, 18.0, 16.0)
+  expect shown_counts(tab) == counts_of(outcomes_for(16, 18))
+  tab.pointer_up()
+  begin_drag(tab, 16.0, 15.5)
+  tab.pointer_up()
+  expect shown_hours(tab) == "15:30–18:00"
+  begin_drag(tab, 17.0, 10.0)
+  tab.pointer_up()
+  point_at_hour(tab, 20.0)
+  expect shown_hours(tab) == "08:30–11:00"
+
+  (day, drawn) = (tab.bounding_box(css(".timeline")), tab.bounding_box(css(".brush")))
+  expect (drawn.x - day.x).is_near(x_of(tab, 8.5), 1.0)
+  expect (drawn.x + drawn.width - day.x).is_near(x_of(tab, 11.0), 1.0)
+}
+
+test "a click moves the visit there, and the arrow keys nudge it" {
+  tab = open_tab("/")
+  begin_drag(tab, 19.0, 19.02)
+  tab.pointer_up()
+  expect shown_hours(tab) == "17:00–21:00"
+  tab.press("left")
+  expect shown_hours(tab) == "16:45–20:45"
+}
+
+test "Escape undoes a drag, even if the pointer goes on" {
+  tab = open_tab("/")
+  begin_drag(tab, 17.0, 20.0)
+  tab.press("escape")
+  point_at_hour(tab, 21.0)
+  tab.pointer_up()
+  expect shown_hours(tab) == "11:00–15:00"
+}
+
+test "a second finger is ignored, and an interrupted touch is undone" {
+  tab = open_tab("/")
+  tab.finger_down(css(".timeline"), x_of(tab, 17.0), 30.0)
+  tab.finger_move(css(".timeline"), x_of(tab, 20.0), 30.0)
+  tab.finger_down(css(".timeline"), x_of(tab, 8.0), 30.0, finger: 2)
+  tab.finger_up(finger: 2)
+  expect shown_hours(tab) == "17:00–20:00"
+  tab.cancel_touch()
+  expect shown_hours(tab) == "11:00–15:00"
+}
