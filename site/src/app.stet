@@ -3,11 +3,14 @@ import ./rules/journey { Transfer }
 import ./rules/ledger
 import ./rules/plan { Hours, Plan }
 import ./views/planner { Planner }
-import ./views/scoreboard { Headline, Outcomes }
+import ./views/scoreboard { Scoreboard }
+import ./views/calendar { Calendar }
+import ./rules/focus { Focus }
 
 view Page() {
   var hours = Hours { from: 11 * 60, until: 15 * 60 }
   var transfer: Transfer = 5
+  var focus = Focus.every_day
 
   live days = history.invent(1)
   live entries = ledger.entries(@days, Plan { hours: @hours, transfer: @transfer })
@@ -15,7 +18,7 @@ view Page() {
   <main>
     <h1>"There and Back Today"</h1>
     <Planner hours={edit @hours} transfer={edit @transfer}/>
-    <Headline days={@entries} hours={@hours}/>
-    <Outcomes tally={ledger.tally(@entries)}/>
+    <Scoreboard days={@entries} focus={edit @focus}/>
+    <Calendar days={@entries} focus={@focus}/>
   </main>
 }

@@ -28,3 +28,8 @@ claim every outcome: Outcome {
 pub fn Focus.count(self, tally: Tally) -> Int {
   Outcome.all.sum(outcome => if covers(self, outcome) { Int(tally.of(outcome)) } else { 0 })
 }
+
+// A second click on the same outcome lets go of it.
+pub fn Focus.toggled(self, clicked: Focus) -> Focus {
+  if self == clicked { :every_day } else { clicked }
+}

@@ -1,0 +1,8 @@
+.months, .year { display: grid; align-items: center }
+.months { grid-template-columns: repeat(12, 1fr); margin: 0.75rem 2% 0 0; color: var(--muted-foreground); font-size: 0.75rem; text-align: center }
+.year { gap: 0.15rem; margin-bottom: 0.45rem }
+h3 { font: 600 0.85rem var(--font-sans) }
+h3 small { margin-inline-start: 0.3rem; color: var(--muted-foreground); font-size: 0.78rem; font-weight: 400 }
+svg { width: 100%; overflow: visible }
+.days { fill: var(--tone); transition: opacity 0.2s }
+.faded { opacity: 0.14 }

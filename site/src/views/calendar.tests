@@ -1,0 +1,43 @@
+import test_tabs { BrowserTab, css, open_tab }
+import ../model
+
+with test_tabs
+
+// The corners of the squares that a year's drawing has in one colour, as in "10 0".
+fn squares_drawn(tab: BrowserTab, year: Int, name: Str) -> List<Text> {
+  path = tab.attribute(css("[data-year='{year}'] .days.{name}"), "d") else panic("it's drawn")
+  path.split('M')
+    .list()
+    .filter(square => not square.is_empty())
+    .map(square => Text(square.cut('h').0))
+}
+
+test "every day is drawn once, in its place and in its outcome's colour" {
+  tab = open_tab("/")
+  for year in 2021..=2026 {
+    days = history.invent(1).filter(day => day.date.year == year)
+    for name in ["possible", "not_offered", "no_way_out", "stranded"] {
+      var wanted = List<Text>(), week = 0
+      for i, day in days {
+        if i > 0 and day.date.weekday() == 1 { week += 1 }
+        if model.outcome_of(day, 11 * 60, 15 * 60) != name { continue }
+        wanted.push("{week * 10} {(day.date.weekday() - 1) * 10}")
+      }
+
+      expect squares_drawn(tab, year, name) == wanted
+      if name == "possible" {
+        share = (F64(wanted.size) * 100.0 / F64(days.size)).to_fixed(0)
+        expect tab.texts(css("[data-year='{year}'] h3")) == ["{year} {share}% possible"]
+      }
+    }
+  }
+}
+
+test "clicking an outcome fades the other days, and clicking it again brings them back" {
+  tab = open_tab("/")
+  tab.click(css(".outcome.impossible"))
+  expect tab.count(css(".days.faded")) == 12
+  expect tab.count(css(".days.not_offered.faded, .days.no_way_out.faded")) == 0
+  tab.click(css(".outcome.impossible"))
+  expect tab.count(css(".days.faded")) == 0
+}
