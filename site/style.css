@@ -47,5 +47,9 @@ main {
   gap: 0.5rem 1rem;
 }
 
-.panel h2 { font-size: 1.35rem }
+.panel h2 { font: 600 1.4rem / 1.25 var(--font-heading) }
 .panel hgroup p { margin-top: 0.1rem; font-size: 0.875rem }
+
+.explore { display: grid; grid-template-columns: minmax(0, 3fr) minmax(0, 2fr); gap: 1rem }
+
+@media (width < 64rem) { .explore { grid-template-columns: minmax(0, 1fr) } }

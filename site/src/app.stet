@@ -1,3 +1,4 @@
+import widgets/tooltips
 import ./records/history
 import ./rules/journey { Transfer }
 import ./rules/ledger
@@ -5,20 +6,28 @@ import ./rules/plan { Hours, Plan }
 import ./views/planner { Planner }
 import ./views/scoreboard { Scoreboard }
 import ./views/calendar { Calendar }
+import ./views/charts { Charts }
+import ./rules/bands { Band }
 import ./rules/focus { Focus }
 
 view Page() {
   var hours = Hours { from: 11 * 60, until: 15 * 60 }
   var transfer: Transfer = 5
   var focus = Focus.every_day
+  var chosen: List<Band> = []
 
   live days = history.invent(1)
   live entries = ledger.entries(@days, Plan { hours: @hours, transfer: @transfer })
+  live counted = bands.narrow(@entries, @chosen)
 
   <main>
     <h1>"There and Back Today"</h1>
     <Planner hours={edit @hours} transfer={edit @transfer}/>
-    <Scoreboard days={@entries} focus={edit @focus}/>
-    <Calendar days={@entries} focus={@focus}/>
+    <Scoreboard days={@counted} hours={@hours} focus={edit @focus} chosen={edit @chosen}/>
+    <div class="explore">
+      <Calendar days={@counted} focus={@focus}/>
+      <Charts days={@entries} focus={edit @focus} chosen={edit @chosen}/>
+    </div>
+    <tooltips.Tooltips/>
   </main>
 }

@@ -4,5 +4,6 @@
 h3 { font: 600 0.85rem var(--font-sans) }
 h3 small { margin-inline-start: 0.3rem; color: var(--muted-foreground); font-size: 0.78rem; font-weight: 400 }
 svg { width: 100%; overflow: visible }
+.blank { fill: var(--muted) }
 .days { fill: var(--tone); transition: opacity 0.2s }
 .faded { opacity: 0.14 }

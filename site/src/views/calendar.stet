@@ -29,8 +29,14 @@ view Year(year: time.Year, days: [Entry], focus: Focus) {
   live share = words.percent(@tally.possible, days.size)
 
   <div class="year" data-year={year}>
-    <h3>"{year} " <small>"{@share} possible"</small></h3>
+    <h3>
+      "{year} "
+      <small>
+        if days.is_empty() { "no days" } else { "{@share} possible" }
+      </small>
+    </h3>
     <svg viewBox="0 0 {grid.width} {grid.height}" role="img" aria-label="The days of {year}">
+      <path class="blank" d={grid.squares(grid.dates_of(year))}/>
       for outcome in Outcome.all {
         <path
           class="days {outcome.name}"

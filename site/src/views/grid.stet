@@ -8,6 +8,10 @@ pub const height = 7 * cell
 
 fn new_year(year: time.Year) -> time.Date { time.Date { year, month: 1, day: 1 } }
 
+pub fn dates_of(year: time.Year) -> List<time.Date> {
+  new_year(year).through(time.Date { year, month: 12, day: 31 })
+}
+
 // The top left corner of a day's square.
 pub fn corner(date: time.Date) -> (Int, Int) {
   row = date.weekday() - 1

@@ -11,6 +11,10 @@
   color: var(--muted-foreground);
 }
 
+.scope { display: flex; flex-wrap: wrap; justify-content: space-between; gap: 0 1rem; padding: 0.15rem 0.75rem 0.4rem; font-size: 0.85rem }
+.scope span { color: var(--muted-foreground) }
+.scope button { min-height: 0; font-size: inherit; line-height: inherit }
+
 .outcomes { display: grid; grid-template-columns: 1fr 1.9fr 1fr; gap: 0.5rem }
 
 .split {

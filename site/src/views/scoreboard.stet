@@ -2,9 +2,11 @@
 import ../rules/focus { Focus, covers }
 import ../rules/ledger { Entry, Tally }
 import ../rules/outcome { Outcome }
+import ../rules/bands { Band }
+import ../rules/plan { Hours }
 import ./words
 
-pub view Scoreboard(days: [Entry], edit focus: Focus) {
+pub view Scoreboard(days: [Entry], hours: Hours, edit focus: Focus, edit chosen: List<Band>) {
   live sailings = days.sum(day => day.sailings)
   live sailings_run = days.sum(day => day.sailings_run)
   live tally = ledger.tally(days)
@@ -16,6 +18,7 @@ pub view Scoreboard(days: [Entry], edit focus: Focus) {
       <span class="count">"of {@sailings.with_commas()} sailings ran"</span>
     </p>
     <div class="resident">
+      <Scope hours={hours} day_count={days.size} chosen={edit @chosen}/>
       <div class="outcomes">
         <Figure of={:possible} tally={@tally} focus={edit @focus}>
           "There, and home that night"
@@ -43,6 +46,19 @@ pub view Scoreboard(days: [Entry], edit focus: Focus) {
       "Possible on {words.percent(@tally.possible, days.size)} of {words.days(days.size)}"
     </p>
   </section>
+}
+
+// Says which days the figures are about, since the charts can narrow them.
+view Scope(hours: Hours, day_count: Int, edit chosen: List<Band>) {
+  <div class="scope">
+    if @chosen.is_empty() {
+      <p>"{words.span(hours)} in town, on all {words.days(day_count)}"</p>
+      <span>"Click an outcome to see only its days"</span>
+    } else {
+      <p>"{words.span(hours)} in town, on {words.days(day_count)}: {words.narrowing(@chosen)}"</p>
+      <button class="link" on.click={@chosen = []}>"Count all days"</button>
+    }
+  </div>
 }
 
 view Figure(of: Focus, tally: Tally, edit focus: Focus, children: view()) {

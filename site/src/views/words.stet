@@ -1,8 +1,19 @@
 // How times, shares and places are written.
+import time
+import ../rules/bands { Band, Facet }
+import ../rules/focus { Focus }
+import ../rules/ledger { Tally }
 import ../rules/plan { Hours }
 
 pub const village = "Lundavík"
 pub const town = "Tórshavn"
+
+pub const weekday_names: [Str; 7] = [
+  "Monday", "Tuesday", "Wednesday", "Thursday", "Friday", "Saturday", "Sunday",
+]
+
+const wind_labels: [Str; 7] = ["0–5", "6–8", "9–11", "12–14", "15–17", "18–20", "21+"]
+const wave_labels: [Str; 7] = ["0–1", "1–2", "2–3", "3–4", "4–5", "5–6", "6+"]
 
 pub fn clock(minute: Int) -> Text {
   "{(minute / 60 % 24).zero_pad(2)}:{(minute % 60).zero_pad(2)}"
@@ -29,3 +40,48 @@ expect [0, 1, 5, 334, 335, 999, 1000].map(part => percent(part, 1000))
   == ["0%", "<1%", "1%", "33%", "34%", ">99%", "100%"]
 
 expect percent(0, 0) == "–"
+
+pub table days_in(focus: Focus) -> Str {
+  :every_day   => "days of each outcome"
+  :possible    => "days when the trip was possible"
+  :impossible  => "days when the trip was impossible"
+  :not_offered => "days when the trip was never offered"
+  :no_way_out  => "days when the trip out broke"
+  :stranded    => "days that ended stranded overnight"
+}
+
+// For example, "possible on 120 of 186 days (65%)".
+pub fn share_of(focus: Focus, tally: Tally) -> Text {
+  (part, whole) = (focus.count(tally), tally.total())
+  if whole == 0 { return "no days" }
+  "{focus.label.lower_ascii()} on {part.with_commas()} of {days(whole)} ({percent(part, whole)})"
+}
+
+// What's written under a bar.
+pub fn band_label(band: Band) -> Text {
+  match band.facet {
+    :wind => wind_labels[band.index]
+    :waves => wave_labels[band.index]
+    :month => time.month_names[band.index].first_bytes(3)
+    :weekday => weekday_names[band.index].first_bytes(3)
+  }
+}
+
+pub fn band_name(band: Band) -> Text {
+  match band.facet {
+    :wind => "Wind {band_label(band)} m/s"
+    :waves => "Waves {band_label(band)} m"
+    :month => time.month_names[band.index]
+    :weekday => weekday_names[band.index]
+  }
+}
+
+// For example, "January or February; Monday".
+pub fn narrowing(chosen: [Band]) -> Text {
+  Facet.all
+    .map(
+      facet => chosen.filter(band => band.facet == facet).map(band => band_name(band)).join(" or ")
+    )
+    .filter(names => not names.is_empty())
+    .join("; ")
+}

@@ -1,0 +1,102 @@
+import test_tabs { BrowserTab, css, open_tab, wait }
+import ../model
+import ../reading { counts_of, shown_counts }
+import ../records/history
+import ../rules/service { Day }
+
+with test_tabs
+
+fn outcome(day: Day) -> Text { model.outcome_of(day, 11 * 60, 15 * 60) }
+
+fn days_that_were(names: [Str]) -> List<Day> {
+  history.invent(1).filter(day => names.has(outcome(day)))
+}
+
+// How many readings fall between each edge and the next.
+fn count_between(readings: [Int], edges: [Int]) -> List<Text> {
+  List.filled_by(edges.size - 1, i => "{readings.count(it => edges[i] <= it < edges[i + 1])}")
+}
+
+fn values(tab: BrowserTab, chart: Str) -> List<Text> { tab.texts(css(".chart-{chart} .value")) }
+
+fn click_bar(tab: BrowserTab, chart: Str, position: Int) {
+  tab.click(css(".chart-{chart} .bar:nth-child({position})"))
+}
+
+fn expect_charts_of(tab: BrowserTab, days: [Day]) {
+  winds = days.map(day => day.readings.map(sea => Int(sea.wind)).max() else 0)
+  waves = days.map(day => day.readings.map(sea => Int(sea.waves)).max() else 0)
+  expect values(tab, "wind") == count_between(winds, [0, 6, 9, 12, 15, 18, 21, 999])
+  expect values(tab, "waves") == count_between(waves, [0, 10, 20, 30, 40, 50, 60, 999])
+  months = days.map(day => Int(day.date.month))
+  expect values(tab, "month") == count_between(months, List.filled_by(13, i => i + 1))
+  weekdays = days.map(day => day.date.weekday())
+  expect values(tab, "weekday") == count_between(weekdays, List.filled_by(8, i => i + 1))
+}
+
+test "clicking an outcome filters every chart to its days" {
+  tab = open_tab("/")
+  tab.click("Days")
+  expect_charts_of(tab, history.invent(1))
+  tab.click(css(".outcome.stranded"))
+  expect_charts_of(tab, days_that_were(["stranded"]))
+  tab.click(css(".outcome.impossible"))
+  expect_charts_of(tab, days_that_were(["not_offered", "no_way_out"]))
+  tab.click("Chart: Trip out broke")
+  expect_charts_of(tab, days_that_were(["no_way_out"]))
+  tab.click(css(".outcome.no_way_out"))
+  expect_charts_of(tab, history.invent(1))
+}
+
+test "a bar shows the share of its days that were possible" {
+  tab = open_tab("/")
+  possible = days_that_were(["possible"]).count(day => day.date.month == 1)
+  share = "{(F64(possible) * 100.0 / 186.0).to_fixed(0)}%"
+  expect values(tab, "month")[0] == share
+  expect tab.is_visible("January: possible on {possible} of 186 days ({share})")
+}
+
+// Expects each month's bar to have this height, compared with the tallest.
+fn expect_heights(tab: BrowserTab, sizes: [F64]) {
+  wait(1s)
+  full = tab.bounding_boxes(css(".chart-month .column"))[0].height - 1.0
+  for i, part in tab.bounding_boxes(css(".chart-month .part")) {
+    expect part.height.is_near(full * sizes[i] / (sizes.max() else 0.0), 0.5)
+  }
+}
+
+test "a bar is as tall as its days, on either scale" {
+  tab = open_tab("/")
+  tab.click(css(".outcome.possible"))
+  (all, possible) = (history.invent(1), days_that_were(["possible"]))
+  counts = List.filled_by(12, i => F64(possible.count(day => day.date.month == i + 1)))
+  expect_heights(
+    tab,
+    List.filled_by(12, i => counts[i] / F64(all.count(day => day.date.month == i + 1))),
+  )
+  tab.click("Days")
+  expect_heights(tab, counts)
+}
+
+test "clicking bars counts only their days, until all days are asked for" {
+  tab = open_tab("/")
+  click_bar(tab, "month", 12)
+  click_bar(tab, "month", 1)
+  click_bar(tab, "weekday", 3)
+  days = history.invent(1).filter(day => day.date.month is 1 | 12 and day.date.weekday() == 3)
+  expect shown_counts(tab) == counts_of(days.map(day => outcome(day)))
+  expect tab.texts(css(".scope p"))
+    == ["11:00–15:00 in town, on {days.size} days: January or December; Wednesday"]
+
+  tab.click("Count all days")
+  tab.click("Days")
+  expect_charts_of(tab, history.invent(1))
+}
+
+test "bars that have no day in common give no percentages" {
+  tab = open_tab("/")
+  click_bar(tab, "month", 7)
+  click_bar(tab, "waves", 7)
+  expect shown_counts(tab) == counts_of([])
+  expect tab.texts(css(".company strong, .figure strong")) == ["–", "–", "–", "–"]
+}
