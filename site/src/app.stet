@@ -7,6 +7,7 @@ import ./views/planner { Planner }
 import ./views/scoreboard { Scoreboard }
 import ./views/calendar { Calendar }
 import ./views/charts { Charts }
+import ./views/culprits { Culprits }
 import ./rules/bands { Band }
 import ./rules/focus { Focus }
 
@@ -28,6 +29,7 @@ view Page() {
       <Calendar days={@counted} focus={@focus}/>
       <Charts days={@entries} focus={edit @focus} chosen={edit @chosen}/>
     </div>
+    <Culprits days={@counted} focus={@focus}/>
     <tooltips.Tooltips/>
   </main>
 }

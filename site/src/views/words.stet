@@ -23,6 +23,10 @@ expect clock(405) == "06:45" and clock(24 * 60 + 5) == "00:05"
 
 pub fn span(hours: Hours) -> Text { "{clock(hours.from)}–{clock(hours.until)}" }
 
+pub fn date(day: time.Date) -> Text { "{day.day} {time.month_names[day.month - 1]} {day.year}" }
+
+expect date(time.Date { year: 2024, month: 2, day: 29 }) == "29 February 2024"
+
 pub fn days(count: Int) -> Text {
   "{count.with_commas()} {if count == 1 { "day" } else { "days" }}"
 }

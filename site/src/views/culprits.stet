@@ -1,0 +1,127 @@
+// The table of the connections that most often broke the trip.
+import fields
+import icons { Icon }
+import time
+import extra/data_table
+import ../rules/focus { Focus, covers }
+import ../rules/ledger { Entry }
+import ../rules/outcome { Outcome }
+import ../rules/ranking { Standing }
+import ./route
+import ./words
+
+const short_list = 6
+
+pub data Row {
+  name: Text,
+  stretch: Text,
+  is_ferry: Bool,
+  outcome: Outcome,
+  lost: Int,
+  cancelled: Int,
+  late: Int,
+  latest: time.Date?,
+}
+
+pub Row is fields.Fields
+
+fn row_of(standing: Standing) -> Row {
+  (direction, leg) = (standing.connection.direction, standing.connection.leg)
+  way = if direction == :outward { "out" } else { "home" }
+  Row {
+    name: "{words.clock(standing.connection.departs)} {route.vehicle(direction, leg)} {way}",
+    stretch: route.stretch(direction, leg),
+    is_ferry: leg == :ferry,
+    outcome: if direction == :outward { :no_way_out } else { :stranded },
+    lost: standing.lost,
+    cancelled: standing.cancelled,
+    late: standing.lost - standing.cancelled,
+    latest: standing.latest,
+  }
+}
+
+pub view Culprits(days: [Entry], focus: Focus) {
+  var shows_all = false
+
+  live focused = days.filter(day => covers(focus, day.outcome))
+  live rows = ranking.rank(@focused).map(standing => row_of(standing))
+  live not_offered = ledger.tally(@focused).not_offered
+
+  <section class="panel culprits" aria-labelledby="culprits-title">
+    <header>
+      <hgroup>
+        <h2 id="culprits-title">"What broke the trip"</h2>
+        <p>
+          "{subject(focus)} Each day is put down to one connection: the last chance that the timetable gave you."
+        </p>
+      </hgroup>
+    </header>
+    if @rows.is_empty() {
+      <p class="empty">{why_empty(focus)}</p>
+    } else {
+      <Ranking rows={if @shows_all { @rows } else { @rows[..min(short_list, @rows.size)] }}/>
+    }
+    <footer>
+      if @not_offered > 0 {
+        <p class="apart not_offered">
+          "Not in this ranking: {words.days(@not_offered)} when the timetable never offered the trip."
+        </p>
+      }
+      if @rows.size > short_list {
+        <button class="small" on.click={@shows_all = not @shows_all}>
+          if @shows_all { "Show the top {short_list}" } else { "Show all {@rows.size} connections" }
+        </button>
+      }
+    </footer>
+  </section>
+}
+
+fn subject(focus: Focus) -> Text {
+  if focus == :every_day {
+    "On the way out, and on the way home."
+  } else {
+    "On {words.days_in(focus)}."
+  }
+}
+
+table why_empty(focus: Focus) -> Str {
+  :possible    => "These trips worked, so no connection is to blame."
+  :not_offered => "These trips weren't in the timetable, so no cancellation is to blame."
+  else         => "No connection broke a trip on these days."
+}
+
+view Ranking(rows: [Row]) {
+  live columns = [
+    data_table.column("name", "Connection", sortable: false),
+    data_table.column("lost", "Days lost", sortable: false),
+    data_table.column("cancelled", "Cancelled", sortable: false),
+    data_table.column("late", "Ran late", sortable: false),
+    data_table.column("latest", "Last time", sortable: false),
+  ]
+  live table = data_table.table(rows, row => row.name, @columns, is_paged: false)
+  live most = rows.map(row => row.lost).max() else 1
+
+  <data_table.Table table={@table} label="Connections that broke the trip">
+    view cell(row, field) {
+      match field {
+        "name" => {
+          <span class="connection">
+            <Icon name={if row.is_ferry { icons.ship } else { icons.bus }}/>
+            <b>{row.name}</b>
+            <small>{row.stretch}</small>
+          </span>
+        }
+        "lost" => {
+          <span class="lost {row.outcome.name}">
+            <span class="track">
+              <span style.width="{F64(row.lost) * 100.0 / F64(@most)}%"></span>
+            </span>
+            <b>{row.lost}</b>
+          </span>
+        }
+        "latest" => if row.latest is some(date) { {words.date(date)} }
+        else => "{@table.cell_text(row, field)}"
+      }
+    }
+  </data_table.Table>
+}

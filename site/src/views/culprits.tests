@@ -1,0 +1,62 @@
+import test_tabs { BrowserTab, css, open_tab }
+import ../reading { outcomes_for }
+import ../records/history
+import ../model
+
+with test_tabs
+
+fn days_lost(tab: BrowserTab) -> List<Int> {
+  tab.texts(css(".lost b")).map(text => text.to_int() else panic("it's a number"))
+}
+
+fn days_that_were(name: Str) -> Int { outcomes_for(11, 15).count(outcome => outcome == name) }
+
+test "the ranking has every broken day once, worst first, and none that was never offered" {
+  tab = open_tab("/")
+  expect days_lost(tab).size == 6
+  tab.click(css(".culprits footer button"))
+  lost = days_lost(tab)
+  expect lost == lost.sorted().reversed()
+  expect lost.sum() == days_that_were("no_way_out") + days_that_were("stranded")
+  expect tab.texts(css(".apart")) == [
+    "Not in this ranking: {days_that_were("not_offered")} days when the timetable never offered the trip.",
+  ]
+}
+
+test "stranded days are put down to connections on the way home" {
+  tab = open_tab("/")
+  tab.click(css(".culprits footer button"))
+  tab.click(css(".outcome.stranded"))
+  expect days_lost(tab).sum() == days_that_were("stranded")
+  expect tab.texts(css(".connection b")).all(name => name.ends_with(" home"))
+  expect tab.count(css(".apart")) == 0
+}
+
+// Only one sailing reaches town by 09:00, so its row can be worked out without the rules of blame.
+test "the first ferry's row counts the days when it let down a doctor's appointment" {
+  tab = open_tab("/")
+  tab.click("Doctor")
+  lost = history.invent(1).filter(day => {
+    model.outcome_of(day, 540, 600) == "no_way_out"
+      and day.outward.first_bus[0].fate is :ran(bus)
+      and bus.arrives <= 400
+      and match day.outward.ferry[0].fate {
+        :cancelled(_) => true
+        :ran(ferry) => ferry.arrives > 455
+      }
+  })
+
+  cancelled = lost.count(day => day.outward.ferry[0].fate is :cancelled(_))
+  last = lost.last() else panic("some days were lost")
+  expect tab.texts(css(".culprits tbody tr"))[0]
+    == "06:45 ferry out Island pier → Mainland quay {lost.size} {cancelled} {lost.size - cancelled} {words.date(last.date)}"
+}
+
+test "days that nothing broke have no ranking, and the page says why" {
+  tab = open_tab("/")
+  tab.click(css(".outcome.possible"))
+  expect tab.is_visible("These trips worked, so no connection is to blame.")
+  tab.click(css(".outcome.not_offered"))
+  expect tab.is_visible("These trips weren't in the timetable, so no cancellation is to blame.")
+  expect days_lost(tab).is_empty()
+}
