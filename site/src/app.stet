@@ -23,7 +23,7 @@ view Page() {
 
   <main>
     <h1>"There and Back Today"</h1>
-    <Planner hours={edit @hours} transfer={edit @transfer}/>
+    <Planner days={@counted} hours={edit @hours} transfer={edit @transfer}/>
     <Scoreboard days={@counted} hours={@hours} focus={edit @focus} chosen={edit @chosen}/>
     <div class="explore">
       <Calendar days={@counted} focus={@focus}/>

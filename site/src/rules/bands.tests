@@ -7,6 +7,8 @@ fn entry(month: time.Month, wind: u8, waves: u8) -> Entry {
     sea: Sea { wind, waves },
     outcome: :possible,
     culprit: none,
+    promised_stay: none,
+    actual_stay: none,
     sailings: 0,
     sailings_run: 0,
   }

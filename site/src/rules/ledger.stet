@@ -3,6 +3,7 @@ import time
 import ./blame { Culprit }
 import ./outcome { Outcome, judge }
 import ./plan { Plan }
+import ./reach { Stay }
 import ./service { Day, Sea, Way }
 
 // All that the charts need to know about one day.
@@ -11,6 +12,8 @@ pub data Entry {
   sea: Sea,
   outcome: Outcome,
   culprit: Culprit?,
+  promised_stay: Stay?,
+  actual_stay: Stay?,
   sailings: Int,
   sailings_run: Int,
 }
@@ -29,6 +32,8 @@ pub fn entries(days: [Day], plan: Plan) -> List<Entry> {
     sea: day.worst_sea(),
     outcome: judge(day, plan),
     culprit: blame.culprit(day, plan),
+    promised_stay: reach.longest_stay(day, :timetable, plan.transfer),
+    actual_stay: reach.longest_stay(day, :actual, plan.transfer),
     sailings: day.outward.ferry.size + day.homeward.ferry.size,
     sailings_run: sailings_run(day.outward) + sailings_run(day.homeward),
   })

@@ -2,6 +2,8 @@
 import ../rules/brush
 import ../rules/journey { Transfer }
 import ../rules/plan { Hours, closing, opening, quarter_hour }
+import ../rules/ledger { Entry }
+import ./odds { Advice, Hill, HillKey }
 import ./timeline { Timeline }
 import ./words
 
@@ -12,7 +14,7 @@ table Errand | label: Str        | hours: Hours {
   cinema     | "Cinema"          | Hours { from: 19 * 60 + 30, until: 21 * 60 + 15 }
 }
 
-pub view Planner(edit hours: Hours, edit transfer: Transfer) {
+pub view Planner(days: [Entry], edit hours: Hours, edit transfer: Transfer) {
   <section class="panel planner" aria-labelledby="planner-title">
     <header>
       <hgroup>
@@ -31,7 +33,8 @@ pub view Planner(edit hours: Hours, edit transfer: Transfer) {
         }
       </div>
     </header>
-    <Timeline hours={edit @hours}><div></div></Timeline>
+    <Timeline hours={edit @hours}><Hill days={days}/></Timeline>
+    <HillKey/>
     <div class="fields">
       <TimeField
         label="From"
@@ -58,6 +61,7 @@ pub view Planner(edit hours: Hours, edit transfer: Transfer) {
         />
         <output>"{@transfer} min"</output>
       </label>
+      <Advice days={days} hours={edit @hours}/>
     </div>
   </section>
 }

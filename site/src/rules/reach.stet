@@ -1,0 +1,77 @@
+// The longest that anyone could stay in town on a day, which answers for all hours at once.
+import ./journey { Transfer, latest_departure, soonest_arrival }
+import ./outcome { gets_home, gets_there }
+import ./plan { Hours, Plan, closing, opening, quarter_hour }
+import ./service { Basis, Day, Minute, Way }
+
+// The walks from and to the bus are already taken off.
+pub data Stay { from: Int, until: Int }
+
+pub fn first_arrival(way: Way, basis: Basis, transfer: Transfer) -> Minute? {
+  at_ferry = try soonest_arrival(way.first_bus, basis, 0)
+  ashore = try soonest_arrival(way.ferry, basis, at_ferry + transfer)
+  soonest_arrival(way.last_bus, basis, ashore + transfer)
+}
+
+pub fn last_departure(way: Way, basis: Basis, transfer: Transfer) -> Minute? {
+  bus_goes = try latest_departure(way.last_bus, basis, service.last_minute)
+  ferry_goes = try latest_departure(way.ferry, basis, bus_goes - transfer)
+  latest_departure(way.first_bus, basis, ferry_goes - transfer)
+}
+
+pub fn longest_stay(day: Day, basis: Basis, transfer: Transfer) -> Stay? {
+  arrives = try first_arrival(day.outward, basis, transfer)
+  leaves = try last_departure(day.homeward, basis, transfer)
+  Stay { from: arrives + transfer, until: leaves - transfer }
+}
+
+pub fn fits(hours: Hours, longest: Stay?) -> Bool {
+  longest is some(stay) and stay.from <= hours.from and hours.until <= stay.until
+}
+
+// So this short cut always agrees with the way that days are judged.
+pub proof fn fits_exactly_the_round_trips(day: Day, plan: Plan, basis: Basis) {
+  claim fits(plan.hours, longest_stay(day, basis, plan.transfer))
+    == (gets_there(day, plan, basis) and gets_home(day, plan, basis))
+}
+
+pub fn days_fitting(hours: Hours, stays: [Stay?]) -> Size { stays.count(stay => fits(hours, stay)) }
+
+// For each quarter of an hour, the number of days when she could have spent it in town.
+pub fn profile(stays: [Stay?]) -> List<Size> {
+  List.filled_by((closing - opening) / quarter_hour, step => {
+    from = opening + step * quarter_hour
+    days_fitting(Hours { from, until: from + quarter_hour }, stays)
+  })
+}
+
+// The visit of the same length that fits the most days. Of several, it's the nearest to `hours`.
+pub fn best_hours(hours: Hours, stays: [Stay?]) -> Hours {
+  claim result.length() == hours.length()
+  claim every other: Hours {
+    if other.length() == hours.length() {
+      days_fitting(other, stays) <= days_fitting(result, stays)
+    }
+  }
+
+  claim result == hours or days_fitting(result, stays) > days_fitting(hours, stays)
+
+  var best = hours, most = days_fitting(hours, stays)
+  for step in 0..=(closing - opening - hours.length()) / quarter_hour {
+    invariant best.length() == hours.length() and most == days_fitting(best, stays)
+    invariant best == hours or most > days_fitting(hours, stays)
+    invariant every other: Hours {
+      if other.length() == hours.length() and other.from < opening + step * quarter_hour {
+        days_fitting(other, stays) <= most
+      }
+    }
+
+    from = opening + step * quarter_hour
+    candidate = Hours { from, until: from + hours.length() }
+    count = days_fitting(candidate, stays)
+    is_nearer = (from - hours.from).abs() < (best.from - hours.from).abs()
+    if count > most or (count == most and is_nearer) { (best, most) = (candidate, count) }
+  }
+
+  best
+}

@@ -1,0 +1,29 @@
+import ./samples { at, calm_day, cancelled, hours, on_time, sailing }
+
+fn stay(from: Int, until: Int) -> Stay? { Stay { from: at(from), until: at(until) } }
+
+test "the longest stay shrinks when the last ferry is cancelled, though the timetable's doesn't" {
+  day = sailing(on_time(645, 730), [on_time(1615, 1700), cancelled(1915, 2000)])
+  expect longest_stay(day, :timetable, 5) == stay(815, 1825)
+  expect longest_stay(day, :actual, 5) == stay(815, 1525)
+}
+
+test "someone who's too slow for the last bus home has to take the earlier ferry" {
+  expect longest_stay(calm_day(), :actual, 11) == stay(821, 1519)
+}
+
+test "there's no stay without a way there" {
+  expect longest_stay(sailing(cancelled(645, 730), [on_time(1615, 1700)]), :actual, 5) is none
+}
+
+test "a quarter of an hour counts only if all of it is within the stay" {
+  expect profile([stay(610, 645), stay(630, 700), none])[..5] == [0, 1, 2, 1, 0]
+}
+
+test "the best hours are the nearest of those that fit the most days" {
+  stays = [stay(800, 1800), stay(1200, 1700), none]
+  expect best_hours(hours(900, 1100), stays) == hours(1200, 1400)
+  expect best_hours(hours(2000, 2200), stays) == hours(1500, 1700)
+  expect best_hours(hours(1300, 1500), stays) == hours(1300, 1500)
+  expect best_hours(hours(900, 1100), []) == hours(900, 1100)
+}

@@ -1,0 +1,49 @@
+import test_tabs { BrowserTab, css, open_tab }
+import ../model
+import ../reading { shown_counts, shown_hours }
+import ../records/history
+import ../rules/service { Day }
+
+with test_tabs
+
+// How far below the top of the drawing a hill is, in the quarter of an hour that starts at `hour`.
+fn depth_at(tab: BrowserTab, name: Str, hour: Int) -> Text {
+  path = tab.attribute(css(".timeline path.{name}"), "d") else panic("it's drawn")
+  path.split('V').list()[1 + (hour - 6) * 4].cut('h').0
+}
+
+fn count(days: [Day], name: Str, from: Int, minutes: Int) -> Int {
+  days.count(day => model.outcome_of(day, from, from + minutes) == name)
+}
+
+test "the hill is as high as the share of days, by the timetable and as things ran" {
+  tab = open_tab("/")
+  days = history.invent(1)
+  for hour in [7, 9, 12, 17, 20] {
+    not_possible = days.size - count(days, "possible", hour * 60, 15)
+    expect depth_at(tab, "actual", hour) == (F64(not_possible) / 21.91).to_fixed(1)
+    not_offered = count(days, "not_offered", hour * 60, 15)
+    expect depth_at(tab, "promised", hour) == (F64(not_offered) / 21.91).to_fixed(1)
+  }
+}
+
+test "the time that's suggested is the best there is, and taking it gives the share it promised" {
+  tab = open_tab("/")
+  tab.click("Doctor")
+  days = history.invent(1)
+  most = List.filled_by(65, step => count(days, "possible", 360 + step * 15, 60)).max() else 0
+  expect tab.has_text(css(".advice"), ": {(F64(most) / 21.91).to_fixed(0)}% of days")
+
+  suggestion = tab.texts(css(".advice button"))
+  tab.click(css(".advice button"))
+  expect suggestion == ["Try {shown_hours(tab)}"]
+  expect shown_counts(tab)[0] == "{most.with_commas()} days"
+  expect tab.is_visible("No other time does better for a visit this long.")
+}
+
+test "nothing is suggested for a visit that never fits" {
+  tab = open_tab("/")
+  tab.type("From", "06:00")
+  tab.type("Until", "23:00")
+  expect tab.texts(css(".advice")) == ["A visit this long never worked, at any time of day."]
+}
