@@ -2,13 +2,17 @@
 //
 // A cancelled bus isn't to blame if she caught the next one and was then stopped by the ferry. So
 // this follows her as far as the timetable still promised to get her through, and blames her last
-// chance from there.
+// chance from there. A delay is let off if all that it could have connected with was cancelled.
 import ./journey { Need, has_trip, latest_departure, soonest_arrival }
 import ./outcome { judge }
 import ./plan { Plan }
 import ./service { Day, Direction, Leg, Run, Way }
 
 pub data Culprit { direction: Direction, leg: Leg, run: Run }
+
+fn is_chance(run: Run, ready: Int, deadline: Int) -> Bool {
+  ready <= run.planned.departs and run.planned.arrives <= deadline
+}
 
 // The last of these runs that was timetabled to leave from `ready` on, and arrive by `deadline`.
 fn last_chance(runs: [Run], ready: Int, deadline: Int) -> Run? {
@@ -19,9 +23,13 @@ fn last_chance(runs: [Run], ready: Int, deadline: Int) -> Run? {
     chances.has(last) and every run in chances { run.planned.departs <= last.planned.departs }
   }
 
-  runs
-    .filter(run => ready <= run.planned.departs and run.planned.arrives <= deadline)
-    .max_by(run => run.planned.departs)
+  runs.filter(run => is_chance(run, ready, deadline)).max_by(run => run.planned.departs)
+}
+
+// The same, but only if every one of those chances was cancelled.
+fn cancelled_anyway(runs: [Run], ready: Int, deadline: Int) -> Run? {
+  if runs.any(run => is_chance(run, ready, deadline) and not run.is_cancelled()) { return none }
+  last_chance(runs, ready, deadline)
 }
 
 spec fn let_her_down(run: Run) -> Bool {
@@ -49,10 +57,16 @@ fn broken_link(way: Way, need: Need) -> (Leg, Run) {
       if bus is some(run) { return (:last_bus, run) }
     }
 
-    if last_chance(way.ferry, boards, ashore_by) is some(run) { return (:ferry, run) }
+    if last_chance(way.ferry, boards, ashore_by) is some(ferry) {
+      onward = cancelled_anyway(way.last_bus, ferry.planned.arrives + need.transfer, need.deadline)
+      if onward is some(bus) and not ferry.is_cancelled() { return (:last_bus, bus) }
+      return (:ferry, ferry)
+    }
   }
 
-  (:first_bus, last_chance(way.first_bus, need.ready, at_ferry_by) else never)
+  bus = last_chance(way.first_bus, need.ready, at_ferry_by) else never
+  onward = cancelled_anyway(way.ferry, bus.planned.arrives + need.transfer, ashore_by)
+  if onward is some(ferry) and not bus.is_cancelled() { (:ferry, ferry) } else { (:first_bus, bus) }
 }
 
 pub fn culprit(day: Day, plan: Plan) -> Culprit? {

@@ -47,3 +47,21 @@ test "a sailing with no bus to meet it was never her last chance" {
   home = [cancelled(1615, 1700), cancelled(1915, 2000), cancelled(2200, 2245)]
   expect culprit(sailing(on_time(645, 730), home), morning)?.run == cancelled(1915, 2000)
 }
+
+test "a delay isn't blamed for missing what was cancelled anyway" {
+  var no_bus = sailing(late(645, 730, 20), [on_time(1615, 1700)])
+  no_bus.outward.last_bus = [cancelled(745, 810)]
+  expect culprit(no_bus, morning)?.run == cancelled(745, 810)
+
+  var no_ferry = sailing(cancelled(645, 730), [on_time(1615, 1700)])
+  no_ferry.outward.first_bus = [late(610, 630, 20)]
+  expect culprit(no_ferry, morning)?.run == cancelled(645, 730)
+}
+
+test "of two cancellations that would each have stopped her, the first is blamed" {
+  var day = sailing(cancelled(645, 730), [on_time(1615, 1700)])
+  day.outward.last_bus = [cancelled(745, 810)]
+  expect culprit(day, morning)?.leg == :ferry
+  day.outward.first_bus = [cancelled(610, 630)]
+  expect culprit(day, morning)?.leg == :first_bus
+}

@@ -37,13 +37,10 @@ test "the first ferry's row counts the days when it let down a doctor's appointm
   tab = open_tab("/")
   tab.click("Doctor")
   lost = history.invent(1).filter(day => {
-    model.outcome_of(day, 540, 600) == "no_way_out"
-      and day.outward.first_bus[0].fate is :ran(bus)
-      and bus.arrives <= 400
-      and match day.outward.ferry[0].fate {
-        :cancelled(_) => true
-        :ran(ferry) => ferry.arrives > 455
-      }
+    if model.outcome_of(day, 540, 600) != "no_way_out" { return false }
+    :ran(bus) = day.outward.first_bus[0].fate else return false
+    :ran(ferry) = day.outward.ferry[0].fate else return true
+    bus.arrives <= 400 and ferry.arrives > 455 and day.outward.last_bus[0].fate is :ran(_)
   })
 
   cancelled = lost.count(day => day.outward.ferry[0].fate is :cancelled(_))
