@@ -1,0 +1,30 @@
+import ../rules/samples { calm_day, cancelled, late, on_time, sailing, visit }
+
+test "a good day says when she leaves and gets home" {
+  expect explain(calm_day(), visit(1000, 1200))
+    == "You could leave Lundavík at 06:10 and be home at 17:30."
+}
+
+test "a trip that only a delay made possible is called luck" {
+  var day = calm_day()
+  day.homeward.first_bus[1] = late(1830, 1900, 5)
+  expect explain(day, visit(1000, 1830)).contains("home at 20:30. That was luck")
+}
+
+test "a broken day names the connection, and what went wrong with it" {
+  expect explain(sailing(cancelled(645, 730), [on_time(1615, 1700)]), visit(1000, 1200))
+    == "The 06:45 ferry was your last chance of reaching town in time. It was cancelled for high waves."
+  expect explain(sailing(on_time(645, 730), [late(1915, 2000, 12)]), visit(1000, 1200))
+    == "The 19:15 ferry was your last chance of getting home. It arrived 12 minutes late, too late to change to the bus."
+}
+
+test "a day that was never offered says what the timetable lacked" {
+  expect explain(calm_day(), visit(800, 1200))
+    == "The timetable's first way into town arrives at 08:10, too late for 08:00."
+  expect explain(calm_day(), visit(1000, 1900))
+    == "The timetable's last way home leaves town at 18:30, too early for 19:00."
+  expect explain(sailing(on_time(645, 730), [on_time(1915, 2000)]), Plan {
+    ..visit(1000, 1200),
+    transfer: 11,
+  }) == "No connections in the timetable left 11 minutes for every change on the way home."
+}
