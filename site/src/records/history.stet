@@ -8,6 +8,8 @@ import ./weather { Weather }
 
 pub const first_year = 2021
 pub const last_year = 2026
+pub const first_date = time.Date { year: first_year, month: 1, day: 1 }
+pub const last_date = time.Date { year: last_year, month: 12, day: 31 }
 
 const quickest_turnaround = 8
 
@@ -20,13 +22,17 @@ data Conditions { readings: List<Sea>, wave_limit: Int, broken_from: Minute?, is
 
 pub fn invent(seed: Int) -> List<Day> {
   var sky = Weather(random.stream(seed, 0)), rng = random.stream(seed, 1), days = List<Day>()
-  first = time.Date { year: first_year, month: 1, day: 1 }
-  for date in first.through(time.Date { year: last_year, month: 12, day: 31 }) {
+  for date in first_date.through(last_date) {
     conditions = draw_conditions(edit rng, date, sky.pass_day(date))
     days.push(run_day(edit rng, date, conditions))
   }
 
   days
+}
+
+// The date this many days later, or the same date if that would be outside the records.
+pub fn step(date: time.Date, days: Int) -> time.Date {
+  if date.plus_days(days) is some(next) and first_date <= next <= last_date { next } else { date }
 }
 
 fn draw_conditions(edit rng: Rng, date: time.Date, readings: List<Sea>) -> Conditions {

@@ -4,29 +4,85 @@ import ../rules/focus { Focus, covers }
 import ../rules/ledger { Entry }
 import ../rules/outcome { Outcome }
 import ../records/history { first_year, last_year }
+import ./account
 import ./grid
 import ./words
 
-pub view Calendar(days: [Entry], focus: Focus) {
+table days_moved_by(key: Str) -> Int? {
+  "ArrowUp"    => -1
+  "ArrowDown"  => 1
+  "ArrowLeft"  => -7
+  "ArrowRight" => 7
+  "PageUp"     => -364
+  "PageDown"   => 364
+  else         => none
+}
+
+pub view Calendar(days: [Entry], focus: Focus, on.open: time.Date) {
+  // The day that the pointer is over, or that the keys have walked to.
+  var cursor: time.Date? = none
+
+  fn walk(event: KeyEvent) {
+    date = @cursor else history.first_date
+    if event.key is "Enter" | " " {
+      on.open(date)
+    } else {
+      @cursor = history.step(date, days_moved_by(event.key) else return)
+    }
+
+    event.prevent_default()
+  }
+
   <section class="panel calendar" aria-labelledby="calendar-title">
     <header>
       <hgroup>
         <h2 id="calendar-title">"Day by day"</h2>
-        <p>"Each column is a week, from Monday at the top to Sunday."</p>
+        <p class="readout" aria-live="polite">{readout(days, @cursor)}</p>
       </hgroup>
     </header>
     <div class="months" aria-hidden="true">
       for name in time.month_names { <span>{name.first_bytes(3)}</span> }
     </div>
-    for year in first_year..=last_year {
-      <Year year={year} days={days.filter(day => day.date.year == year)} focus={focus}/>
-    }
+    <div
+      class="years"
+      role="application"
+      tabindex="0"
+      aria-label="Calendar. The arrow keys choose a day, and Enter opens it."
+      on.keydown={walk(event)}
+      on.pointerleave={@cursor = none}
+    >
+      for year in first_year..=last_year {
+        <Year
+          year={year}
+          days={days.filter(day => day.date.year == year)}
+          focus={focus}
+          cursor={edit @cursor}
+          on.open={on.open(value)}
+        />
+      }
+    </div>
   </section>
 }
 
-view Year(year: time.Year, days: [Entry], focus: Focus) {
-  live tally = ledger.tally(days)
-  live share = words.percent(@tally.possible, days.size)
+fn readout(days: [Entry], cursor: time.Date?) -> Text {
+  date = cursor else return "Each column is a week, from Monday down. Click a day for its story."
+  day = days.first_where(it => it.date == date) else return "{words.full_date(date)} · Not counted"
+  "{words.full_date(date)} · {account.verdict(day.outcome)}"
+}
+
+fn date_under(year: time.Year, event: PointerEvent) -> time.Date? {
+  scale = F64(grid.width) / event.width
+  grid.date_at(year, try (event.x * scale).floor().to_int(), try (event.y * scale).floor().to_int())
+}
+
+view Year(
+  year: time.Year,
+  days: [Entry],
+  focus: Focus,
+  edit cursor: time.Date?,
+  on.open: time.Date,
+) {
+  live share = words.percent(ledger.tally(days).possible, days.size)
 
   <div class="year" data-year={year}>
     <h3>
@@ -35,7 +91,13 @@ view Year(year: time.Year, days: [Entry], focus: Focus) {
         if days.is_empty() { "no days" } else { "{@share} possible" }
       </small>
     </h3>
-    <svg viewBox="0 0 {grid.width} {grid.height}" role="img" aria-label="The days of {year}">
+    <svg
+      viewBox="0 0 {grid.width} {grid.height}"
+      role="img"
+      aria-label="The days of {year}"
+      on.pointermove={@cursor = date_under(year, event)}
+      on.click={if date_under(year, event) is some(date) { on.open(date) }}
+    >
       <path class="blank" d={grid.squares(grid.dates_of(year))}/>
       for outcome in Outcome.all {
         <path
@@ -43,6 +105,9 @@ view Year(year: time.Year, days: [Entry], focus: Focus) {
           class.faded={not covers(focus, outcome)}
           d={grid.squares(days.filter(day => day.outcome == outcome).map(day => day.date))}
         />
+      }
+      if @cursor is some(date) and date.year == year {
+        <path class="cursor" d={grid.squares([date])}/>
       }
     </svg>
   </div>

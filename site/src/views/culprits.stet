@@ -40,7 +40,7 @@ fn row_of(standing: Standing) -> Row {
   }
 }
 
-pub view Culprits(days: [Entry], focus: Focus) {
+pub view Culprits(days: [Entry], focus: Focus, on.open: time.Date) {
   var shows_all = false
 
   live focused = days.filter(day => covers(focus, day.outcome))
@@ -59,7 +59,10 @@ pub view Culprits(days: [Entry], focus: Focus) {
     if @rows.is_empty() {
       <p class="empty">{why_empty(focus)}</p>
     } else {
-      <Ranking rows={if @shows_all { @rows } else { @rows[..min(short_list, @rows.size)] }}/>
+      <Ranking
+        rows={if @shows_all { @rows } else { @rows[..min(short_list, @rows.size)] }}
+        on.open={on.open(value)}
+      />
     }
     <footer>
       if @not_offered > 0 {
@@ -90,7 +93,7 @@ table why_empty(focus: Focus) -> Str {
   else         => "No connection broke a trip on these days."
 }
 
-view Ranking(rows: [Row]) {
+view Ranking(rows: [Row], on.open: time.Date) {
   live columns = [
     data_table.column("name", "Connection", sortable: false),
     data_table.column("lost", "Days lost", sortable: false),
@@ -119,7 +122,9 @@ view Ranking(rows: [Row]) {
             <b>{row.lost}</b>
           </span>
         }
-        "latest" => if row.latest is some(date) { {words.date(date)} }
+        "latest" => if row.latest is some(date) {
+          <button class="link" on.click={on.open(date)}>{words.date(date)}</button>
+        }
         else => "{@table.cell_text(row, field)}"
       }
     }

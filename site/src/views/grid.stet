@@ -19,6 +19,13 @@ pub fn corner(date: time.Date) -> (Int, Int) {
   (column * cell, row * cell)
 }
 
+// The day whose square has this point, if there's one.
+pub fn date_at(year: time.Year, x: Int, y: Int) -> time.Date? {
+  if not (0 <= x < width and 0 <= y < height) { return none }
+  date = try new_year(year).monday().plus_days(x / cell * 7 + y / cell)
+  if date.year == year { date } else { none }
+}
+
 // Two thousand elements would redraw too slowly under the brush, so many days share one path.
 pub fn squares(dates: [time.Date]) -> Text {
   var path = ""
@@ -35,4 +42,11 @@ test "a year starts in the first column, and each Monday starts another" {
   expect corner(time.Date { year: 2021, month: 1, day: 4 }) == (10, 0)
   expect corner(new_year(2024)) == (0, 0)
   expect corner(time.Date { year: 2024, month: 12, day: 31 }) == (520, 10)
+}
+
+test "every day's square is inside the grid, and leads back to that day" {
+  for date in dates_of(each(2012, 2021, 2024)) {
+    (x, y) = corner(date)
+    expect date_at(date.year, x, y) == date and date_at(date.year, x + 9, y + 9) == date
+  }
 }

@@ -27,6 +27,8 @@ pub fn date(day: time.Date) -> Text { "{day.day} {time.month_names[day.month - 1
 
 expect date(time.Date { year: 2024, month: 2, day: 29 }) == "29 February 2024"
 
+pub fn full_date(day: time.Date) -> Text { "{weekday_names[day.weekday() - 1]} {date(day)}" }
+
 pub fn days(count: Int) -> Text {
   "{count.with_commas()} {if count == 1 { "day" } else { "days" }}"
 }

@@ -1,0 +1,74 @@
+import test_tabs { BrowserTab, css, open_tab, role }
+import ../model
+import ../records/history
+
+with test_tabs
+
+// The place is counted in weeks across and days down.
+fn point_at_square(tab: BrowserTab, year: Int, week: F64, weekday: F64) {
+  tab.point_at(css("[data-year='{year}'] svg"), week * 10.0 + 4.5, weekday * 10.0 + 4.5)
+}
+
+fn click_square(tab: BrowserTab, year: Int, week: F64, weekday: F64) {
+  point_at_square(tab, year, week, weekday)
+  tab.pointer_down()
+  tab.pointer_up()
+}
+
+fn title(tab: BrowserTab) -> Text { tab.texts(css("#story-title")).join("") }
+
+test "pointing at a square names its day, and a click tells its story" {
+  tab = open_tab("/")
+  point_at_square(tab, 2021, 1.0, 6.0)
+  expect tab.texts(css(".readout")) == ["Sunday 10 January 2021 · Impossible: never offered"]
+  click_square(tab, 2021, 1.0, 6.0)
+  expect title(tab) == "Sunday 10 January 2021"
+  expect tab.is_visible("The timetable's first way into town arrives at 13:35, too late for 11:00.")
+  expect tab.count(css(".rides")) == 0
+  tab.press("escape")
+  expect not tab.is_visible(role(:dialog))
+}
+
+test "the corner before New Year's Day is no day at all" {
+  tab = open_tab("/")
+  click_square(tab, 2021, 0.0, 0.0)
+  expect not tab.is_visible(role(:dialog))
+}
+
+test "stepping through the days stops at the first, and shows each one's outcome" {
+  set_time_limit(120s)
+  tab = open_tab("/")
+  click_square(tab, 2021, 0.0, 4.0)
+  tab.click("Day before")
+  expect title(tab) == "Friday 1 January 2021"
+  expect tab.is_visible("The timetable had no sailings at all on this day.")
+  for day in history.invent(1)[1..20] {
+    tab.press("right")
+    expect title(tab).ends_with(" {day.date.day} January 2021")
+    expect tab.count(css("dialog.{model.outcome_of(day, 660, 900)}")) == 1
+  }
+}
+
+test "the calendar can be walked with the keys" {
+  tab = open_tab("/")
+  tab.focus(css(".years"))
+  for key in ["left", "up", "right", "down", "enter"] { tab.press(key) }
+  expect title(tab) == "Saturday 9 January 2021"
+}
+
+test "a ranked connection opens the last day that it broke, with the times that were recorded" {
+  tab = open_tab("/")
+  tab.click(css(".outcome.stranded"))
+  name = tab.texts(css(".connection b"))[0]
+  date = tab.texts(css(".culprits td button"))[0]
+  tab.click(css(".culprits td button", text: date))
+  expect title(tab).ends_with(date)
+  expect tab.texts(css(".account h3")) == ["Stranded overnight"]
+  expect "{tab.texts(css(".rides.homeward li > div:not(.fate) b")).last() else ""} home" == name
+
+  day = history.invent(1).first_where(day => words.date(day.date) == date) else panic("it's a day")
+  sailed = day.outward.ferry.filter_map(run => run.times(:actual))
+  shown = tab.texts(css(".rides.outward .fate span"))
+  expect shown.size == 3
+  expect sailed.any(times => shown[1] == "{clock(times.departs)}–{clock(times.arrives)}")
+}
