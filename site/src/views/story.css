@@ -1,6 +1,7 @@
 /* It hangs from the top, so that its buttons stay put as the days change its height. */
 .story { width: min(56rem, 100vw - 1rem); max-width: none; max-height: 94dvh; margin-top: 3dvh; padding: clamp(1rem, 3vw, 1.5rem) }
 header { display: flex; align-items: start; gap: 0.1rem }
+.steps { display: flex }
 hgroup { flex: 1 }
 hgroup p { font-size: 0.85rem }
 h2 { font: 600 clamp(1.1rem, 4vw, 1.5rem) / 1.25 var(--font-heading) }

@@ -6,6 +6,7 @@ import ../rules/outcome { judge }
 import ../rules/plan { Plan }
 import ../rules/service { Day, Direction }
 import ./account
+import ./diagram { Diagram }
 import ./route
 import ./words { clock }
 
@@ -28,20 +29,23 @@ pub view Story(day: Day, plan: Plan, on.step: Int, on.close) {
           "{words.span(plan.hours)} in town, with {plan.transfer} min for each change and each walk"
         </p>
       </hgroup>
-      <button class="icon ghost" aria-label="Day before" on.click={on.step(-1)}>
-        <Icon name={icons.chevron_left}/>
-      </button>
-      <button class="icon ghost" aria-label="Day after" on.click={on.step(1)}>
-        <Icon name={icons.chevron_right}/>
-      </button>
-      <button class="icon ghost" aria-label="Close" autofocus on.click={on.close()}>
-        <Icon name={icons.x}/>
-      </button>
+      <div class="steps">
+        <button class="icon ghost" aria-label="Day before" on.click={on.step(-1)}>
+          <Icon name={icons.chevron_left}/>
+        </button>
+        <button class="icon ghost" aria-label="Day after" on.click={on.step(1)}>
+          <Icon name={icons.chevron_right}/>
+        </button>
+        <button class="icon ghost" aria-label="Close" autofocus on.click={on.close()}>
+          <Icon name={icons.x}/>
+        </button>
+      </div>
     </header>
     <div class="account" role="status">
       <h3>{account.verdict(@outcome)}</h3>
       <p>{account.explain(day, plan)}</p>
     </div>
+    <Diagram day={day} hours={plan.hours} rides={@rides}/>
     <div class="ways">
       for direction in Direction.all {
         <Rides direction={direction} rides={@rides.filter(ride => ride.direction == direction)}/>

@@ -72,3 +72,19 @@ test "a ranked connection opens the last day that it broke, with the times that 
   expect shown.size == 3
   expect sailed.any(times => shown[1] == "{clock(times.departs)}–{clock(times.arrives)}")
 }
+
+test "a day's drawing shows its cancellations, the hours in town and the sea" {
+  tab = open_tab("/")
+  day = history.invent(1).last_where(day => model.outcome_of(day, 660, 900) == "no_way_out")
+    else panic("there is one")
+  tab.click(css(".outcome.no_way_out"))
+  tab.click(css(".culprits td button", text: words.date(day.date)))
+
+  runs = [day.outward, day.homeward].flat_map(way => way.first_bus + way.ferry + way.last_bus)
+  expect tab.count(css(".diagram .run")) == runs.size
+  expect tab.count(css(".diagram .cancelled")) == runs.count(run => run.fate is :cancelled(_))
+  expect tab.attribute(css(".diagram .visit"), "x") == "660"
+  expect tab.attribute(css(".diagram .visit"), "width") == "240"
+  noon = day.readings[2]
+  expect tab.texts(css(".reading"))[2] == "12:00 {(F64(noon.waves) / 10.0).to_fixed(1)} {noon.wind}"
+}
