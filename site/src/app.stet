@@ -1,47 +1,61 @@
+// The page. All that a resident chooses is kept in the address, and the rest is worked out from it.
 import time
 import widgets/tooltips
+import ./address { BandsParameter, HoursParameter, Seed }
 import ./records/history
+import ./rules/bands
+import ./rules/focus { Focus }
 import ./rules/journey { Transfer }
 import ./rules/ledger
 import ./rules/plan { Hours, Plan }
-import ./views/planner { Planner }
-import ./views/scoreboard { Scoreboard }
 import ./views/calendar { Calendar }
 import ./views/charts { Charts }
-import ./views/story { Story }
 import ./views/culprits { Culprits }
-import ./rules/bands { Band }
-import ./rules/focus { Focus }
+import ./views/planner { Planner }
+import ./views/scoreboard { Scoreboard }
+import ./views/story { Story }
 
-view Page() {
-  var hours = Hours { from: 11 * 60, until: 15 * 60 }
-  var transfer: Transfer = 5
-  var focus = Focus.every_day
-  var chosen: List<Band> = []
-  var opened: time.Date? = none
+const first_hours = HoursParameter { value: Hours { from: 11 * 60, until: 15 * 60 } }
 
-  live days = history.invent(1)
-  live plan = Plan { hours: @hours, transfer: @transfer }
+view Dashboard(
+  edit hours: HoursParameter = first_hours,
+  edit transfer: Transfer = 5,
+  edit show: Focus = :every_day,
+  edit only: BandsParameter = BandsParameter {},
+  edit day: time.Date? = none,
+  edit seed: Seed = 1,
+) at "/" {
+  live days = history.invent(@seed)
+  live plan = Plan { hours: @hours.value, transfer: @transfer }
   live entries = ledger.entries(@days, @plan)
-  live counted = bands.narrow(@entries, @chosen)
+  live counted = bands.narrow(@entries, @only.value)
 
+  <title>"There and Back Today"</title>
   <main>
     <h1>"There and Back Today"</h1>
-    <Planner days={@counted} hours={edit @hours} transfer={edit @transfer}/>
-    <Scoreboard days={@counted} hours={@hours} focus={edit @focus} chosen={edit @chosen}/>
+    <Planner days={@counted} hours={edit @hours.value} transfer={edit @transfer}/>
+    <Scoreboard days={@counted} hours={@hours.value} focus={edit @show} chosen={edit @only.value}/>
     <div class="explore">
-      <Calendar days={@counted} focus={@focus} on.open={@opened = value}/>
-      <Charts days={@entries} focus={edit @focus} chosen={edit @chosen}/>
+      <Calendar days={@counted} focus={@show} on.open={@day = value}/>
+      <Charts days={@entries} focus={edit @show} chosen={edit @only.value}/>
     </div>
-    <Culprits days={@counted} focus={@focus} on.open={@opened = value}/>
-    if @opened is some(date) and @days.first_where(it => it.date == date) is some(day) {
+    <Culprits days={@counted} focus={@show} on.open={@day = value}/>
+    if @days.first_where(it => it.date == @day) is some(opened) {
       <Story
-        day={day}
+        day={opened}
         plan={@plan}
-        on.step={@opened = history.step(date, value)}
-        on.close={@opened = none}
+        on.step={@day = history.step(opened.date, value)}
+        on.close={@day = none}
       />
     }
     <tooltips.Tooltips/>
+  </main>
+}
+
+view Lost() at else {
+  <title>"There and Back Today"</title>
+  <main class="empty">
+    <h1>"No ferry goes to this address"</h1>
+    <a href="/">"Go to the dashboard"</a>
   </main>
 }

@@ -1,4 +1,4 @@
-import test_tabs { css, open_tab }
+import test_tabs { css, open_tab, wait }
 import ./reading { counts_of, outcomes_for, shown_counts }
 
 with test_tabs
@@ -24,4 +24,27 @@ test "the company counts sailings, and the resident counts days" {
   ]
   expect counts.sum() == 2191
   expect tab.texts(css(".figure strong")) == counts.map(count => share(count, 2191))
+}
+
+test "the address keeps every choice, so a reload shows the same" {
+  tab = open_tab("/")
+  tab.click("Doctor")
+  tab.type("Time to change", "8")
+  tab.click(css(".outcome.stranded"))
+  tab.click(css(".chart-month .bar:nth-child(2)"))
+  wait(1s)
+  expect tab.address() == "/?hours=0900-1000&transfer=8&show=stranded&only=month-2"
+  before = tab.screen()
+  tab.reload()
+  expect tab.screen() == before
+}
+
+test "a link can open a day" {
+  expect open_tab("/?day=2024-02-29").is_visible("Thursday 29 February 2024")
+}
+
+test "a damaged link shows the first screen" {
+  tab = open_tab("/?hours=1500-1100&transfer=99&show=x&only=month-13&day=1999-01-01&seed=0")
+  expect shown_counts(tab) == counts_of(outcomes_for(11, 15))
+  expect tab.count(css("dialog[open]")) == 0
 }

@@ -93,8 +93,7 @@ view Year(
     </h3>
     <svg
       viewBox="0 0 {grid.width} {grid.height}"
-      role="img"
-      aria-label="The days of {year}"
+      role="presentation"
       on.pointermove={@cursor = date_under(year, event)}
       on.click={if date_under(year, event) is some(date) { on.open(date) }}
     >

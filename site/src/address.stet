@@ -1,0 +1,57 @@
+// How the page's choices are written in its address, so that a link shows what its sender saw.
+import ./rules/bands { Band, Facet }
+import ./rules/plan { Hours, TownTime }
+
+// Which six years to invent.
+pub type Seed = Int where 1 <= it <= 9999
+
+// This is written as 1100-1500.
+pub data HoursParameter { value: Hours }
+
+pub HoursParameter is Shown {
+  fn text(self) -> Text { "{digits(@value.from)}-{digits(@value.until)}" }
+}
+
+pub HoursParameter is FromText {
+  fn read(text: Str) -> HoursParameter? {
+    (first, some(second)) = text.cut('-') else return none
+    (from, until) = (try read_time(first), try read_time(second))
+    if from < until { HoursParameter { value: Hours { from, until } } } else { none }
+  }
+}
+
+fn digits(minute: TownTime) -> Text { (minute / 60 * 100 + minute % 60).zero_pad(4) }
+
+fn read_time(text: Str) -> TownTime? {
+  if text.size != 4 { return none }
+  (hour, minute) = (try text.bytes[..2].parse_digits(10), try text.bytes[2..].parse_digits(10))
+  if minute < 60 { TownTime.of(hour * 60 + minute) } else { none }
+}
+
+// This is written as month-1.month-2.weekday-5, where each chart's bars count from 1.
+pub data BandsParameter { value: List<Band> = [] }
+
+pub BandsParameter is Shown {
+  fn text(self) -> Text {
+    @value.map(band => "{band.facet.name}-{band.index + 1}").join(".")
+  }
+}
+
+pub BandsParameter is FromText {
+  fn read(text: Str) -> BandsParameter? {
+    var value = List<Band>()
+    for part in text.split('.') {
+      if part.is_empty() { continue }
+      band = try read_band(part)
+      if not value.has(band) { value.push(band) }
+    }
+
+    BandsParameter { value }
+  }
+}
+
+fn read_band(text: Str) -> Band? {
+  (name, some(number)) = text.cut('-') else return none
+  (facet, position) = (try Facet.from_name(name), try number.to_int())
+  if 1 <= position <= facet.band_count { Band { facet, index: position - 1 } } else { none }
+}

@@ -1,0 +1,15 @@
+test "any hours read back as they were written" (value: Hours) {
+  expect HoursParameter.read("{HoursParameter { value }}")?.value == value
+}
+
+test "hours that the page couldn't have written are refused" {
+  text =
+    each("", "1100", "1500-1100", "1100-1100", "0500-0900", "1107-1200", "1075-1200", "1é1-1200")
+  expect HoursParameter.read(text) is none
+}
+
+test "bars are read once each, and only if their chart has them" {
+  expect "{BandsParameter.read("month-12.wind-1.month-12") else BandsParameter {}}"
+    == "month-12.wind-1"
+  expect BandsParameter.read(each("month-0", "month-13", "tide-1", "wind")) is none
+}
