@@ -17,12 +17,13 @@
 
 body { background: var(--paper); font-variant-numeric: tabular-nums }
 
-main {
+.dashboard {
+  position: relative;
   display: grid;
   grid-template-columns: minmax(0, 1fr);
   gap: 1rem;
   max-width: 80rem;
-  margin-inline: auto;
+  margin: -1.5rem auto 0;
   padding: 0 clamp(0.6rem, 2.5vw, 2rem) 3rem;
 }
 

@@ -3,7 +3,8 @@ import ./rules/bands { Band, Facet }
 import ./rules/plan { Hours, TownTime }
 
 // Which six years to invent.
-pub type Seed = Int where 1 <= it <= 9999
+pub type Seed = Int where 1 <= it <= last_seed
+pub const last_seed = 9999
 
 // This is written as 1100-1500.
 pub data HoursParameter { value: Hours }

@@ -11,6 +11,8 @@ import ./rules/plan { Hours, Plan }
 import ./views/calendar { Calendar }
 import ./views/charts { Charts }
 import ./views/culprits { Culprits }
+import ./views/masthead { Masthead }
+import ./views/method { Method }
 import ./views/planner { Planner }
 import ./views/scoreboard { Scoreboard }
 import ./views/story { Story }
@@ -31,8 +33,8 @@ view Dashboard(
   live counted = bands.narrow(@entries, @only.value)
 
   <title>"There and Back Today"</title>
-  <main>
-    <h1>"There and Back Today"</h1>
+  <Masthead/>
+  <main class="dashboard">
     <Planner days={@counted} hours={edit @hours.value} transfer={edit @transfer}/>
     <Scoreboard days={@counted} hours={@hours.value} focus={edit @show} chosen={edit @only.value}/>
     <div class="explore">
@@ -40,6 +42,7 @@ view Dashboard(
       <Charts days={@entries} focus={edit @show} chosen={edit @only.value}/>
     </div>
     <Culprits days={@counted} focus={@show} on.open={@day = value}/>
+    <Method seed={edit @seed}/>
     if @days.first_where(it => it.date == @day) is some(opened) {
       <Story
         day={opened}

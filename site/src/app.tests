@@ -1,4 +1,5 @@
 import test_tabs { css, open_tab, wait }
+import ./model
 import ./reading { counts_of, outcomes_for, shown_counts }
 
 with test_tabs
@@ -47,4 +48,11 @@ test "a damaged link shows the first screen" {
   tab = open_tab("/?hours=1500-1100&transfer=99&show=x&only=month-13&day=1999-01-01&seed=0")
   expect shown_counts(tab) == counts_of(outcomes_for(11, 15))
   expect tab.count(css("dialog[open]")) == 0
+}
+
+test "another six years can be invented, and are judged for the same hours" {
+  tab = open_tab("/?hours=0900-1000")
+  tab.click("Invent another six years")
+  expect shown_counts(tab)
+    == counts_of(history.invent(2).map(day => model.outcome_of(day, 540, 600)))
 }

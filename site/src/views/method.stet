@@ -1,0 +1,34 @@
+// How days are judged, and where the records come from.
+import ../address { Seed }
+import ./words
+
+pub view Method(edit seed: Seed) {
+  <section class="method" aria-labelledby="method-title">
+    <h2 id="method-title">"How a day is judged"</h2>
+    <dl>
+      <div class="possible">
+        <dt>"Possible"</dt>
+        <dd>
+          "By the times that things really ran, some bus, ferry and bus got you to town in time, and others got you home. "
+          "That's with hindsight: you may have had to guess right, and take an earlier ferry."
+        </dd>
+      </div>
+      <div class="not_offered">
+        <dt>"Impossible: never offered"</dt>
+        <dd>"The timetable had no way there in time, or no way home afterwards. You wouldn't have set out, so no cancellation is blamed."</dd>
+      </div>
+      <div class="no_way_out">
+        <dt>"Impossible: the trip out broke"</dt>
+        <dd>"The timetable promised the round trip, but a cancellation or a missed change kept you from your appointment."</dd>
+      </div>
+      <div class="stranded">
+        <dt>"Stranded overnight"</dt>
+        <dd>"The timetable promised the round trip and you got there. Then every way home broke, even if it was only the last bus from the pier."</dd>
+      </div>
+    </dl>
+    <footer>
+      <p>"{words.village}, its timetable and its weather are made up. This is invention number {@seed}."</p>
+      <button class="small" on.click={@seed = @seed % address.last_seed + 1}>"Invent another six years"</button>
+    </footer>
+  </section>
+}
