@@ -6,16 +6,22 @@
   --font-heading: "Iowan Old Style", "Palatino Linotype", Palatino, Georgia, "Liberation Serif", serif;
   --paper: light-dark(#f1f3f0, #0d171c);
   --card: light-dark(#fff, #15232a);
+  --background: var(--card);
+  --popover: var(--card);
+  --muted: light-dark(#f4f6f6, #1b2c35);
+  --secondary: light-dark(#e9efef, #243842);
+  --border: light-dark(#dde3e3, #283c46);
   --brush: light-dark(#12303c, #e3eef0);
 
   /* The outcomes differ in lightness as well as in hue. */
   --possible: light-dark(#4fb3a0, #2f9484);
-  --not-offered: light-dark(#d3d8dc, #3d4b54);
+  --not-offered: light-dark(#bfc8ce, #566772);
   --no-way-out: light-dark(#f0a72e, #f2b548);
   --stranded: light-dark(#9c1f52, #ff6b9a);
 }
 
 body { background: var(--paper); font-variant-numeric: tabular-nums }
+p { margin-block: 0 }
 
 .dashboard {
   position: relative;

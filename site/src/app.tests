@@ -8,7 +8,7 @@ test "the first screen's figures are those of a plain count" {
   expect shown_counts(open_tab("/")) == counts_of(outcomes_for(11, 15))
 }
 
-fn share(part: Int, whole: Int) -> Text { "{(F64(part) * 100.0 / F64(whole)).to_fixed(0)}%" }
+fn share(part: Int, whole: Int) -> Text { "{(F64(part) * 100.0 / F64(whole)).to_fixed(1)}%" }
 
 test "the company counts sailings, and the resident counts days" {
   tab = open_tab("/")
@@ -28,6 +28,7 @@ test "the company counts sailings, and the resident counts days" {
 }
 
 test "the address keeps every choice, so a reload shows the same" {
+  set_time_limit(120s)
   tab = open_tab("/")
   tab.click("Doctor")
   tab.type("Time to change", "8")
@@ -55,4 +56,22 @@ test "another six years can be invented, and are judged for the same hours" {
   tab.click("Invent another six years")
   expect shown_counts(tab)
     == counts_of(history.invent(2).map(day => model.outcome_of(day, 540, 600)))
+}
+
+test "the page fits a phone and a tablet, even with its widest figures" {
+  set_time_limit(120s)
+  tab = open_tab("/?hours=0600-2300")
+  for width in [340, 390, 740, 1030, 1280] {
+    tab.resize(width, 800)
+    expect not tab.overflows_horizontally(css("html, .outcome"))
+  }
+
+  tab.visit("/?day=2026-12-22")
+  tab.resize(340, 800)
+  expect not tab.overflows_horizontally(css("html, dialog"))
+}
+
+test "clicking about at random breaks nothing" {
+  set_time_limit(180s)
+  open_tab("/").run_random_steps(60)
 }

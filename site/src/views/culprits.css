@@ -12,3 +12,9 @@ footer button { margin-inline-start: auto }
 .apart { padding-inline-start: 0.6rem; border-inline-start: 0.7rem solid var(--tone); font-size: 0.875rem }
 
 @media (width < 60rem) { .connection small { display: none } }
+
+/* Here the rows are cards, whose figures line up on the left. */
+@media (width < 40rem) {
+  .lost { flex-direction: row-reverse; justify-content: left }
+  .lost b { text-align: start }
+}

@@ -101,7 +101,10 @@ view Ranking(rows: [Row], on.open: time.Date) {
     data_table.column("late", "Ran late", sortable: false),
     data_table.column("latest", "Last time", sortable: false),
   ]
-  live table = data_table.table(rows, row => row.name, @columns, is_paged: false)
+
+  // There are a few dozen connections at most, so one page holds them all.
+  live table =
+    data_table.table(rows, row => row.name, @columns, data_table.Query { page_size: 1000 })
   live most = rows.map(row => row.lost).max() else 1
 
   <data_table.Table table={@table} label="Connections that broke the trip">

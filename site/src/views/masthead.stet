@@ -8,10 +8,10 @@ pub view Masthead() {
       <hgroup>
         <h1>"There and Back Today"</h1>
         <p>
-          "From {words.village} in the Faroes, it's a bus, a ferry and a bus to {words.town}. "
-          "Most sailings run. But on how many days could you keep an appointment and sleep in your own bed?"
+          "From {words.village}, it's a bus, a ferry and a bus to {words.town}. Most sailings run. "
+          "But how often could you keep an appointment and sleep in your own bed?"
         </p>
-        <small>"An invented island, with invented records from {first_year} to {last_year}"</small>
+        <small>"An invented Faroese village and its records, {first_year}–{last_year}"</small>
       </hgroup>
       <Crossing/>
     </div>
@@ -20,7 +20,10 @@ pub view Masthead() {
 
 view Crossing() {
   <svg viewBox="0 20 600 130" aria-hidden="true">
-    <path class="far" d="M150 150l50-46 22 6 44-52 20 18 18-8 52 52 36-30 30 8 58-62 40 22 70-30 120 50 200-40 500 112z"/>
+    <path
+      class="far"
+      d="M150 150l50-46 22 6 44-52 20 18 18-8 52 52 36-30 30 8 58-62 40 22 70-30 120 50 200-40 500 112z"
+    />
     <path class="land" d="M0 152l10-50 8-8 7-48 15-14 34 26 40 34 52 26 56 16 22 18z"/>
     <path class="cliff" d="M0 152l10-50 8-8 7-48 15-14-2 42 10 26-4 52z"/>
     <path class="land" d="M410 152l30-16 60-14 70-30 90-22 150 20 200-30 400 92z"/>

@@ -15,20 +15,30 @@ pub view Method(edit seed: Seed) {
       </div>
       <div class="not_offered">
         <dt>"Impossible: never offered"</dt>
-        <dd>"The timetable had no way there in time, or no way home afterwards. You wouldn't have set out, so no cancellation is blamed."</dd>
+        <dd>
+          "The timetable had no way there in time, or no way home afterwards. You wouldn't have set out, so no cancellation is blamed."
+        </dd>
       </div>
       <div class="no_way_out">
         <dt>"Impossible: the trip out broke"</dt>
-        <dd>"The timetable promised the round trip, but a cancellation or a missed change kept you from your appointment."</dd>
+        <dd>
+          "The timetable promised the round trip, but a cancellation or a missed change kept you from your appointment."
+        </dd>
       </div>
       <div class="stranded">
         <dt>"Stranded overnight"</dt>
-        <dd>"The timetable promised the round trip and you got there. Then every way home broke, even if it was only the last bus from the pier."</dd>
+        <dd>
+          "The timetable promised the round trip and you got there. Then every way home broke, even if it was only the last bus from the pier."
+        </dd>
       </div>
     </dl>
     <footer>
-      <p>"{words.village}, its timetable and its weather are made up. This is invention number {@seed}."</p>
-      <button class="small" on.click={@seed = @seed % address.last_seed + 1}>"Invent another six years"</button>
+      <p>
+        "{words.village}, its timetable and its weather are made up. This is invention number {@seed}."
+      </p>
+      <button class="small" on.click={@seed = @seed % address.last_seed + 1}>
+        "Invent another six years"
+      </button>
     </footer>
   </section>
 }

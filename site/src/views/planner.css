@@ -6,3 +6,4 @@
 .fields select { width: auto }
 .transfer input { width: 7rem }
 .transfer output { min-width: 3.2rem; font-weight: 400 }
+.errands [aria-pressed="true"] { background: var(--brush); color: var(--card) }

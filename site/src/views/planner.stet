@@ -7,11 +7,11 @@ import ./odds { Advice, Hill, HillKey }
 import ./timeline { Timeline }
 import ./words
 
-table Errand | label: Str        | hours: Hours {
-  doctor     | "Doctor"          | Hours { from: 9 * 60, until: 10 * 60 }
-  hospital   | "Hospital clinic" | Hours { from: 11 * 60, until: 15 * 60 }
-  work       | "A day's work"    | Hours { from: 8 * 60 + 30, until: 17 * 60 }
-  cinema     | "Cinema"          | Hours { from: 19 * 60 + 30, until: 21 * 60 + 15 }
+table Errand | label: Str | hours: Hours {
+  doctor     | "Doctor"   | Hours { from: 9 * 60, until: 10 * 60 }
+  hospital   | "Hospital" | Hours { from: 11 * 60, until: 15 * 60 }
+  work       | "Work day" | Hours { from: 8 * 60 + 30, until: 17 * 60 }
+  cinema     | "Cinema"   | Hours { from: 19 * 60 + 30, until: 21 * 60 + 15 }
 }
 
 pub view Planner(days: [Entry], edit hours: Hours, edit transfer: Transfer) {

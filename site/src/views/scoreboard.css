@@ -5,6 +5,7 @@
 .company {
   display: grid;
   align-content: center;
+  margin: 0;
   padding: 1rem 1.25rem;
   border-color: var(--input);
   border-style: dashed;
@@ -15,11 +16,11 @@
 .scope span { color: var(--muted-foreground) }
 .scope button { min-height: 0; font-size: inherit; line-height: inherit }
 
-.outcomes { display: grid; grid-template-columns: 1fr 1.9fr 1fr; gap: 0.5rem }
+.outcomes { display: grid; grid-template-columns: 1fr 2fr 1fr; gap: 0.5rem }
 
 .split {
   display: grid;
-  grid-template-columns: 1fr 1.25fr;
+  grid-template-columns: 1.15fr 1fr;
   gap: 0.25rem;
   padding-inline: 0.5rem;
   border-inline: 1px solid var(--border);
@@ -45,7 +46,7 @@
 .name { font-size: 0.9rem; font-weight: 600 }
 .count, .meaning { color: var(--muted-foreground); font-size: 0.82rem }
 .count { white-space: nowrap }
-strong { font: 600 2.6rem / 1.1 var(--font-heading); font-variant-numeric: lining-nums }
+strong { font: 600 2.3rem / 1.1 var(--font-heading); font-variant-numeric: lining-nums }
 .reason .name { font-size: 0.82rem }
 .reason strong { font-size: 1.15rem }
 
@@ -65,6 +66,8 @@ strong { font: 600 2.6rem / 1.1 var(--font-heading); font-variant-numeric: linin
 .shares span { background: var(--tone); transition: flex-grow 0.2s, opacity 0.2s }
 .faded { opacity: 0.25 }
 
+@media (width < 76rem) { .figure { grid-template-columns: 1fr } }
+
 @media (width < 64rem) {
   .scoreboard { grid-template-columns: minmax(0, 1fr) }
   .company { display: flex; flex-wrap: wrap; align-items: baseline; gap: 0 0.5rem; padding-block: 0.6rem }
@@ -74,6 +77,8 @@ strong { font: 600 2.6rem / 1.1 var(--font-heading); font-variant-numeric: linin
 @media (width < 46rem) {
   .outcomes { grid-template-columns: 1fr 1fr; gap: 0.25rem }
   .split { grid-area: 2 / 1 / 3 / 3; grid-template-columns: 1fr 1fr; padding: 0.25rem 0 0; border: 0; border-top: 1px solid var(--border) }
-  .figure { grid-template-columns: 1fr; padding-inline: 0.5rem }
+  .outcome { padding-inline: 0.5rem }
+  .reason { display: flex; flex-wrap: wrap }
+  .reason .name { width: 100% }
   .figure .name { font-size: 0.82rem }
 }

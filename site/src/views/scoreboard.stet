@@ -14,7 +14,7 @@ pub view Scoreboard(days: [Entry], hours: Hours, edit focus: Focus, edit chosen:
   <section class="scoreboard" aria-label="Outcomes">
     <p class="company">
       <span class="name">"The ferry company says"</span>
-      <strong>{words.percent(@sailings_run, @sailings)}</strong>
+      <strong>{words.percent(@sailings_run, @sailings, with_tenths: true)}</strong>
       <span class="count">"of {@sailings.with_commas()} sailings ran"</span>
     </p>
     <div class="resident">
@@ -68,7 +68,7 @@ view Figure(of: Focus, tally: Tally, edit focus: Focus, children: view()) {
     on.click={@focus = @focus.toggled(of)}
   >
     <span class="name">{of.label}</span>
-    <strong>{words.percent(of.count(tally), tally.total())}</strong>
+    <strong>{words.percent(of.count(tally), tally.total(), with_tenths: true)}</strong>
     <span class="count">{words.days(of.count(tally))}</span>
     <span class="meaning">children()</span>
   </button>
@@ -81,7 +81,7 @@ view Reason(of: Focus, tally: Tally, edit focus: Focus) {
     on.click={@focus = @focus.toggled(of)}
   >
     <span class="name">{of.label}</span>
-    <strong>{words.percent(of.count(tally), tally.total())}</strong>
+    <strong>{words.percent(of.count(tally), tally.total(), with_tenths: true)}</strong>
     <span class="count">{words.days(of.count(tally))}</span>
   </button>
 }

@@ -1,6 +1,6 @@
 .timeline {
   position: relative;
-  height: 7.5rem;
+  height: 6.25rem;
   margin-top: 1.9rem;
   border-bottom: 1px solid var(--input);
   background: linear-gradient(to right, var(--border) 1px, transparent 1px) 0 0 / calc(100% / 17);

@@ -34,16 +34,24 @@ pub fn days(count: Int) -> Text {
 }
 
 // Rounding never turns "rarely" into "never", or "nearly always" into "always".
-pub fn percent(part: Int, whole: Int) -> Text {
+pub fn percent(part: Int, whole: Int, with_tenths: Bool = false) -> Text {
   if whole == 0 { return "–" }
-  rounded = (200 * part + whole) / (2 * whole)
-  if rounded == 0 and part > 0 { return "<1%" }
-  if rounded == 100 and part < whole { return ">99%" }
-  "{rounded}%"
+  steps = if with_tenths { 1000 } else { 100 }
+  rounded = (2 * steps * part + whole) / (2 * whole)
+  if rounded == 0 and part > 0 { return "<{steps_as_percent(1, with_tenths)}" }
+  if rounded == steps and part < whole { return ">{steps_as_percent(steps - 1, with_tenths)}" }
+  steps_as_percent(rounded, with_tenths)
+}
+
+fn steps_as_percent(steps: Int, are_tenths: Bool) -> Text {
+  if are_tenths { "{steps / 10}.{steps % 10}%" } else { "{steps}%" }
 }
 
 expect [0, 1, 5, 334, 335, 999, 1000].map(part => percent(part, 1000))
   == ["0%", "<1%", "1%", "33%", "34%", ">99%", "100%"]
+
+expect [1, 56, 2190].map(part => percent(part, 2191, with_tenths: true))
+  == ["<0.1%", "2.6%", ">99.9%"]
 
 expect percent(0, 0) == "–"
 
