@@ -26,7 +26,7 @@ figcaption { font-size: 0.85rem; font-weight: 600 }
 .bar[aria-pressed="true"] { background: var(--selected); font-weight: 700 }
 .narrowed .bar[aria-pressed="false"] .part { opacity: 0.3 }
 .column { display: flex; flex-direction: column-reverse; min-height: 0; contain: size; border-bottom: 1px solid var(--input) }
-.part { flex: none; margin-inline: 12%; background: var(--tone); transition: height 0.2s, opacity 0.2s }
+.part { flex: none; margin-inline: 12%; background: var(--tone); transition: opacity 0.2s }
 .value { flex: none }
 .band { padding-top: 0.15rem; color: var(--muted-foreground) }
 

@@ -1,4 +1,4 @@
-import test_tabs { BrowserTab, css, open_tab, wait }
+import test_tabs { BrowserTab, css, open_tab }
 import ../model
 import ../reading { counts_of, shown_counts }
 import ../records/history
@@ -58,7 +58,6 @@ test "a bar shows the share of its days that were possible" {
 
 // Expects each month's bar to have this height, compared with the tallest.
 fn expect_heights(tab: BrowserTab, sizes: [F64]) {
-  wait(1s)
   full = tab.bounding_boxes(css(".chart-month .column"))[0].height - 1.0
   for i, part in tab.bounding_boxes(css(".chart-month .part")) {
     expect part.height.is_near(full * sizes[i] / (sizes.max() else 0.0), 0.5)

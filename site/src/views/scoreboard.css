@@ -63,7 +63,7 @@ strong { font: 600 2.3rem / 1.1 var(--font-heading); font-variant-numeric: linin
 .impossible { --tone: linear-gradient(135deg, var(--not-offered) 50%, var(--no-way-out) 50%) }
 
 .shares { display: flex; height: 0.7rem; margin: 0.5rem 0.75rem 0.4rem; overflow: hidden; border-radius: 1rem }
-.shares span { background: var(--tone); transition: flex-grow 0.2s, opacity 0.2s }
+.shares span { background: var(--tone); transition: opacity 0.2s }
 .faded { opacity: 0.25 }
 
 @media (width < 76rem) { .figure { grid-template-columns: 1fr } }
