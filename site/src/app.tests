@@ -8,6 +8,15 @@ test "the first screen's figures are those of a plain count" {
   expect shown_counts(open_tab("/")) == counts_of(outcomes_for(11, 15))
 }
 
+test "the strip under the figures is divided as the days are" {
+  tab = open_tab("/")
+  (outcomes, whole) = (outcomes_for(11, 15), tab.bounding_box(css(".shares")).width)
+  for name in ["possible", "not_offered", "no_way_out", "stranded"] {
+    days = outcomes.count(outcome => outcome == name)
+    expect tab.bounding_box(css(".shares .{name}")).width.is_near(whole * F64(days) / 2191.0, 1.0)
+  }
+}
+
 fn share(part: Int, whole: Int) -> Text { "{(F64(part) * 100.0 / F64(whole)).to_fixed(1)}%" }
 
 test "the company counts sailings, and the resident counts days" {

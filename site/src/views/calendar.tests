@@ -41,3 +41,9 @@ test "clicking an outcome fades the other days, and clicking it again brings the
   tab.click(css(".outcome.impossible"))
   expect tab.count(css(".days.faded")) == 0
 }
+
+test "days that aren't counted have no colour" {
+  tab = open_tab("/?only=weekday-7")
+  expect squares_drawn(tab, 2021, "not_offered").size == 52
+  expect squares_drawn(tab, 2021, "possible").is_empty()
+}

@@ -99,3 +99,22 @@ test "bars that have no day in common give no percentages" {
   expect shown_counts(tab) == counts_of([])
   expect tab.texts(css(".company strong, .figure strong")) == ["–", "–", "–", "–"]
 }
+
+test "a chart is narrowed by the other charts, and keeps its own bars" {
+  tab = open_tab("/?only=month-2")
+  tab.click("Days")
+  expect values(tab, "month")[..3] == ["186", "169", "186"]
+
+  // The leap day of 2024 was a Thursday.
+  expect values(tab, "weekday") == ["24", "24", "24", "25", "24", "24", "24"]
+}
+
+test "each part of a bar has its own outcome's colour and height" {
+  tab = open_tab("/")
+  full = tab.bounding_boxes(css(".chart-month .column"))[0].height - 1.0
+  for name in ["possible", "not_offered", "no_way_out", "stranded"] {
+    days = days_that_were([name]).count(day => day.date.month == 1)
+    part = tab.bounding_box(css(".chart-month .bar:first-child .part.{name}"))
+    expect part.height.is_near(full * F64(days) / 186.0, 0.5)
+  }
+}

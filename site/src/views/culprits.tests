@@ -57,3 +57,18 @@ test "days that nothing broke have no ranking, and the page says why" {
   expect tab.is_visible("These trips weren't in the timetable, so no cancellation is to blame.")
   expect days_lost(tab).is_empty()
 }
+
+test "the ranking is of the days that the charts have narrowed the page to" {
+  tab = open_tab("/?only=weekday-6&show=stranded")
+  saturdays = history.invent(1).filter(day => day.date.weekday() == 6)
+  expect days_lost(tab).sum()
+    == saturdays.count(day => model.outcome_of(day, 660, 900) == "stranded")
+}
+
+test "each connection's bar is as long as its days" {
+  tab = open_tab("/")
+  (lost, bars) = (days_lost(tab), tab.bounding_boxes(css(".track span")))
+  for i, bar in bars {
+    expect bar.width.is_near(bars[0].width * F64(lost[i]) / F64(lost[0]), 1.0)
+  }
+}

@@ -47,3 +47,8 @@ test "nothing is suggested for a visit that never fits" {
   tab.type("Until", "23:00")
   expect tab.texts(css(".advice")) == ["A visit this long never worked, at any time of day."]
 }
+
+test "the hill is of the days that the charts have narrowed the page to" {
+  tab = open_tab("/?only=weekday-7")
+  expect depth_at(tab, "promised", 11) == "100.0"
+}

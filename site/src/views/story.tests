@@ -70,7 +70,11 @@ test "a ranked connection opens the last day that it broke, with the times that 
   sailed = day.outward.ferry.filter_map(run => run.times(:actual))
   shown = tab.texts(css(".rides.outward .fate span"))
   expect shown.size == 3
-  expect sailed.any(times => shown[1] == "{clock(times.departs)}–{clock(times.arrives)}")
+  ferry = sailed.first_where(times => shown[1] == "{clock(times.departs)}–{clock(times.arrives)}")
+    else panic("the times shown are those of a sailing")
+
+  // The 09:30 was due in at 10:15.
+  expect tab.texts(css(".rides.outward .fate small"))[1] == "{ferry.arrives - 615} min late"
 }
 
 test "a day's drawing shows its cancellations, the hours in town and the sea" {
