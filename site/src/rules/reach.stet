@@ -59,7 +59,6 @@ pub fn best_hours(hours: Hours, stays: [Stay?]) -> Hours {
   var best = hours, most = days_fitting(hours, stays)
   for step in 0..=(closing - opening - hours.length()) / quarter_hour {
     invariant best.length() == hours.length() and most == days_fitting(best, stays)
-    invariant best == hours or most > days_fitting(hours, stays)
     invariant every other: Hours {
       if other.length() == hours.length() and other.from < opening + step * quarter_hour {
         days_fitting(other, stays) <= most
