@@ -9,7 +9,7 @@
   --background: var(--card);
   --popover: var(--card);
   --muted: light-dark(#f4f6f6, #1b2c35);
-  --secondary: light-dark(#e9efef, #243842);
+  --secondary: light-dark(#e9efef, #1f313a);
   --border: light-dark(#dde3e3, #283c46);
   --brush: light-dark(#12303c, #e3eef0);
 

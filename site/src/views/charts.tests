@@ -98,6 +98,7 @@ test "bars that have no day in common give no percentages" {
   click_bar(tab, "waves", 7)
   expect shown_counts(tab) == counts_of([])
   expect tab.texts(css(".company strong, .figure strong")) == ["–", "–", "–", "–"]
+  expect tab.texts(css(".advice")) == ["No day matches the bars that you've chosen."]
 }
 
 test "a chart is narrowed by the other charts, and keeps its own bars" {

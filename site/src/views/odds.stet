@@ -40,7 +40,9 @@ pub view Advice(days: [Entry], edit hours: Hours) {
   live best_count = reach.days_fitting(@best, @stays)
 
   <p class="advice" tabindex="-1">
-    if @best_count == 0 {
+    if days.is_empty() {
+      "No day matches the bars that you've chosen."
+    } else if @best_count == 0 {
       "A visit this long never worked, at any time of day."
     } else if @best == @hours {
       "No other time does better for a visit this long."
