@@ -27,12 +27,15 @@ fn connects(way: Way, is_actual: Bool, earliest: Int, latest: Int, transfer: Int
 }
 
 // The times are in minutes after midnight.
+pub fn is_offered(day: Day, from: Int, until: Int, transfer: Int) -> Bool {
+  connects(day.outward, false, 0, from - transfer, transfer)
+    and connects(day.homeward, false, until + transfer, 9999, transfer)
+}
+
 pub fn outcome_of(day: Day, from: Int, until: Int, transfer: Int = 5) -> Text {
   there = connects(day.outward, true, 0, from - transfer, transfer)
   home = connects(day.homeward, true, until + transfer, 9999, transfer)
-  offered = connects(day.outward, false, 0, from - transfer, transfer)
-    and connects(day.homeward, false, until + transfer, 9999, transfer)
   if there and home { return "possible" }
-  if not offered { return "not_offered" }
+  if not is_offered(day, from, until, transfer) { return "not_offered" }
   if there { "stranded" } else { "no_way_out" }
 }

@@ -1,10 +1,10 @@
 // Every day's outcome for one plan, and the totals that the page shows.
 import time
 import ./blame { Culprit }
-import ./outcome { Outcome, judge }
-import ./plan { Plan }
-import ./reach { Stay }
-import ./service { Day, Sea, Way }
+import ./outcome { Outcome, gets_home, gets_there, judge }
+import ./plan { Hours, Plan }
+import ./reach { Stay, days_fitting, fits }
+import ./service { Basis, Day, Sea, Way }
 
 // All that the charts need to know about one day.
 pub data Entry {
@@ -24,7 +24,20 @@ pub fn entries(days: [Day], plan: Plan) -> List<Entry> {
   claim every i, day in days {
     result[i].date == day.date
       and result[i].outcome == judge(day, plan)
+      and result[i].sea == day.worst_sea()
       and result[i].culprit == blame.culprit(day, plan)
+  }
+
+  claim every i, day in days {
+    result[i].promised_stay == reach.longest_stay(day, :timetable, plan.transfer)
+      and result[i].actual_stay == reach.longest_stay(day, :actual, plan.transfer)
+  }
+
+  // The company counts its sailings in both directions, and a late one as having run.
+  claim every i, day in days {
+    sailings = day.outward.ferry + day.homeward.ferry
+    result[i].sailings == sailings.size
+      and result[i].sailings_run == sailings.count(run => run.fate is :ran(_))
   }
 
   days.map(day => Entry {
@@ -40,6 +53,20 @@ pub fn entries(days: [Day], plan: Plan) -> List<Entry> {
 }
 
 fn sailings_run(way: Way) -> Size { way.ferry.count(run => not run.is_cancelled()) }
+
+// What the hill and the suggested hours are worked out from.
+pub fn stays(days: [Entry], basis: Basis) -> List<Stay?> {
+  days.map(day => if basis == :timetable { day.promised_stay } else { day.actual_stay })
+}
+
+// The entries for one plan also answer for any other hours, with the same time to change.
+pub proof fn stays_answer_for_all_hours(days: [Day], plan: Plan, hours: Hours) {
+  spec other = Plan { hours, transfer: plan.transfer }
+  claim days_fitting(hours, stays(entries(days, plan), :actual))
+    == days.count(day => judge(day, other) == :possible)
+  claim days_fitting(hours, stays(entries(days, plan), :timetable))
+    == days.count(day => gets_there(day, other, :timetable) and gets_home(day, other, :timetable))
+}
 
 pub data Tally { possible: Size, not_offered: Size, no_way_out: Size, stranded: Size }
 

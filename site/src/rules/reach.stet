@@ -39,6 +39,13 @@ pub fn days_fitting(hours: Hours, stays: [Stay?]) -> Size { stays.count(stay => 
 
 // For each quarter of an hour, the number of days when she could have spent it in town.
 pub fn profile(stays: [Stay?]) -> List<Size> {
+  claim opening + result.size * quarter_hour == closing
+  claim every quarter: Hours {
+    if quarter.length() == quarter_hour {
+      result[(quarter.from - opening) / quarter_hour] == days_fitting(quarter, stays)
+    }
+  }
+
   List.filled_by((closing - opening) / quarter_hour, step => {
     from = opening + step * quarter_hour
     days_fitting(Hours { from, until: from + quarter_hour }, stays)
@@ -55,13 +62,21 @@ pub fn best_hours(hours: Hours, stays: [Stay?]) -> Hours {
   }
 
   claim result == hours or days_fitting(result, stays) > days_fitting(hours, stays)
+  claim every other: Hours {
+    if other.length() == hours.length()
+        and days_fitting(other, stays) == days_fitting(result, stays) {
+      (result.from - hours.from).abs() <= (other.from - hours.from).abs()
+    }
+  }
 
   var best = hours, most = days_fitting(hours, stays)
   for step in 0..=(closing - opening - hours.length()) / quarter_hour {
     invariant best.length() == hours.length() and most == days_fitting(best, stays)
     invariant every other: Hours {
       if other.length() == hours.length() and other.from < opening + step * quarter_hour {
-        days_fitting(other, stays) <= most
+        days_fitting(other, stays) < most
+          or (days_fitting(other, stays) == most
+            and (best.from - hours.from).abs() <= (other.from - hours.from).abs())
       }
     }
 

@@ -57,6 +57,10 @@ pub data Day { date: time.Date, readings: List<Sea>, outward: Way, homeward: Way
 
 // The day's strongest wind and its highest waves, which may have come at different times.
 pub fn Day.worst_sea(self) -> Sea {
+  claim every sea in @readings { sea.wind <= result.wind and sea.waves <= result.waves }
+  claim @readings.is_empty() or any sea in @readings { sea.wind == result.wind }
+  claim @readings.is_empty() or any sea in @readings { sea.waves == result.waves }
+
   Sea {
     wind: @readings.map(sea => sea.wind).max() else 0,
     waves: @readings.map(sea => sea.waves).max() else 0,

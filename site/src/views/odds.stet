@@ -5,8 +5,8 @@ import ../rules/reach
 import ./words
 
 pub view Hill(days: [Entry]) {
-  live promised = days.map(day => day.promised_stay)
-  live actual = days.map(day => day.actual_stay)
+  live promised = ledger.stays(days, :timetable)
+  live actual = ledger.stays(days, :actual)
   live promised_counts = reach.profile(@promised)
   live actual_counts = reach.profile(@actual)
 
@@ -35,7 +35,7 @@ pub view HillKey() {
 }
 
 pub view Advice(days: [Entry], edit hours: Hours) {
-  live stays = days.map(day => day.actual_stay)
+  live stays = ledger.stays(days, :actual)
   live best = reach.best_hours(@hours, @stays)
   live best_count = reach.days_fitting(@best, @stays)
 

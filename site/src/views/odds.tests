@@ -6,11 +6,16 @@ import ../rules/service { Day }
 
 with test_tabs
 
-// How far below the top of the drawing a hill is, in the quarter of an hour that starts at `hour`.
-fn depth_at(tab: BrowserTab, name: Str, hour: Int) -> Text {
+// How far below the top of the drawing a hill is, in each quarter of an hour from 06:00.
+fn depths(tab: BrowserTab, name: Str) -> List<Text> {
   path = tab.attribute(css(".timeline path.{name}"), "d") else panic("it's drawn")
-  path.split('V').list()[1 + (hour - 6) * 4].cut('h').0
+  steps = path.split('V').list()
+  steps[1..steps.size - 1].map(step => Text(step.cut('h').0))
 }
+
+fn depth_at(tab: BrowserTab, name: Str, hour: Int) -> Text { depths(tab, name)[(hour - 6) * 4] }
+
+fn depth_of(part: Int, whole: Int) -> Text { (F64(whole - part) * 100.0 / F64(whole)).to_fixed(1) }
 
 fn count(days: [Day], name: Str, from: Int, minutes: Int) -> Int {
   days.count(day => model.outcome_of(day, from, from + minutes) == name)
@@ -39,6 +44,36 @@ test "the time that's suggested is the best there is, and taking it gives the sh
   expect suggestion == ["Try {shown_hours(tab)}"]
   expect shown_counts(tab)[0] == "{most.with_commas()} days"
   expect tab.is_visible("No other time does better for a visit this long.")
+}
+
+test "every step of the hill follows the time to change" {
+  set_time_limit(120s)
+  tab = open_tab("/?transfer=10&only=month-1")
+  days = history.invent(1).filter(day => day.date.month == 1)
+  quarters = List.filled_by(68, step => 360 + step * 15)
+  expect depths(tab, "actual") == quarters.map(from => {
+    depth_of(
+      days.count(day => model.outcome_of(day, from, from + 15, transfer: 10) == "possible"),
+      186,
+    )
+  })
+
+  expect depths(tab, "promised") == quarters.map(from => {
+    depth_of(days.count(day => model.is_offered(day, from, from + 15, 10)), 186)
+  })
+}
+
+test "the suggestion follows the time to change, and the chosen bars" {
+  tab = open_tab("/?hours=0900-1000&transfer=10&only=month-1")
+  days = history.invent(1).filter(day => day.date.month == 1)
+  counts = List.filled_by(65, step => days.count(day => {
+    model.outcome_of(day, 360 + step * 15, 420 + step * 15, transfer: 10) == "possible"
+  }))
+
+  most = counts.max() else 0
+  expect tab.has_text(css(".advice"), ": {(F64(most) / 1.86).to_fixed(0)}% of days")
+  tab.click(css(".advice button"))
+  expect shown_counts(tab)[0] == "{most} days"
 }
 
 test "nothing is suggested for a visit that never fits" {
