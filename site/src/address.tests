@@ -8,6 +8,12 @@ test "hours that the page couldn't have written are refused" {
   expect HoursParameter.read(text) is none
 }
 
+test "any chosen bars read back as they were written" (clicks: List<Band>) {
+  var value = List<Band>()
+  for band in clicks { value = bands.toggled(value, band) }
+  expect BandsParameter.read("{BandsParameter { value }}")?.value == value
+}
+
 test "bars are read once each, and only if their chart has them" {
   expect "{BandsParameter.read("month-12.wind-1.month-12") else BandsParameter {}}"
     == "month-12.wind-1"

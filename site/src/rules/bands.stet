@@ -1,5 +1,9 @@
 // The bars that the charts sort days into, and narrowing the page to some of them.
 import ./ledger { Entry, Tally, tally }
+import ./outcome { Outcome }
+import ./plan { Hours, Plan }
+import ./reach
+import ./service { Day }
 
 pub table Facet | band_count: Size {
   wind          | 7
@@ -8,11 +12,23 @@ pub table Facet | band_count: Size {
   weekday       | 7
 }
 
-pub data Band { facet: Facet, index: Int }
+pub data Band { facet: Facet, index: Int } where 0 <= index < facet.band_count
 
-// Wind goes in steps of 3 m/s from 6, and waves in whole metres. The last band has no top.
+// What each bar stands for. Wind goes in steps of 3 m/s from 6, and waves in whole metres. The last
+// band has no top.
+pub spec fn falls_in(day: Entry, facet: Facet, index: Int) -> Bool {
+  match facet {
+    :wind =>
+      (index == 0 or 3 + 3 * index <= day.sea.wind) and (index == 6 or day.sea.wind < 6 + 3 * index)
+    :waves => 10 * index <= day.sea.waves and (index == 6 or day.sea.waves < 10 + 10 * index)
+    :month => day.date.month == index + 1
+    :weekday => day.date.weekday() == index + 1
+  }
+}
+
 pub fn band_of(day: Entry, facet: Facet) -> Int {
   claim 0 <= result < facet.band_count
+  claim every index in 0..facet.band_count { falls_in(day, facet, index) == (index == result) }
 
   match facet {
     :wind => (Int(day.sea.wind) / 3 - 1).clamp(0, 6)
@@ -32,23 +48,74 @@ pub fn histogram(days: [Entry], facet: Facet) -> List<Tally> {
   List.filled_by(facet.band_count, index => tally(days.filter(day => band_of(day, facet) == index)))
 }
 
-// A day has to be in one of the chosen bars of each chart that has any.
+// A chart lets a day through if none of its bars is chosen, or if the day is in one that is.
+pub spec fn lets_through(facet: Facet, chosen: [Band], day: Entry) -> Bool {
+  (every band in chosen { band.facet != facet })
+    or (any band in chosen { band.facet == facet and falls_in(day, facet, band.index) })
+}
+
 pub fn is_counted(day: Entry, chosen: [Band]) -> Bool {
+  claim result == every facet: Facet { lets_through(facet, chosen, day) }
+
   chosen.all(band => chosen.has(Band { facet: band.facet, index: band_of(day, band.facet) }))
 }
 
 pub fn narrow(days: [Entry], chosen: [Band]) -> List<Entry> {
   claim if chosen.is_empty() { result == days }
+  claim result == days.filter(day => every facet: Facet { lets_through(facet, chosen, day) })
 
   days.filter(day => is_counted(day, chosen))
 }
 
 // A chart is narrowed by the other charts alone, so that its other bars are still there to click.
+pub spec fn others_let_through(facet: Facet, chosen: [Band], day: Entry) -> Bool {
+  every other: Facet { other == facet or lets_through(other, chosen, day) }
+}
+
 pub fn bars(days: [Entry], chosen: [Band], facet: Facet) -> List<Tally> {
-  histogram(narrow(days, chosen.filter(band => band.facet != facet)), facet)
+  spec left = days.filter(day => others_let_through(facet, chosen, day))
+  claim result.size == facet.band_count
+  claim every index, bar in result {
+    bar == tally(left.filter(day => falls_in(day, facet, index)))
+  }
+
+  others = chosen.filter(band => band.facet != facet)
+  prove every day: Entry {
+    is_counted(day, others) == others_let_through(facet, chosen, day)
+  }
+
+  prove narrow(days, others) == left
+  prove every index in 0..facet.band_count {
+    left.filter(day => band_of(day, facet) == index)
+      == left.filter(day => falls_in(day, facet, index))
+  }
+
+  histogram(narrow(days, others), facet)
 }
 
 pub fn toggled(chosen: [Band], clicked: Band) -> List<Band> {
+  claim every band: Band { result.has(band) == (chosen.has(band) != (band == clicked)) }
+
   if chosen.has(clicked) { return chosen.filter(band => band != clicked) }
   (chosen + [clicked]).sorted_by(band => (Int(band.facet), band.index))
+}
+
+// Whichever bars are chosen, the days that the hill or the suggestion promises for some hours are
+// the possible days that she's shown once she takes those hours.
+pub proof fn promises_are_kept(days: [Day], plan: Plan, chosen: [Band], hours: Hours) {
+  spec before = narrow(ledger.entries(days, plan), chosen)
+  spec after = narrow(ledger.entries(days, Plan { hours, transfer: plan.transfer }), chosen)
+  claim reach.days_fitting(hours, ledger.stays(before, :actual)) == tally(after).possible
+
+  spec (ours, theirs) =
+    (ledger.entries(days, plan), ledger.entries(days, Plan { hours, transfer: plan.transfer }))
+  prove every i in 0..days.size { is_counted(ours[i], chosen) == is_counted(theirs[i], chosen) }
+  prove every i in 0..days.size {
+    reach.fits(hours, ours[i].actual_stay) == (theirs[i].outcome == :possible)
+  }
+
+  prove ours.count(day => is_counted(day, chosen) and reach.fits(hours, day.actual_stay))
+    == theirs.count(day => is_counted(day, chosen) and day.outcome == :possible)
+  prove tally(after).of(:possible)
+    == theirs.count(day => is_counted(day, chosen) and day.outcome == :possible)
 }

@@ -1,5 +1,5 @@
 // The outcomes that a resident can click, to look at just those days.
-import ./ledger { Tally }
+import ./ledger { Entry, Tally }
 import ./outcome { Outcome }
 
 pub table Focus | label: Str {
@@ -25,8 +25,32 @@ claim every outcome: Outcome {
   [Focus.possible, Focus.impossible, Focus.stranded].count(focus => covers(focus, outcome)) == 1
 }
 
+// An outcome's own button picks just that outcome, and "impossible" is both of its kinds.
+claim every outcome: Outcome {
+  covers(:every_day, outcome)
+    and covers(:possible, outcome) == (outcome == :possible)
+    and covers(:impossible, outcome) == (outcome is :not_offered | :no_way_out)
+    and covers(:not_offered, outcome) == (outcome == :not_offered)
+    and covers(:no_way_out, outcome) == (outcome == :no_way_out)
+    and covers(:stranded, outcome) == (outcome == :stranded)
+}
+
+// The days that a click on this outcome leaves.
+pub fn Focus.pick(self, days: [Entry]) -> List<Entry> {
+  claim every day: Entry {
+    result.has(day) == (days.has(day) and covers(self, day.outcome))
+  }
+
+  days.filter(day => covers(self, day.outcome))
+}
+
 pub fn Focus.count(self, tally: Tally) -> Int {
   Outcome.all.sum(outcome => if covers(self, outcome) { Int(tally.of(outcome)) } else { 0 })
+}
+
+// The figure on an outcome's button, or over a bar, is the number of days that a click leaves.
+pub proof fn counts_the_days_that_it_picks(focus: Focus, days: [Entry]) {
+  claim focus.count(ledger.tally(days)) == focus.pick(days).size by { cases focus }
 }
 
 // A second click on the same outcome lets go of it.

@@ -3,7 +3,7 @@ import fields
 import icons { Icon }
 import time
 import extra/data_table
-import ../rules/focus { Focus, covers }
+import ../rules/focus { Focus }
 import ../rules/ledger { Entry }
 import ../rules/outcome { Outcome }
 import ../rules/ranking { Standing }
@@ -43,7 +43,7 @@ fn row_of(standing: Standing) -> Row {
 pub view Culprits(days: [Entry], focus: Focus, on.open: time.Date) {
   var shows_all = false
 
-  live focused = days.filter(day => covers(focus, day.outcome))
+  live focused = focus.pick(days)
   live rows = ranking.rank(@focused).map(standing => row_of(standing))
   live not_offered = ledger.tally(@focused).not_offered
 
