@@ -16,9 +16,20 @@ pub data Entry {
   actual_stay: Stay?,
   sailings: Int,
   sailings_run: Int,
+} where is_explained_by(outcome, culprit)
+
+// Only a broken day has anything to blame, and that's in the direction that broke.
+fn is_explained_by(outcome: Outcome, culprit: Culprit?) -> Bool {
+  match outcome {
+    :possible | :not_offered => culprit is none
+    :no_way_out => culprit is some(found) and found.direction == :outward
+    :stranded => culprit is some(found) and found.direction == :homeward
+  }
 }
 
 pub fn entries(days: [Day], plan: Plan) -> List<Entry> {
+  claim never panics
+
   // No day is left out or counted twice.
   claim result.size == days.size
   claim every i, day in days {
