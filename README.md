@@ -34,7 +34,7 @@ Where the brief is silent, it was decided that:
 - If the timetable has a way there but none back, she doesn't set out, so that day is never offered and not stranded.
 - If a delay happens to make a trip that the timetable lacked, actual times win. The day is possible, and its story calls it luck.
 - Missing the last bus from the island's pier counts as stranded. A day's runs end by 03:00.
-- A broken day is blamed on one connection: her last chance, from as far as she got while the timetable still promised a way on. A delay is let off if all that it could have connected with was cancelled.
+- A broken day is blamed on one connection: her last chance, from as far as she got while the timetable still promised a way on. A delay is let off if it cost her no change: all that it was meant to connect with was cancelled, or left late enough for her to catch it. The blame then passes to her last chance on the next leg.
 - A day's wind and waves are the highest of its readings, from 06:00 to midnight.
 
 ## What's proved

@@ -39,3 +39,55 @@ pub fn outcome_of(day: Day, from: Int, until: Int, transfer: Int = 5) -> Text {
   if not is_offered(day, from, until, transfer) { return "not_offered" }
   if there { "stranded" } else { "no_way_out" }
 }
+
+// A run that's to blame, where `leg` counts from 0 for the first bus.
+pub data Blamed { is_homeward: Bool, leg: Int, run: Run }
+
+// Every time at which she could really have been ready to board this leg.
+fn times_ready(legs: [List<Run>], leg: Int, earliest: Int, transfer: Int) -> List<Int> {
+  var ready: List<Int> = [earliest]
+  for runs in legs[..leg] {
+    caught = times_of(runs, true).filter(times => ready.any(minute => minute <= times.departs))
+    ready = caught.map(times => times.arrives + transfer)
+  }
+
+  ready
+}
+
+// The runs of this leg from which the timetable had a way to the end in time.
+fn promised(legs: [List<Run>], leg: Int, latest: Int, transfer: Int) -> List<Run> {
+  if leg == 2 { return legs[2].filter(run => run.planned.arrives <= latest) }
+  onward = promised(legs, leg + 1, latest, transfer)
+  legs[leg].filter(
+    run => onward.any(next => next.planned.departs - run.planned.arrives >= transfer)
+  )
+}
+
+fn last_of(runs: [Run]) -> Run {
+  runs.max_by(run => run.planned.departs) else panic("there is one")
+}
+
+// This follows the README: go as far as the timetable still promised a way on, take the last chance
+// from there, and move on from a delay that nothing left without her for.
+pub fn blamed_for(day: Day, from: Int, until: Int, transfer: Int = 5) -> Blamed? {
+  outcome = outcome_of(day, from, until, transfer: transfer)
+  if outcome == "possible" or outcome == "not_offered" { return none }
+  is_homeward = outcome == "stranded"
+  way = if is_homeward { day.homeward } else { day.outward }
+  (earliest, latest) = if is_homeward { (until + transfer, 9999) } else { (0, from - transfer) }
+  legs: List<List<Run>> = [way.first_bus, way.ferry, way.last_bus]
+  ready = List.filled_by(3, leg => times_ready(legs, leg, earliest, transfer).min() else 9999)
+  good = List.filled_by(3, leg => promised(legs, leg, latest, transfer))
+  chances = List.filled_by(3, leg => good[leg].filter(run => run.planned.departs >= ready[leg]))
+
+  var leg = chances.find_last_where(runs => not runs.is_empty()) else panic("it was offered")
+  var run = last_of(chances[leg])
+  while leg < 2 and run.fate is :ran(_) {
+    meant = good[leg + 1].filter(next => next.planned.departs - run.planned.arrives >= transfer)
+    if times_of(meant, true).any(times => times.departs < ready[leg + 1]) { break }
+    leg += 1
+    run = last_of(meant)
+  }
+
+  Blamed { is_homeward, leg, run }
+}

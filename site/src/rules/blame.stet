@@ -2,8 +2,9 @@
 //
 // A cancelled bus isn't to blame if she caught the next one and was then stopped by the ferry. So
 // this follows her as far as the timetable still promised to get her through, and blames her last
-// chance from there. A delay is let off if all that it could have connected with was cancelled.
-import ./journey { Need, has_trip, latest_departure, soonest_arrival }
+// chance from there. A delay is let off if it cost her no change, because all that it was meant to
+// connect with was cancelled, or left late enough for her to catch it.
+import ./journey { Need, has_trip, soonest_arrival }
 import ./outcome { judge }
 import ./plan { Plan }
 import ./service { Day, Direction, Leg, Run, Way }
@@ -26,10 +27,9 @@ fn last_chance(runs: [Run], ready: Int, deadline: Int) -> Run? {
   runs.filter(run => is_chance(run, ready, deadline)).max_by(run => run.planned.departs)
 }
 
-// The same, but only if every one of those chances was cancelled.
-fn cancelled_anyway(runs: [Run], ready: Int, deadline: Int) -> Run? {
-  if runs.any(run => is_chance(run, ready, deadline) and not run.is_cancelled()) { return none }
-  last_chance(runs, ready, deadline)
+// Whether one of those chances really left before she was there to board it, at `boards`.
+fn left_without_her(runs: [Run], ready: Int, deadline: Int, boards: Int) -> Bool {
+  runs.any(run => is_chance(run, ready, deadline) and run.fate is :ran(t) and t.departs < boards)
 }
 
 spec fn let_her_down(run: Run) -> Bool {
@@ -44,29 +44,29 @@ fn broken_link(way: Way, need: Need) -> (Leg, Run) {
   claim way.runs(result.0).has(result.1) and let_her_down(result.1)
   claim never panics
 
-  // By the timetable, she has to be off the ferry by one time, and off the first bus by another.
-  last_bus_goes = latest_departure(way.last_bus, :timetable, need.deadline) else never
-  ashore_by = last_bus_goes - need.transfer
-  ferry_goes = latest_departure(way.ferry, :timetable, ashore_by) else never
-  at_ferry_by = ferry_goes - need.transfer
+  // These make the timetable's last trip, and one of them is to blame.
+  last_bus = last_chance(way.last_bus, need.ready, need.deadline) else never
+  ashore_by = last_bus.planned.departs - need.transfer
+  ferry = last_chance(way.ferry, need.ready, ashore_by) else never
+  first_bus =
+    last_chance(way.first_bus, need.ready, ferry.planned.departs - need.transfer) else never
 
-  if soonest_arrival(way.first_bus, :actual, need.ready) is some(at_ferry) {
-    boards = at_ferry + need.transfer
-    if soonest_arrival(way.ferry, :actual, boards) is some(ashore) {
-      bus = last_chance(way.last_bus, ashore + need.transfer, need.deadline)
-      if bus is some(run) { return (:last_bus, run) }
-    }
+  at_ferry = soonest_arrival(way.first_bus, :actual, need.ready) else return (:first_bus, first_bus)
+  boards = at_ferry + need.transfer
+  ashore = soonest_arrival(way.ferry, :actual, boards)
+  if ashore is some(minute) and minute <= ashore_by { return (:last_bus, last_bus) }
 
-    if last_chance(way.ferry, boards, ashore_by) is some(ferry) {
-      onward = cancelled_anyway(way.last_bus, ferry.planned.arrives + need.transfer, need.deadline)
-      if onward is some(bus) and not ferry.is_cancelled() { return (:last_bus, bus) }
-      return (:ferry, ferry)
+  if boards > ferry.planned.departs {
+    due = first_bus.planned.arrives + need.transfer
+    if first_bus.is_cancelled() or left_without_her(way.ferry, due, ashore_by, boards) {
+      return (:first_bus, first_bus)
     }
   }
 
-  bus = last_chance(way.first_bus, need.ready, at_ferry_by) else never
-  onward = cancelled_anyway(way.ferry, bus.planned.arrives + need.transfer, ashore_by)
-  if onward is some(ferry) and not bus.is_cancelled() { (:ferry, ferry) } else { (:first_bus, bus) }
+  if ferry.is_cancelled() { return (:ferry, ferry) }
+  (due, is_there) = (ferry.planned.arrives + need.transfer, (ashore else never) + need.transfer)
+  if left_without_her(way.last_bus, due, need.deadline, is_there) { return (:ferry, ferry) }
+  (:last_bus, last_bus)
 }
 
 pub fn culprit(day: Day, plan: Plan) -> Culprit? {

@@ -1,3 +1,5 @@
+import ../model { Blamed }
+import ../records/history
 import ./samples { calm_day, cancelled, late, on_time, sailing, visit }
 
 const morning = visit(1000, 1200)
@@ -64,4 +66,44 @@ test "of two cancellations that would each have stopped her, the first is blamed
   expect culprit(day, morning)?.leg == :ferry
   day.outward.first_bus = [cancelled(610, 630)]
   expect culprit(day, morning)?.leg == :first_bus
+}
+
+test "a late bus isn't blamed if the ferry was late enough for her to catch it" {
+  var day = sailing(late(645, 730, 20), [on_time(1615, 1700)])
+  day.outward.first_bus = [late(610, 630, 30)]
+  expect culprit(day, morning)?.leg == :ferry
+  day.outward.first_bus = [late(610, 630, 31)]
+  expect culprit(day, morning)?.leg == :first_bus
+}
+
+test "if she made every change after all, it's the last bus that got her there too late" {
+  var day = sailing(late(645, 730, 20), [on_time(1615, 1700)])
+  day.outward.first_bus = [late(610, 630, 20)]
+  day.outward.last_bus = [late(745, 810, 10)]
+  expect culprit(day, visit(815, 1200))?.leg == :last_bus
+}
+
+test "an evening ferry isn't blamed for a morning appointment" {
+  var day = sailing(late(645, 730, 20), [on_time(1615, 1700)])
+  day.outward.ferry.push(cancelled(1800, 1845))
+  day.outward.last_bus.push(on_time(1855, 1920))
+  expect culprit(day, morning)?.run == late(645, 730, 20)
+}
+
+fn expect_the_models_answer(day: Day, plan: Plan) {
+  found = culprit(day, plan)
+    .map(it => Blamed { is_homeward: it.direction == :homeward, leg: Int(it.leg), run: it.run })
+
+  expect found == model.blamed_for(day, plan.hours.from, plan.hours.until, transfer: plan.transfer)
+}
+
+test "every invented day is blamed as the slow model blames it" {
+  plan = Plan { ..visit(each(815, 1100, 1630), each(1700, 2100)), transfer: each(0, 5, 10) }
+  for day in history.invent(1) { expect_the_models_answer(day, plan) }
+}
+
+test "so is a chaotic day, with runs out of order, tied, overtaken and in early" (seed: u32) {
+  for day in samples.chaotic_days(seed) {
+    expect_the_models_answer(day, Plan { ..visit(900, 1200), transfer: Int(seed % 16) })
+  }
 }

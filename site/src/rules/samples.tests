@@ -1,4 +1,5 @@
 // Runs for tests to build days from. A time is written as on a timetable, so 745 is 07:45.
+import random { Rng }
 import time
 import ./plan { Hours, Plan }
 import ./service { Day, Minute, Run, Sea, Times, Way }
@@ -49,4 +50,37 @@ pub fn sailing(out: Run, home: List<Run>) -> Day {
   day.outward.ferry = [out]
   day.homeward.ferry = home
   day
+}
+
+// Days for a visit from 09:00 to 12:00, whose runs are so close together that most changes are
+// near things.
+pub fn chaotic_days(seed: Int) -> List<Day> {
+  var rng = random.stream(seed, 0), days = List<Day>()
+  for _ in 0..20 {
+    outward = chaotic_way(edit rng, at(700))
+    days.push(Day { ..calm_day(), outward, homeward: chaotic_way(edit rng, at(1200)) })
+  }
+
+  days
+}
+
+fn chaotic_way(edit rng: Rng, start: Int) -> Way {
+  Way {
+    first_bus: chaotic_runs(edit rng, start),
+    ferry: chaotic_runs(edit rng, start + 35),
+    last_bus: chaotic_runs(edit rng, start + 70),
+  }
+}
+
+fn chaotic_runs(edit rng: Rng, start: Int) -> List<Run> {
+  var runs = List<Run>()
+  for _ in 0..rng.between(1, 3) {
+    departs = start + 5 * rng.below(7)
+    planned = Times { departs, arrives: departs + 5 * rng.between(2, 5) }
+    leaves = departs + 5 * rng.below(5)
+    actual = Times { departs: leaves, arrives: leaves + 5 * rng.between(1, 7) }
+    runs.push(Run { planned, fate: if rng.chance(0.2) { :cancelled(:wind) } else { :ran(actual) } })
+  }
+
+  runs
 }

@@ -2,6 +2,7 @@ import test_tabs { BrowserTab, css, open_tab }
 import ../reading { outcomes_for }
 import ../records/history
 import ../model
+import ../rules/service { Day, Run }
 
 with test_tabs
 
@@ -40,13 +41,49 @@ test "the first ferry's row counts the days when it let down a doctor's appointm
     if model.outcome_of(day, 540, 600) != "no_way_out" { return false }
     :ran(bus) = day.outward.first_bus[0].fate else return false
     :ran(ferry) = day.outward.ferry[0].fate else return true
-    bus.arrives <= 400 and ferry.arrives > 455 and day.outward.last_bus[0].fate is :ran(_)
+    :ran(onward) = day.outward.last_bus[0].fate else return false
+    bus.arrives + 5 <= ferry.departs and ferry.arrives + 5 > onward.departs
   })
 
   cancelled = lost.count(day => day.outward.ferry[0].fate is :cancelled(_))
   last = lost.last() else panic("some days were lost")
   expect tab.texts(css(".culprits tbody tr"))[0]
     == "06:45 ferry out Island pier → Mainland quay {lost.size} {cancelled} {lost.size - cancelled} {words.date(last.date)}"
+}
+
+// What each row should say, in any order, with the names of the legs written out.
+fn plain_rows(days: [Day], from: Int, until: Int, transfer: Int) -> List<Text> {
+  names = [
+    "village bus out Lundavík → Island pier",
+    "ferry out Island pier → Mainland quay",
+    "town bus out Mainland quay → Tórshavn",
+    "town bus home Tórshavn → Mainland quay",
+    "ferry home Mainland quay → Island pier",
+    "village bus home Island pier → Lundavík",
+  ]
+
+  var lost = Map<Text, List<(time.Date, Run)>>()
+  for day in days {
+    blamed = model.blamed_for(day, from, until, transfer: transfer) else continue
+    name = names[blamed.leg + if blamed.is_homeward { 3 } else { 0 }]
+    lost.get_or_insert("{words.clock(blamed.run.planned.departs)} {name}", [])
+      .push((day.date, blamed.run))
+  }
+
+  lost.map((name, runs) => {
+    late = runs.count(((_, run)) => run.fate is :ran(_))
+    "{name} {runs.size} {runs.size - late} {late} {words.date(runs[runs.size - 1].0)}"
+  })
+}
+
+test "every row of the ranking is that of a plain count" {
+  transfer = each(5, 10)
+  tab = open_tab("/?transfer={transfer}")
+  short_list = tab.texts(css(".culprits tbody tr"))
+  tab.click(css(".culprits footer button"))
+  rows = tab.texts(css(".culprits tbody tr"))
+  expect rows.sorted() == plain_rows(history.invent(1), 660, 900, transfer).sorted()
+  expect short_list == rows[..6]
 }
 
 test "days that nothing broke have no ranking, and the page says why" {
