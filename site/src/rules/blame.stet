@@ -4,6 +4,7 @@
 // this follows her as far as the timetable still promised to get her through, and blames her last
 // chance from there. A delay is let off if it cost her no change, because all that it was meant to
 // connect with was cancelled, or left late enough for her to catch it.
+import ./fault
 import ./journey { Need, has_trip, soonest_arrival }
 import ./outcome { judge }
 import ./plan { Plan }
@@ -42,6 +43,8 @@ spec fn let_her_down(run: Run) -> Bool {
 fn broken_link(way: Way, need: Need) -> (Leg, Run) {
   proved require has_trip(way, :timetable, need) and not has_trip(way, :actual, need)
   claim way.runs(result.0).has(result.1) and let_her_down(result.1)
+  claim fault.is_to_blame(way, need, result.0, result.1)
+  claim fault.gets_to(way, need, result.0, result.1)
   claim never panics
 
   // These make the timetable's last trip, and one of them is to blame.
@@ -81,6 +84,12 @@ pub fn culprit(day: Day, plan: Plan) -> Culprit? {
     day.way(found.direction).runs(found.leg).has(found.run) and let_her_down(found.run)
   }
 
+  claim if result is some(found) {
+    (way, need) = (day.way(found.direction), plan.need(found.direction))
+    fault.is_to_blame(way, need, found.leg, found.run)
+      and fault.gets_to(way, need, found.leg, found.run)
+  }
+
   direction: Direction = match judge(day, plan) {
     :possible | :not_offered => return none
     :no_way_out => :outward
@@ -89,4 +98,32 @@ pub fn culprit(day: Day, plan: Plan) -> Culprit? {
 
   (leg, run) = broken_link(day.way(direction), plan.need(direction))
   Culprit { direction, leg, run }
+}
+
+// The harms that blame must never do, said without the rule.
+pub proof fn never_blames_a_bystander(day: Day, plan: Plan) {
+  // A run out is never blamed if it was due after her appointment began, nor a run home that was
+  // due to leave before it ended.
+  claim if culprit(day, plan) is some(found) {
+    if found.direction == :outward {
+      found.run.planned.arrives + plan.transfer <= plan.hours.from
+    } else {
+      found.run.planned.departs >= plan.hours.until + plan.transfer
+    }
+  }
+
+  // A late run is never blamed unless the next one really left before she could change to it, or
+  // it was the bus that got her to town too late.
+  claim if culprit(day, plan) is some(found) and found.run.fate is :ran(late) {
+    if found.leg == :last_bus {
+      found.direction == :outward and late.arrives + plan.transfer > plan.hours.from
+    } else {
+      any next in day.way(found.direction)
+          .runs(if found.leg == :ferry { :last_bus } else { :ferry }) {
+        next.planned.departs >= found.run.planned.arrives + plan.transfer
+          and next.fate is :ran(t)
+          and t.departs < late.arrives + plan.transfer
+      }
+    }
+  }
 }

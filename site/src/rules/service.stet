@@ -31,7 +31,11 @@ pub fn Run.times(self, basis: Basis) -> Times? {
   actual
 }
 
-pub fn Run.is_cancelled(self) -> Bool { @fate is :cancelled(_) }
+pub fn Run.is_cancelled(self) -> Bool {
+  claim result == (@times(:actual) is none)
+
+  @fate is :cancelled(_)
+}
 
 // A day's runs in one direction. Every trip is a bus, the ferry, and another bus.
 pub data Way { first_bus: List<Run>, ferry: List<Run>, last_bus: List<Run> }
