@@ -1,6 +1,6 @@
 // The buses and sailings that she would have taken on one day, up to the one that let her down.
-import ./blame
-import ./journey { Need, is_trip }
+import ./blame { Culprit }
+import ./journey { Need, has_trip, is_trip }
 import ./outcome { judge }
 import ./plan { Plan }
 import ./service { Day, Direction, Leg, Run, Way }
@@ -21,7 +21,20 @@ fn Trip.connects(self, need: Need) -> Bool {
     and ferry.arrives + need.transfer <= last.departs
 }
 
+spec fn is_on(trip: Trip, way: Way) -> Bool {
+  way.first_bus.has(trip.first) and way.ferry.has(trip.ferry) and way.last_bus.has(trip.last)
+}
+
 fn trips(way: Way, need: Need) -> List<Trip> {
+  claim every trip in result { is_on(trip, way) and trip.connects(need) }
+  claim every first in way.first_bus {
+    every ferry in way.ferry {
+      every last in way.last_bus {
+        if is_trip(first, ferry, last, :actual, need) { result.has(Trip { first, ferry, last }) }
+      }
+    }
+  }
+
   way.first_bus
     .flat_map(first => way.ferry.flat_map(ferry => way.last_bus.map(last => Trip {
       first,
@@ -33,7 +46,16 @@ fn trips(way: Way, need: Need) -> List<Trip> {
 
 // She leaves home as late as she can, and gets back as early as she can.
 fn best_trip(way: Way, need: Need, direction: Direction) -> Trip? {
-  claim if result is some(trip) { is_trip(trip.first, trip.ferry, trip.last, :actual, need) }
+  claim (result is not none) == has_trip(way, :actual, need)
+  claim if result is some(trip) {
+    is_on(trip, way) and is_trip(trip.first, trip.ferry, trip.last, :actual, need)
+  }
+
+  claim if result is some(trip) {
+    every other in trips(way, need) {
+      if direction == :outward { other.first.planned.departs <= trip.first.planned.departs } else { other.last.planned.arrives >= trip.last.planned.arrives }
+    }
+  }
 
   trips(way, need).min_by(trip => {
     (starts, sails, ends) =
@@ -42,8 +64,48 @@ fn best_trip(way: Way, need: Need, direction: Direction) -> Trip? {
   })
 }
 
+// These are the day's own runs, leg by leg, and she's in time for each one that ran. Only the last
+// can have been cancelled.
+pub spec fn can_be_ridden(taken: [Ride], day: Day, plan: Plan, direction: Direction) -> Bool {
+  every i, ride in taken {
+    ride.direction == direction
+      and Int(ride.leg) == i
+      and day.way(direction).runs(ride.leg).has(ride.run)
+      and if i == 0 {
+        if ride.run.fate is :ran(t) { plan.need(direction).ready <= t.departs }
+      } else {
+        taken[i - 1].run.fate is :ran(before)
+          and if ride.run.fate is :ran(t) { before.arrives + plan.transfer <= t.departs }
+      }
+  }
+}
+
+pub spec fn is_whole_trip(taken: [Ride], day: Day, plan: Plan, direction: Direction) -> Bool {
+  taken.size == 3
+    and can_be_ridden(taken, day, plan, direction)
+    and is_trip(taken[0].run, taken[1].run, taken[2].run, :actual, plan.need(direction))
+}
+
+pub spec fn is_broken_trip(taken: [Ride], day: Day, plan: Plan, direction: Direction) -> Bool {
+  can_be_ridden(taken, day, plan, direction)
+    and taken.last() is some(last)
+    and blame.culprit(day, plan) == Culprit { direction, leg: last.leg, run: last.run }
+}
+
 // A day that was never offered has no rides, since she didn't set out.
 pub fn rides(day: Day, plan: Plan) -> List<Ride> {
+  claim never panics
+  claim match judge(day, plan) {
+    :possible => result.size == 6
+      and is_whole_trip(result[..3], day, plan, :outward)
+      and is_whole_trip(result[3..], day, plan, :homeward)
+    :not_offered => result.is_empty()
+    :no_way_out => is_broken_trip(result, day, plan, :outward)
+    :stranded => result.size > 3
+      and is_whole_trip(result[..3], day, plan, :outward)
+      and is_broken_trip(result[3..], day, plan, :homeward)
+  }
+
   match judge(day, plan) {
     :possible => whole_trip(day, plan, :outward) + whole_trip(day, plan, :homeward)
     :not_offered => []
@@ -53,6 +115,10 @@ pub fn rides(day: Day, plan: Plan) -> List<Ride> {
 }
 
 fn whole_trip(day: Day, plan: Plan, direction: Direction) -> List<Ride> {
+  proved require has_trip(day.way(direction), :actual, plan.need(direction))
+  claim never panics
+  claim is_whole_trip(result, day, plan, direction)
+
   trip = best_trip(day.way(direction), plan.need(direction), direction)
     else panic("the day's outcome says that there was a trip")
   [
@@ -64,6 +130,15 @@ fn whole_trip(day: Day, plan: Plan, direction: Direction) -> List<Ride> {
 
 // She presses on by the soonest run of each leg, until she comes to the one that's to blame.
 fn broken_trip(day: Day, plan: Plan) -> List<Ride> {
+  proved require judge(day, plan) is :no_way_out | :stranded
+  claim never panics
+  claim is_broken_trip(
+    result,
+    day,
+    plan,
+    if judge(day, plan) == :stranded { :homeward } else { :outward },
+  )
+
   culprit = blame.culprit(day, plan) else panic("a broken day has a culprit")
   direction = culprit.direction
   var taken = List<Ride>(), ready = plan.need(direction).ready
@@ -78,6 +153,15 @@ fn broken_trip(day: Day, plan: Plan) -> List<Ride> {
 }
 
 fn soonest_run(runs: [Run], ready: Int) -> (Run, Int)? {
+  claim (result is none) == (journey.soonest_arrival(runs, :actual, ready) is none)
+  claim if result is some((run, arrives)) {
+    runs.has(run)
+      and run.fate is :ran(t)
+      and ready <= t.departs
+      and t.arrives == arrives
+      and journey.soonest_arrival(runs, :actual, ready) == t.arrives
+  }
+
   arrives = try journey.soonest_arrival(runs, :actual, ready)
   run = try runs.first_where(
     it => it.fate is :ran(times) and ready <= times.departs and times.arrives == arrives

@@ -24,6 +24,9 @@ pub table cause(reason: Reason) -> Str {
 }
 
 pub fn explain(day: Day, plan: Plan) -> Text {
+  claim never panics
+  claim not result.is_empty()
+
   if blame.culprit(day, plan) is some(culprit) { return what_broke(culprit) }
   if judge(day, plan) == :possible { how_it_went(day, plan) } else { why_not_offered(day, plan) }
 }

@@ -18,9 +18,21 @@ test "a broken day names the connection, and what went wrong with it" {
     == "The 19:15 ferry was your last chance of getting home. It arrived 12 minutes late, too late to change to the bus."
 }
 
+test "a late bus is too late for the ferry, or for the appointment" {
+  var to_pier = calm_day(), to_town = calm_day()
+  to_pier.outward.first_bus = [late(610, 630, 11)]
+  expect explain(to_pier, visit(1000, 1200))
+    == "The 06:10 village bus was your last chance of reaching town in time. It arrived 11 minutes late, too late to change to the ferry."
+  to_town.outward.last_bus = [late(745, 810, 1)]
+  expect explain(to_town, visit(815, 1200))
+    == "The 07:45 town bus was your last chance of reaching town in time. It arrived 1 minute late, too late for your appointment."
+}
+
 test "a day that was never offered says what the timetable lacked" {
   expect explain(calm_day(), visit(800, 1200))
     == "The timetable's first way into town arrives at 08:10, too late for 08:00."
+  expect explain(sailing(on_time(634, 730), [on_time(1615, 1700)]), visit(1000, 1200))
+    == "No connections in the timetable left 5 minutes for every change on the way out."
   expect explain(calm_day(), visit(1000, 1900))
     == "The timetable's last way home leaves town at 18:30, too early for 19:00."
   expect explain(sailing(on_time(645, 730), [on_time(1915, 2000)]), Plan {

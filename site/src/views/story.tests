@@ -77,6 +77,27 @@ test "a ranked connection opens the last day that it broke, with the times that 
   expect tab.texts(css(".rides.outward .fate small"))[1] == "{ferry.arrives - 615} min late"
 }
 
+// On this day the 07:25 bus was late, and so was the 08:00 ferry, which she caught.
+test "a story blames the ferry that she caught late, and not the bus that she came by" {
+  tab = open_tab("/?day=2021-03-20")
+  expect tab.texts(css(".rides li > div:not(.fate) b")) == ["07:25 village bus", "08:00 ferry"]
+  expect tab.has_text(css(".account p"), "The 08:00 ferry was your last chance of reaching town")
+}
+
+test "a story is told for the hours and the time to change that she chose" {
+  day = history.invent(1).first_where(day => {
+    model.outcome_of(day, 540, 600, transfer: 10) == "no_way_out"
+      and model.outcome_of(day, 540, 600) == "possible"
+      and model.outcome_of(day, 660, 900, transfer: 10) == "possible"
+  }) else panic("there is one")
+
+  tab = open_tab("/?hours=0900-1000&transfer=10&day={day.date}")
+  expect tab.is_visible("09:00–10:00 in town, with 10 min for each change and each walk")
+  expect tab.texts(css(".account h3")) == ["Impossible: the trip out broke"]
+  expect tab.has_text(css(".account p"), "your last chance of reaching town in time")
+  expect tab.count(css(".rides.outward")) == 1 and tab.count(css(".rides.homeward")) == 0
+}
+
 test "a day's drawing shows its cancellations, the hours in town and the sea" {
   tab = open_tab("/")
   day = history.invent(1).last_where(day => model.outcome_of(day, 660, 900) == "no_way_out")
