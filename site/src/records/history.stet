@@ -49,8 +49,10 @@ fn draw_conditions(edit rng: Rng, date: time.Date, readings: List<Sea>) -> Condi
 fn run_day(edit rng: Rng, date: time.Date, conditions: Conditions) -> Day {
   nothing = Way { first_bus: [], ferry: [], last_bus: [] }
   var day = Day { date, readings: conditions.readings, outward: nothing, homeward: nothing }
+  var moored_at = 0
   for round in timetable.rounds(date) {
-    (out, back) = sail(edit rng, round, conditions)
+    (out, back) = sail(edit rng, round, moored_at, conditions)
+    if back.fate is :ran(actual) { moored_at = actual.arrives }
     day.outward.first_bus.push(village_bus(edit rng, round.to_pier, 0, conditions))
     day.outward.ferry.push(out)
     day.outward.last_bus.push(town_bus(edit rng, round.to_town, conditions))
@@ -68,14 +70,16 @@ fn run_day(edit rng: Rng, date: time.Date, conditions: Conditions) -> Day {
   day
 }
 
-// There's one ferry, so a round is sailed or cancelled as a whole, and a delay is carried back.
-fn sail(edit rng: Rng, round: Round, conditions: Conditions) -> (Run, Run) {
+// There's one ferry, so a round is sailed or cancelled as a whole, and a delay is carried back,
+// and on into the next round. `moored_at` is when the last round ended.
+fn sail(edit rng: Rng, round: Round, moored_at: Int, conditions: Conditions) -> (Run, Run) {
   sea = sea_at(conditions.readings, round.out.arrives)
   if reason_not_to_sail(round, sea, conditions) is some(reason) {
     return (cancel(round.out, reason), cancel(round.back, reason))
   }
 
-  out = delayed(round.out, hold_up(edit rng, 0.04, 30), slowed_by(edit rng, sea))
+  still_busy = moored_at + quickest_turnaround - round.out.departs
+  out = delayed(round.out, max(still_busy, hold_up(edit rng, 0.04, 30)), slowed_by(edit rng, sea))
   turned_round = max(0, out.arrives + quickest_turnaround - round.back.departs)
   back = delayed(round.back, turned_round + hold_up(edit rng, 0.04, 25), slowed_by(edit rng, sea))
   (Run { planned: round.out, fate: :ran(out) }, Run { planned: round.back, fate: :ran(back) })

@@ -1,3 +1,5 @@
+import ../address { Seed }
+
 test "every day of six years is there once, in order" {
   days = invent(1)
   expect days.size == 6 * 365 + 1
@@ -17,8 +19,8 @@ test "most sailings run, as the ferry company says" {
   expect 88 <= sailings.count(run => not run.is_cancelled()) * 100 / sailings.size <= 97
 }
 
-test "the one ferry is never in two places at once" {
-  for day in invent(each(1..6)) {
+fn expect_one_ferry(days: [Day]) {
+  for day in days {
     var moored_at = 0
     for i, out in day.outward.ferry {
       back = day.homeward.ferry[i]
@@ -26,6 +28,25 @@ test "the one ferry is never in two places at once" {
       for times in [out, back].filter_map(run => run.times(:actual)) {
         expect moored_at < times.departs
         moored_at = times.arrives
+      }
+    }
+  }
+}
+
+// The last three seeds each have a round that gets back after the next was due to leave.
+test "the one ferry is never in two places at once" {
+  expect_one_ferry(invent(each(1, 2, 3, 4, 5, 1143, 1187, 7711)))
+}
+
+// A story puts a lucky trip down to something that ran late, which relies on nothing being early.
+test "any seed's years have one ferry, and no run that arrives early" (seed: Seed) {
+  set_time_limit(120s)
+  days = invent(seed)
+  expect_one_ferry(days)
+  for day in days {
+    for way in [day.outward, day.homeward] {
+      for run in way.first_bus + way.ferry + way.last_bus {
+        if run.fate is :ran(actual) { expect actual.arrives >= run.planned.arrives }
       }
     }
   }
