@@ -36,6 +36,54 @@ test "the company counts sailings, and the resident counts days" {
   expect tab.texts(css(".figure strong")) == counts.map(count => share(count, 2191))
 }
 
+test "the company's figure and every share are of the days that the bars leave" {
+  tab = open_tab("/?only=month-1")
+  days = history.invent(1).filter(day => day.date.month == 1)
+  sailings = days.flat_map(day => day.outward.ferry + day.homeward.ferry)
+  expect tab.texts(css(".company strong"))
+    == [share(sailings.count(run => run.fate is :ran(_)), sailings.size)]
+  for name in ["possible", "not_offered", "no_way_out", "stranded"] {
+    count = days.count(day => model.outcome_of(day, 660, 900) == name)
+    expect tab.texts(css(".outcome.{name} strong")) == [share(count, 186)]
+    if name == "possible" {
+      expect tab.texts(css(".scoreboard [role=status]"))
+        == ["Possible on {(F64(count) / 1.86).to_fixed(0)}% of 186 days"]
+    }
+  }
+}
+
+test "a click on an outcome picks out the same days in every panel" {
+  (clicked, picked) = each(
+    ("possible", "possible"),
+    ("impossible", "not_offered no_way_out"),
+    ("not_offered", "not_offered"),
+    ("no_way_out", "no_way_out"),
+    ("stranded", "stranded"),
+  )
+
+  tab = open_tab("/")
+  tab.click(css(".culprits footer button"))
+  tab.click(css(".outcome.{clicked}"))
+  expect tab.count(css(".outcome[aria-pressed=true]")) == 1
+  expect tab.attribute(css(".outcome.{clicked}"), "aria-pressed") == "true"
+
+  outcomes = outcomes_for(11, 15)
+  for name in ["possible", "not_offered", "no_way_out", "stranded"] {
+    is_picked = picked.contains(name)
+    expect tab.count(css(".shares .{name}.faded")) == if is_picked { 0 } else { 1 }
+    expect tab.count(css(".days.{name}.faded")) == if is_picked { 0 } else { 6 }
+    expect (tab.count(css(".part.{name}")) > 0) == is_picked
+  }
+
+  for name in ["no_way_out", "stranded"] {
+    lost = tab.texts(css(".lost.{name} b")).sum(text => text.to_int() else panic("it's a number"))
+    expect lost
+      == if picked.contains(name) { outcomes.count(outcome => outcome == name) } else { 0 }
+  }
+
+  expect tab.count(css(".apart")) == if picked.contains("not_offered") { 1 } else { 0 }
+}
+
 test "the address keeps every choice, so a reload shows the same" {
   set_time_limit(120s)
   tab = open_tab("/")

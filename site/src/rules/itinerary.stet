@@ -53,7 +53,11 @@ fn best_trip(way: Way, need: Need, direction: Direction) -> Trip? {
 
   claim if result is some(trip) {
     every other in trips(way, need) {
-      if direction == :outward { other.first.planned.departs <= trip.first.planned.departs } else { other.last.planned.arrives >= trip.last.planned.arrives }
+      if direction == :outward {
+        other.first.planned.departs <= trip.first.planned.departs
+      } else {
+        other.last.planned.arrives >= trip.last.planned.arrives
+      }
     }
   }
 

@@ -47,3 +47,14 @@ test "days that aren't counted have no colour" {
   expect squares_drawn(tab, 2021, "not_offered").size == 52
   expect squares_drawn(tab, 2021, "possible").is_empty()
 }
+
+test "a year's share, and the day under the cursor, are of the days that are counted" {
+  tab = open_tab("/?only=month-2")
+  days = history.invent(1).filter(day => day.date.year == 2021 and day.date.month == 2)
+  possible = days.count(day => model.outcome_of(day, 660, 900) == "possible")
+  expect tab.texts(css("[data-year='2021'] h3"))
+    == ["2021 {(F64(possible) / 0.28).to_fixed(0)}% possible"]
+  tab.focus(css(".years"))
+  tab.press("down")
+  expect tab.texts(css(".readout")) == ["Saturday 2 January 2021 · Not counted"]
+}

@@ -56,6 +56,34 @@ test "a bar shows the share of its days that were possible" {
   expect tab.is_visible("January: possible on {possible} of 186 days ({share})")
 }
 
+test "once an outcome is clicked, a bar shows that outcome's share" {
+  tab = open_tab("/?show=stranded")
+  stranded = days_that_were(["stranded"]).count(day => day.date.month == 1)
+  share = "{(F64(stranded) * 100.0 / 186.0).to_fixed(0)}%"
+  expect values(tab, "month")[0] == share
+  expect tab.is_visible("January: stranded overnight on {stranded} of 186 days ({share})")
+}
+
+// The edges are those that `expect_charts_of` counts between.
+test "each bar is labelled with the days that it holds" {
+  tab = open_tab("/")
+  expect tab.texts(css(".chart-wind .band")).join(" ") == "0–5 6–8 9–11 12–14 15–17 18–20 21+"
+  expect tab.texts(css(".chart-waves .band")).join(" ") == "0–1 1–2 2–3 3–4 4–5 5–6 6+"
+  expect tab.texts(css(".chart-month .band")).join(" ")
+    == "Jan Feb Mar Apr May Jun Jul Aug Sep Oct Nov Dec"
+  expect tab.texts(css(".chart-weekday .band")).join(" ") == "Mon Tue Wed Thu Fri Sat Sun"
+}
+
+test "only the chosen bars are pressed, and a second click lets one go" {
+  tab = open_tab("/")
+  click_bar(tab, "wind", 2)
+  click_bar(tab, "wind", 4)
+  click_bar(tab, "waves", 2)
+  click_bar(tab, "wind", 2)
+  expect tab.texts(css(".bar[aria-pressed=true] .band")) == ["12–14", "1–2"]
+  expect tab.has_text(css(".scope p"), ": Wind 12–14 m/s; Waves 1–2 m")
+}
+
 // Expects each month's bar to have this height, compared with the tallest.
 fn expect_heights(tab: BrowserTab, sizes: [F64]) {
   full = tab.bounding_boxes(css(".chart-month .column"))[0].height - 1.0

@@ -1,6 +1,7 @@
 import test_tabs { BrowserTab, css, open_tab, role }
 import ../model
 import ../records/history
+import ../rules/service { Reason }
 
 with test_tabs
 
@@ -112,4 +113,37 @@ test "a day's drawing shows its cancellations, the hours in town and the sea" {
   expect tab.attribute(css(".diagram .visit"), "width") == "240"
   noon = day.readings[2]
   expect tab.texts(css(".reading"))[2] == "12:00 {(F64(noon.waves) / 10.0).to_fixed(1)} {noon.wind}"
+}
+
+test "the buttons step to the day after, and back" {
+  tab = open_tab("/?day=2024-02-28")
+  tab.click("Day after")
+  expect title(tab) == "Thursday 29 February 2024"
+  tab.click("Day before")
+  expect title(tab) == "Wednesday 28 February 2024"
+}
+
+test "a possible day is called possible, and has both trips" {
+  day = history.invent(1).first_where(day => model.outcome_of(day, 660, 900) == "possible")
+    else panic("there is one")
+  tab = open_tab("/?day={day.date}")
+  expect tab.texts(css(".account h3")) == ["Possible"]
+  expect tab.count(css(".rides.outward li")) == 3 and tab.count(css(".rides.homeward li")) == 3
+}
+
+test "a cancellation is given the reason that was recorded" {
+  (reason, cause) = each(
+    (Reason.waves, "high waves"),
+    (Reason.wind, "strong wind"),
+    (Reason.fault, "a breakdown"),
+    (Reason.ice, "ice on the road"),
+    (Reason.no_driver, "want of a driver"),
+  )
+
+  day = history.invent(1)
+      .first_where(day => model.blamed_for(day, 540, 600)?.run.fate == :cancelled(reason))
+    else panic("there is one")
+  tab = open_tab("/?hours=0900-1000&day={day.date}")
+  expect tab.has_text(css(".account p"), "It was cancelled for {cause}.")
+  expect tab.texts(css(".rides .fate")).last() == "Cancelled {cause}"
 }

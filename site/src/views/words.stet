@@ -55,6 +55,24 @@ expect [1, 56, 2190].map(part => percent(part, 2191, with_tenths: true))
 
 expect percent(0, 0) == "–"
 
+test "a share is the nearest there is, but is only 0% for none and 100% for all" {
+  (whole, with_tenths) = (each(1, 7, 186, 365, 2191), each(false, true))
+  half_step = if with_tenths { 0.0501 } else { 0.501 }
+  for part in 0..=whole {
+    (shown, exact) =
+      (percent(part, whole, with_tenths: with_tenths), F64(part) * 100.0 / F64(whole))
+    if shown.starts_with("<") {
+      expect 0.0 < exact < half_step
+    } else if shown.starts_with(">") {
+      expect 100.0 - half_step < exact < 100.0
+    } else {
+      number = shown.cut('%').0.to_float() else panic("it's a number")
+      expect number.is_near(exact, half_step)
+      expect (number == 0.0) == (part == 0) and (number == 100.0) == (part == whole)
+    }
+  }
+}
+
 pub table days_in(focus: Focus) -> Str {
   :every_day   => "days of each outcome"
   :possible    => "days when the trip was possible"
