@@ -74,6 +74,7 @@ pub spec fn others_let_through(facet: Facet, chosen: [Band], day: Entry) -> Bool
 
 pub fn bars(days: [Entry], chosen: [Band], facet: Facet) -> List<Tally> {
   spec left = days.filter(day => others_let_through(facet, chosen, day))
+  claim never panics
   claim result.size == facet.band_count
   claim every index, bar in result {
     bar == tally(left.filter(day => falls_in(day, facet, index)))

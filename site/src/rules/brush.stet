@@ -25,6 +25,11 @@ pub fn drag(before: Hours, grip: Grip, minute: service.Minute) -> Hours {
   claim never panics
   claim if grip is :middle(_) { result.length() == before.length() }
 
+  // The edge that she isn't holding stays put, and the other follows the pointer.
+  claim if grip is :edge(anchor) and snap(minute) != anchor {
+    (result.from, result.until) == (min(anchor, snap(minute)), max(anchor, snap(minute)))
+  }
+
   match grip {
     :middle(pressed_at) => slide(before, before.from + minute - pressed_at)
     :edge(anchor) => between(anchor, snap(minute))
@@ -34,6 +39,9 @@ pub fn drag(before: Hours, grip: Grip, minute: service.Minute) -> Hours {
 // The same length of visit, starting as near to `from` as the day allows.
 pub fn slide(hours: Hours, from: Int) -> Hours {
   claim result.length() == hours.length()
+  claim every other: Hours {
+    if other.length() == hours.length() { (result.from - from).abs() <= (other.from - from).abs() }
+  }
 
   start = min(snap(from), closing - hours.length())
   Hours { from: start, until: start + hours.length() }

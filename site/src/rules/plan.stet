@@ -11,7 +11,11 @@ pub type TownTime = Int where opening <= it <= closing and it % quarter_hour == 
 // The hours that she needs in town.
 pub data Hours { from: TownTime, until: TownTime } where from < until
 
-pub fn Hours.length(self) -> Int { @until - @from }
+pub fn Hours.length(self) -> Int {
+  claim @from + result == @until
+
+  @until - @from
+}
 
 pub data Plan { hours: Hours, transfer: Transfer }
 

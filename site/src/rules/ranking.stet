@@ -48,6 +48,7 @@ spec fn sums_up(row: Standing, lost: [Entry]) -> Bool {
 }
 
 pub fn rank(days: [Entry]) -> List<Standing> {
+  claim never panics
   claim every i in 1..result.size { result[i - 1].lost >= result[i].lost }
   claim every row in result { sums_up(row, days_lost_to(row.connection, days)) }
   claim every day in days {

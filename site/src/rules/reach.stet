@@ -39,6 +39,7 @@ pub fn days_fitting(hours: Hours, stays: [Stay?]) -> Size { stays.count(stay => 
 
 // For each quarter of an hour, the number of days when she could have spent it in town.
 pub fn profile(stays: [Stay?]) -> List<Size> {
+  claim never panics
   claim opening + result.size * quarter_hour == closing
   claim every quarter: Hours {
     if quarter.length() == quarter_hour {
@@ -54,6 +55,7 @@ pub fn profile(stays: [Stay?]) -> List<Size> {
 
 // The visit of the same length that fits the most days. Of several, it's the nearest to `hours`.
 pub fn best_hours(hours: Hours, stays: [Stay?]) -> Hours {
+  claim never panics
   claim result.length() == hours.length()
   claim every other: Hours {
     if other.length() == hours.length() {
