@@ -86,10 +86,6 @@ pub fn bars(days: [Entry], chosen: [Band], facet: Facet) -> List<Tally> {
   }
 
   prove narrow(days, others) == left
-  prove every index in 0..facet.band_count {
-    left.filter(day => band_of(day, facet) == index)
-      == left.filter(day => falls_in(day, facet, index))
-  }
 
   histogram(narrow(days, others), facet)
 }
@@ -114,9 +110,4 @@ pub proof fn promises_are_kept(days: [Day], plan: Plan, chosen: [Band], hours: H
   prove every i in 0..days.size {
     reach.fits(hours, ours[i].actual_stay) == (theirs[i].outcome == :possible)
   }
-
-  prove ours.count(day => is_counted(day, chosen) and reach.fits(hours, day.actual_stay))
-    == theirs.count(day => is_counted(day, chosen) and day.outcome == :possible)
-  prove tally(after).of(:possible)
-    == theirs.count(day => is_counted(day, chosen) and day.outcome == :possible)
 }

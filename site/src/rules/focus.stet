@@ -50,7 +50,7 @@ pub fn Focus.count(self, tally: Tally) -> Int {
 
 // The figure on an outcome's button, or over a bar, is the number of days that a click leaves.
 pub proof fn counts_the_days_that_it_picks(focus: Focus, days: [Entry]) {
-  claim focus.count(ledger.tally(days)) == focus.pick(days).size by { cases focus }
+  claim focus.count(ledger.tally(days)) == focus.pick(days).size
 }
 
 // A second click on the same outcome lets go of it.

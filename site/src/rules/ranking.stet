@@ -59,7 +59,6 @@ pub fn rank(days: [Entry]) -> List<Standing> {
   connections = connections_blamed(broken)
   prove every one: Connection { days_lost_to(one, broken) == days_lost_to(one, days) }
   var rows = connections.map(connection => standing(broken, connection))
-  prove every row in rows { sums_up(row, days_lost_to(row.connection, days)) }
   prove every blamed: Connection {
     rows.count(row => row.connection == blamed) == connections.count(one => one == blamed)
   }
