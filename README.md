@@ -35,26 +35,50 @@ Where the brief is silent, it was decided that:
 - If a delay happens to make a trip that the timetable lacked, actual times win. The day is possible, and its story calls it luck.
 - Missing the last bus from the island's pier counts as stranded. A day's runs end by 03:00.
 - A broken day is blamed on one connection: her last chance, from as far as she got while the timetable still promised a way on. A delay is let off if it cost her no change: all that it was meant to connect with was cancelled, or left late enough for her to catch it. The blame then passes to her last chance on the next leg.
+- Runs on different days are the same connection if they're on the same leg, in the same direction, and due to leave at the same time.
 - A day's wind and waves are the highest of its readings, from 06:00 to midnight.
 
 ## What's proved
 
-These hold for any records, hours and transfer time. The claims are in site/src/rules/.
+These hold for any records, hours and transfer time. The claims are in site/src/rules/, apart from those on a story's sentence, in site/src/views/account.stet.
 
+**Outcomes**
 - Every day has exactly one outcome, as the table gives it. The search finds a trip exactly when some three runs connect with enough time to change.
 - A day is stranded only if the trip out worked. A day when everything ran on time is never stranded or broken.
 - A shorter visit within the same hours, or a quicker change, never loses a possible day.
-- The totals count each day once, under its own outcome. So does each chart, among the days that it's given.
-- A day has a connection to blame exactly when it's stranded or its trip out broke, so a trip that was never offered is never put down to a cancellation. That connection is one of the day's runs in the direction that broke, and was cancelled or arrived late.
-- The ranking has each blamed connection once, with its number of days, and the worst first.
-- The short cut behind the brush's hill agrees with the way that days are judged. No visit of the same length fits more days than the one that's suggested.
+- The totals count each day once, under its own outcome. "Impossible" adds up its two kinds, and each outcome's figure is the number of days that a click on it leaves.
+
+**Charts**
+- A day falls in exactly one bar of each chart, by its date or by its highest reading, and each bar counts its own days.
+- Choosing bars leaves exactly the days that are in a chosen bar of every chart that has one. A chart itself is narrowed by the other charts alone.
+
+**Blame and the ranking**
+- A day has a connection to blame exactly when it's stranded or its trip out broke, so a trip that was never offered is never put down to a cancellation.
+- That connection is her last chance, by the rule above, which rules/fault.stet spells out. If two last chances were due to leave in the same minute, the proof allows either.
+- It was cancelled or arrived late. It's never a run out that was due after her appointment began, or a run home that was due to leave before it ended. A late run is only blamed if something that it was meant to meet left too soon for her to change, or if it got her to town too late.
+- The ranking has each blamed connection once and no others, with the worst first. Each row's days lost, days cancelled and last date are exact, and the days lost add up to the broken days.
+- Stranded days rank only connections home, and impossible days only connections out. Possible and never offered days rank none.
+
+**The hill and the brush**
+- Each step of the hill counts the days when that quarter of an hour in town was possible, or was offered, with her transfer time.
+- No visit of the same length fits more days than the one that's suggested, and none that fits as many is nearer to her hours. Whichever bars are chosen, taking it gives exactly the possible days that it promised.
+- Sliding a visit keeps its length. Dragging one edge leaves the other where it is, unless they meet.
+
+**A day's story**
+- Its rides are that day's own runs, and she's in time for each one that ran. They make a whole trip in each direction that worked, and end at the blamed connection in one that broke. A day that was never offered has none.
+- Every day gets a sentence. Working out that sentence, the rides, the outcomes, the bars, the ranking, the hill and the suggestion never panics.
+
+## Where the proofs stop
+
+They end at the numbers and lists that the views are given. Nothing proves that app.stet hands each view the right days and plan, or that a view draws them as they are. Nor do they cover inventing the records, where a run's times are checked at run time: that it doesn't leave early, arrive before it leaves, or end after 03:00.
 
 ## What's only tested
 
-- Which of several failed runs gets the blame, which runs count as the same connection, and the ranking's split into cancelled and late.
-- Which bar a day falls in, which days a click on an outcome or a bar selects, and adding the two kinds of impossible day into one figure.
-- The invented records, the company's figure, the rounding of percentages, a day's story and the address.
-- All that the page draws, and how it answers the pointer and the keys. Page tests read back its figures, squares and bars, and compare them with a slow model, site/src/model.tests, that tries every combination of runs.
+- All that the page draws, and how it answers the pointer and the keys. Page tests read back its figures, squares, bars, hill and every row of the ranking, and compare them with a slow model, site/src/model.tests, that shares no logic with rules/.
+- Adding up the company's figure from each day's sailings, whose counts are proved. The rounding of percentages, the bars' labels, and "ran late" as the days lost that weren't cancelled.
+- The words of a day's story, and which trip it shows when several worked.
+- The invented records, on a sample of seeds: that there's one ferry, and that no run arrives early, which a story relies on when it puts luck down to a delay.
+- The address.
 
 ## The code
 
