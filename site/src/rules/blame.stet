@@ -25,7 +25,14 @@ fn last_chance(runs: [Run], ready: Int, deadline: Int) -> Run? {
     chances.has(last) and every run in chances { run.planned.departs <= last.planned.departs }
   }
 
-  runs.filter(run => is_chance(run, ready, deadline)).max_by(run => run.planned.departs)
+  // This is asked three times of every broken day, at each step of the brush, so it builds no list.
+  var last: Run? = none
+  for run in runs {
+    is_later = last is not some(found) or found.planned.departs < run.planned.departs
+    if is_later and is_chance(run, ready, deadline) { last = run }
+  }
+
+  last
 }
 
 // Whether one of those chances really left before she was there to board it, at `boards`.
