@@ -25,11 +25,21 @@ fn all_rides(day: Day) -> List<Ride> {
   }))
 }
 
-// Her path runs through each ride, and waits at the stop where a cancelled one should have left.
+// Her path runs through each ride, and waits at the stop where a cancelled one should have left. If
+// she only got there after that, it ends as she arrives.
 fn path(rides: [Ride]) -> Text {
-  rides
-    .map(ride => if ride.run.is_cancelled() { Text(points(ride).cut(' ').0) } else { points(ride) })
-    .join(" ")
+  var pieces = List<Text>(), arrived = 0
+  for ride in rides {
+    if ride.run.times(:actual) is some(times) {
+      pieces.push(points(ride))
+      arrived = times.arrives
+    } else {
+      stop = route.ends(ride.direction, ride.leg).0
+      pieces.push("{max(arrived, ride.run.planned.departs)},{stop_heights[stop]}")
+    }
+  }
+
+  pieces.join(" ")
 }
 
 pub view Diagram(day: Day, hours: Hours, rides: [Ride]) {
