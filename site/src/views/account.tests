@@ -40,3 +40,10 @@ test "a day that was never offered says what the timetable lacked" {
     transfer: 11,
   }) == "No connections in the timetable left 11 minutes for every change on the way home."
 }
+
+test "a bus that leaves after her appointment is only too early because of the walk" {
+  var day = calm_day()
+  day.homeward.first_bus[1] = on_time(1833, 1900)
+  expect explain(day, visit(1000, 1830))
+    == "The timetable's last way home leaves town at 18:33, too early for 18:30. That allows 5 minutes for each change and each walk."
+}
