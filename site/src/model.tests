@@ -15,7 +15,7 @@ fn times_of(runs: [Run], is_actual: Bool) -> List<Times> {
   found
 }
 
-fn connects(way: Way, is_actual: Bool, earliest: Int, latest: Int, transfer: Int) -> Bool {
+pub fn connects(way: Way, is_actual: Bool, earliest: Int, latest: Int, transfer: Int) -> Bool {
   (ferries, last_buses) = (times_of(way.ferry, is_actual), times_of(way.last_bus, is_actual))
   times_of(way.first_bus, is_actual).any(
     a => a.departs >= earliest

@@ -1,3 +1,5 @@
+import ../model
+import ../records/history
 import ../rules/samples { calm_day, cancelled, late, on_time, sailing, visit }
 
 test "a good day says when she leaves and gets home" {
@@ -46,4 +48,44 @@ test "a bus that leaves after her appointment is only too early because of the w
   day.homeward.first_bus[1] = on_time(1833, 1900)
   expect explain(day, visit(1000, 1830))
     == "The timetable's last way home leaves town at 18:33, too early for 18:30. That allows 5 minutes for each change and each walk."
+}
+
+// The time of day that follows these words, if the story has them.
+fn time_after(story: Str, lead: Str) -> Int? {
+  rest = try story.cut_text(lead).1
+  samples.at(rest.first_bytes(5).replace(":", "").to_int() else panic("it's a time"))
+}
+
+fn expect_a_true_reason(day: Day, plan: Plan) {
+  (from, until, transfer) = (plan.hours.from, plan.hours.until, plan.transfer)
+  if model.outcome_of(day, from, until, transfer: transfer) != "not_offered" { return }
+  story = explain(day, plan)
+  if day.outward.ferry.is_empty() {
+    expect story.contains("no sailings at all")
+    return
+  }
+
+  // What the timetable offers depends on how long she needs, so no reason is whole without that.
+  expect story.contains(" {transfer} minute")
+  if time_after(story, "arrives at ") is some(first) {
+    expect first + transfer > from and time_after(story, "too late for ") == from
+    expect model.connects(day.outward, false, 0, first, transfer)
+    expect not model.connects(day.outward, false, 0, first - 1, transfer)
+  } else if time_after(story, "leaves town at ") is none {
+    way = if story.ends_with("on the way out.") { day.outward } else { day.homeward }
+    expect not model.connects(way, false, 0, 9999, transfer)
+  }
+
+  if time_after(story, "leaves town at ") is some(last) {
+    expect last - transfer < until and time_after(story, "too early for ") == until
+    expect model.connects(day.homeward, false, last, 9999, transfer)
+    expect not model.connects(day.homeward, false, last + 1, 9999, transfer)
+  }
+}
+
+// These have every timetable of the year, and a day when nothing runs.
+const sample_days: List<Day> = history.invent(1)[..365].filter(day => day.date.day <= 7)
+
+test "for any hours, a day that was never offered is given a true and whole reason" (plan: Plan) {
+  for day in sample_days { expect_a_true_reason(day, plan) }
 }
