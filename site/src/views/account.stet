@@ -41,7 +41,8 @@ fn how_it_went(day: Day, plan: Plan) -> Text {
 
 fn why_not_offered(day: Day, plan: Plan) -> Text {
   if day.outward.ferry.is_empty() { return "The timetable had no sailings at all on this day." }
-  too_tight = "No connections in the timetable left {plan.transfer} minutes for every change"
+  to_change = plan.transfer.with_noun("minute", "minutes")
+  too_tight = "No connections in the timetable left {to_change} for every change"
   arrives = reach.first_arrival(day.outward, :timetable, plan.transfer)
     else return "{too_tight} on the way out."
   leaves = reach.last_departure(day.homeward, :timetable, plan.transfer)
@@ -60,7 +61,7 @@ fn why_not_offered(day: Day, plan: Plan) -> Text {
     )
   }
 
-  gaps.join(" ")
+  "{gaps.join(" ")} That allows {to_change} for each change and each walk."
 }
 
 fn what_broke(culprit: Culprit) -> Text {

@@ -32,11 +32,11 @@ test "a late bus is too late for the ferry, or for the appointment" {
 
 test "a day that was never offered says what the timetable lacked" {
   expect explain(calm_day(), visit(800, 1200))
-    == "The timetable's first way into town arrives at 08:10, too late for 08:00."
+    == "The timetable's first way into town arrives at 08:10, too late for 08:00. That allows 5 minutes for each change and each walk."
   expect explain(sailing(on_time(634, 730), [on_time(1615, 1700)]), visit(1000, 1200))
     == "No connections in the timetable left 5 minutes for every change on the way out."
   expect explain(calm_day(), visit(1000, 1900))
-    == "The timetable's last way home leaves town at 18:30, too early for 19:00."
+    == "The timetable's last way home leaves town at 18:30, too early for 19:00. That allows 5 minutes for each change and each walk."
   expect explain(sailing(on_time(645, 730), [on_time(1915, 2000)]), Plan {
     ..visit(1000, 1200),
     transfer: 11,

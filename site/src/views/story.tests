@@ -24,7 +24,9 @@ test "pointing at a square names its day, and a click tells its story" {
   expect tab.texts(css(".readout")) == ["Sunday 10 January 2021 · Impossible: never offered"]
   click_square(tab, 2021, 1.0, 6.0)
   expect title(tab) == "Sunday 10 January 2021"
-  expect tab.is_visible("The timetable's first way into town arrives at 13:35, too late for 11:00.")
+  expect tab.is_visible(
+    "The timetable's first way into town arrives at 13:35, too late for 11:00. That allows 5 minutes for each change and each walk."
+  )
   expect tab.count(css(".rides")) == 0
   tab.press("escape")
   expect not tab.is_visible(role(:dialog))
