@@ -63,3 +63,21 @@ test "a second finger is ignored, and an interrupted touch is undone" {
   tab.cancel_touch()
   expect shown_hours(tab) == "11:00–15:00"
 }
+
+test "a click on the outer half of a handle leaves the visit where it is" {
+  tab = open_tab("/")
+  tab.point_at(css(".timeline"), x_of(tab, 11.0) - 2.0, 50.0)
+  tab.pointer_down()
+  tab.pointer_up()
+  expect shown_hours(tab) == "11:00–15:00"
+}
+
+test "a short visit can be slid by the end of its label" {
+  tab = open_tab("/?hours=1100-1115")
+  start = tab.bounding_box(css(".brush .label")).x - tab.bounding_box(css(".timeline")).x + 5.0
+  tab.point_at(css(".timeline"), start, -10.0)
+  tab.pointer_down()
+  tab.point_at(css(".timeline"), start + x_of(tab, 9.0), -10.0)
+  tab.pointer_up()
+  expect shown_hours(tab) == "14:00–14:15"
+}
