@@ -81,3 +81,23 @@ test "a short visit can be slid by the end of its label" {
   tab.pointer_up()
   expect shown_hours(tab) == "14:00–14:15"
 }
+
+test "a click on anything that's drawn as the visit leaves it where it is" {
+  set_time_limit(120s)
+  (hours, width) =
+    each(("0600-0615", 390), ("1100-1130", 1280), ("0900-1700", 740), ("2200-2300", 390))
+  tab = open_tab("/?hours={hours}")
+  tab.resize(width, 800)
+  before = shown_hours(tab)
+
+  // A handle sticks out 4 pixels from each side of the brush.
+  for (part, margin) in [(".brush", 3.5), (".brush .label", -3.0)] {
+    box = tab.bounding_box(css(part))
+    for x in [-margin, box.width / 2.0, box.width + margin] {
+      tab.point_at(css(part), x, box.height / 2.0)
+      tab.pointer_down()
+      tab.pointer_up()
+      expect shown_hours(tab) == before
+    }
+  }
+}
