@@ -2,8 +2,12 @@
 import ./plan { Hours, TownTime, closing, opening, quarter_hour }
 import ./service
 
-// What the pointer took hold of. Moving an edge is the same as drawing anew from the other one.
-pub type Grip = edge(anchor: TownTime) | middle(pressed_at: service.Minute)
+// What the pointer took hold of. A drag draws from the anchor, which is the other edge, or the
+// place outside the visit where she pressed.
+pub type Grip =
+  | edge(anchor: TownTime)
+  | middle(pressed_at: service.Minute)
+  | outside(anchor: TownTime)
 
 // The nearest quarter of an hour that's within the day.
 pub fn snap(minute: Int) -> TownTime {
@@ -17,7 +21,7 @@ pub fn grab(hours: Hours, minute: service.Minute, reach: service.Minute) -> Grip
   inside = min(reach, hours.length() / 4)
   if hours.from - reach <= minute <= hours.from + inside { return :edge(hours.until) }
   if hours.until - inside <= minute <= hours.until + reach { return :edge(hours.from) }
-  if hours.from < minute < hours.until { :middle(minute) } else { :edge(snap(minute)) }
+  if hours.from < minute < hours.until { :middle(minute) } else { :outside(snap(minute)) }
 }
 
 // `before` is the hours as they were at the press.
@@ -26,13 +30,13 @@ pub fn drag(before: Hours, grip: Grip, minute: service.Minute) -> Hours {
   claim if grip is :middle(_) { result.length() == before.length() }
 
   // The edge that she isn't holding stays put, and the other follows the pointer.
-  claim if grip is :edge(anchor) and snap(minute) != anchor {
+  claim if (grip is :edge(anchor) | :outside(anchor)) and snap(minute) != anchor {
     (result.from, result.until) == (min(anchor, snap(minute)), max(anchor, snap(minute)))
   }
 
   match grip {
     :middle(pressed_at) => slide(before, before.from + minute - pressed_at)
-    :edge(anchor) => between(anchor, snap(minute))
+    :edge(anchor) | :outside(anchor) => between(anchor, snap(minute))
   }
 }
 

@@ -24,7 +24,10 @@ pub view Timeline(edit hours: Hours, children: view()) {
   fn press(event: PointerEvent) {
     if event.button != 0 or @gesture is not none { return }
     reach = minutes_in(if event.touch { 18.0 } else { 9.0 }, event.width)
-    grip = brush.grab(@hours, minute_under(event), reach)
+    minute = minute_under(event)
+
+    // Only the label is above the timeline. It holds the whole visit, and may be wider than that.
+    grip = if event.y < 0.0 { Grip.middle(minute) } else { brush.grab(@hours, minute, reach) }
     @gesture = Gesture { pointer: event.id, before: @hours, grip, pressed_x: event.x }
   }
 
@@ -42,9 +45,8 @@ pub view Timeline(edit hours: Hours, children: view()) {
   fn release(event: PointerEvent) {
     held = @gesture else return
     if event.id != held.pointer { return }
-    minute = minute_under(event)
-    if not held.has_moved and not (@hours.from <= minute <= @hours.until) {
-      @hours = brush.slide(@hours, minute - @hours.length() / 2)
+    if not held.has_moved and held.grip is :outside(_) {
+      @hours = brush.slide(@hours, minute_under(event) - @hours.length() / 2)
     }
 
     @gesture = none
