@@ -101,3 +101,9 @@ test "a click on anything that's drawn as the visit leaves it where it is" {
     }
   }
 }
+
+test "a visit at the end of the day doesn't make a phone's page scroll sideways" {
+  tab = open_tab("/?hours=2245-2300")
+  tab.resize(390, 800)
+  expect not tab.overflows_horizontally(css("html"))
+}
