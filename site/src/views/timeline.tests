@@ -107,3 +107,25 @@ test "a visit at the end of the day doesn't make a phone's page scroll sideways"
   tab.resize(390, 800)
   expect not tab.overflows_horizontally(css("html"))
 }
+
+test "wherever a visit is, its label is over all of it and within the day" {
+  set_time_limit(120s)
+  tab = open_tab("/")
+  tab.resize(each(340, 1280), 800)
+  for (from, until) in [
+    ("06:00", "06:15"), ("06:00", "23:00"), ("09:00", "15:00"), ("14:30", "15:00"),
+    ("22:45", "23:00"),
+  ] {
+    tab.type("Until", until)
+    tab.type("From", from)
+    expect shown_hours(tab) == "{from}–{until}"
+    expect is_within(tab, ".brush", ".brush .label")
+      and is_within(tab, ".brush .label", ".timeline")
+  }
+}
+
+// From side to side, to within a pixel.
+fn is_within(tab: BrowserTab, inner: Str, outer: Str) -> Bool {
+  (a, b) = (tab.bounding_box(css(inner)), tab.bounding_box(css(outer)))
+  b.x - 1.0 <= a.x and a.x + a.width <= b.x + b.width + 1.0
+}
