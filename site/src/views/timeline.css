@@ -34,13 +34,14 @@
 .brush::before { left: -6px }
 .brush::after { right: -6px }
 
+/* A label that's wider than its visit hangs over towards the middle of the day, so it never leaves it. */
 .label {
   position: absolute;
   bottom: 100%;
-  left: 50%;
+  left: calc(var(--along) * (100% + 4px) - 2px);
   min-width: calc(100% + 4px);
   padding: 0.15rem 0.45rem;
-  translate: -50%;
+  translate: calc(var(--along) * -100%);
   border-radius: 6px 6px 0 0;
   background: var(--brush);
   color: var(--card);

@@ -11,6 +11,12 @@ data Gesture { pointer: Int, before: Hours, grip: Grip, pressed_x: F64, has_move
 // How far across the timeline a time is, in percent.
 fn across(minute: Int) -> F64 { F64(minute - opening) * 100.0 / F64(day_length) }
 
+// How far a visit has been slid, from 0 at the start of the day to 1 at its end.
+fn along(hours: Hours) -> F64 {
+  room = day_length - hours.length()
+  if room == 0 { 0.5 } else { F64(hours.from - opening) / F64(room) }
+}
+
 fn minutes_in(pixels: F64, width: F64) -> Minute {
   (pixels / width * F64(day_length)).round().to_int_clamped(0, day_length)
 }
@@ -81,7 +87,7 @@ pub view Timeline(edit hours: Hours, children: view()) {
       style.left="{across(@hours.from)}%"
       style.right="{100.0 - across(@hours.until)}%"
     >
-      <span class="label">{words.span(@hours)}</span>
+      <span class="label" style.--along={along(@hours)}>{words.span(@hours)}</span>
     </div>
   </div>
   <div class="hours-axis" aria-hidden="true">
