@@ -58,3 +58,19 @@ test "a year's share, and the day under the cursor, are of the days that are cou
   tab.press("down")
   expect tab.texts(css(".readout")) == ["Saturday 2 January 2021 · Not counted"]
 }
+
+test "on a short screen, the keys' day and its name are in sight" {
+  tab = open_tab("/")
+  tab.resize(1000, 600)
+  tab.press_in(css(".years"), "down")
+  expect tab.bounding_box(css(".cursor")).y >= 0.0
+  expect tab.bounding_box(css(".readout")).y >= 0.0
+}
+
+test "the keys go on from the same day after its story, though the mouse rests on the calendar" {
+  tab = open_tab("/")
+  tab.point_at(css("[data-year='2022'] svg"), 105.0, 15.0)
+  tab.focus(css(".years"))
+  for key in ["right", "enter", "escape", "right"] { tab.press(key) }
+  expect tab.has_text(css(".readout"), "Tuesday 22 March 2022")
+}
