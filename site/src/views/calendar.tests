@@ -74,3 +74,42 @@ test "the keys go on from the same day after its story, though the mouse rests o
   for key in ["right", "enter", "escape", "right"] { tab.press(key) }
   expect tab.has_text(css(".readout"), "Tuesday 22 March 2022")
 }
+
+test "wherever the keys lead, the day and its name are in sight" {
+  set_time_limit(120s)
+  (width, height) = each((1366, 650), (640, 400))
+  tab = open_tab("/")
+  tab.resize(width, height)
+  tab.focus(css(".years"))
+  for key in ["down", "pagedown", "pageup"].flat_map(key => List.filled(6, key)) {
+    tab.press(key)
+    (name, square) = (tab.bounding_box(css(".readout")), tab.bounding_box(css(".cursor")))
+    expect 0.0 <= name.y and name.y + name.height <= square.y
+    expect square.y + square.height <= F64(height)
+  }
+}
+
+test "whatever comes between two keys, the second goes on from the first" {
+  set_time_limit(120s)
+  tab = open_tab("/")
+  tab.focus(css(".years"))
+  for i, between in ["a story", "the mouse passing", "a story under the mouse", "another control"] {
+    tab.press("down")
+    if between.contains("mouse") { tab.hover(css("[data-year='2023'] h3")) }
+    if between == "the mouse passing" {
+      tab.hover(css("[data-year='2023'] svg"))
+      tab.hover(css("#charts-title"))
+    }
+
+    if between.contains("story") {
+      for key in ["enter", "escape"] { tab.press(key) }
+    }
+
+    if between == "another control" {
+      for key in ["tab", "shift+tab"] { tab.press(key) }
+    }
+
+    tab.press("down")
+    expect tab.has_text(css(".readout"), " {3 + 2 * i} January 2021")
+  }
+}
