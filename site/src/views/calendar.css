@@ -10,5 +10,9 @@ svg { width: 100%; overflow: visible; cursor: pointer }
 .days { fill: var(--tone); transition: opacity 0.2s }
 .faded { opacity: 0.14 }
 
+/* The line that names a day stays in sight, and a year that the keys scroll to stops clear of it. */
+header { position: sticky; top: 0; z-index: 1; margin-block: -0.4rem; padding-block: 0.4rem; background: var(--card) }
+.year { scroll-margin-block: 5.5rem 0.5rem }
+
 /* The line keeps its height as its words change, so the squares stay under the pointer. */
 @media (width < 34rem) { .readout { min-height: 2lh } }

@@ -19,17 +19,19 @@ table days_moved_by(key: Str) -> Int? {
 }
 
 pub view Calendar(days: [Entry], focus: Focus, on.open: time.Date) {
-  // The day that the pointer is over, or that the keys have walked to.
-  var cursor: time.Date? = none
+  // The keys keep their own day, so a pointer that leaves the calendar doesn't take it along.
+  var pointed_at: time.Date? = none
+  var walked_to: time.Date? = none
+
+  live cursor = if @pointed_at is none { @walked_to } else { @pointed_at }
 
   fn walk(event: KeyEvent) {
-    date = @cursor else history.first_date
-    if event.key is "Enter" | " " {
-      on.open(date)
-    } else {
-      @cursor = history.step(date, days_moved_by(event.key) else return)
-    }
-
+    opens = event.key is "Enter" | " "
+    moved = if opens { 0 } else { days_moved_by(event.key) else return }
+    date = history.step(@cursor else history.first_date, moved)
+    (@pointed_at, @walked_to) = (none, date)
+    Window.scroll_into_view("year-{date.year}")
+    if opens { on.open(date) }
     event.prevent_default()
   }
 
@@ -49,14 +51,15 @@ pub view Calendar(days: [Entry], focus: Focus, on.open: time.Date) {
       tabindex="0"
       aria-label="Calendar. The arrow keys choose a day, and Enter opens it."
       on.keydown={walk(event)}
-      on.pointerleave={@cursor = none}
+      on.pointerleave={@pointed_at = none}
     >
       for year in first_year..=last_year {
         <Year
           year={year}
           days={days.filter(day => day.date.year == year)}
           focus={focus}
-          cursor={edit @cursor}
+          cursor={@cursor}
+          on.point={@pointed_at = value}
           on.open={on.open(value)}
         />
       }
@@ -79,12 +82,13 @@ view Year(
   year: time.Year,
   days: [Entry],
   focus: Focus,
-  edit cursor: time.Date?,
+  cursor: time.Date?,
+  on.point: time.Date?,
   on.open: time.Date,
 ) {
   live share = words.percent(ledger.tally(days).possible, days.size)
 
-  <div class="year" data-year={year}>
+  <div class="year" id="year-{year}" data-year={year}>
     <h3>
       "{year} "
       <small>
@@ -94,7 +98,7 @@ view Year(
     <svg
       viewBox="0 0 {grid.width} {grid.height}"
       role="presentation"
-      on.pointermove={@cursor = date_under(year, event)}
+      on.pointermove={on.point(date_under(year, event))}
       on.click={if date_under(year, event) is some(date) { on.open(date) }}
     >
       <path class="blank" d={grid.squares(grid.dates_of(year))}/>
@@ -105,7 +109,7 @@ view Year(
           d={grid.squares(days.filter(day => day.outcome == outcome).map(day => day.date))}
         />
       }
-      if @cursor is some(date) and date.year == year {
+      if cursor is some(date) and date.year == year {
         <path class="cursor" d={grid.squares([date])}/>
       }
     </svg>

@@ -113,3 +113,14 @@ test "whatever comes between two keys, the second goes on from the first" {
     expect tab.has_text(css(".readout"), " {3 + 2 * i} January 2021")
   }
 }
+
+test "a year that's scrolled under a resting mouse doesn't take the day from the keys" {
+  tab = open_tab("/")
+  tab.resize(640, 400)
+  tab.focus(css(".years"))
+  tab.point_at(css("[data-year='2022'] svg"), 105.0, 15.0)
+  tab.press("down")
+  from = tab.texts(css(".readout"))
+  for key in ["pagedown", "pageup"].flat_map(key => List.filled(4, key)) { tab.press(key) }
+  expect tab.texts(css(".readout")) == from and from[0].contains("2022")
+}
