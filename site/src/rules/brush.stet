@@ -18,6 +18,15 @@ pub fn snap(minute: Int) -> TownTime {
 
 // `reach` is how near to an edge a press has to be. A short visit keeps a middle to hold it by.
 pub fn grab(hours: Hours, minute: service.Minute, reach: service.Minute) -> Grip {
+  claim never panics
+  claim (result is :outside(_)) == (minute < hours.from - reach or minute > hours.until + reach)
+  claim match result {
+    :outside(anchor) => anchor == snap(minute)
+    :middle(pressed_at) => pressed_at == minute and hours.from < minute < hours.until
+    :edge(anchor) => (anchor == hours.until and (minute - hours.from).abs() <= reach)
+      or (anchor == hours.from and (minute - hours.until).abs() <= reach)
+  }
+
   inside = min(reach, hours.length() / 4)
   if hours.from - reach <= minute <= hours.from + inside { return :edge(hours.until) }
   if hours.until - inside <= minute <= hours.until + reach { return :edge(hours.from) }
@@ -28,6 +37,9 @@ pub fn grab(hours: Hours, minute: service.Minute, reach: service.Minute) -> Grip
 pub fn drag(before: Hours, grip: Grip, minute: service.Minute) -> Hours {
   claim never panics
   claim if grip is :middle(_) { result.length() == before.length() }
+  claim if grip is :middle(pressed_at) {
+    result == slide(before, before.from + (minute - pressed_at))
+  }
 
   // The edge that she isn't holding stays put, and the other follows the pointer.
   claim if (grip is :edge(anchor) | :outside(anchor)) and snap(minute) != anchor {
@@ -37,6 +49,17 @@ pub fn drag(before: Hours, grip: Grip, minute: service.Minute) -> Hours {
   match grip {
     :middle(pressed_at) => slide(before, before.from + minute - pressed_at)
     :edge(anchor) | :outside(anchor) => between(anchor, snap(minute))
+  }
+}
+
+// From the press to the release: the edge that she pulls goes to the pointer, and the other stays.
+pub proof fn pulls_only_that_edge(hours: Hours, reach: service.Minute, to: TownTime) {
+  claim if to < hours.until {
+    drag(hours, grab(hours, hours.from, reach), to) == Hours { from: to, until: hours.until }
+  }
+
+  claim if to > hours.from {
+    drag(hours, grab(hours, hours.until, reach), to) == Hours { from: hours.from, until: to }
   }
 }
 
