@@ -1,5 +1,10 @@
-test "any hours read back as they were written" (value: Hours) {
-  expect HoursParameter.read("{HoursParameter { value }}")?.value == value
+test "any hours read back as they were written" {
+  for from in 6 * 60..23 * 60 by 15 {
+    for until in from + 15..=23 * 60 by 15 {
+      value = Hours { from, until }
+      expect HoursParameter.read("{HoursParameter { value }}")?.value == value
+    }
+  }
 }
 
 test "hours that the page couldn't have written are refused" {

@@ -26,6 +26,14 @@ pub fn hours(from: Int, until: Int) -> Hours { Hours { from: at(from), until: at
 
 pub fn visit(from: Int, until: Int) -> Plan { Plan { hours: hours(from, until), transfer: 5 } }
 
+// Any hours and time to change. A Plan that a test generates itself is seldom, if ever, offered.
+pub fn any_plan(seed: Int) -> Plan {
+  var rng = random.stream(seed, 1)
+  from = rng.between(6 * 4, 23 * 4 - 1)
+  until = rng.between(from + 1, 23 * 4)
+  Plan { hours: Hours { from: from * 15, until: until * 15 }, transfer: rng.between(0, 15) }
+}
+
 // One trip out, which reaches town at 08:10, and two home, which leave it at 15:30 and 18:30.
 pub fn calm_day() -> Day {
   Day {

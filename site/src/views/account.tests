@@ -86,6 +86,40 @@ fn expect_a_true_reason(day: Day, plan: Plan) {
 // These have every timetable of the year, and a day when nothing runs.
 const sample_days: List<Day> = history.invent(1)[..365].filter(day => day.date.day <= 7)
 
-test "for any hours, a day that was never offered is given a true and whole reason" (plan: Plan) {
+test "for any hours, a day that was never offered is given a true and whole reason" (seed: u32) {
+  plan = samples.any_plan(seed)
   for day in sample_days { expect_a_true_reason(day, plan) }
+}
+
+fn expect_a_true_story(day: Day, plan: Plan) {
+  (from, until, transfer) = (plan.hours.from, plan.hours.until, plan.transfer)
+  story = explain(day, plan)
+  if model.blamed_for(day, from, until, transfer: transfer) is some(blamed) {
+    expect time_after(story, "The ") == blamed.run.planned.departs
+    expect story.contains("getting home") == blamed.is_homeward
+    expect story.contains(match blamed.run.fate {
+      :cancelled(_) => "was cancelled"
+      :ran(times) => "arrived {times.arrives - blamed.run.planned.arrives} minute"
+    })
+  } else if model.outcome_of(day, from, until, transfer: transfer) == "possible" {
+    expect story.contains("luck") != model.is_offered(day, from, until, transfer)
+
+    // She really could have left at that minute, and been home at that one.
+    leaves = time_after(story, "Lundavík at ") else panic("it says when she leaves")
+    home = time_after(story, "home at ") else panic("it says when she's home")
+    expect day.outward.first_bus.any(run => run.fate is :ran(t) and t.departs == leaves)
+    expect day.homeward.last_bus.any(run => run.fate is :ran(t) and t.arrives == home)
+    expect model.connects(day.outward, true, leaves, from - transfer, transfer)
+    expect model.connects(day.homeward, true, until + transfer, home, transfer)
+  }
+}
+
+test "for any hours, a possible or a broken day's story agrees with the slow model" (seed: u32) {
+  plan = samples.any_plan(seed)
+  for day in sample_days { expect_a_true_story(day, plan) }
+}
+
+test "so does every invented day's, for the first hours and for some that need luck" {
+  plan = each(visit(1100, 1500), Plan { ..visit(1930, 2115), transfer: 6 })
+  for day in history.invent(1) { expect_a_true_story(day, plan) }
 }
