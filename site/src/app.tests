@@ -132,3 +132,22 @@ test "clicking about at random breaks nothing" {
   set_time_limit(180s)
   open_tab("/").run_random_steps(60)
 }
+
+test "each figure is named for its own outcome" {
+  tab = open_tab("/")
+  names = ["possible", "impossible", "not_offered", "no_way_out", "stranded"]
+  expect names.flat_map(name => tab.texts(css(".outcome.{name} .name")))
+    == ["Possible", "Impossible", "Never offered", "Trip out broke", "Stranded overnight"]
+}
+
+test "a day's story is from the years that were invented" {
+  (first, second) = (history.invent(1), history.invent(2))
+  at = first.find_where(day => {
+    other = second[time.days_between(history.first_date, day.date)]
+    model.outcome_of(day, 660, 900) == "possible"
+      and model.outcome_of(other, 660, 900) == "stranded"
+  }) else panic("there is one")
+
+  expect open_tab("/?seed=2&day={first[at].date}").texts(css(".account h3"))
+    == ["Stranded overnight"]
+}

@@ -124,3 +124,10 @@ test "a year that's scrolled under a resting mouse doesn't take the day from the
   for key in ["pagedown", "pageup"].flat_map(key => List.filled(4, key)) { tab.press(key) }
   expect tab.texts(css(".readout")) == from and from[0].contains("2022")
 }
+
+test "Page Down and Page Up move 52 weeks" {
+  tab = open_tab("/")
+  tab.focus(css(".years"))
+  for key in ["right", "pagedown", "pagedown", "pageup"] { tab.press(key) }
+  expect tab.has_text(css(".readout"), "Friday 7 January 2022")
+}

@@ -147,3 +147,25 @@ test "each part of a bar has its own outcome's colour and height" {
     expect part.height.is_near(full * F64(days) / 186.0, 0.5)
   }
 }
+
+test "each chart has its own title" {
+  tab = open_tab("/")
+  expect ["wind", "waves", "month", "weekday"].flat_map(
+    name => tab.texts(css(".chart-{name} figcaption"))
+  ) == ["Strongest wind, in m/s", "Highest waves, in metres", "Season", "Day of the week"]
+}
+
+test "the caption says which days are charted, and how" {
+  (show, days) = each(
+    ("possible", "days when the trip was possible"),
+    ("impossible", "days when the trip was impossible"),
+    ("not_offered", "days when the trip was never offered"),
+    ("no_way_out", "days when the trip out broke"),
+    ("stranded", "days that ended stranded overnight"),
+  )
+
+  tab = open_tab("/?show={show}")
+  expect tab.has_text(css(".caption"), "The share of {days}.")
+  tab.click("Days")
+  expect tab.has_text(css(".caption"), "The number of {days}.")
+}

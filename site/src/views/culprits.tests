@@ -109,3 +109,9 @@ test "each connection's bar is as long as its days" {
     expect bar.width.is_near(bars[0].width * F64(lost[i]) / F64(lost[0]), 1.0)
   }
 }
+
+// The rows above are read in this order.
+test "each column has its own heading" {
+  expect open_tab("/").texts(css(".culprits th"))
+    == ["Connection", "Days lost", "Cancelled", "Ran late", "Last time"]
+}

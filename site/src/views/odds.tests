@@ -87,3 +87,9 @@ test "the hill is of the days that the charts have narrowed the page to" {
   tab = open_tab("/?only=weekday-7")
   expect depth_at(tab, "promised", 11) == "100.0"
 }
+
+test "the key names each hill" {
+  tab = open_tab("/")
+  expect tab.texts(css(".key .promised")) == ["by the timetable"]
+  expect tab.texts(css(".key .actual")) == ["as things ran"]
+}

@@ -149,3 +149,34 @@ test "a cancellation is given the reason that was recorded" {
   expect tab.has_text(css(".account p"), "It was cancelled for {cause}.")
   expect tab.texts(css(".rides .fate")).last() == "Cancelled {cause}"
 }
+
+// On this day she took the 18:20 bus and the 19:00 ferry, which landed at 19:57.
+test "a story's rides and her line on the drawing are those of her journey" {
+  tab = open_tab("/?day=2023-02-21")
+  expect tab.texts(css(".rides.outward h3")) == ["There"]
+  expect tab.texts(css(".rides.homeward h3")) == ["And back"]
+  expect tab.texts(css(".rides li > div:not(.fate) small")) == [
+    "Lundavík → Island pier", "Island pier → Mainland quay", "Mainland quay → Tórshavn",
+    "Tórshavn → Mainland quay", "Mainland quay → Island pier", "Island pier → Lundavík",
+  ]
+
+  line = tab.attribute(css(".diagram .journey"), "points") else panic("it's drawn")
+  drawn =
+    line.words().list().map(corner => clock(corner.cut(',').0.to_int() else panic("it's a number")))
+  listed = tab.texts(css(".rides .fate span"))
+    .flat_map(times => times.split_text("–").list().map(it => Text(it)))
+  expect drawn == listed + ["19:57"]
+}
+
+test "the drawing's stops and times are written beside their places" {
+  tab = open_tab("/?hours=0900-1800&day=2021-03-20")
+  (visit, times) = (tab.bounding_box(css(".diagram .visit")), tab.bounding_boxes(css(".reading")))
+  expect (times[1].x + times[1].width / 2.0).is_near(visit.x, 1.0)
+  expect (times[4].x + times[4].width / 2.0).is_near(visit.x + visit.width, 1.0)
+
+  town = tab.bounding_box(css(".plot .place", text: "Tórshavn"))
+  expect (town.y + town.height / 2.0).is_near(visit.y + visit.height / 2.0, 1.0)
+  sea = tab.bounding_box(css(".diagram .sea"))
+  pier = tab.bounding_box(css(".plot .place", text: "Island pier"))
+  expect (pier.y + pier.height / 2.0).is_near(sea.y + sea.height, 1.0)
+}

@@ -129,3 +129,13 @@ fn is_within(tab: BrowserTab, inner: Str, outer: Str) -> Bool {
   (a, b) = (tab.bounding_box(css(inner)), tab.bounding_box(css(outer)))
   b.x - 1.0 <= a.x and a.x + a.width <= b.x + b.width + 1.0
 }
+
+test "each hour of the axis is written under its place" {
+  tab = open_tab("/")
+  left = tab.bounding_box(css(".timeline")).x
+  names = tab.texts(css(".hours-axis span"))
+  expect names == List.filled_by(18, i => (6 + i).zero_pad(2))
+  for i, box in tab.bounding_boxes(css(".hours-axis span")) {
+    expect (box.x + box.width / 2.0 - left).is_near(x_of(tab, F64(6 + i)), 1.0)
+  }
+}
