@@ -61,6 +61,10 @@ fn why_not_offered(day: Day, plan: Plan) -> Text {
     )
   }
 
+  if gaps.is_empty() {
+    panic("a trip that wasn't offered lacks a way there or a way home")
+  }
+
   "{gaps.join(" ")} That allows {to_change} for each change and each walk."
 }
 
