@@ -9,12 +9,21 @@ It's written in Stet, whose pages are experimental, and it has only been tried i
     stet test --thorough --scripts     # runs the tests, some of them in Chromium
     stet release                       # writes the site to site/dist
 
+## Questions for the owner
+
+The brief doesn't settle these. The figures are for the first six years that the page invents.
+
+1. **Should luck count as possible?** It does. For the cinema with 6 minutes to change, the timetable offers no day at all, yet 465 show as possible, because the last bus left a minute or two late. None shows as stranded, though she would be whenever it left on time. The suggestion counts luck too, so it can name hours that are never offered, such as 08:45–17:30 with 11 minutes to change. Those days could be "never offered" instead.
+2. **How early would she set out?** As early as it takes. Of the cinema's 53 stranded days, 16 have her leave more than six hours before the film. With a limit, some possible and stranded days would become "the trip out broke".
+3. **If her bus and her ferry were both cancelled, which is to blame?** The bus, as the first. So 27 January 2026 is put down to the village bus, though no ferry sailed all day. A cancelled bus could be let off there, as a late one is.
+4. **Is she stranded on her own island's pier?** Yes, on 6 of the first screen's 56 stranded days. The village bus waits for a late ferry, but only leaves 5 minutes to board, so going from 5 to 6 minutes takes a work day's stranded days from 56 to 125. The bus could wait for her, or the pier could count as home.
+
 ## Using it
 
 - **Brush your hours** across the day, pick them from the lists, or nudge them with the arrow keys. Set how long you need to change. The page suggests the best time for a visit of that length.
 - **Click an outcome** to filter the calendar, the charts and the ranking of connections to its days.
 - **Click bars** in the charts to count only those days, such as winter Mondays.
-- **Click a day** for its story, with every bus and sailing drawn over the state of the sea.
+- **Click a day** for its story, with every bus and sailing drawn over the state of the sea. The arrow keys, Page Up and Page Down walk the calendar, and Enter opens a day.
 - **Copy the address** to share your hours, filters and open day.
 
 ## The rules
@@ -54,15 +63,15 @@ These hold for any records, hours and transfer time. The claims are in site/src/
 
 **Blame and the ranking**
 - A day has a connection to blame exactly when it's stranded or its trip out broke, so a trip that was never offered is never put down to a cancellation.
-- That connection is her last chance, by the rule above, which rules/fault.stet spells out. If two last chances were due to leave in the same minute, the proof allows either.
+- That connection is her last chance, by the rule above, which rules/fault.stet spells out. If two last chances were due to leave in the same minute, the proof allows either, and a test checks that the timetable has no such pair.
 - It was cancelled or arrived late. It's never a run out that was due after her appointment began, or a run home that was due to leave before it ended. A late run is only blamed if something that it was meant to meet left too soon for her to change, or if it got her to town too late.
 - The ranking has each blamed connection once and no others, with the worst first. Each row's days lost, days cancelled and last date are exact, and the days lost add up to the broken days.
 - Stranded days rank only connections home, and impossible days only connections out. Possible and never offered days rank none.
 
 **The hill and the brush**
 - Each step of the hill counts the days when that quarter of an hour in town was possible, or was offered, with her transfer time.
-- No visit of the same length fits more days than the one that's suggested, and none that fits as many is nearer to her hours. Whichever bars are chosen, taking it gives exactly the possible days that it promised.
-- Sliding a visit keeps its length. Dragging one edge leaves the other where it is, unless they meet.
+- No visit of the same length fits more days than the one that's suggested, and none that fits as many is nearer to her hours. Whichever bars are chosen, taking it gives exactly as many possible days as it promised.
+- A press takes hold of an edge only if it's near that edge, and counts as outside the visit exactly when it's beyond the reach of both. Dragging one edge leaves the other where it is, unless they meet. Sliding a visit keeps its length, and follows the pointer.
 
 **A day's story**
 - Its rides are that day's own runs, and she's in time for each one that ran. They make a whole trip in each direction that worked, and end at the blamed connection in one that broke. A day that was never offered has none.
@@ -74,9 +83,9 @@ They end at the numbers and lists that the views are given. Nothing proves that 
 
 ## What's only tested
 
-- All that the page draws, and how it answers the pointer and the keys. Page tests read back its figures, squares, bars, hill and every row of the ranking, and compare them with a slow model, site/src/model.tests, that shares no logic with rules/.
+- What the page draws, and how it answers the pointer and the keys, including turning pixels into minutes, a press on the hours' label, and what a click does. Page tests read back its figures, squares, bars, hill and every row of the ranking, and compare them with a slow model, site/src/model.tests, that shares no logic with rules/.
 - Adding up the company's figure from each day's sailings, whose counts are proved. The rounding of percentages, the bars' labels, and "ran late" as the days lost that weren't cancelled.
-- The words of a day's story, and which trip it shows when several worked.
+- The words of a day's story, whose times and reasons are compared with the slow model, its drawing, and which trip it shows when several worked.
 - The invented records, on a sample of seeds: that there's one ferry, and that no run arrives early, which a story relies on when it puts luck down to a delay.
 - The address.
 
