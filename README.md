@@ -9,15 +9,6 @@ It's written in Stet, whose pages are experimental, and it has only been tried i
     stet test --thorough --scripts     # runs the tests, some of them in Chromium
     stet release                       # writes the site to site/dist
 
-## Questions for the owner
-
-The brief doesn't settle these. The figures are for the first six years that the page invents.
-
-1. **Should luck count as possible?** It does. For the cinema with 6 minutes to change, the timetable offers no day at all, yet 465 show as possible, because the last bus left a minute or two late. None shows as stranded, though she would be whenever it left on time. The suggestion counts luck too, so it can name hours that are never offered, such as 08:45–17:30 with 11 minutes to change. Those days could be "never offered" instead.
-2. **How early would she set out?** As early as it takes. Of the cinema's 53 stranded days, 16 have her leave more than six hours before the film. With a limit, some possible and stranded days would become "the trip out broke".
-3. **If her bus and her ferry were both cancelled, which is to blame?** The bus, as the first. So 27 January 2026 is put down to the village bus, though no ferry sailed all day. A cancelled bus could be let off there, as a late one is.
-4. **Is she stranded on her own island's pier?** Yes, on 6 of the first screen's 56 stranded days. The village bus waits for a late ferry, but only leaves 5 minutes to board, so going from 5 to 6 minutes takes a work day's stranded days from 56 to 125. The bus could wait for her, or the pier could count as home.
-
 ## Using it
 
 - **Brush your hours** across the day, pick them from the lists, or nudge them with the arrow keys. Set how long you need to change. The page suggests the best time for a visit of that length.
@@ -32,18 +23,22 @@ A trip is a bus, the ferry and another bus. Every change takes the transfer time
 
 | Outcome | When |
 |-|-|
-| Possible | By actual times, there was a trip there and a trip home. |
-| Impossible: never offered | It wasn't possible, and the timetable had no such round trip. |
+| Possible | The timetable had such a round trip and, by actual times, there was a trip there and a trip home. |
+| Impossible: never offered | The timetable had no such round trip, whatever really ran. |
 | Impossible: the trip out broke | The timetable had one, but no trip got her there in time. |
 | Stranded overnight | The timetable had one and she got there, but no trip got her home. |
 
+The hill's "as things ran" and the suggested hours count possible days only.
+
 Where the brief is silent, it was decided that:
 
-- "Possible" is with hindsight. She may leave as early as she likes, and take any run that worked.
+- "Possible" is with hindsight. On a day that was offered she may take any run that worked, even one that she caught only because it was late.
+- She may set out as early as it takes.
 - If the timetable has a way there but none back, she doesn't set out, so that day is never offered and not stranded.
-- If a delay happens to make a trip that the timetable lacked, actual times win. The day is possible, and its story calls it luck.
-- Missing the last bus from the island's pier counts as stranded. A day's runs end by 03:00.
+- Luck doesn't count. If a delay happens to make a round trip on a day when the timetable had none, the day is still never offered. Its story gives the timetable's reason, and no rides.
+- Her own island's pier isn't home, so missing the last bus from there counts as stranded. The village bus waits up to 20 minutes for a late ferry, but only leaves 5 minutes to board, however long she needs. A day's runs end by 03:00.
 - A broken day is blamed on one connection: her last chance, from as far as she got while the timetable still promised a way on. A delay is let off if it cost her no change: all that it was meant to connect with was cancelled, or left late enough for her to catch it. The blame then passes to her last chance on the next leg.
+- If her bus and her ferry were both cancelled, the bus is blamed, since it stopped her first.
 - Runs on different days are the same connection if they're on the same leg, in the same direction, and due to leave at the same time.
 - A day's wind and waves are the highest of its readings, from 06:00 to midnight.
 
