@@ -33,10 +33,10 @@ pub fn is_offered(day: Day, from: Int, until: Int, transfer: Int) -> Bool {
 }
 
 pub fn outcome_of(day: Day, from: Int, until: Int, transfer: Int = 5) -> Text {
+  if not is_offered(day, from, until, transfer) { return "not_offered" }
   there = connects(day.outward, true, 0, from - transfer, transfer)
   home = connects(day.homeward, true, until + transfer, 9999, transfer)
   if there and home { return "possible" }
-  if not is_offered(day, from, until, transfer) { return "not_offered" }
   if there { "stranded" } else { "no_way_out" }
 }
 

@@ -38,7 +38,7 @@ test "the one ferry is never in two places at once" {
   expect_one_ferry(invent(each(1, 2, 3, 4, 5, 1143, 1187, 7711)))
 }
 
-// A story puts a lucky trip down to something that ran late, which relies on nothing being early.
+// A story calls a ride "on time" unless it was late, which relies on nothing being early.
 test "any seed's years have one ferry, and no run that arrives early" (seed: Seed) {
   set_time_limit(120s)
   days = invent(seed)

@@ -108,6 +108,6 @@ pub proof fn promises_are_kept(days: [Day], plan: Plan, chosen: [Band], hours: H
     (ledger.entries(days, plan), ledger.entries(days, Plan { hours, transfer: plan.transfer }))
   prove every i in 0..days.size { is_counted(ours[i], chosen) == is_counted(theirs[i], chosen) }
   prove every i in 0..days.size {
-    reach.fits(hours, ours[i].actual_stay) == (theirs[i].outcome == :possible)
+    reach.fits(hours, ours[i].possible_stay) == (theirs[i].outcome == :possible)
   }
 }

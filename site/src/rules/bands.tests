@@ -8,7 +8,7 @@ fn entry(month: time.Month, wind: u8, waves: u8) -> Entry {
     outcome: :possible,
     culprit: none,
     promised_stay: none,
-    actual_stay: none,
+    possible_stay: none,
     sailings: 0,
     sailings_run: 0,
   }

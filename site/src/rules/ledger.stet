@@ -1,7 +1,7 @@
 // Every day's outcome for one plan, and the totals that the page shows.
 import time
 import ./blame { Culprit }
-import ./outcome { Outcome, gets_home, gets_there, judge }
+import ./outcome { Outcome, judge }
 import ./plan { Hours, Plan }
 import ./reach { Stay, days_fitting, fits }
 import ./service { Basis, Day, Sea, Way }
@@ -13,7 +13,8 @@ pub data Entry {
   outcome: Outcome,
   culprit: Culprit?,
   promised_stay: Stay?,
-  actual_stay: Stay?,
+  // The part of that stay which she could really have had. No delay makes it longer.
+  possible_stay: Stay?,
   sailings: Int,
   sailings_run: Int,
 } where is_explained_by(outcome, culprit)
@@ -41,7 +42,8 @@ pub fn entries(days: [Day], plan: Plan) -> List<Entry> {
 
   claim every i, day in days {
     result[i].promised_stay == reach.longest_stay(day, :timetable, plan.transfer)
-      and result[i].actual_stay == reach.longest_stay(day, :actual, plan.transfer)
+      and result[i].possible_stay
+        == reach.overlap(result[i].promised_stay, reach.longest_stay(day, :actual, plan.transfer))
   }
 
   // The company counts its sailings in both directions, and a late one as having run.
@@ -51,15 +53,18 @@ pub fn entries(days: [Day], plan: Plan) -> List<Entry> {
       and result[i].sailings_run == sailings.count(run => run.fate is :ran(_))
   }
 
-  days.map(day => Entry {
-    date: day.date,
-    sea: day.worst_sea(),
-    outcome: judge(day, plan),
-    culprit: blame.culprit(day, plan),
-    promised_stay: reach.longest_stay(day, :timetable, plan.transfer),
-    actual_stay: reach.longest_stay(day, :actual, plan.transfer),
-    sailings: day.outward.ferry.size + day.homeward.ferry.size,
-    sailings_run: sailings_run(day.outward) + sailings_run(day.homeward),
+  days.map(day => {
+    promised_stay = reach.longest_stay(day, :timetable, plan.transfer)
+    Entry {
+      date: day.date,
+      sea: day.worst_sea(),
+      outcome: judge(day, plan),
+      culprit: blame.culprit(day, plan),
+      promised_stay,
+      possible_stay: reach.overlap(promised_stay, reach.longest_stay(day, :actual, plan.transfer)),
+      sailings: day.outward.ferry.size + day.homeward.ferry.size,
+      sailings_run: sailings_run(day.outward) + sailings_run(day.homeward),
+    }
   })
 }
 
@@ -67,7 +72,7 @@ fn sailings_run(way: Way) -> Size { way.ferry.count(run => not run.is_cancelled(
 
 // What the hill and the suggested hours are worked out from.
 pub fn stays(days: [Entry], basis: Basis) -> List<Stay?> {
-  days.map(day => if basis == :timetable { day.promised_stay } else { day.actual_stay })
+  days.map(day => if basis == :timetable { day.promised_stay } else { day.possible_stay })
 }
 
 // The entries for one plan also answer for any other hours, with the same time to change.
@@ -76,7 +81,7 @@ pub proof fn stays_answer_for_all_hours(days: [Day], plan: Plan, hours: Hours) {
   claim days_fitting(hours, stays(entries(days, plan), :actual))
     == days.count(day => judge(day, other) == :possible)
   claim days_fitting(hours, stays(entries(days, plan), :timetable))
-    == days.count(day => gets_there(day, other, :timetable) and gets_home(day, other, :timetable))
+    == days.count(day => judge(day, other) != :not_offered)
 }
 
 pub data Tally { possible: Size, not_offered: Size, no_way_out: Size, stranded: Size }

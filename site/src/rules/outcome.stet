@@ -15,24 +15,27 @@ pub spec fn gets_home(day: Day, plan: Plan, basis: Basis) -> Bool {
   has_trip(day.homeward, basis, plan.homeward())
 }
 
+pub spec fn is_offered(day: Day, plan: Plan) -> Bool {
+  gets_there(day, plan, :timetable) and gets_home(day, plan, :timetable)
+}
+
 pub fn judge(day: Day, plan: Plan) -> Outcome {
   spec there = gets_there(day, plan, :actual)
   spec home = gets_home(day, plan, :actual)
-  spec offered = gets_there(day, plan, :timetable) and gets_home(day, plan, :timetable)
-  claim (result == :possible) == (there and home)
-  claim (result == :not_offered) == (not offered and not (there and home))
+  spec offered = is_offered(day, plan)
+  claim (result == :possible) == (offered and there and home)
+  claim (result == :not_offered) == not offered
   claim (result == :no_way_out) == (offered and not there)
   claim (result == :stranded) == (offered and there and not home)
 
   (out, back) = (plan.outward(), plan.homeward())
-  got_there = can_travel(day.outward, :actual, out)
-  if got_there and can_travel(day.homeward, :actual, back) { return :possible }
 
-  // Nobody sets out on a trip that the timetable has no way back from, so that strands nobody.
+  // Nobody sets out on a trip that the timetable lacks, so what really ran makes no difference.
   if not can_travel(day.outward, :timetable, out) { return :not_offered }
   if not can_travel(day.homeward, :timetable, back) { return :not_offered }
 
-  if got_there { :stranded } else { :no_way_out }
+  if not can_travel(day.outward, :actual, out) { return :no_way_out }
+  if can_travel(day.homeward, :actual, back) { :possible } else { :stranded }
 }
 
 spec fn kept_to_time(way: service.Way) -> Bool {

@@ -35,8 +35,15 @@ test "every sailing can run and the trip still break" {
   expect judge(sailing(late(645, 730, 10), home), visit(1000, 1700)) == :stranded
 }
 
-test "actual times decide, even where a delay makes a trip that the timetable hadn't" {
+test "a trip that the timetable hadn't is never offered, even if a delay made it work" {
   var day = calm_day()
   day.homeward.first_bus[1] = late(1830, 1900, 5)
-  expect judge(day, visit(1000, 1830)) == :possible
+  expect judge(day, visit(1000, 1830)) == :not_offered
+}
+
+test "on a day that was offered, a run counts even if she only caught it because it was late" {
+  var day = sailing(on_time(645, 730), [late(1615, 1700, 5), cancelled(1915, 2000)])
+  expect judge(day, visit(1000, 1530)) == :stranded
+  day.homeward.first_bus[0] = late(1530, 1600, 5)
+  expect judge(day, visit(1000, 1530)) == :possible
 }

@@ -35,6 +35,16 @@ pub proof fn fits_exactly_the_round_trips(day: Day, plan: Plan, basis: Basis) {
     == (gets_there(day, plan, basis) and gets_home(day, plan, basis))
 }
 
+// The time that two stays have in common.
+pub fn overlap(one: Stay?, other: Stay?) -> Stay? {
+  claim every hours: Hours {
+    fits(hours, result) == (fits(hours, one) and fits(hours, other))
+  }
+
+  (a, b) = (try one, try other)
+  Stay { from: max(a.from, b.from), until: min(a.until, b.until) }
+}
+
 pub fn days_fitting(hours: Hours, stays: [Stay?]) -> Size { stays.count(stay => fits(hours, stay)) }
 
 // For each quarter of an hour, the number of days when she could have spent it in town.

@@ -16,6 +16,12 @@ test "there's no stay without a way there" {
   expect longest_stay(sailing(cancelled(645, 730), [on_time(1615, 1700)]), :actual, 5) is none
 }
 
+test "two stays overlap from the later start to the earlier end, and only if there are both" {
+  expect overlap(stay(800, 1500), stay(900, 1800)) == stay(900, 1500)
+  expect overlap(stay(900, 1800), stay(800, 1500)) == stay(900, 1500)
+  expect overlap(none, stay(900, 1800)) is none and overlap(stay(900, 1800), none) is none
+}
+
 test "a quarter of an hour counts only if all of it is within the stay" {
   expect profile([stay(610, 645), stay(630, 700), none])[..5] == [0, 1, 2, 1, 0]
 }

@@ -34,9 +34,7 @@ pub fn explain(day: Day, plan: Plan) -> Text {
 fn how_it_went(day: Day, plan: Plan) -> Text {
   times = itinerary.rides(day, plan).filter_map(ride => ride.run.times(:actual))
   [first, .., last] = times else panic("a possible day has rides")
-  trip = "You could leave {words.village} at {clock(first.departs)} and be home at {clock(last.arrives)}."
-  if reach.fits(plan.hours, reach.longest_stay(day, :timetable, plan.transfer)) { return trip }
-  "{trip} That was luck: the timetable had no such trip, and it worked only because something ran late."
+  "You could leave {words.village} at {clock(first.departs)} and be home at {clock(last.arrives)}."
 }
 
 fn why_not_offered(day: Day, plan: Plan) -> Text {

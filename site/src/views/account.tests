@@ -7,10 +7,11 @@ test "a good day says when she leaves and gets home" {
     == "You could leave Lundavík at 06:10 and be home at 17:30."
 }
 
-test "a trip that only a delay made possible is called luck" {
+test "a trip that only a delay made work is given the timetable's reason" {
   var day = calm_day()
   day.homeward.first_bus[1] = late(1830, 1900, 5)
-  expect explain(day, visit(1000, 1830)).contains("home at 20:30. That was luck")
+  expect explain(day, visit(1000, 1830))
+    == "The timetable's last way home leaves town at 18:30, too early for 18:30. That allows 5 minutes for each change and each walk."
 }
 
 test "a broken day names the connection, and what went wrong with it" {
@@ -94,6 +95,7 @@ test "for any hours, a day that was never offered is given a true and whole reas
 fn expect_a_true_story(day: Day, plan: Plan) {
   (from, until, transfer) = (plan.hours.from, plan.hours.until, plan.transfer)
   story = explain(day, plan)
+  expect not story.contains("luck")
   if model.blamed_for(day, from, until, transfer: transfer) is some(blamed) {
     expect time_after(story, "The ") == blamed.run.planned.departs
     expect story.contains("getting home") == blamed.is_homeward
@@ -102,8 +104,6 @@ fn expect_a_true_story(day: Day, plan: Plan) {
       :ran(times) => "arrived {times.arrives - blamed.run.planned.arrives} minute"
     })
   } else if model.outcome_of(day, from, until, transfer: transfer) == "possible" {
-    expect story.contains("luck") != model.is_offered(day, from, until, transfer)
-
     // She really could have left at that minute, and been home at that one.
     leaves = time_after(story, "Lundavík at ") else panic("it says when she leaves")
     home = time_after(story, "home at ") else panic("it says when she's home")
@@ -119,7 +119,10 @@ test "for any hours, a possible or a broken day's story agrees with the slow mod
   for day in sample_days { expect_a_true_story(day, plan) }
 }
 
-test "so does every invented day's, for the first hours and for some that need luck" {
+test "so does every invented day's, for the first hours and for some that only delays make work" {
   plan = each(visit(1100, 1500), Plan { ..visit(1930, 2115), transfer: 6 })
-  for day in history.invent(1) { expect_a_true_story(day, plan) }
+  for day in history.invent(1) {
+    expect_a_true_story(day, plan)
+    expect_a_true_reason(day, plan)
+  }
 }

@@ -9,14 +9,15 @@ pub view Method(edit seed: Seed) {
       <div class="possible">
         <dt>"Possible"</dt>
         <dd>
-          "By the times that things really ran, some bus, ferry and bus got you to town in time, and others got you home. "
-          "That's with hindsight: you may have had to guess right, and take an earlier ferry."
+          "The timetable promised the round trip and, by the times that things really ran, some bus, ferry and bus got you to town in time, and others got you home. "
+          "That's with hindsight: you may have had to guess right and take an earlier ferry, or catch something only because it was late."
         </dd>
       </div>
       <div class="not_offered">
         <dt>"Impossible: never offered"</dt>
         <dd>
-          "The timetable had no way there in time, or no way home afterwards. You wouldn't have set out, so no cancellation is blamed."
+          "The timetable had no way there in time, or no way home afterwards, whatever really ran. "
+          "You wouldn't have set out, so a lucky delay doesn't count and no cancellation is blamed."
         </dd>
       </div>
       <div class="no_way_out">
