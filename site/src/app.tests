@@ -151,3 +151,13 @@ test "a day's story is from the years that were invented" {
   expect open_tab("/?seed=2&day={first[at].date}").texts(css(".account h3"))
     == ["Stranded overnight"]
 }
+
+test "a day that the timetable didn't offer isn't counted as possible, whatever ran" {
+  (address, counts) = each(
+    ("/?hours=1930-2115&transfer=6", ["0 days", "2,191 days", "0 days", "0 days"]),
+    ("/?transfer=11", ["1,240 days", "634 days", "173 days", "144 days"]),
+    ("/", ["1,637 days", "323 days", "175 days", "56 days"]),
+  )
+
+  expect shown_counts(open_tab(address)) == counts.map(count => Text(count))
+}

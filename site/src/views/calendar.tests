@@ -33,6 +33,12 @@ test "every day is drawn once, in its place and in its outcome's colour" {
   }
 }
 
+test "a year whose only trips were down to delays has no possible square" {
+  tab = open_tab("/?hours=1930-2115&transfer=6")
+  expect squares_drawn(tab, 2026, "not_offered").size == 365
+  expect squares_drawn(tab, 2026, "possible").is_empty()
+}
+
 test "clicking an outcome fades the other days, and clicking it again brings them back" {
   tab = open_tab("/")
   tab.click(css(".outcome.impossible"))

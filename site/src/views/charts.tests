@@ -34,6 +34,14 @@ fn expect_charts_of(tab: BrowserTab, days: [Day]) {
   expect values(tab, "weekday") == count_between(weekdays, List.filled_by(8, i => i + 1))
 }
 
+test "the charts file a day that only a delay made work under never offered" {
+  tab = open_tab("/?hours=1930-2115&transfer=6&show=not_offered")
+  tab.click("Days")
+  expect_charts_of(tab, history.invent(1))
+  tab.click(css(".outcome.possible"))
+  expect_charts_of(tab, [])
+}
+
 test "clicking an outcome filters every chart to its days" {
   tab = open_tab("/")
   tab.click("Days")

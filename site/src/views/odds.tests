@@ -83,6 +83,29 @@ test "nothing is suggested for a visit that never fits" {
   expect tab.texts(css(".advice")) == ["A visit this long never worked, at any time of day."]
 }
 
+test "a delay that lets her stay later than the timetable did adds nothing to the hill" {
+  tab = open_tab("/?hours=1930-2115&transfer=6")
+
+  // These steps are 20:45–21:00 and 21:00–21:15.
+  expect depths(tab, "promised")[59..61] == [depth_of(836, 2191), "100.0"]
+  expect depths(tab, "actual")[59..61] == [depth_of(695, 2191), "100.0"]
+  expect tab.texts(css(".advice span, .advice button"))
+    == ["Best for a visit this long: 77% of days", "Try 13:45–15:30"]
+}
+
+test "the suggestion counts no days that only a delay made work" {
+  tab = open_tab("/?hours=0900-1000&transfer=11")
+  expect shown_counts(tab)[0] == "0 days"
+  tab.click("Try 14:00–15:00")
+  expect shown_hours(tab) == "14:00–15:00" and shown_counts(tab)[0] == "1,382 days"
+}
+
+test "nothing is suggested for a visit so long that the timetable never offered it" {
+  tab = open_tab("/?hours=0845-1730&transfer=11")
+  expect shown_counts(tab)[0] == "0 days"
+  expect tab.texts(css(".advice")) == ["A visit this long never worked, at any time of day."]
+}
+
 test "the hill is of the days that the charts have narrowed the page to" {
   tab = open_tab("/?only=weekday-7")
   expect depth_at(tab, "promised", 11) == "100.0"

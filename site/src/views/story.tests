@@ -133,6 +133,31 @@ test "a possible day is called possible, and has both trips" {
   expect tab.count(css(".rides.outward li")) == 3 and tab.count(css(".rides.homeward li")) == 3
 }
 
+test "a day that only a delay made work has the timetable's reason, and no rides" {
+  (address, reason) = each(
+    (
+      "/?hours=1930-2115&transfer=6&day=2026-12-11",
+      "The timetable's last way home leaves town at 21:20, too early for 21:15. That allows 6 minutes for each change and each walk.",
+    ),
+    (
+      "/?transfer=11&day=2026-09-26",
+      "The timetable's first way into town arrives at 13:35, too late for 11:00. That allows 11 minutes for each change and each walk.",
+    ),
+  )
+
+  tab = open_tab(address)
+  expect tab.texts(css(".account h3, .account p")) == ["Impossible: never offered", reason]
+  expect tab.count(css(".rides")) == 0
+  expect tab.attribute(css(".diagram .journey"), "points") == ""
+}
+
+test "on a day that was offered, she takes a bus that she only catches because it's late" {
+  tab = open_tab("/?transfer=11&day=2023-06-06")
+  expect tab.texts(css(".account h3")) == ["Possible"]
+  expect tab.texts(css(".rides.outward li > div:not(.fate) b"))[2] == "07:40 town bus"
+  expect tab.texts(css(".rides.outward .fate span"))[2].starts_with("07:42–")
+}
+
 test "a cancellation is given the reason that was recorded" {
   (reason, cause) = each(
     (Reason.waves, "high waves"),
