@@ -48,6 +48,7 @@ These hold for any records, hours and transfer time. The claims are in site/src/
 
 **Outcomes**
 - Every day has exactly one outcome, as the table gives it. The search finds a trip exactly when some three runs connect with enough time to change.
+- A day is never offered exactly when the timetable had no round trip. Two days with the same timetable are both offered or both not, whatever was late or cancelled.
 - A day is stranded only if the trip out worked. A day when everything ran on time is never stranded or broken.
 - A shorter visit within the same hours, or a quicker change, never loses a possible day.
 - The totals count each day once, under its own outcome. "Impossible" adds up its two kinds, and each outcome's figure is the number of days that a click on it leaves.
@@ -64,8 +65,8 @@ These hold for any records, hours and transfer time. The claims are in site/src/
 - Stranded days rank only connections home, and impossible days only connections out. Possible and never offered days rank none.
 
 **The hill and the brush**
-- Each step of the hill counts the days when that quarter of an hour in town was possible, or was offered, with her transfer time.
-- No visit of the same length fits more days than the one that's suggested, and none that fits as many is nearer to her hours. Whichever bars are chosen, taking it gives exactly as many possible days as it promised.
+- Each step of the hill counts the days when that quarter of an hour in town was possible, or was offered, with her transfer time. Whichever bars are chosen, "as things ran" is never above "by the timetable".
+- No visit of the same length is possible on more days than the one that's suggested, and none that's possible on as many is nearer to her hours. Whichever bars are chosen, taking it gives exactly as many possible days as it promised. If it differs from her own hours, some day offered it. That the page names no hours otherwise is only tested.
 - A press takes hold of an edge only if it's near that edge, and counts as outside the visit exactly when it's beyond the reach of both. Dragging one edge leaves the other where it is, unless they meet. Sliding a visit keeps its length, and follows the pointer.
 
 **A day's story**

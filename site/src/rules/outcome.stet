@@ -60,6 +60,19 @@ pub proof fn never_misleads(day: Day, plan: Plan) {
   }
 }
 
+spec fn have_one_timetable(one: service.Way, other: service.Way) -> Bool {
+  every leg: service.Leg {
+    one.runs(leg).map(run => run.planned) == other.runs(leg).map(run => run.planned)
+  }
+}
+
+// No delay or cancellation moves a day into "never offered", or out of it.
+pub proof fn only_the_timetable_offers(day: Day, other: Day, plan: Plan) {
+  require have_one_timetable(day.outward, other.outward)
+  require have_one_timetable(day.homeward, other.homeward)
+  claim (judge(day, plan) == :not_offered) == (judge(other, plan) == :not_offered)
+}
+
 // Asking for less never turns a possible day into one that isn't.
 pub proof fn less_is_never_harder(day: Day, more: Plan, less: Plan) {
   require more.hours.from <= less.hours.from and less.hours.until <= more.hours.until
