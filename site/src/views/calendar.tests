@@ -137,3 +137,16 @@ test "Page Down and Page Up move 52 weeks" {
   for key in ["right", "pagedown", "pagedown", "pageup"] { tab.press(key) }
   expect tab.has_text(css(".readout"), "Friday 7 January 2022")
 }
+
+test "Alt+Left and Ctrl+Page Down leave the keys' day alone, and Left by itself moves it" {
+  tab = open_tab("/")
+  tab.focus(css(".years"))
+  for key in ["right", "right"] { tab.press(key) }
+  for key in ["alt+left", "ctrl+pagedown"] {
+    tab.press(key)
+    expect tab.has_text(css(".readout"), "Friday 15 January 2021")
+  }
+
+  tab.press("left")
+  expect tab.has_text(css(".readout"), "Friday 8 January 2021")
+}

@@ -125,6 +125,14 @@ test "the buttons step to the day after, and back" {
   expect title(tab) == "Wednesday 28 February 2024"
 }
 
+test "Alt+Left leaves a story on its day, and Left by itself steps back" {
+  tab = open_tab("/?day=2024-02-28")
+  tab.press("alt+left")
+  expect title(tab) == "Wednesday 28 February 2024"
+  tab.press("left")
+  expect title(tab) == "Tuesday 27 February 2024"
+}
+
 test "a possible day is called possible, and has both trips" {
   day = history.invent(1).first_where(day => model.outcome_of(day, 660, 900) == "possible")
     else panic("there is one")

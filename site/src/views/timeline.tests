@@ -44,6 +44,17 @@ test "a click moves the visit there, and the arrow keys nudge it" {
   expect shown_hours(tab) == "16:45–20:45"
 }
 
+test "Alt+Left and Ctrl+Right leave the hours alone, and Left by itself moves them" {
+  tab = open_tab("/")
+  for key in ["alt+left", "ctrl+right"] {
+    tab.press_in(css(".timeline"), key)
+    expect shown_hours(tab) == "11:00–15:00"
+  }
+
+  tab.press("left")
+  expect shown_hours(tab) == "10:45–14:45"
+}
+
 test "Escape undoes a drag, even if the pointer goes on" {
   tab = open_tab("/")
   begin_drag(tab, 17.0, 20.0)
