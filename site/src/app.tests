@@ -161,3 +161,19 @@ test "a day that the timetable didn't offer isn't counted as possible, whatever 
 
   expect shown_counts(open_tab(address)) == counts.map(count => Text(count))
 }
+
+const page_keys = ["left", "right", "up", "down", "pageup", "pagedown", "enter", "space", "escape"]
+
+test "with Alt, Ctrl or Meta, no key changes anything on the timeline or in the calendar" {
+  set_time_limit(120s)
+  tab = open_tab("/")
+  tab.press_in(css(each(".timeline", ".years")), "right")
+  wait(1s)
+  before = (tab.address(), tab.screen())
+  for held in ["alt", "ctrl", "meta", "ctrl+shift"] {
+    for key in page_keys {
+      tab.press("{held}+{key}")
+      expect (tab.address(), tab.screen()) == before
+    }
+  }
+}

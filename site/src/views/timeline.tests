@@ -64,6 +64,15 @@ test "Escape undoes a drag, even if the pointer goes on" {
   expect shown_hours(tab) == "11:00–15:00"
 }
 
+test "Escape with Alt, Ctrl or Meta doesn't undo a drag" {
+  tab = open_tab("/")
+  begin_drag(tab, 17.0, 20.0)
+  for held in ["alt", "ctrl", "meta"] {
+    tab.press("{held}+escape")
+    expect shown_hours(tab) == "17:00–20:00"
+  }
+}
+
 test "a second finger is ignored, and an interrupted touch is undone" {
   tab = open_tab("/")
   tab.finger_down(css(".timeline"), x_of(tab, 17.0), 30.0)
