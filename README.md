@@ -15,6 +15,7 @@ It's written in Stet, whose pages are experimental, and it has only been tried i
 - **Click an outcome** to filter the calendar, the charts and the ranking of connections to its days.
 - **Click bars** in the charts to count only those days, such as winter Mondays.
 - **Click a day** for its story, with every bus and sailing drawn over the state of the sea. The arrow keys, Page Up and Page Down walk the calendar, and Enter opens a day.
+- **The browser keeps its shortcuts.** A key that's pressed with Alt, Ctrl or Meta changes nothing on the timeline, in the calendar or in a story.
 - **Copy the address** to share your hours, filters and open day.
 
 ## The rules
@@ -83,6 +84,7 @@ They end at the numbers and lists that the views are given. Nothing proves that 
 - Adding up the company's figure from each day's sailings, whose counts are proved. The rounding of percentages, the bars' labels, and "ran late" as the days lost that weren't cancelled.
 - The words of a day's story, whose times and reasons are compared with the slow model, its drawing, and which trip it shows when several worked.
 - The invented records, on a sample of seeds: that there's one ferry, and that no run arrives early, which a story relies on when it calls a ride "on time".
+- That keys with Alt, Ctrl or Meta are left to the browser. test/keys.py, which needs Python 3, presses them on every control of the built page.
 - The address.
 
 ## The code

@@ -5,8 +5,15 @@ const keys = [
   "Enter", " ", "Escape", "Tab", "Backspace", ..."abcdefghijklmnopqrstuvwxyz0123456789",
 ];
 const hasStory = location.search.includes("day=");
-const pause = () => new Promise(resolve => setTimeout(resolve));
-const shown = () => document.body.textContent;
+
+// This lets the page draw. A timer would take 4 ms for each of thousands of presses.
+const pause = () => scheduler.postTask(() => {}, { priority: "background" });
+
+// Stet's tooltip closes at any key, even Shift by itself, so its text is left out.
+function shown() {
+  const tip = document.querySelector("[role=tooltip]")?.textContent ?? "";
+  return document.body.textContent.replace(tip, "");
+}
 
 function isHeldBack(control, key, modifier) {
   const press = { key, ...modifier, bubbles: true, cancelable: true };
@@ -26,7 +33,7 @@ async function findFaults() {
         const before = shown();
         const press = `${modifier} and "${key}", on "${name}"`;
         if (isHeldBack(control, key, { [modifier]: true })) faults.push(`Held back: ${press}`);
-        await null;
+        await pause();
         if (shown() !== before) faults.push(`Changed the page: ${press}`);
       }
     }
@@ -37,7 +44,7 @@ async function findFaults() {
     const before = shown();
     const held = isHeldBack(document.querySelector(selector), "ArrowLeft", {});
     if (!held && !hasStory) faults.push(`Left by itself reached the browser from ${selector}`);
-    await null;
+    await pause();
     if (shown() === before) faults.push(`Left by itself did nothing on ${selector}`);
   }
 

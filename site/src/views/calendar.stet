@@ -6,6 +6,7 @@ import ../rules/outcome { Outcome }
 import ../records/history { first_year, last_year }
 import ./account
 import ./grid
+import ./keys
 import ./words
 
 table days_moved_by(key: Str) -> Int? {
@@ -26,6 +27,7 @@ pub view Calendar(days: [Entry], focus: Focus, on.open: time.Date) {
   live cursor = if @pointed_at is none { @walked_to } else { @pointed_at }
 
   fn walk(event: KeyEvent) {
+    if keys.is_for_browser(event) { return }
     opens = event.key is "Enter" | " "
     moved = if opens { 0 } else { days_moved_by(event.key) else return }
     date = history.step(@cursor else history.first_date, moved)

@@ -7,6 +7,7 @@ import ../rules/plan { Plan }
 import ../rules/service { Day, Direction }
 import ./account
 import ./diagram { Diagram }
+import ./keys
 import ./route
 import ./words { clock }
 
@@ -19,8 +20,8 @@ pub view Story(day: Day, plan: Plan, on.step: Int, on.close) {
     class="story {@outcome.name}"
     aria-labelledby="story-title"
     on.close={on.close()}
-    on.keydown.left={on.step(-1)}
-    on.keydown.right={on.step(1)}
+    on.keydown.left={if not keys.is_for_browser(event) { on.step(-1) }}
+    on.keydown.right={if not keys.is_for_browser(event) { on.step(1) }}
   >
     <header>
       <hgroup>

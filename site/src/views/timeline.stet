@@ -2,6 +2,7 @@
 import ../rules/brush { Grip }
 import ../rules/plan { Hours, closing, opening, quarter_hour }
 import ../rules/service { Minute }
+import ./keys
 import ./words
 
 const day_length = closing - opening
@@ -64,6 +65,12 @@ pub view Timeline(edit hours: Hours, children: view()) {
     @gesture = none
   }
 
+  fn nudge(event: KeyEvent, minutes: Int) {
+    if keys.is_for_browser(event) { return }
+    @hours = brush.slide(@hours, @hours.from + minutes)
+    event.prevent_default()
+  }
+
   <div
     class="timeline"
     role="slider"
@@ -77,9 +84,9 @@ pub view Timeline(edit hours: Hours, children: view()) {
     on.pointermove={move(event)}
     on.pointerup={release(event)}
     on.pointercancel={abandon()}
-    on.keydown.escape={abandon()}
-    on.keydown.left.prevent={@hours = brush.slide(@hours, @hours.from - quarter_hour)}
-    on.keydown.right.prevent={@hours = brush.slide(@hours, @hours.from + quarter_hour)}
+    on.keydown.escape={if not keys.is_for_browser(event) { abandon() }}
+    on.keydown.left={nudge(event, -quarter_hour)}
+    on.keydown.right={nudge(event, quarter_hour)}
   >
     children()
     <div
