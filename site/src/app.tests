@@ -177,3 +177,11 @@ test "with Alt, Ctrl or Meta, no key changes anything on the timeline or in the 
     }
   }
 }
+
+test "the Impossible figure doesn't say that no trip was made, since some of its days have rides" {
+  tab = open_tab("/?day=2021-03-20")
+  expect tab.texts(css(".account h3")) == ["Impossible: the trip out broke"]
+  expect tab.texts(css(".rides li small")).has("Island pier → Mainland quay")
+  tab.press("escape")
+  expect tab.texts(css(".outcome.impossible .meaning")) == ["Appointment not kept"]
+}
