@@ -82,6 +82,7 @@ They end at the numbers and lists that the views are given. Nothing proves that 
 
 - What the page draws, and how it answers the pointer and the keys, including turning pixels into minutes, a press on the hours' label, and what a click does. Page tests read back its figures, squares, bars, hill and every row of the ranking, and compare them with a slow model, site/src/model.tests, that shares no logic with rules/.
 - Adding up the company's figure from each day's sailings, whose counts are proved. The rounding of percentages, the bars' labels, and "ran late" as the days lost that weren't cancelled.
+- The words under the three large figures, which are checked against every day's rides.
 - The words of a day's story, whose times and reasons are compared with the slow model, its drawing, and which trip it shows when several worked.
 - The invented records, on a sample of seeds: that there's one ferry, and that no run arrives early, which a story relies on when it calls a ride "on time".
 - That keys with Alt, Ctrl or Meta are left to the browser. test/keys.py, which needs Python 3, presses them on every control of the built page.

@@ -24,7 +24,9 @@ pub view Scoreboard(days: [Entry], hours: Hours, edit focus: Focus, edit chosen:
           "There, and home that night"
         </Figure>
         <div class="split">
-          <Figure of={:impossible} tally={@tally} focus={edit @focus}>"No trip was made"</Figure>
+          <Figure of={:impossible} tally={@tally} focus={edit @focus}>
+            "Appointment not kept"
+          </Figure>
           <div class="reasons">
             <Reason of={:not_offered} tally={@tally} focus={edit @focus}/>
             <Reason of={:no_way_out} tally={@tally} focus={edit @focus}/>

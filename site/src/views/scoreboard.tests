@@ -20,7 +20,6 @@ fn is_true_of(meaning: Str, rides: [Ride], plan: Plan) -> Bool {
     "There, and home that night" => is_there and is_home
     "There, but not back" => is_there and not is_home
     "Appointment not kept" => not is_there
-    "No trip was made" => rides.is_empty()
     else => panic("these words have no meaning yet")
   }
 }
