@@ -67,7 +67,7 @@ These hold for any records, hours and transfer time. The claims are in site/src/
 
 **The hill and the brush**
 - Each step of the hill counts the days when that quarter of an hour in town was possible, or was offered, with her transfer time. Whichever bars are chosen, "as things ran" is never above "by the timetable".
-- No visit of the same length is possible on more days than the one that's suggested, and none that's possible on as many is nearer to her hours. Whichever bars are chosen, taking it gives exactly as many possible days as it promised. If it differs from her own hours, some day offered it. That the page names no hours otherwise is only tested.
+- No visit of the same length is possible on more days than the one that's suggested, and none that's possible on as many is nearer to her hours. Whichever bars are chosen, taking it gives exactly as many possible days as it promised. The best hours are either her own or hours that some day offered. That the page suggests nothing when they're her own is only tested.
 - A press takes hold of an edge only if it's near that edge, and counts as outside the visit exactly when it's beyond the reach of both. Dragging one edge leaves the other where it is, unless they meet. Sliding a visit keeps its length, and follows the pointer.
 
 **A day's story**
@@ -90,6 +90,6 @@ They end at the numbers and lists that the views are given. Nothing proves that 
 
 ## The code
 
-In site/src/, rules/ judges days and has no views, records/ invents the years, and views/ draws. app.stet joins them.
+In site/src/, rules/ judges days and has no views, records/ invents the years, and views/ draws. app.stet joins them. Every key handler first asks views/keys.stet whether the press is the browser's.
 
 It uses Stet's look, data table, dialog, tooltips and icons. It leaves out widgets/range_slider, whose two thumbs can't draw new hours or slide a whole visit, and would be read out as minutes and not as times of day. Stet has no part for charts, so those are drawn here.

@@ -185,3 +185,10 @@ test "the Impossible figure doesn't say that no trip was made, since some of its
   tab.press("escape")
   expect tab.texts(css(".outcome.impossible .meaning")) == ["Appointment not kept"]
 }
+
+test "the page says that a day has to be offered to be possible, and that luck doesn't count" {
+  tab = open_tab("/")
+  expect tab.has_text(css(".method .possible"), "The timetable promised the round trip and, by")
+  expect tab.has_text(css(".method .possible"), "catch something only because it was late")
+  expect tab.has_text(css(".method .not_offered"), "a lucky delay doesn't count")
+}
