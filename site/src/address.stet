@@ -1,6 +1,6 @@
 // How the page's choices are written in its address, so that a link shows what its sender saw.
 import ./rules/bands { Band, Facet }
-import ./rules/plan { Hours, TownTime }
+import ./rules/plan { Hours, Limit, TownTime }
 
 // Which six years to invent.
 pub type Seed = Int where 1 <= it <= last_seed
@@ -16,17 +16,31 @@ pub HoursParameter is Shown {
 pub HoursParameter is FromText {
   fn read(text: Str) -> HoursParameter? {
     (first, some(second)) = text.cut('-') else return none
-    (from, until) = (try read_time(first), try read_time(second))
+    (from, until) = (try TownTime.of(try read_time(first)), try TownTime.of(try read_time(second)))
     if from < until { HoursParameter { value: Hours { from, until } } } else { none }
   }
 }
 
-fn digits(minute: TownTime) -> Text { (minute / 60 * 100 + minute % 60).zero_pad(4) }
+// This is written as 0800, and is left out for any time.
+pub data LimitParameter { value: Limit? = none }
 
-fn read_time(text: Str) -> TownTime? {
+pub LimitParameter is Shown {
+  fn text(self) -> Text { @value.map(limit => digits(limit)) else "" }
+}
+
+pub LimitParameter is FromText {
+  fn read(text: Str) -> LimitParameter? {
+    limit = try Limit.of(try read_time(text))
+    LimitParameter { value: limit }
+  }
+}
+
+fn digits(minute: Int) -> Text { (minute / 60 * 100 + minute % 60).zero_pad(4) }
+
+fn read_time(text: Str) -> Int? {
   if text.size != 4 { return none }
   (hour, minute) = (try text.bytes[..2].parse_digits(10), try text.bytes[2..].parse_digits(10))
-  if minute < 60 { TownTime.of(hour * 60 + minute) } else { none }
+  if minute < 60 { hour * 60 + minute } else { none }
 }
 
 // This is written as month-1.month-2.weekday-5, where each chart's bars count from 1.

@@ -24,3 +24,17 @@ test "bars are read once each, and only if their chart has them" {
     == "month-12.wind-1"
   expect BandsParameter.read(each("month-0", "month-13", "tide-1", "wind")) is none
 }
+
+test "any limit reads back as it was written" {
+  expect "{LimitParameter { value: 8 * 60 }}" == "0800"
+  for limit in 6 * 60..=23 * 60 + 45 by 15 {
+    written = LimitParameter { value: limit }
+    expect LimitParameter.read("{written}") == written
+  }
+}
+
+test "a limit that the page couldn't have written is refused" {
+  expect LimitParameter.read(
+    each("800", "0807", "0545", "2400", "2500", "0775", "+800", "08:00", "0é0")
+  ) is none
+}

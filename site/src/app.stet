@@ -1,13 +1,13 @@
 // The page. All that a resident chooses is kept in the address, and the rest is worked out from it.
 import time
 import widgets/tooltips
-import ./address { BandsParameter, HoursParameter, Seed }
+import ./address { BandsParameter, HoursParameter, LimitParameter, Seed }
 import ./records/history
 import ./rules/bands
 import ./rules/focus { Focus }
 import ./rules/journey { Transfer }
 import ./rules/ledger
-import ./rules/plan { Hours, Plan }
+import ./rules/plan { Hours, Limits, Plan }
 import ./views/calendar { Calendar }
 import ./views/charts { Charts }
 import ./views/culprits { Culprits }
@@ -22,20 +22,27 @@ const first_hours = HoursParameter { value: Hours { from: 11 * 60, until: 15 * 6
 view Dashboard(
   edit hours: HoursParameter = first_hours,
   edit transfer: Transfer = 5,
+  edit leave: LimitParameter = LimitParameter {},
   edit show: Focus = :every_day,
   edit only: BandsParameter = BandsParameter {},
   edit day: time.Date? = none,
   edit seed: Seed = 1,
 ) at "/" {
   live days = history.invent(@seed)
-  live plan = Plan { hours: @hours.value, transfer: @transfer }
+  live limits = Limits { leave_from: @leave.value }
+  live plan = Plan { hours: @hours.value, transfer: @transfer, limits: @limits }
   live entries = ledger.entries(@days, @plan)
   live counted = bands.narrow(@entries, @only.value)
 
   <title>"There and Back Today"</title>
   <Masthead/>
   <main class="dashboard">
-    <Planner days={@counted} hours={edit @hours.value} transfer={edit @transfer}/>
+    <Planner
+      days={@counted}
+      hours={edit @hours.value}
+      transfer={edit @transfer}
+      leave_from={edit @leave.value}
+    />
     <Scoreboard days={@counted} hours={@hours.value} focus={edit @show} chosen={edit @only.value}/>
     <div class="explore">
       <Calendar days={@counted} focus={@show} on.open={@day = value}/>

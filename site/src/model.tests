@@ -27,14 +27,14 @@ pub fn connects(way: Way, is_actual: Bool, earliest: Int, latest: Int, transfer:
 }
 
 // The times are in minutes after midnight.
-pub fn is_offered(day: Day, from: Int, until: Int, transfer: Int) -> Bool {
-  connects(day.outward, false, 0, from - transfer, transfer)
+pub fn is_offered(day: Day, from: Int, until: Int, transfer: Int, leave: Int = 0) -> Bool {
+  connects(day.outward, false, leave, from - transfer, transfer)
     and connects(day.homeward, false, until + transfer, 9999, transfer)
 }
 
-pub fn outcome_of(day: Day, from: Int, until: Int, transfer: Int = 5) -> Text {
-  if not is_offered(day, from, until, transfer) { return "not_offered" }
-  there = connects(day.outward, true, 0, from - transfer, transfer)
+pub fn outcome_of(day: Day, from: Int, until: Int, transfer: Int = 5, leave: Int = 0) -> Text {
+  if not is_offered(day, from, until, transfer, leave: leave) { return "not_offered" }
+  there = connects(day.outward, true, leave, from - transfer, transfer)
   home = connects(day.homeward, true, until + transfer, 9999, transfer)
   if there and home { return "possible" }
   if there { "stranded" } else { "no_way_out" }
@@ -69,12 +69,12 @@ fn last_of(runs: [Run]) -> Run {
 
 // This follows the README: go as far as the timetable still promised a way on, take the last chance
 // from there, and move on from a delay that nothing left without her for.
-pub fn blamed_for(day: Day, from: Int, until: Int, transfer: Int = 5) -> Blamed? {
-  outcome = outcome_of(day, from, until, transfer: transfer)
+pub fn blamed_for(day: Day, from: Int, until: Int, transfer: Int = 5, leave: Int = 0) -> Blamed? {
+  outcome = outcome_of(day, from, until, transfer: transfer, leave: leave)
   if outcome == "possible" or outcome == "not_offered" { return none }
   is_homeward = outcome == "stranded"
   way = if is_homeward { day.homeward } else { day.outward }
-  (earliest, latest) = if is_homeward { (until + transfer, 9999) } else { (0, from - transfer) }
+  (earliest, latest) = if is_homeward { (until + transfer, 9999) } else { (leave, from - transfer) }
   legs: List<List<Run>> = [way.first_bus, way.ferry, way.last_bus]
   ready = List.filled_by(3, leg => times_ready(legs, leg, earliest, transfer).min() else 9999)
   good = List.filled_by(3, leg => promised(legs, leg, latest, transfer))

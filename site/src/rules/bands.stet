@@ -101,11 +101,10 @@ pub fn toggled(chosen: [Band], clicked: Band) -> List<Band> {
 // the possible days that she's shown once she takes those hours.
 pub proof fn promises_are_kept(days: [Day], plan: Plan, chosen: [Band], hours: Hours) {
   spec before = narrow(ledger.entries(days, plan), chosen)
-  spec after = narrow(ledger.entries(days, Plan { hours, transfer: plan.transfer }), chosen)
+  spec after = narrow(ledger.entries(days, Plan { ..plan, hours }), chosen)
   claim reach.days_fitting(hours, ledger.stays(before, :actual)) == tally(after).possible
 
-  spec (ours, theirs) =
-    (ledger.entries(days, plan), ledger.entries(days, Plan { hours, transfer: plan.transfer }))
+  spec (ours, theirs) = (ledger.entries(days, plan), ledger.entries(days, Plan { ..plan, hours }))
   prove every i in 0..days.size { is_counted(ours[i], chosen) == is_counted(theirs[i], chosen) }
   prove every i in 0..days.size {
     reach.fits(hours, ours[i].possible_stay) == (theirs[i].outcome == :possible)
@@ -134,7 +133,7 @@ pub proof fn luck_never_raises_the_hill(days: [Day], plan: Plan, chosen: [Band])
 // Whichever bars are chosen, she's never pointed to other hours that no day offered.
 pub proof fn suggests_only_what_was_offered(days: [Day], plan: Plan, chosen: [Band]) {
   spec stays = ledger.stays(narrow(ledger.entries(days, plan), chosen), :actual)
-  spec best = Plan { hours: reach.best_hours(plan.hours, stays), transfer: plan.transfer }
+  spec best = Plan { ..plan, hours: reach.best_hours(plan.hours, stays) }
   claim best.hours == plan.hours or any day in days { outcome.is_offered(day, best) }
 
   if best.hours != plan.hours {

@@ -94,7 +94,13 @@ fn expect_the_models_answer(day: Day, plan: Plan) {
   found = culprit(day, plan)
     .map(it => Blamed { is_homeward: it.direction == :homeward, leg: Int(it.leg), run: it.run })
 
-  expect found == model.blamed_for(day, plan.hours.from, plan.hours.until, transfer: plan.transfer)
+  expect found == model.blamed_for(
+    day,
+    plan.hours.from,
+    plan.hours.until,
+    transfer: plan.transfer,
+    leave: plan.limits.leave_from else 0,
+  )
 }
 
 test "every invented day is blamed as the slow model blames it" {
@@ -105,5 +111,12 @@ test "every invented day is blamed as the slow model blames it" {
 test "so is a chaotic day, with runs out of order, tied, overtaken and in early" (seed: u32) {
   for day in samples.chaotic_days(seed) {
     expect_the_models_answer(day, Plan { ..visit(900, 1200), transfer: Int(seed % 16) })
+  }
+}
+
+test "so is every invented day within limits" {
+  plan = Plan { ..visit(each(1100, 1630), 1700), transfer: each(0, 5, 11) }
+  for day in history.invent(1) {
+    expect_the_models_answer(day, samples.leaving_from(plan, 800))
   }
 }

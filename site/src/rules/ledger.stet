@@ -41,9 +41,11 @@ pub fn entries(days: [Day], plan: Plan) -> List<Entry> {
   }
 
   claim every i, day in days {
-    result[i].promised_stay == reach.longest_stay(day, :timetable, plan.transfer)
-      and result[i].possible_stay
-        == reach.overlap(result[i].promised_stay, reach.longest_stay(day, :actual, plan.transfer))
+    result[i].promised_stay == reach.longest_stay(day, :timetable, plan.transfer, plan.limits)
+      and result[i].possible_stay == reach.overlap(
+        result[i].promised_stay,
+        reach.longest_stay(day, :actual, plan.transfer, plan.limits),
+      )
   }
 
   // The company counts its sailings in both directions, and a late one as having run.
@@ -54,14 +56,17 @@ pub fn entries(days: [Day], plan: Plan) -> List<Entry> {
   }
 
   days.map(day => {
-    promised_stay = reach.longest_stay(day, :timetable, plan.transfer)
+    promised_stay = reach.longest_stay(day, :timetable, plan.transfer, plan.limits)
     Entry {
       date: day.date,
       sea: day.worst_sea(),
       outcome: judge(day, plan),
       culprit: blame.culprit(day, plan),
       promised_stay,
-      possible_stay: reach.overlap(promised_stay, reach.longest_stay(day, :actual, plan.transfer)),
+      possible_stay: reach.overlap(
+        promised_stay,
+        reach.longest_stay(day, :actual, plan.transfer, plan.limits),
+      ),
       sailings: day.outward.ferry.size + day.homeward.ferry.size,
       sailings_run: sailings_run(day.outward) + sailings_run(day.homeward),
     }
@@ -75,9 +80,9 @@ pub fn stays(days: [Entry], basis: Basis) -> List<Stay?> {
   days.map(day => if basis == :timetable { day.promised_stay } else { day.possible_stay })
 }
 
-// The entries for one plan also answer for any other hours, with the same time to change.
+// The entries for one plan also answer for any other hours, with the same limits and transfer.
 pub proof fn stays_answer_for_all_hours(days: [Day], plan: Plan, hours: Hours) {
-  spec other = Plan { hours, transfer: plan.transfer }
+  spec other = Plan { ..plan, hours }
   claim days_fitting(hours, stays(entries(days, plan), :actual))
     == days.count(day => judge(day, other) == :possible)
   claim days_fitting(hours, stays(entries(days, plan), :timetable))

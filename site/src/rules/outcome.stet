@@ -77,5 +77,6 @@ pub proof fn only_the_timetable_offers(day: Day, other: Day, plan: Plan) {
 pub proof fn less_is_never_harder(day: Day, more: Plan, less: Plan) {
   require more.hours.from <= less.hours.from and less.hours.until <= more.hours.until
   require less.transfer <= more.transfer
+  require less.limits.earliest() <= more.limits.earliest()
   claim if judge(day, more) == :possible { judge(day, less) == :possible }
 }

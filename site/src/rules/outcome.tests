@@ -1,4 +1,4 @@
-import ./samples { calm_day, cancelled, late, on_time, sailing, visit }
+import ./samples { calm_day, cancelled, late, leaving_from, on_time, sailing, visit }
 
 test "a calm day is possible between the first bus in and the last bus out" {
   expect judge(calm_day(), visit(815, 1815)) == :possible
@@ -46,4 +46,14 @@ test "on a day that was offered, a run counts even if she only caught it because
   expect judge(day, visit(1000, 1530)) == :stranded
   day.homeward.first_bus[0] = late(1530, 1600, 5)
   expect judge(day, visit(1000, 1530)) == :possible
+}
+
+test "she can leave at the exact minute of her limit, and no bus before it can rescue her" {
+  var day = calm_day()
+  day.outward.first_bus = [on_time(610, 630), on_time(615, 635)]
+  expect judge(day, leaving_from(visit(1000, 1200), 615)) == :possible
+  expect judge(day, leaving_from(visit(1000, 1200), 630)) == :not_offered
+  day.outward.first_bus[1] = cancelled(615, 635)
+  expect judge(day, leaving_from(visit(1000, 1200), 600)) == :possible
+  expect judge(day, leaving_from(visit(1000, 1200), 615)) == :no_way_out
 }

@@ -17,14 +17,22 @@ pub fn Hours.length(self) -> Int {
   @until - @from
 }
 
-pub data Plan { hours: Hours, transfer: Transfer }
+pub const last_limit = 23 * 60 + 45
+pub type Limit = Int where opening <= it <= last_limit and it % quarter_hour == 0
 
-// She may leave home as early as she likes, and needs time to walk from the bus.
+// The part of the day that she can be away from home. None means any time.
+pub data Limits { leave_from: Limit? = none }
+
+pub fn Limits.earliest(self) -> service.Minute { @leave_from else 0 }
+
+pub data Plan { hours: Hours, transfer: Transfer, limits: Limits }
+
+// She may leave home from her limit on, and needs time to walk from the bus.
 pub fn Plan.outward(self) -> Need {
-  claim result.ready == 0 and result.transfer == @transfer
+  claim result.ready == (@limits.leave_from else 0) and result.transfer == @transfer
   claim result.deadline + @transfer == @hours.from
 
-  Need { ready: 0, deadline: @hours.from - @transfer, transfer: @transfer }
+  Need { ready: @limits.earliest(), deadline: @hours.from - @transfer, transfer: @transfer }
 }
 
 // She needs time to walk back to the bus, and any run that gets her home that night will do.

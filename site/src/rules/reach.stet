@@ -1,27 +1,27 @@
-// The longest that anyone could stay in town on a day, which answers for all hours at once.
+// The longest that she could stay in town on a day, which answers for all hours at once.
 import ./journey { Transfer, latest_departure, soonest_arrival }
 import ./outcome { gets_home, gets_there }
-import ./plan { Hours, Plan, closing, opening, quarter_hour }
+import ./plan { Hours, Limits, Plan, closing, opening, quarter_hour }
 import ./service { Basis, Day, Minute, Way }
 
 // The walks from and to the bus are already taken off.
 pub data Stay { from: Int, until: Int }
 
-pub fn first_arrival(way: Way, basis: Basis, transfer: Transfer) -> Minute? {
-  at_ferry = try soonest_arrival(way.first_bus, basis, 0)
+pub fn first_arrival(way: Way, basis: Basis, ready: Int, transfer: Transfer) -> Minute? {
+  at_ferry = try soonest_arrival(way.first_bus, basis, ready)
   ashore = try soonest_arrival(way.ferry, basis, at_ferry + transfer)
   soonest_arrival(way.last_bus, basis, ashore + transfer)
 }
 
-pub fn last_departure(way: Way, basis: Basis, transfer: Transfer) -> Minute? {
-  bus_goes = try latest_departure(way.last_bus, basis, service.last_minute)
+pub fn last_departure(way: Way, basis: Basis, deadline: Int, transfer: Transfer) -> Minute? {
+  bus_goes = try latest_departure(way.last_bus, basis, deadline)
   ferry_goes = try latest_departure(way.ferry, basis, bus_goes - transfer)
   latest_departure(way.first_bus, basis, ferry_goes - transfer)
 }
 
-pub fn longest_stay(day: Day, basis: Basis, transfer: Transfer) -> Stay? {
-  arrives = try first_arrival(day.outward, basis, transfer)
-  leaves = try last_departure(day.homeward, basis, transfer)
+pub fn longest_stay(day: Day, basis: Basis, transfer: Transfer, limits: Limits) -> Stay? {
+  arrives = try first_arrival(day.outward, basis, limits.earliest(), transfer)
+  leaves = try last_departure(day.homeward, basis, service.last_minute, transfer)
   Stay { from: arrives + transfer, until: leaves - transfer }
 }
 
@@ -31,7 +31,7 @@ pub fn fits(hours: Hours, longest: Stay?) -> Bool {
 
 // So this short cut always agrees with the way that days are judged.
 pub proof fn fits_exactly_the_round_trips(day: Day, plan: Plan, basis: Basis) {
-  claim fits(plan.hours, longest_stay(day, basis, plan.transfer))
+  claim fits(plan.hours, longest_stay(day, basis, plan.transfer, plan.limits))
     == (gets_there(day, plan, basis) and gets_home(day, plan, basis))
 }
 

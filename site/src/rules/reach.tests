@@ -4,16 +4,17 @@ fn stay(from: Int, until: Int) -> Stay? { Stay { from: at(from), until: at(until
 
 test "the longest stay shrinks when the last ferry is cancelled, though the timetable's doesn't" {
   day = sailing(on_time(645, 730), [on_time(1615, 1700), cancelled(1915, 2000)])
-  expect longest_stay(day, :timetable, 5) == stay(815, 1825)
-  expect longest_stay(day, :actual, 5) == stay(815, 1525)
+  expect longest_stay(day, :timetable, 5, Limits {}) == stay(815, 1825)
+  expect longest_stay(day, :actual, 5, Limits {}) == stay(815, 1525)
 }
 
 test "someone who's too slow for the last bus home has to take the earlier ferry" {
-  expect longest_stay(calm_day(), :actual, 11) == stay(821, 1519)
+  expect longest_stay(calm_day(), :actual, 11, Limits {}) == stay(821, 1519)
 }
 
 test "there's no stay without a way there" {
-  expect longest_stay(sailing(cancelled(645, 730), [on_time(1615, 1700)]), :actual, 5) is none
+  expect longest_stay(sailing(cancelled(645, 730), [on_time(1615, 1700)]), :actual, 5, Limits {})
+    is none
 }
 
 test "two stays overlap from the later start to the earlier end, and only if there are both" {

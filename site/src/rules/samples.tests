@@ -1,7 +1,7 @@
 // Runs for tests to build days from. A time is written as on a timetable, so 745 is 07:45.
 import random { Rng }
 import time
-import ./plan { Hours, Plan }
+import ./plan { Hours, Limit, Limits, Plan }
 import ./service { Day, Minute, Run, Sea, Times, Way }
 
 pub fn at(clock: Int) -> Minute { clock / 100 * 60 + clock % 100 }
@@ -24,14 +24,32 @@ pub fn cancelled(departs: Int, arrives: Int) -> Run {
 
 pub fn hours(from: Int, until: Int) -> Hours { Hours { from: at(from), until: at(until) } }
 
-pub fn visit(from: Int, until: Int) -> Plan { Plan { hours: hours(from, until), transfer: 5 } }
+pub fn visit(from: Int, until: Int) -> Plan {
+  Plan { hours: hours(from, until), transfer: 5, limits: Limits {} }
+}
+
+pub fn leaving_from(plan: Plan, clock: Int) -> Plan {
+  Plan { ..plan, limits: Limits { leave_from: at(clock) } }
+}
 
 // Any hours and time to change. A Plan that a test generates itself is seldom, if ever, offered.
 pub fn any_plan(seed: Int) -> Plan {
   var rng = random.stream(seed, 1)
   from = rng.between(6 * 4, 23 * 4 - 1)
   until = rng.between(from + 1, 23 * 4)
-  Plan { hours: Hours { from: from * 15, until: until * 15 }, transfer: rng.between(0, 15) }
+  Plan {
+    hours: Hours { from: from * 15, until: until * 15 },
+    transfer: rng.between(0, 15),
+    limits: Limits {},
+  }
+}
+
+// The same, with any limits that aren't inside the visit.
+pub fn any_limited_plan(seed: Int) -> Plan {
+  var rng = random.stream(seed, 2)
+  plan = any_plan(seed)
+  leave_from: Limit = 15 * rng.between(6 * 4, plan.hours.from / 15)
+  Plan { ..plan, limits: Limits { leave_from } }
 }
 
 // One trip out, which reaches town at 08:10, and two home, which leave it at 15:30 and 18:30.

@@ -41,9 +41,9 @@ fn why_not_offered(day: Day, plan: Plan) -> Text {
   if day.outward.ferry.is_empty() { return "The timetable had no sailings at all on this day." }
   to_change = plan.transfer.with_noun("minute", "minutes")
   too_tight = "No connections in the timetable left {to_change} for every change"
-  arrives = reach.first_arrival(day.outward, :timetable, plan.transfer)
+  arrives = reach.first_arrival(day.outward, :timetable, 0, plan.transfer)
     else return "{too_tight} on the way out."
-  leaves = reach.last_departure(day.homeward, :timetable, plan.transfer)
+  leaves = reach.last_departure(day.homeward, :timetable, service.last_minute, plan.transfer)
     else return "{too_tight} on the way home."
 
   var gaps = List<Text>()
@@ -59,11 +59,26 @@ fn why_not_offered(day: Day, plan: Plan) -> Text {
     )
   }
 
+  // Her limits are only named if the timetable had the trip without them.
+  if gaps.is_empty() { gaps = limits_in_the_way(day, plan) }
   if gaps.is_empty() {
     panic("a trip that wasn't offered lacks a way there or a way home")
   }
 
   "{gaps.join(" ")} That allows {to_change} for each change and each walk."
+}
+
+fn limits_in_the_way(day: Day, plan: Plan) -> List<Text> {
+  var gaps = List<Text>()
+  out = plan.outward()
+  if reach.last_departure(day.outward, :timetable, out.deadline, plan.transfer) is some(latest)
+      and latest < out.ready {
+    gaps.push(
+      "You can leave home from {clock(out.ready)}, but the latest bus that gets you there leaves at {clock(latest)}."
+    )
+  }
+
+  gaps
 }
 
 fn what_broke(culprit: Culprit) -> Text {

@@ -1,6 +1,6 @@
 import ../model
 import ../records/history
-import ../rules/samples { calm_day, cancelled, late, on_time, sailing, visit }
+import ../rules/samples { calm_day, cancelled, late, leaving_from, on_time, sailing, visit }
 
 test "a good day says when she leaves and gets home" {
   expect explain(calm_day(), visit(1000, 1200))
@@ -125,4 +125,11 @@ test "so does every invented day's, for the first hours and for some that only d
     expect_a_true_story(day, plan)
     expect_a_true_reason(day, plan)
   }
+}
+
+test "a limit is named if it's in the way of a trip that the timetable had" {
+  expect explain(calm_day(), leaving_from(visit(1000, 1200), 615))
+    == "You can leave home from 06:15, but the latest bus that gets you there leaves at 06:10. That allows 5 minutes for each change and each walk."
+  expect explain(calm_day(), leaving_from(visit(1000, 1900), 615))
+    == explain(calm_day(), visit(1000, 1900))
 }

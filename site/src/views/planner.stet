@@ -1,7 +1,7 @@
 // The controls with which a resident says what she needs of a day.
 import ../rules/brush
 import ../rules/journey { Transfer }
-import ../rules/plan { Hours, closing, opening, quarter_hour }
+import ../rules/plan { Hours, Limit, closing, last_limit, opening, quarter_hour }
 import ../rules/ledger { Entry }
 import ./odds { Advice, Hill, HillKey }
 import ./timeline { Timeline }
@@ -14,7 +14,12 @@ table Errand | label: Str | hours: Hours {
   cinema     | "Cinema"   | Hours { from: 19 * 60 + 30, until: 21 * 60 + 15 }
 }
 
-pub view Planner(days: [Entry], edit hours: Hours, edit transfer: Transfer) {
+pub view Planner(
+  days: [Entry],
+  edit hours: Hours,
+  edit transfer: Transfer,
+  edit leave_from: Limit?,
+) {
   <section class="panel planner" aria-labelledby="planner-title">
     <header>
       <hgroup>
@@ -61,6 +66,9 @@ pub view Planner(days: [Entry], edit hours: Hours, edit transfer: Transfer) {
         />
         <output>"{@transfer} min"</output>
       </label>
+    </div>
+    <div class="fields limits">
+      <LimitField label="Leave home from" limit={edit @leave_from}/>
       <Advice days={days} hours={edit @hours}/>
     </div>
   </section>
@@ -71,6 +79,18 @@ view TimeField(label: Str, minute: Int, first: Int, last: Int, on.pick: Int) {
     {label}
     <select value={minute} on.change={on.pick(value)}>
       for choice in first..=last by quarter_hour {
+        <option value={choice}>{words.clock(choice)}</option>
+      }
+    </select>
+  </label>
+}
+
+view LimitField(label: Str, edit limit: Limit?) {
+  <label>
+    {label}
+    <select value={edit @limit}>
+      <option value="">"Any time"</option>
+      for choice in opening..=last_limit by quarter_hour {
         <option value={choice}>{words.clock(choice)}</option>
       }
     </select>

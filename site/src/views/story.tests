@@ -213,3 +213,14 @@ test "the drawing's stops and times are written beside their places" {
   pier = tab.bounding_box(css(".plot .place", text: "Island pier"))
   expect (pier.y + pier.height / 2.0).is_near(sea.y + sea.height, 1.0)
 }
+
+test "a day that the 06:10 bus rescued is broken for someone who leaves from 08:00" {
+  tab = open_tab("/?day=2026-12-24")
+  expect tab.texts(css(".account h3")) == ["Possible"]
+  expect tab.texts(css(".rides b"))[0] == "06:10 village bus"
+  tab.visit("/?leave=0800&day=2026-12-24")
+  expect tab.texts(css(".account h3, .account p")) == [
+    "Impossible: the trip out broke",
+    "The 09:30 ferry was your last chance of reaching town in time. It arrived 9 minutes late, too late to change to the bus.",
+  ]
+}
