@@ -1,5 +1,6 @@
 // A slow, plain answer to each question, worked out from the brief, for the page to be compared
 // with. It tries every combination of runs, and calls nothing in rules/.
+import ./rules/plan { Plan }
 import ./rules/service { Day, Run, Times, Way }
 
 fn times_of(runs: [Run], is_actual: Bool) -> List<Times> {
@@ -27,16 +28,18 @@ pub fn connects(way: Way, is_actual: Bool, earliest: Int, latest: Int, transfer:
 }
 
 // The times are in minutes after midnight.
-pub fn is_offered(day: Day, from: Int, until: Int, transfer: Int, leave: Int = 0) -> Bool {
+pub fn is_offered(day: Day, from: Int, until: Int, transfer: Int, leave: Int = 0, home_by: Int = 9999) -> Bool {
   connects(day.outward, false, leave, from - transfer, transfer)
-    and connects(day.homeward, false, until + transfer, 9999, transfer)
+    and connects(day.homeward, false, until + transfer, home_by, transfer)
 }
 
-pub fn outcome_of(day: Day, from: Int, until: Int, transfer: Int = 5, leave: Int = 0) -> Text {
-  if not is_offered(day, from, until, transfer, leave: leave) { return "not_offered" }
+pub fn outcome_of(day: Day, from: Int, until: Int, transfer: Int = 5, leave: Int = 0, home_by: Int = 9999) -> Text {
+  if not is_offered(day, from, until, transfer, leave: leave, home_by: home_by) { return "not_offered" }
   there = connects(day.outward, true, leave, from - transfer, transfer)
   home = connects(day.homeward, true, until + transfer, 9999, transfer)
-  if there and home { return "possible" }
+  in_time = connects(day.homeward, true, until + transfer, home_by, transfer)
+  if there and in_time { return "possible" }
+  if there and home { return "home_late" }
   if there { "stranded" } else { "no_way_out" }
 }
 
@@ -69,12 +72,17 @@ fn last_of(runs: [Run]) -> Run {
 
 // This follows the README: go as far as the timetable still promised a way on, take the last chance
 // from there, and move on from a delay that nothing left without her for.
-pub fn blamed_for(day: Day, from: Int, until: Int, transfer: Int = 5, leave: Int = 0) -> Blamed? {
-  outcome = outcome_of(day, from, until, transfer: transfer, leave: leave)
+pub fn blamed_for(day: Day, from: Int, until: Int, transfer: Int = 5, leave: Int = 0, home_by: Int = 9999) -> Blamed? {
+  outcome = outcome_of(day, from, until, transfer: transfer, leave: leave, home_by: home_by)
   if outcome == "possible" or outcome == "not_offered" { return none }
-  is_homeward = outcome == "stranded"
+  is_homeward = outcome != "no_way_out"
   way = if is_homeward { day.homeward } else { day.outward }
-  (earliest, latest) = if is_homeward { (until + transfer, 9999) } else { (leave, from - transfer) }
+  (earliest, latest) = match outcome {
+    "no_way_out" => (leave, from - transfer)
+    "home_late" => (until + transfer, home_by)
+    else => (until + transfer, 9999)
+  }
+
   legs: List<List<Run>> = [way.first_bus, way.ferry, way.last_bus]
   ready = List.filled_by(3, leg => times_ready(legs, leg, earliest, transfer).min() else 9999)
   good = List.filled_by(3, leg => promised(legs, leg, latest, transfer))
@@ -90,4 +98,19 @@ pub fn blamed_for(day: Day, from: Int, until: Int, transfer: Int = 5, leave: Int
   }
 
   Blamed { is_homeward, leg, run }
+}
+
+// The earliest that she can leave home, and the latest that she can be back.
+pub fn limits_of(plan: Plan) -> (Int, Int) {
+  (plan.limits.leave_from else 0, plan.limits.home_by else 9999)
+}
+
+pub fn outcome_under(day: Day, plan: Plan) -> Text {
+  (from, until, (leave, home_by)) = (plan.hours.from, plan.hours.until, limits_of(plan))
+  outcome_of(day, from, until, transfer: plan.transfer, leave: leave, home_by: home_by)
+}
+
+pub fn blamed_under(day: Day, plan: Plan) -> Blamed? {
+  (from, until, (leave, home_by)) = (plan.hours.from, plan.hours.until, limits_of(plan))
+  blamed_for(day, from, until, transfer: plan.transfer, leave: leave, home_by: home_by)
 }

@@ -81,9 +81,9 @@ fn broken_link(way: Way, need: Need) -> (Leg, Run) {
 
 pub fn culprit(day: Day, plan: Plan) -> Culprit? {
   // Every broken day has one, and a day that was possible or never offered has none.
-  claim (result is not none) == (judge(day, plan) is :no_way_out | :stranded)
+  claim (result is not none) == (judge(day, plan) is :no_way_out | :home_late | :stranded)
   claim if result is some(found) {
-    (found.direction == :homeward) == (judge(day, plan) == :stranded)
+    (found.direction == :homeward) == (judge(day, plan) is :home_late | :stranded)
   }
 
   // It's one of that day's runs, and never one that arrived on time.
@@ -92,18 +92,25 @@ pub fn culprit(day: Day, plan: Plan) -> Culprit? {
   }
 
   claim if result is some(found) {
-    (way, need) = (day.way(found.direction), plan.need(found.direction))
+    way = day.way(found.direction)
+    need = if judge(day, plan) == :home_late {
+      plan.home_in_time()
+    } else {
+      plan.need(found.direction)
+    }
+
     fault.is_to_blame(way, need, found.leg, found.run)
       and fault.gets_to(way, need, found.leg, found.run)
   }
 
-  direction: Direction = match judge(day, plan) {
+  (direction, need) = match judge(day, plan) {
     :possible | :not_offered => return none
-    :no_way_out => :outward
-    :stranded => :homeward
+    :no_way_out => (Direction.outward, plan.outward())
+    :home_late => (Direction.homeward, plan.home_in_time())
+    :stranded => (Direction.homeward, plan.homeward())
   }
 
-  (leg, run) = broken_link(day.way(direction), plan.need(direction))
+  (leg, run) = broken_link(day.way(direction), need)
   Culprit { direction, leg, run }
 }
 
@@ -120,10 +127,13 @@ pub proof fn never_blames_a_bystander(day: Day, plan: Plan) {
   }
 
   // A late run is never blamed unless the next one really left before she could change to it, or
-  // it was the bus that got her to town too late.
+  // it was the bus that got her to town, or home, too late.
   claim if culprit(day, plan) is some(found) and found.run.fate is :ran(late) {
     if found.leg == :last_bus {
-      found.direction == :outward and late.arrives + plan.transfer > plan.hours.from
+      match found.direction {
+        :outward => late.arrives + plan.transfer > plan.hours.from
+        :homeward => judge(day, plan) == :home_late and late.arrives > plan.limits.latest()
+      }
     } else {
       any next in day.way(found.direction)
           .runs(if found.leg == :ferry { :last_bus } else { :ferry }) {

@@ -1,6 +1,6 @@
 import ../model { Blamed }
 import ../records/history
-import ./samples { calm_day, cancelled, late, on_time, sailing, visit }
+import ./samples { calm_day, cancelled, home_by, late, leaving_from, on_time, sailing, visit }
 
 const morning = visit(1000, 1200)
 
@@ -94,13 +94,8 @@ fn expect_the_models_answer(day: Day, plan: Plan) {
   found = culprit(day, plan)
     .map(it => Blamed { is_homeward: it.direction == :homeward, leg: Int(it.leg), run: it.run })
 
-  expect found == model.blamed_for(
-    day,
-    plan.hours.from,
-    plan.hours.until,
-    transfer: plan.transfer,
-    leave: plan.limits.leave_from else 0,
-  )
+  expect judge(day, plan).name == model.outcome_under(day, plan)
+  expect found == model.blamed_under(day, plan)
 }
 
 test "every invented day is blamed as the slow model blames it" {
@@ -115,8 +110,23 @@ test "so is a chaotic day, with runs out of order, tied, overtaken and in early"
 }
 
 test "so is every invented day within limits" {
-  plan = Plan { ..visit(each(1100, 1630), 1700), transfer: each(0, 5, 11) }
-  for day in history.invent(1) {
-    expect_the_models_answer(day, samples.leaving_from(plan, 800))
+  unlimited = Plan { ..each(visit(1100, 1500), visit(1630, 1700)), transfer: each(0, 5, 11) }
+  plan = home_by(leaving_from(unlimited, each(600, 800)), each(1730, 2015))
+  for day in history.invent(1) { expect_the_models_answer(day, plan) }
+}
+
+test "so is a chaotic day within limits" (seed: u32) {
+  unlimited = Plan { ..visit(900, 1200), transfer: Int(seed % 16) }
+  for day in samples.chaotic_days(seed) {
+    for (leave, home) in [(700, 1345), (700, 1400), (715, 1400), (715, 1415)] {
+      expect_the_models_answer(day, home_by(leaving_from(unlimited, leave), home))
+    }
   }
+}
+
+test "a late day blames her last chance of being home in time, and a stranded day her last of all" {
+  var day = sailing(on_time(645, 730), [cancelled(1615, 1700), on_time(1915, 2000)])
+  expect culprit(day, home_by(morning, 1730))?.run == cancelled(1615, 1700)
+  day.homeward.ferry[1] = cancelled(1915, 2000)
+  expect culprit(day, home_by(morning, 1730))?.run == cancelled(1915, 2000)
 }

@@ -8,6 +8,7 @@ pub table Focus | label: Str {
   impossible    | "Impossible"
   not_offered   | "Never offered"
   no_way_out    | "Trip out broke"
+  home_late     | "Home late"
   stranded      | "Stranded overnight"
 }
 
@@ -16,13 +17,14 @@ pub table covers(focus: Focus, outcome: Outcome) -> Bool {
   :possible                   | :possible    => true
   :impossible or :not_offered | :not_offered => true
   :impossible or :no_way_out  | :no_way_out  => true
+  :home_late | :home_late => true
   :stranded                   | :stranded    => true
   _                           | _            => false
 }
 
-// Every day is exactly one of possible, impossible and stranded.
+// Every day is exactly one of possible, impossible, home late and stranded.
 claim every outcome: Outcome {
-  [Focus.possible, Focus.impossible, Focus.stranded].count(focus => covers(focus, outcome)) == 1
+  [Focus.possible, Focus.impossible, Focus.home_late, Focus.stranded].count(focus => covers(focus, outcome)) == 1
 }
 
 // An outcome's own button picks just that outcome, and "impossible" is both of its kinds.
@@ -32,6 +34,7 @@ claim every outcome: Outcome {
     and covers(:impossible, outcome) == (outcome is :not_offered | :no_way_out)
     and covers(:not_offered, outcome) == (outcome == :not_offered)
     and covers(:no_way_out, outcome) == (outcome == :no_way_out)
+    and covers(:home_late, outcome) == (outcome == :home_late)
     and covers(:stranded, outcome) == (outcome == :stranded)
 }
 

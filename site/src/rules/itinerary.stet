@@ -56,7 +56,9 @@ fn best_trip(way: Way, need: Need, direction: Direction) -> Trip? {
       if direction == :outward {
         other.first.planned.departs <= trip.first.planned.departs
       } else {
-        other.last.planned.arrives >= trip.last.planned.arrives
+        other.last.fate is :ran(theirs)
+          and trip.last.fate is :ran(hers)
+          and hers.arrives <= theirs.arrives
       }
     }
   }
@@ -64,7 +66,8 @@ fn best_trip(way: Way, need: Need, direction: Direction) -> Trip? {
   trips(way, need).min_by(trip => {
     (starts, sails, ends) =
       (trip.first.planned.departs, trip.ferry.planned.departs, trip.last.planned.arrives)
-    if direction == :outward { (-starts, ends, sails) } else { (ends, -starts, sails) }
+    really_ends = (trip.last.times(:actual) else never).arrives
+    if direction == :outward { (-starts, ends, sails) } else { (really_ends, -starts, sails) }
   })
 }
 
@@ -100,7 +103,7 @@ pub spec fn is_broken_trip(taken: [Ride], day: Day, plan: Plan, direction: Direc
 pub fn rides(day: Day, plan: Plan) -> List<Ride> {
   claim never panics
   claim match judge(day, plan) {
-    :possible => result.size == 6
+    :possible | :home_late => result.size == 6
       and is_whole_trip(result[..3], day, plan, :outward)
       and is_whole_trip(result[3..], day, plan, :homeward)
     :not_offered => result.is_empty()
@@ -111,7 +114,7 @@ pub fn rides(day: Day, plan: Plan) -> List<Ride> {
   }
 
   match judge(day, plan) {
-    :possible => whole_trip(day, plan, :outward) + whole_trip(day, plan, :homeward)
+    :possible | :home_late => whole_trip(day, plan, :outward) + whole_trip(day, plan, :homeward)
     :not_offered => []
     :no_way_out => broken_trip(day, plan)
     :stranded => whole_trip(day, plan, :outward) + broken_trip(day, plan)

@@ -1,4 +1,4 @@
-import ./samples { calm_day, cancelled, late, on_time, sailing, visit }
+import ./samples { calm_day, cancelled, home_by, late, on_time, sailing, visit }
 import ../records/history
 
 fn departures(day: Day, plan: Plan) -> List<Int> {
@@ -33,4 +33,10 @@ test "on every invented day, she can catch each ride from the one before" {
       if ride.direction == :homeward { expect plan.hours.until + plan.transfer <= times.departs }
     }
   }
+}
+
+test "a late day has both whole trips, and the one home is the one that really got in first" {
+  var day = calm_day()
+  day.homeward.last_bus[0] = late(1710, 1730, 181)
+  expect departures(day, home_by(visit(1000, 1200), 1730)) == [610, 645, 745, 1830, 1915, 2010]
 }

@@ -24,7 +24,7 @@ fn is_explained_by(outcome: Outcome, culprit: Culprit?) -> Bool {
   match outcome {
     :possible | :not_offered => culprit is none
     :no_way_out => culprit is some(found) and found.direction == :outward
-    :stranded => culprit is some(found) and found.direction == :homeward
+    :home_late | :stranded => culprit is some(found) and found.direction == :homeward
   }
 }
 
@@ -89,7 +89,7 @@ pub proof fn stays_answer_for_all_hours(days: [Day], plan: Plan, hours: Hours) {
     == days.count(day => judge(day, other) != :not_offered)
 }
 
-pub data Tally { possible: Size, not_offered: Size, no_way_out: Size, stranded: Size }
+pub data Tally { possible: Size, not_offered: Size, no_way_out: Size, home_late: Size, stranded: Size }
 
 pub fn tally(days: [Entry]) -> Tally {
   claim every outcome: Outcome {
@@ -98,12 +98,13 @@ pub fn tally(days: [Entry]) -> Tally {
 
   claim result.total() == days.size
 
-  var counts = Tally { possible: 0, not_offered: 0, no_way_out: 0, stranded: 0 }
+  var counts = Tally { possible: 0, not_offered: 0, no_way_out: 0, home_late: 0, stranded: 0 }
   for day in days {
     match day.outcome {
       :possible => counts.possible += 1
       :not_offered => counts.not_offered += 1
       :no_way_out => counts.no_way_out += 1
+      :home_late => counts.home_late += 1
       :stranded => counts.stranded += 1
     }
   }
@@ -116,8 +117,9 @@ pub fn Tally.of(self, outcome: Outcome) -> Size {
     :possible => @possible
     :not_offered => @not_offered
     :no_way_out => @no_way_out
+    :home_late => @home_late
     :stranded => @stranded
   }
 }
 
-pub fn Tally.total(self) -> Int { Int(@possible) + @not_offered + @no_way_out + @stranded }
+pub fn Tally.total(self) -> Int { Int(@possible) + @not_offered + @no_way_out + @home_late + @stranded }

@@ -5,7 +5,7 @@ import ./service { Basis, Day }
 
 // A day is impossible for one of two reasons, which are never added up without saying so: the
 // timetable had no such round trip, or it had one and the trip out broke.
-pub type Outcome = possible | not_offered | no_way_out | stranded
+pub type Outcome = possible | not_offered | no_way_out | home_late | stranded
 
 pub spec fn gets_there(day: Day, plan: Plan, basis: Basis) -> Bool {
   has_trip(day.outward, basis, plan.outward())
@@ -15,27 +15,34 @@ pub spec fn gets_home(day: Day, plan: Plan, basis: Basis) -> Bool {
   has_trip(day.homeward, basis, plan.homeward())
 }
 
+pub spec fn gets_home_in_time(day: Day, plan: Plan, basis: Basis) -> Bool {
+  has_trip(day.homeward, basis, plan.home_in_time())
+}
+
 pub spec fn is_offered(day: Day, plan: Plan) -> Bool {
-  gets_there(day, plan, :timetable) and gets_home(day, plan, :timetable)
+  gets_there(day, plan, :timetable) and gets_home_in_time(day, plan, :timetable)
 }
 
 pub fn judge(day: Day, plan: Plan) -> Outcome {
   spec there = gets_there(day, plan, :actual)
   spec home = gets_home(day, plan, :actual)
+  spec in_time = gets_home_in_time(day, plan, :actual)
   spec offered = is_offered(day, plan)
-  claim (result == :possible) == (offered and there and home)
+  claim (result == :possible) == (offered and there and in_time)
   claim (result == :not_offered) == not offered
   claim (result == :no_way_out) == (offered and not there)
+  claim (result == :home_late) == (offered and there and home and not in_time)
   claim (result == :stranded) == (offered and there and not home)
 
-  (out, back) = (plan.outward(), plan.homeward())
+  (out, back) = (plan.outward(), plan.home_in_time())
 
   // Nobody sets out on a trip that the timetable lacks, so what really ran makes no difference.
   if not can_travel(day.outward, :timetable, out) { return :not_offered }
   if not can_travel(day.homeward, :timetable, back) { return :not_offered }
 
   if not can_travel(day.outward, :actual, out) { return :no_way_out }
-  if can_travel(day.homeward, :actual, back) { :possible } else { :stranded }
+  if can_travel(day.homeward, :actual, back) { return :possible }
+  if can_travel(day.homeward, :actual, plan.homeward()) { :home_late } else { :stranded }
 }
 
 spec fn kept_to_time(way: service.Way) -> Bool {
@@ -78,5 +85,6 @@ pub proof fn less_is_never_harder(day: Day, more: Plan, less: Plan) {
   require more.hours.from <= less.hours.from and less.hours.until <= more.hours.until
   require less.transfer <= more.transfer
   require less.limits.earliest() <= more.limits.earliest()
+  require less.limits.latest() >= more.limits.latest()
   claim if judge(day, more) == :possible { judge(day, less) == :possible }
 }

@@ -1,4 +1,4 @@
-import ./samples { calm_day, cancelled, late, leaving_from, on_time, sailing, visit }
+import ./samples { calm_day, cancelled, home_by, late, leaving_from, on_time, sailing, visit }
 
 test "a calm day is possible between the first bus in and the last bus out" {
   expect judge(calm_day(), visit(815, 1815)) == :possible
@@ -56,4 +56,19 @@ test "she can leave at the exact minute of her limit, and no bus before it can r
   day.outward.first_bus[1] = cancelled(615, 635)
   expect judge(day, leaving_from(visit(1000, 1200), 600)) == :possible
   expect judge(day, leaving_from(visit(1000, 1200), 615)) == :no_way_out
+}
+
+test "she's home in time at the exact minute of her limit, and late a minute after it" {
+  var day = calm_day()
+  expect judge(day, home_by(visit(1000, 1200), 1730)) == :possible
+  expect judge(day, home_by(visit(1000, 1200), 1715)) == :not_offered
+  day.homeward.last_bus[0] = late(1710, 1730, 1)
+  expect judge(day, home_by(visit(1000, 1200), 1730)) == :home_late
+}
+
+test "she's late and not stranded while anything still gets her home that night" {
+  var day = sailing(on_time(645, 730), [cancelled(1615, 1700), on_time(1915, 2000)])
+  expect judge(day, home_by(visit(1000, 1200), 1730)) == :home_late
+  day.homeward.last_bus[1] = cancelled(2010, 2030)
+  expect judge(day, home_by(visit(1000, 1200), 1730)) == :stranded
 }

@@ -21,9 +21,11 @@ pub const last_limit = 23 * 60 + 45
 pub type Limit = Int where opening <= it <= last_limit and it % quarter_hour == 0
 
 // The part of the day that she can be away from home. None means any time.
-pub data Limits { leave_from: Limit? = none }
+pub data Limits { leave_from: Limit? = none, home_by: Limit? = none }
 
 pub fn Limits.earliest(self) -> service.Minute { @leave_from else 0 }
+
+pub fn Limits.latest(self) -> service.Minute { @home_by else service.last_minute }
 
 pub data Plan { hours: Hours, transfer: Transfer, limits: Limits }
 
@@ -41,6 +43,14 @@ pub fn Plan.homeward(self) -> Need {
   claim result.ready == @hours.until + @transfer
 
   Need { ready: @hours.until + @transfer, deadline: service.last_minute, transfer: @transfer }
+}
+
+// The same, if she's to be home by her limit.
+pub fn Plan.home_in_time(self) -> Need {
+  claim result.deadline == (@limits.home_by else service.last_minute)
+  claim result.ready == @hours.until + @transfer and result.transfer == @transfer
+
+  Need { ..@homeward(), deadline: @limits.latest() }
 }
 
 pub fn Plan.need(self, direction: service.Direction) -> Need {

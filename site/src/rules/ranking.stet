@@ -106,7 +106,7 @@ fn standing(days: [Entry], connection: Connection) -> Standing {
 // The days lost add up to the broken days, so none is dropped or blamed twice.
 pub proof fn accounts_for_every_broken_day(days: [Entry]) {
   claim rank(days).sum(row => Int(row.lost))
-    == days.count(day => day.outcome is :no_way_out | :stranded)
+    == days.count(day => day.outcome is :no_way_out | :home_late | :stranded)
 
   spec rows = rank(days)
   shares_out(days, rows)
@@ -134,7 +134,7 @@ proof fn shares_out(days: [Entry], rows: [Standing]) {
 pub proof fn follows_the_focus(days: [Entry], focus: Focus) {
   spec rows = rank(focus.pick(days))
   claim if focus is :possible | :not_offered { rows.is_empty() }
-  claim if focus == :stranded {
+  claim if focus is :home_late | :stranded {
     every row in rows { row.connection.direction == :homeward }
   }
 

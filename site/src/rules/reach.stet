@@ -1,6 +1,6 @@
 // The longest that she could stay in town on a day, which answers for all hours at once.
 import ./journey { Transfer, latest_departure, soonest_arrival }
-import ./outcome { gets_home, gets_there }
+import ./outcome { gets_home_in_time, gets_there }
 import ./plan { Hours, Limits, Plan, closing, opening, quarter_hour }
 import ./service { Basis, Day, Minute, Way }
 
@@ -21,7 +21,7 @@ pub fn last_departure(way: Way, basis: Basis, deadline: Int, transfer: Transfer)
 
 pub fn longest_stay(day: Day, basis: Basis, transfer: Transfer, limits: Limits) -> Stay? {
   arrives = try first_arrival(day.outward, basis, limits.earliest(), transfer)
-  leaves = try last_departure(day.homeward, basis, service.last_minute, transfer)
+  leaves = try last_departure(day.homeward, basis, limits.latest(), transfer)
   Stay { from: arrives + transfer, until: leaves - transfer }
 }
 
@@ -32,7 +32,7 @@ pub fn fits(hours: Hours, longest: Stay?) -> Bool {
 // So this short cut always agrees with the way that days are judged.
 pub proof fn fits_exactly_the_round_trips(day: Day, plan: Plan, basis: Basis) {
   claim fits(plan.hours, longest_stay(day, basis, plan.transfer, plan.limits))
-    == (gets_there(day, plan, basis) and gets_home(day, plan, basis))
+    == (gets_there(day, plan, basis) and gets_home_in_time(day, plan, basis))
 }
 
 // The time that two stays have in common.

@@ -1,7 +1,7 @@
 // Runs for tests to build days from. A time is written as on a timetable, so 745 is 07:45.
 import random { Rng }
 import time
-import ./plan { Hours, Limit, Limits, Plan }
+import ./plan { Hours, Limits, Plan }
 import ./service { Day, Minute, Run, Sea, Times, Way }
 
 pub fn at(clock: Int) -> Minute { clock / 100 * 60 + clock % 100 }
@@ -29,7 +29,11 @@ pub fn visit(from: Int, until: Int) -> Plan {
 }
 
 pub fn leaving_from(plan: Plan, clock: Int) -> Plan {
-  Plan { ..plan, limits: Limits { leave_from: at(clock) } }
+  Plan { ..plan, limits: Limits { ..plan.limits, leave_from: at(clock) } }
+}
+
+pub fn home_by(plan: Plan, clock: Int) -> Plan {
+  Plan { ..plan, limits: Limits { ..plan.limits, home_by: at(clock) } }
 }
 
 // Any hours and time to change. A Plan that a test generates itself is seldom, if ever, offered.
@@ -44,12 +48,20 @@ pub fn any_plan(seed: Int) -> Plan {
   }
 }
 
-// The same, with any limits that aren't inside the visit.
+// The same, with either limit, both or neither. They aren't inside the visit, which is never
+// offered.
 pub fn any_limited_plan(seed: Int) -> Plan {
   var rng = random.stream(seed, 2)
-  plan = any_plan(seed)
-  leave_from: Limit = 15 * rng.between(6 * 4, plan.hours.from / 15)
-  Plan { ..plan, limits: Limits { leave_from } }
+  var plan = any_plan(seed)
+  if rng.chance(0.6) {
+    plan.limits.leave_from = 15 * rng.between(6 * 4, plan.hours.from / 15)
+  }
+
+  if rng.chance(0.8) {
+    plan.limits.home_by = 15 * rng.between(plan.hours.until / 15, 24 * 4 - 1)
+  }
+
+  plan
 }
 
 // One trip out, which reaches town at 08:10, and two home, which leave it at 15:30 and 18:30.

@@ -4,7 +4,7 @@ import ../rules/itinerary
 import ../rules/outcome { Outcome, judge }
 import ../rules/plan { Plan }
 import ../rules/reach
-import ../rules/service { Day, Leg, Reason, Run }
+import ../rules/service { Day, Reason, Run }
 import ./route
 import ./words { clock }
 
@@ -12,6 +12,7 @@ pub table verdict(outcome: Outcome) -> Str {
   :possible    => "Possible"
   :not_offered => "Impossible: never offered"
   :no_way_out  => "Impossible: the trip out broke"
+  :home_late   => "Home late"
   :stranded    => "Stranded overnight"
 }
 
@@ -27,8 +28,20 @@ pub fn explain(day: Day, plan: Plan) -> Text {
   claim never panics
   claim not result.is_empty()
 
-  if blame.culprit(day, plan) is some(culprit) { return what_broke(culprit) }
-  if judge(day, plan) == :possible { how_it_went(day, plan) } else { why_not_offered(day, plan) }
+  match judge(day, plan) {
+    :possible => how_it_went(day, plan)
+    :not_offered => why_not_offered(day, plan)
+    :no_way_out => what_broke(day, plan, "reaching town in time")
+    :home_late => "{how_late(day, plan)} {what_broke(day, plan, "being home in time")}"
+    :stranded => what_broke(day, plan, "getting home")
+  }
+}
+
+fn how_late(day: Day, plan: Plan) -> Text {
+  back = plan.home_in_time()
+  home = reach.first_arrival(day.homeward, :actual, back.ready, plan.transfer)
+    else panic("on a late day she gets home")
+  "The soonest you got home was {clock(home)}, {minutes(home - back.deadline)} past your limit of {clock(back.deadline)}."
 }
 
 fn how_it_went(day: Day, plan: Plan) -> Text {
@@ -39,7 +52,7 @@ fn how_it_went(day: Day, plan: Plan) -> Text {
 
 fn why_not_offered(day: Day, plan: Plan) -> Text {
   if day.outward.ferry.is_empty() { return "The timetable had no sailings at all on this day." }
-  to_change = plan.transfer.with_noun("minute", "minutes")
+  to_change = minutes(plan.transfer)
   too_tight = "No connections in the timetable left {to_change} for every change"
   arrives = reach.first_arrival(day.outward, :timetable, 0, plan.transfer)
     else return "{too_tight} on the way out."
@@ -78,25 +91,40 @@ fn limits_in_the_way(day: Day, plan: Plan) -> List<Text> {
     )
   }
 
+  back = plan.home_in_time()
+  if reach.first_arrival(day.homeward, :timetable, back.ready, plan.transfer) is some(soonest)
+      and soonest > back.deadline {
+    gaps.push(
+      "You need to be home by {clock(back.deadline)}, but the soonest you could be home is {clock(soonest)}."
+    )
+  }
+
   gaps
 }
 
-fn what_broke(culprit: Culprit) -> Text {
+fn what_broke(day: Day, plan: Plan, goal: Str) -> Text {
+  culprit = blame.culprit(day, plan) else panic("a broken day has a culprit")
   name = "{clock(culprit.run.planned.departs)} {route.vehicle(culprit.direction, culprit.leg)}"
-  goal = if culprit.direction == :outward { "reaching town in time" } else { "getting home" }
-  trouble = match culprit.run.fate {
-    :cancelled(reason) => "was cancelled for {cause(reason)}"
-    :ran(_) => "arrived {minutes_late(culprit.run).with_noun("minute", "minutes")} late, {missed(culprit.leg)}"
+  "The {name} was your last chance of {goal}. It {trouble(culprit)}."
+}
+
+fn trouble(culprit: Culprit) -> Text {
+  left_late_by = match culprit.run.fate {
+    :cancelled(reason) => return "was cancelled for {cause(reason)}"
+    :ran(actual) => actual.departs - culprit.run.planned.departs
   }
 
-  "The {name} was your last chance of {goal}. It {trouble}."
+  arrived = "arrived {minutes(minutes_late(culprit.run))} late"
+  match culprit.leg {
+    :first_bus => "{arrived}, too late to change to the ferry"
+    :ferry => "{arrived}, too late to change to the bus"
+    :last_bus if culprit.direction == :outward => "{arrived}, too late for your appointment"
+    :last_bus if left_late_by == 0 => "left on time, but {arrived}"
+    :last_bus => "left {minutes(left_late_by)} late, and {arrived}"
+  }
 }
 
-table missed(leg: Leg) -> Str {
-  :first_bus => "too late to change to the ferry"
-  :ferry     => "too late to change to the bus"
-  :last_bus  => "too late for your appointment"
-}
+fn minutes(count: Int) -> Text { count.with_noun("minute", "minutes") }
 
 pub fn minutes_late(run: Run) -> Int {
   actual = run.times(:actual) else return 0

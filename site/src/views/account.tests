@@ -1,6 +1,9 @@
 import ../model
 import ../records/history
-import ../rules/samples { calm_day, cancelled, late, leaving_from, on_time, sailing, visit }
+import ../rules/plan { Limits }
+import ../rules/samples {
+  calm_day, cancelled, home_by, late, leaving_from, on_time, sailing, visit,
+}
 
 test "a good day says when she leaves and gets home" {
   expect explain(calm_day(), visit(1000, 1200))
@@ -96,14 +99,17 @@ fn expect_a_true_story(day: Day, plan: Plan) {
   (from, until, transfer) = (plan.hours.from, plan.hours.until, plan.transfer)
   story = explain(day, plan)
   expect not story.contains("luck")
-  if model.blamed_for(day, from, until, transfer: transfer) is some(blamed) {
-    expect time_after(story, "The ") == blamed.run.planned.departs
-    expect story.contains("getting home") == blamed.is_homeward
+  if model.blamed_under(day, plan) is some(blamed) {
+    is_late = model.outcome_under(day, plan) == "home_late"
+    expect time_after(story, if is_late { ". The " } else { "The " }) == blamed.run.planned.departs
+    expect story.contains("getting home") == (blamed.is_homeward and not is_late)
+    expect story.contains("being home in time") == is_late
+    if is_late { expect_the_soonest_home(story, day, plan) }
     expect story.contains(match blamed.run.fate {
       :cancelled(_) => "was cancelled"
       :ran(times) => "arrived {times.arrives - blamed.run.planned.arrives} minute"
     })
-  } else if model.outcome_of(day, from, until, transfer: transfer) == "possible" {
+  } else if model.outcome_under(day, plan) == "possible" {
     // She really could have left at that minute, and been home at that one.
     leaves = time_after(story, "Lundavík at ") else panic("it says when she leaves")
     home = time_after(story, "home at ") else panic("it says when she's home")
@@ -111,7 +117,17 @@ fn expect_a_true_story(day: Day, plan: Plan) {
     expect day.homeward.last_bus.any(run => run.fate is :ran(t) and t.arrives == home)
     expect model.connects(day.outward, true, leaves, from - transfer, transfer)
     expect model.connects(day.homeward, true, until + transfer, home, transfer)
+    expect model.limits_of(plan).0 <= leaves and home <= model.limits_of(plan).1
   }
+}
+
+fn expect_the_soonest_home(story: Str, day: Day, plan: Plan) {
+  (ready, limit) = (plan.hours.until + plan.transfer, model.limits_of(plan).1)
+  home = time_after(story, "got home was ") else panic("it says when she's home")
+  expect model.connects(day.homeward, true, ready, home, plan.transfer)
+  expect not model.connects(day.homeward, true, ready, home - 1, plan.transfer)
+  expect story.contains(", {home - limit} minute") and time_after(story, "limit of ") == limit
+  expect itinerary.rides(day, plan)[5].run.times(:actual)?.arrives == home
 }
 
 test "for any hours, a possible or a broken day's story agrees with the slow model" (seed: u32) {
@@ -132,4 +148,53 @@ test "a limit is named if it's in the way of a trip that the timetable had" {
     == "You can leave home from 06:15, but the latest bus that gets you there leaves at 06:10. That allows 5 minutes for each change and each walk."
   expect explain(calm_day(), leaving_from(visit(1000, 1900), 615))
     == explain(calm_day(), visit(1000, 1900))
+}
+
+test "a late day says how late she was, and how the village bus lost its time" {
+  var day = calm_day()
+  day.homeward.last_bus[0] = late(1710, 1730, 2)
+  expect explain(day, home_by(visit(1000, 1200), 1730))
+    == "The soonest you got home was 17:32, 2 minutes past your limit of 17:30. The 17:10 village bus was your last chance of being home in time. It left 2 minutes late, and arrived 2 minutes late."
+}
+
+fn expect_the_limits_in_the_way(day: Day, plan: Plan) {
+  if model.outcome_under(day, plan) != "not_offered" { return }
+  (from, until, transfer) = (plan.hours.from, plan.hours.until, plan.transfer)
+  (story, (leave, home)) = (explain(day, plan), model.limits_of(plan))
+  if not model.is_offered(day, from, until, transfer) {
+    expect story == explain(day, Plan { ..plan, limits: Limits {} })
+    return
+  }
+
+  can_leave = model.connects(day.outward, false, leave, from - transfer, transfer)
+  expect time_after(story, "leave home from ") == if can_leave { none } else { some(leave) }
+  if not can_leave {
+    latest = time_after(story, "leaves at ") else panic("it names the bus")
+    expect model.connects(day.outward, false, latest, from - transfer, transfer)
+    expect not model.connects(day.outward, false, latest + 1, from - transfer, transfer)
+  }
+
+  can_return = model.connects(day.homeward, false, until + transfer, home, transfer)
+  expect time_after(story, "home by ") == if can_return { none } else { some(home) }
+  if not can_return {
+    soonest = time_after(story, "could be home is ") else panic("it names the time")
+    expect model.connects(day.homeward, false, until + transfer, soonest, transfer)
+    expect not model.connects(day.homeward, false, until + transfer, soonest - 1, transfer)
+  }
+}
+
+test "within any limits, every story agrees with the slow model" (seed: u32) {
+  plan = samples.any_limited_plan(seed)
+  for day in sample_days {
+    expect_a_true_story(day, plan)
+    expect_the_limits_in_the_way(day, plan)
+  }
+}
+
+test "so does every invented day's, for someone who leaves from 08:00 and is home by 17:30" {
+  plan = home_by(leaving_from(visit(1100, 1500), 800), 1730)
+  for day in history.invent(1) {
+    expect_a_true_story(day, plan)
+    expect_the_limits_in_the_way(day, plan)
+  }
 }

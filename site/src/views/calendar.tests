@@ -42,7 +42,7 @@ test "a year whose only trips were down to delays has no possible square" {
 test "clicking an outcome fades the other days, and clicking it again brings them back" {
   tab = open_tab("/")
   tab.click(css(".outcome.impossible"))
-  expect tab.count(css(".days.faded")) == 12
+  expect tab.count(css(".days.faded")) == 18
   expect tab.count(css(".days.not_offered.faded, .days.no_way_out.faded")) == 0
   tab.click(css(".outcome.impossible"))
   expect tab.count(css(".days.faded")) == 0

@@ -79,6 +79,7 @@ pub table days_in(focus: Focus) -> Str {
   :impossible  => "days when the trip was impossible"
   :not_offered => "days when the trip was never offered"
   :no_way_out  => "days when the trip out broke"
+  :home_late   => "days when you got home late"
   :stranded    => "days that ended stranded overnight"
 }
 
