@@ -17,6 +17,7 @@
   --possible: light-dark(#4fb3a0, #2f9484);
   --not-offered: light-dark(#bfc8ce, #566772);
   --no-way-out: light-dark(#f0a72e, #f2b548);
+  --home-late: light-dark(#6a6fdb, #d3ceff);
   --stranded: light-dark(#9c1f52, #ff6b9a);
 }
 
@@ -37,6 +38,7 @@ p { margin-block: 0 }
 .possible { --tone: var(--possible) }
 .not_offered { --tone: var(--not-offered) }
 .no_way_out { --tone: var(--no-way-out) }
+.home_late { --tone: var(--home-late) }
 .stranded { --tone: var(--stranded) }
 
 .panel {

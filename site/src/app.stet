@@ -23,16 +23,18 @@ view Dashboard(
   edit hours: HoursParameter = first_hours,
   edit transfer: Transfer = 5,
   edit leave: LimitParameter = LimitParameter {},
+  edit home: LimitParameter = LimitParameter {},
   edit show: Focus = :every_day,
   edit only: BandsParameter = BandsParameter {},
   edit day: time.Date? = none,
   edit seed: Seed = 1,
 ) at "/" {
   live days = history.invent(@seed)
-  live limits = Limits { leave_from: @leave.value }
+  live limits = Limits { leave_from: @leave.value, home_by: @home.value }
   live plan = Plan { hours: @hours.value, transfer: @transfer, limits: @limits }
   live entries = ledger.entries(@days, @plan)
   live counted = bands.narrow(@entries, @only.value)
+  live focus = if @show.applies(@limits) { @show } else { Focus.every_day }
 
   <title>"There and Back Today"</title>
   <Masthead/>
@@ -42,13 +44,26 @@ view Dashboard(
       hours={edit @hours.value}
       transfer={edit @transfer}
       leave_from={edit @leave.value}
+      home_by={edit @home.value}
     />
-    <Scoreboard days={@counted} hours={@hours.value} focus={edit @show} chosen={edit @only.value}/>
+    <Scoreboard
+      days={@counted}
+      plan={@plan}
+      focus={@focus}
+      chosen={edit @only.value}
+      on.pick={@show = value}
+    />
     <div class="explore">
-      <Calendar days={@counted} focus={@show} on.open={@day = value}/>
-      <Charts days={@entries} focus={edit @show} chosen={edit @only.value}/>
+      <Calendar days={@counted} focus={@focus} on.open={@day = value}/>
+      <Charts
+        days={@entries}
+        limits={@limits}
+        focus={@focus}
+        chosen={edit @only.value}
+        on.pick={@show = value}
+      />
     </div>
-    <Culprits days={@counted} focus={@show} on.open={@day = value}/>
+    <Culprits days={@counted} focus={@focus} on.open={@day = value}/>
     <Method seed={edit @seed}/>
     if @days.first_where(it => it.date == @day) is some(opened) {
       <Story

@@ -1,6 +1,6 @@
-import test_tabs { css, open_tab, wait }
+import test_tabs { BrowserTab, css, open_tab, wait }
 import ./model
-import ./reading { counts_of, outcomes_for, shown_counts }
+import ./reading { counts_of, limited, outcomes_for, shown_counts, shown_totals }
 
 with test_tabs
 
@@ -117,7 +117,7 @@ test "another six years can be invented, and are judged for the same hours" {
 
 test "the page fits a phone and a tablet, even with its widest figures" {
   set_time_limit(120s)
-  tab = open_tab("/?hours=0600-2300")
+  tab = open_tab(each("/?hours=0600-2300", "/?hours=0600-2300&home=2345", limited))
   for width in [340, 390, 740, 1030, 1280] {
     tab.resize(width, 800)
     expect not tab.overflows_horizontally(css("html, .outcome"))
@@ -191,4 +191,30 @@ test "the page says that a day has to be offered to be possible, and that luck d
   expect tab.has_text(css(".method .possible"), "The timetable promised the round trip and, by")
   expect tab.has_text(css(".method .possible"), "catch something only because it was late")
   expect tab.has_text(css(".method .not_offered"), "a lucky delay doesn't count")
+}
+
+fn below_the_address(tab: BrowserTab) -> Text { tab.screen().lines()[1..].join("\n") }
+
+test "bad limits mean any time, and then Home late is hidden and its filter means all days" {
+  tab = open_tab("/?leave=0807&home=2500&show=home_late")
+  expect shown_totals(tab) == "1,637 323 175 56"
+  expect tab.count(css("button.home_late, .faded")) == 0
+  expect below_the_address(tab) == below_the_address(open_tab("/"))
+}
+
+test "Home late has a figure and a key, which go with its filter once any time will do" {
+  tab = open_tab(limited)
+  expect tab.texts(css(".figure .count")) == ["865 days", "1,060 days", "240 days", "26 days"]
+  expect tab.texts(css(".outcome.home_late .name, .outcome.home_late strong"))
+    == ["Home late", "11.0%"]
+  tab.click(css(".outcome.home_late"))
+  expect tab.attribute("Chart: Home late", "aria-pressed") == "true"
+  expect tab.count(css(".shares .faded")) == 4 and tab.count(css(".days.faded")) == 24
+  expect tab.count(css(".home_late.faded")) == 0
+  wait(1s)
+  expect tab.address() == "{limited}&show=home_late"
+
+  tab.type("Home by", "Any time")
+  expect tab.count(css("button.home_late, .faded")) == 0
+  expect below_the_address(tab) == below_the_address(open_tab("/?leave=0800"))
 }

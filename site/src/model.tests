@@ -28,13 +28,30 @@ pub fn connects(way: Way, is_actual: Bool, earliest: Int, latest: Int, transfer:
 }
 
 // The times are in minutes after midnight.
-pub fn is_offered(day: Day, from: Int, until: Int, transfer: Int, leave: Int = 0, home_by: Int = 9999) -> Bool {
+pub fn is_offered(
+  day: Day,
+  from: Int,
+  until: Int,
+  transfer: Int,
+  leave: Int = 0,
+  home_by: Int = 9999,
+) -> Bool {
   connects(day.outward, false, leave, from - transfer, transfer)
     and connects(day.homeward, false, until + transfer, home_by, transfer)
 }
 
-pub fn outcome_of(day: Day, from: Int, until: Int, transfer: Int = 5, leave: Int = 0, home_by: Int = 9999) -> Text {
-  if not is_offered(day, from, until, transfer, leave: leave, home_by: home_by) { return "not_offered" }
+pub fn outcome_of(
+  day: Day,
+  from: Int,
+  until: Int,
+  transfer: Int = 5,
+  leave: Int = 0,
+  home_by: Int = 9999,
+) -> Text {
+  if not is_offered(day, from, until, transfer, leave: leave, home_by: home_by) {
+    return "not_offered"
+  }
+
   there = connects(day.outward, true, leave, from - transfer, transfer)
   home = connects(day.homeward, true, until + transfer, 9999, transfer)
   in_time = connects(day.homeward, true, until + transfer, home_by, transfer)
@@ -72,7 +89,14 @@ fn last_of(runs: [Run]) -> Run {
 
 // This follows the README: go as far as the timetable still promised a way on, take the last chance
 // from there, and move on from a delay that nothing left without her for.
-pub fn blamed_for(day: Day, from: Int, until: Int, transfer: Int = 5, leave: Int = 0, home_by: Int = 9999) -> Blamed? {
+pub fn blamed_for(
+  day: Day,
+  from: Int,
+  until: Int,
+  transfer: Int = 5,
+  leave: Int = 0,
+  home_by: Int = 9999,
+) -> Blamed? {
   outcome = outcome_of(day, from, until, transfer: transfer, leave: leave, home_by: home_by)
   if outcome == "possible" or outcome == "not_offered" { return none }
   is_homeward = outcome != "no_way_out"

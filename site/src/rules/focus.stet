@@ -1,6 +1,7 @@
 // The outcomes that a resident can click, to look at just those days.
 import ./ledger { Entry, Tally }
 import ./outcome { Outcome }
+import ./plan { Limits }
 
 pub table Focus | label: Str {
   every_day     | "All days"
@@ -17,14 +18,16 @@ pub table covers(focus: Focus, outcome: Outcome) -> Bool {
   :possible                   | :possible    => true
   :impossible or :not_offered | :not_offered => true
   :impossible or :no_way_out  | :no_way_out  => true
-  :home_late | :home_late => true
+  :home_late                  | :home_late   => true
   :stranded                   | :stranded    => true
   _                           | _            => false
 }
 
 // Every day is exactly one of possible, impossible, home late and stranded.
 claim every outcome: Outcome {
-  [Focus.possible, Focus.impossible, Focus.home_late, Focus.stranded].count(focus => covers(focus, outcome)) == 1
+  [Focus.possible, Focus.impossible, Focus.home_late, Focus.stranded].count(
+    focus => covers(focus, outcome)
+  ) == 1
 }
 
 // An outcome's own button picks just that outcome, and "impossible" is both of its kinds.
@@ -54,6 +57,11 @@ pub fn Focus.count(self, tally: Tally) -> Int {
 // The figure on an outcome's button, or over a bar, is the number of days that a click leaves.
 pub proof fn counts_the_days_that_it_picks(focus: Focus, days: [Entry]) {
   claim focus.count(ledger.tally(days)) == focus.pick(days).size
+}
+
+// She can't be home late unless she has a time to be home by.
+pub fn Focus.applies(self, limits: Limits) -> Bool {
+  self != :home_late or limits.home_by is not none
 }
 
 // A second click on the same outcome lets go of it.

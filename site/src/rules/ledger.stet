@@ -89,7 +89,13 @@ pub proof fn stays_answer_for_all_hours(days: [Day], plan: Plan, hours: Hours) {
     == days.count(day => judge(day, other) != :not_offered)
 }
 
-pub data Tally { possible: Size, not_offered: Size, no_way_out: Size, home_late: Size, stranded: Size }
+pub data Tally {
+  possible: Size,
+  not_offered: Size,
+  no_way_out: Size,
+  home_late: Size,
+  stranded: Size,
+}
 
 pub fn tally(days: [Entry]) -> Tally {
   claim every outcome: Outcome {
@@ -122,4 +128,6 @@ pub fn Tally.of(self, outcome: Outcome) -> Size {
   }
 }
 
-pub fn Tally.total(self) -> Int { Int(@possible) + @not_offered + @no_way_out + @home_late + @stranded }
+pub fn Tally.total(self) -> Int {
+  Int(@possible) + @not_offered + @no_way_out + @home_late + @stranded
+}

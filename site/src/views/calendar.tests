@@ -1,5 +1,6 @@
 import test_tabs { BrowserTab, css, open_tab }
 import ../model
+import ../reading { limited, limited_outcome }
 
 with test_tabs
 
@@ -149,4 +150,13 @@ test "Alt+Left and Ctrl+Page Down leave the keys' day alone, and Left by itself 
 
   tab.press("left")
   expect tab.has_text(css(".readout"), "Friday 8 January 2021")
+}
+
+test "within limits, every day is drawn in its outcome's colour, and late days in their own" {
+  tab = open_tab(limited)
+  days = history.invent(1).filter(day => day.date.year == 2026)
+  for name in ["possible", "not_offered", "no_way_out", "home_late", "stranded"] {
+    corners = days.filter(day => limited_outcome(day) == name).map(day => grid.corner(day.date))
+    expect squares_drawn(tab, 2026, name) == corners.map(((x, y)) => "{x} {y}")
+  }
 }

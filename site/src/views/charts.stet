@@ -3,6 +3,7 @@ import ../rules/bands { Band, Facet }
 import ../rules/focus { Focus, covers }
 import ../rules/ledger { Entry, Tally }
 import ../rules/outcome { Outcome }
+import ../rules/plan { Limits }
 import ./words
 
 table Scale | label: Str {
@@ -17,7 +18,13 @@ table title(facet: Facet) -> Str {
   :weekday => "Day of the week"
 }
 
-pub view Charts(days: [Entry], edit focus: Focus, edit chosen: List<Band>) {
+pub view Charts(
+  days: [Entry],
+  limits: Limits,
+  focus: Focus,
+  edit chosen: List<Band>,
+  on.pick: Focus,
+) {
   var scale = Scale.share
 
   <section class="panel charts" aria-labelledby="charts-title">
@@ -31,13 +38,13 @@ pub view Charts(days: [Entry], edit focus: Focus, edit chosen: List<Band>) {
         }
       </div>
     </header>
-    <p class="caption">"{caption(@focus, @scale)} Click a bar to count only its days."</p>
-    <Legend focus={edit @focus}/>
+    <p class="caption">"{caption(focus, @scale)} Click a bar to count only its days."</p>
+    <Legend limits={limits} focus={focus} on.pick={on.pick(value)}/>
     for facet in Facet.all {
       <Chart
         facet={facet}
         bars={bands.bars(days, @chosen, facet)}
-        focus={@focus}
+        focus={focus}
         scale={@scale}
         chosen={edit @chosen}
       />
@@ -55,14 +62,22 @@ fn quoted(focus: Focus) -> Focus {
   if focus == :every_day { :possible } else { focus }
 }
 
-view Legend(edit focus: Focus) {
+const charted = [
+  Focus.possible,
+  Focus.not_offered,
+  Focus.no_way_out,
+  Focus.home_late,
+  Focus.stranded,
+]
+
+view Legend(limits: Limits, focus: Focus, on.pick: Focus) {
   <div class="legend" role="group" aria-label="Outcome to chart">
-    for choice in [Focus.possible, Focus.not_offered, Focus.no_way_out, Focus.stranded] {
+    for choice in charted if choice.applies(limits) {
       <button
         class="small ghost {choice.name}"
         aria-label="Chart: {choice.label}"
-        aria-pressed={@focus == choice}
-        on.click={@focus = @focus.toggled(choice)}
+        aria-pressed={focus == choice}
+        on.click={on.pick(focus.toggled(choice))}
       >
         {choice.label}
       </button>

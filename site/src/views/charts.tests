@@ -1,6 +1,6 @@
 import test_tabs { BrowserTab, css, open_tab }
 import ../model
-import ../reading { counts_of, shown_counts }
+import ../reading { counts_of, limited, limited_outcome, shown_counts }
 import ../records/history
 import ../rules/service { Day }
 
@@ -176,4 +176,13 @@ test "the caption says which days are charted, and how" {
   expect tab.has_text(css(".caption"), "The share of {days}.")
   tab.click("Days")
   expect tab.has_text(css(".caption"), "The number of {days}.")
+}
+
+test "the key for Home late filters every chart to the late days" {
+  tab = open_tab(limited)
+  tab.click("Days")
+  tab.click("Chart: Home late")
+  expect_charts_of(tab, history.invent(1).filter(day => limited_outcome(day) == "home_late"))
+  expect tab.has_text(css(".caption"), "The number of days when you got home late.")
+  expect tab.count(css(".part")) == tab.count(css(".part.home_late"))
 }

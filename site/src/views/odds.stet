@@ -43,7 +43,7 @@ pub view Advice(days: [Entry], edit hours: Hours) {
     if days.is_empty() {
       "No day matches the bars that you've chosen."
     } else if @best_count == 0 {
-      "A visit this long never worked, at any time of day."
+      "A visit this long was never possible, at any time of day."
     } else if @best == @hours {
       "No other time does better for a visit this long."
     } else {

@@ -1,6 +1,6 @@
 import test_tabs { BrowserTab, css, open_tab }
 import ../model
-import ../reading { shown_counts, shown_hours }
+import ../reading { limited, shown_counts, shown_hours }
 import ../records/history
 import ../rules/service { Day }
 
@@ -80,7 +80,7 @@ test "nothing is suggested for a visit that never fits" {
   tab = open_tab("/")
   tab.type("From", "06:00")
   tab.type("Until", "23:00")
-  expect tab.texts(css(".advice")) == ["A visit this long never worked, at any time of day."]
+  expect tab.texts(css(".advice")) == ["A visit this long was never possible, at any time of day."]
 }
 
 test "a delay that lets her stay later than the timetable did adds nothing to the hill" {
@@ -103,7 +103,7 @@ test "the suggestion counts no days that only a delay made work" {
 test "nothing is suggested for a visit so long that the timetable never offered it" {
   tab = open_tab("/?hours=0845-1730&transfer=11")
   expect shown_counts(tab)[0] == "0 days"
-  expect tab.texts(css(".advice")) == ["A visit this long never worked, at any time of day."]
+  expect tab.texts(css(".advice")) == ["A visit this long was never possible, at any time of day."]
 }
 
 test "the hill is of the days that the charts have narrowed the page to" {
@@ -115,4 +115,21 @@ test "the key names each hill" {
   tab = open_tab("/")
   expect tab.texts(css(".key .promised")) == ["by the timetable"]
   expect tab.texts(css(".key .actual")) == ["as things ran"]
+}
+
+test "the hill counts within the limits" {
+  tab = open_tab(limited)
+
+  // These steps are 15:15–15:30 and 15:30–15:45.
+  expect depths(tab, "promised")[37..39] == [depth_of(1508, 2191), "100.0"]
+  expect depths(tab, "actual")[37..39] == [depth_of(1066, 2191), "100.0"]
+
+  // Only the 06:10 and 07:25 buses reach town by 10:00.
+  expect depth_at(tab, "promised", 10) == "100.0"
+}
+
+test "limits that leave no time flatten both hills, and nothing is suggested" {
+  tab = open_tab("/?leave=1200&home=1100")
+  expect depths(tab, "promised") + depths(tab, "actual") == List.filled(2 * 68, Text("100.0"))
+  expect tab.texts(css(".advice")) == ["A visit this long was never possible, at any time of day."]
 }

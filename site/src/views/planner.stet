@@ -19,6 +19,7 @@ pub view Planner(
   edit hours: Hours,
   edit transfer: Transfer,
   edit leave_from: Limit?,
+  edit home_by: Limit?,
 ) {
   <section class="panel planner" aria-labelledby="planner-title">
     <header>
@@ -69,6 +70,7 @@ pub view Planner(
     </div>
     <div class="fields limits">
       <LimitField label="Leave home from" limit={edit @leave_from}/>
+      <LimitField label="Home by" limit={edit @home_by}/>
       <Advice days={days} hours={edit @hours}/>
     </div>
   </section>

@@ -1,5 +1,5 @@
-import test_tabs { css, open_tab, wait }
-import ../reading { counts_of, outcomes_for, shown_counts, shown_hours }
+import test_tabs { BrowserTab, css, open_tab, wait }
+import ../reading { counts_of, limited, outcomes_for, shown_counts, shown_hours, shown_totals }
 
 with test_tabs
 
@@ -31,8 +31,9 @@ test "someone who needs longer to change has fewer days" {
 test "a limit is any time at first, and can be any quarter hour from 06:00 to 23:45" {
   tab = open_tab("/")
   times = List.filled_by(72, i => "{(6 + i / 4).zero_pad(2)}:{(i % 4 * 15).zero_pad(2)}")
-  expect tab.texts(css(".limits option")) == [Text("Any time")] + times
-  expect tab.value("Leave home from") == ""
+  choices = [Text("Any time")] + times
+  expect tab.texts(css(".limits option")) == choices + choices
+  expect tab.value("Leave home from") == "" and tab.value("Home by") == ""
 }
 
 test "leaving from 08:00 loses the days that needed an earlier bus" {
@@ -45,4 +46,36 @@ test "leaving from 08:00 loses the days that needed an earlier bus" {
   expect shown_counts(tab) == counts_of(outcomes_for(11, 15))
   wait(1s)
   expect tab.address() == "/"
+}
+
+fn shown_limits(tab: BrowserTab) -> List<Text> {
+  ["Leave home from", "Home by"].map(
+    label => words.clock(tab.value(label).to_int() else panic("it's set"))
+  )
+}
+
+test "being home by 17:30 makes some possible days late, and no more of them stranded" {
+  tab = open_tab("/?leave=0800")
+  expect shown_totals(tab) == "1,105 814 246 26"
+  tab.type("Home by", "17:30")
+  expect shown_totals(tab) == "865 814 246 240 26"
+  wait(1s)
+  expect tab.address() == limited
+}
+
+test "the suggestion counts within the limits, and neither it nor an errand moves them" {
+  tab = open_tab(limited)
+  expect tab.has_text(css(".advice"), ": 41% of days")
+  tab.click("Try 11:15–15:15")
+  expect shown_counts(tab)[0] == "895 days" and shown_limits(tab) == ["08:00", "17:30"]
+  tab.click("Cinema")
+  expect shown_hours(tab) == "19:30–21:15" and shown_limits(tab) == ["08:00", "17:30"]
+}
+
+test "limits that cross each other and the hours stay as they were set" {
+  tab = open_tab("/")
+  tab.type("Leave home from", "12:00")
+  tab.type("Home by", "11:00")
+  expect shown_hours(tab) == "11:00–15:00" and shown_limits(tab) == ["12:00", "11:00"]
+  expect shown_totals(tab) == "0 2,191 0 0 0"
 }

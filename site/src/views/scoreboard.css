@@ -17,6 +17,7 @@
 .scope button { min-height: 0; font-size: inherit; line-height: inherit }
 
 .outcomes { display: grid; grid-template-columns: 1fr 2fr 1fr; gap: 0.5rem }
+.with-late { grid-template-columns: 1fr 2fr 1fr 1fr }
 
 .split {
   display: grid;
@@ -76,6 +77,7 @@ strong { font: 600 2.3rem / 1.1 var(--font-heading); font-variant-numeric: linin
 
 @media (width < 46rem) {
   .outcomes { grid-template-columns: 1fr 1fr; gap: 0.25rem }
+  .with-late .possible { grid-column: 1 / -1 }
   .split { grid-area: 2 / 1 / 3 / 3; grid-template-columns: 1fr 1fr; padding: 0.25rem 0 0; border: 0; border-top: 1px solid var(--border) }
   .outcome { padding-inline: 0.5rem }
   .reason { display: flex; flex-wrap: wrap }

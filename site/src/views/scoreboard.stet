@@ -3,10 +3,16 @@ import ../rules/focus { Focus, covers }
 import ../rules/ledger { Entry, Tally }
 import ../rules/outcome { Outcome }
 import ../rules/bands { Band }
-import ../rules/plan { Hours }
+import ../rules/plan { Hours, Plan }
 import ./words
 
-pub view Scoreboard(days: [Entry], hours: Hours, edit focus: Focus, edit chosen: List<Band>) {
+pub view Scoreboard(
+  days: [Entry],
+  plan: Plan,
+  focus: Focus,
+  edit chosen: List<Band>,
+  on.pick: Focus,
+) {
   live sailings = days.sum(day => day.sailings)
   live sailings_run = days.sum(day => day.sailings_run)
   live tally = ledger.tally(days)
@@ -18,27 +24,38 @@ pub view Scoreboard(days: [Entry], hours: Hours, edit focus: Focus, edit chosen:
       <span class="count">"of {@sailings.with_commas()} sailings ran"</span>
     </p>
     <div class="resident">
-      <Scope hours={hours} day_count={days.size} chosen={edit @chosen}/>
-      <div class="outcomes">
-        <Figure of={:possible} tally={@tally} focus={edit @focus}>
-          "There, and home that night"
+      <Scope hours={plan.hours} day_count={days.size} chosen={edit @chosen}/>
+      <div class="outcomes" class.with-late={plan.limits.home_by is not none}>
+        <Figure of={:possible} tally={@tally} focus={focus} on.pick={on.pick(value)}>
+          if plan.limits.home_by is some(limit) {
+            "There, and home by {words.clock(limit)}"
+          } else {
+            "There, and home that night"
+          }
         </Figure>
         <div class="split">
-          <Figure of={:impossible} tally={@tally} focus={edit @focus}>
+          <Figure of={:impossible} tally={@tally} focus={focus} on.pick={on.pick(value)}>
             "Appointment not kept"
           </Figure>
           <div class="reasons">
-            <Reason of={:not_offered} tally={@tally} focus={edit @focus}/>
-            <Reason of={:no_way_out} tally={@tally} focus={edit @focus}/>
+            <Reason of={:not_offered} tally={@tally} focus={focus} on.pick={on.pick(value)}/>
+            <Reason of={:no_way_out} tally={@tally} focus={focus} on.pick={on.pick(value)}/>
           </div>
         </div>
-        <Figure of={:stranded} tally={@tally} focus={edit @focus}>"There, but not back"</Figure>
+        if plan.limits.home_by is some(limit) {
+          <Figure of={:home_late} tally={@tally} focus={focus} on.pick={on.pick(value)}>
+            "There, but home after {words.clock(limit)}"
+          </Figure>
+        }
+        <Figure of={:stranded} tally={@tally} focus={focus} on.pick={on.pick(value)}>
+          "There, but not back"
+        </Figure>
       </div>
       <div class="shares" aria-hidden="true">
         for outcome in Outcome.all {
           <span
             class="{outcome.name}"
-            class.faded={not covers(@focus, outcome)}
+            class.faded={not covers(focus, outcome)}
             style.flex-grow={@tally.of(outcome)}
           ></span>
         }
@@ -63,11 +80,11 @@ view Scope(hours: Hours, day_count: Int, edit chosen: List<Band>) {
   </div>
 }
 
-view Figure(of: Focus, tally: Tally, edit focus: Focus, children: view()) {
+view Figure(of: Focus, tally: Tally, focus: Focus, on.pick: Focus, children: view()) {
   <button
     class="plain outcome figure {of.name}"
-    aria-pressed={@focus == of}
-    on.click={@focus = @focus.toggled(of)}
+    aria-pressed={focus == of}
+    on.click={on.pick(focus.toggled(of))}
   >
     <span class="name">{of.label}</span>
     <strong>{words.percent(of.count(tally), tally.total(), with_tenths: true)}</strong>
@@ -76,11 +93,11 @@ view Figure(of: Focus, tally: Tally, edit focus: Focus, children: view()) {
   </button>
 }
 
-view Reason(of: Focus, tally: Tally, edit focus: Focus) {
+view Reason(of: Focus, tally: Tally, focus: Focus, on.pick: Focus) {
   <button
     class="plain outcome reason {of.name}"
-    aria-pressed={@focus == of}
-    on.click={@focus = @focus.toggled(of)}
+    aria-pressed={focus == of}
+    on.click={on.pick(focus.toggled(of))}
   >
     <span class="name">{of.label}</span>
     <strong>{words.percent(of.count(tally), tally.total(), with_tenths: true)}</strong>

@@ -1,9 +1,10 @@
 import test_tabs { css, open_tab }
+import ../reading { limited }
 import ../records/history
 import ../rules/itinerary { Ride }
 import ../rules/outcome { judge }
 import ../rules/plan { Plan }
-import ../rules/samples { visit }
+import ../rules/samples { home_by, leaving_from, visit }
 import ../rules/service { Direction }
 
 // When these rides bring her to the end of the way, if they do.
@@ -16,7 +17,10 @@ fn arrival(rides: [Ride], direction: Direction) -> Int? {
 fn is_true_of(meaning: Str, rides: [Ride], plan: Plan) -> Bool {
   is_there = arrival(rides, :outward) is some(minute) and minute + plan.transfer <= plan.hours.from
   is_home = arrival(rides, :homeward) is not none
+  is_late = arrival(rides, :homeward) is some(home) and home > 17 * 60 + 30
   match meaning {
+    "There, and home by 17:30" => is_there and is_home and not is_late
+    "There, but home after 17:30" => is_there and is_late
     "There, and home that night" => is_there and is_home
     "There, but not back" => is_there and not is_home
     "Appointment not kept" => not is_there
@@ -30,6 +34,19 @@ test "the words under a figure are true of each of its days, and of no other" wi
   plan = each(visit(1100, 1500), Plan { ..visit(1930, 2115), transfer: 6 }, visit(830, 1700))
   days = history.invent(1).map(day => (judge(day, plan), itinerary.rides(day, plan)))
   for figure in [Focus.possible, Focus.impossible, Focus.stranded] {
+    meaning = tab.texts(css(".outcome.{figure.name} .meaning"))[0]
+    for (outcome, rides) in days {
+      expect is_true_of(meaning, rides, plan) == covers(figure, outcome)
+    }
+  }
+}
+
+test "so are they within limits" with test_tabs {
+  set_time_limit(120s)
+  tab = open_tab(limited)
+  plan = home_by(leaving_from(visit(1100, 1500), 800), 1730)
+  days = history.invent(1).map(day => (judge(day, plan), itinerary.rides(day, plan)))
+  for figure in [Focus.possible, Focus.impossible, Focus.home_late, Focus.stranded] {
     meaning = tab.texts(css(".outcome.{figure.name} .meaning"))[0]
     for (outcome, rides) in days {
       expect is_true_of(meaning, rides, plan) == covers(figure, outcome)
