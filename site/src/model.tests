@@ -121,6 +121,20 @@ pub fn blamed_for(
     run = last_of(meant)
   }
 
+  if outcome == "home_late" and leg == 2 and run.fate is :ran(ride) {
+    left_late = ride.departs > run.planned.departs
+    would_have_done = run.planned.departs + (ride.arrives - ride.departs) <= home_by
+    latest_first = way.ferry.sorted_by(it => -it.planned.arrives)
+    ferry = latest_first.first_where(it => it.planned.arrives <= run.planned.departs)
+      else panic("it was offered")
+    if left_late
+        and would_have_done
+        and ferry.fate is :ran(t)
+        and t.arrives > ferry.planned.arrives {
+      return Blamed { is_homeward, leg: 1, run: ferry }
+    }
+  }
+
   Blamed { is_homeward, leg, run }
 }
 

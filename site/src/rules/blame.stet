@@ -10,7 +10,8 @@ import ./outcome { judge }
 import ./plan { Plan }
 import ./service { Day, Direction, Leg, Run, Way }
 
-pub data Culprit { direction: Direction, leg: Leg, run: Run }
+// If a ferry is blamed in place of the village bus that was her last chance, `held_up` is that bus.
+pub data Culprit { direction: Direction, leg: Leg, run: Run, held_up: Run? = none }
 
 fn is_chance(run: Run, ready: Int, deadline: Int) -> Bool {
   ready <= run.planned.departs and run.planned.arrives <= deadline
@@ -79,6 +80,19 @@ fn broken_link(way: Way, need: Need) -> (Leg, Run) {
   (:last_bus, last_bus)
 }
 
+// The village bus waits for a late ferry. If only that late start kept her from being home in time,
+// this is the ferry, whether or not she was on it.
+fn ferry_that_held_up(bus: Run, way: Way, need: Need) -> Run? {
+  ride = try bus.times(:actual)
+  wait = ride.departs - bus.planned.departs
+  if wait == 0 or ride.arrives - wait > need.deadline { return none }
+
+  due_in = way.ferry.filter(run => run.planned.arrives <= bus.planned.departs)
+  ferry = try due_in.max_by(run => run.planned.arrives)
+  was_late = ferry.fate is :ran(crossing) and crossing.arrives > ferry.planned.arrives
+  if was_late and need.ready <= ferry.planned.departs { ferry } else { none }
+}
+
 pub fn culprit(day: Day, plan: Plan) -> Culprit? {
   // Every broken day has one, and a day that was possible or never offered has none.
   claim (result is not none) == (judge(day, plan) is :no_way_out | :home_late | :stranded)
@@ -91,6 +105,7 @@ pub fn culprit(day: Day, plan: Plan) -> Culprit? {
     day.way(found.direction).runs(found.leg).has(found.run) and let_her_down(found.run)
   }
 
+  // It's her last chance, or else it held her last chance up.
   claim if result is some(found) {
     way = day.way(found.direction)
     need = if judge(day, plan) == :home_late {
@@ -99,11 +114,36 @@ pub fn culprit(day: Day, plan: Plan) -> Culprit? {
       plan.need(found.direction)
     }
 
-    fault.is_to_blame(way, need, found.leg, found.run)
-      and fault.gets_to(way, need, found.leg, found.run)
+    (leg, run) = if found.held_up is some(bus) {
+      (Leg.last_bus, bus)
+    } else {
+      (found.leg, found.run)
+    }
+
+    fault.is_to_blame(way, need, leg, run) and fault.gets_to(way, need, leg, run)
   }
 
-  (direction, need) = match judge(day, plan) {
+  // The blame passes from the village bus to a ferry in just these cases.
+  claim if result is some(found) and found.held_up is some(bus) {
+    judge(day, plan) == :home_late
+      and found.leg == :ferry
+      and fault.only_left_late(bus, plan.home_in_time())
+      and fault.is_last_due_before(day.homeward, bus, found.run)
+      and fault.can_take_the_blame(found.run, plan.home_in_time())
+  }
+
+  claim if judge(day, plan) == :home_late
+      and result is some(found)
+      and found.leg == :last_bus
+      and fault.only_left_late(found.run, plan.home_in_time()) {
+    any ferry in day.homeward.ferry {
+      fault.is_last_due_before(day.homeward, found.run, ferry)
+        and not fault.can_take_the_blame(ferry, plan.home_in_time())
+    }
+  }
+
+  verdict = judge(day, plan)
+  (direction, need) = match verdict {
     :possible | :not_offered => return none
     :no_way_out => (Direction.outward, plan.outward())
     :home_late => (Direction.homeward, plan.home_in_time())
@@ -111,6 +151,12 @@ pub fn culprit(day: Day, plan: Plan) -> Culprit? {
   }
 
   (leg, run) = broken_link(day.way(direction), need)
+  if verdict == :home_late
+      and leg == :last_bus
+      and ferry_that_held_up(run, day.homeward, need) is some(ferry) {
+    return Culprit { direction, leg: :ferry, run: ferry, held_up: run }
+  }
+
   Culprit { direction, leg, run }
 }
 
@@ -127,9 +173,11 @@ pub proof fn never_blames_a_bystander(day: Day, plan: Plan) {
   }
 
   // A late run is never blamed unless the next one really left before she could change to it, or
-  // it was the bus that got her to town, or home, too late.
+  // it was the bus that got her to town or home too late, or the ferry before such a bus home.
   claim if culprit(day, plan) is some(found) and found.run.fate is :ran(late) {
-    if found.leg == :last_bus {
+    if found.held_up is some(bus) {
+      bus.fate is :ran(t) and t.departs > bus.planned.departs and t.arrives > plan.limits.latest()
+    } else if found.leg == :last_bus {
       match found.direction {
         :outward => late.arrives + plan.transfer > plan.hours.from
         :homeward => judge(day, plan) == :home_late and late.arrives > plan.limits.latest()

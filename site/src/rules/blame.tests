@@ -130,3 +130,37 @@ test "a late day blames her last chance of being home in time, and a stranded da
   day.homeward.ferry[1] = cancelled(1915, 2000)
   expect culprit(day, home_by(morning, 1730))?.run == cancelled(1915, 2000)
 }
+
+// The 17:10 village bus leaves and arrives at these times, after this ferry.
+fn waiting_day(ferry: Run, departs: Int, arrives: Int) -> Day {
+  var day = sailing(on_time(645, 730), [ferry, on_time(1915, 2000)])
+  day.homeward.last_bus[0].fate = :ran(samples.times(departs, arrives))
+  day
+}
+
+const by_half_past_five = home_by(morning, 1730)
+
+test "a late ferry takes the blame from a village bus that only lost time by waiting for it" {
+  ferry = late(1615, 1700, 12)
+  expect culprit(waiting_day(ferry, 1717, 1737), by_half_past_five)
+    == Culprit { direction: :homeward, leg: :ferry, run: ferry, held_up: late(1710, 1730, 7) }
+}
+
+test "the village bus keeps the blame if it was too slow anyway, or the ferry wasn't late" {
+  day = each(
+    waiting_day(late(1615, 1700, 12), 1717, 1738),
+    waiting_day(late(1615, 1700, 2), 1710, 1731),
+    waiting_day(on_time(1615, 1700), 1717, 1737),
+  )
+
+  expect culprit(day, by_half_past_five)?.leg == :last_bus
+}
+
+test "it's the last ferry due in that counts, even if she came by an earlier one" {
+  var day = waiting_day(late(1615, 1700, 12), 1717, 1737)
+  day.homeward.first_bus.push(on_time(1230, 1300))
+  day.homeward.ferry.push(late(1315, 1400, 30))
+  expect culprit(day, by_half_past_five)?.run == late(1615, 1700, 12)
+  day.homeward.ferry[0] = cancelled(1615, 1700)
+  expect culprit(day, by_half_past_five)?.leg == :last_bus
+}

@@ -11,6 +11,30 @@ pub spec fn is_to_blame(way: Way, need: Need, leg: Leg, run: Run) -> Bool {
     and (leg != :last_bus or is_cleared(way, need, :ferry))
 }
 
+// This bus left late, and its ride would have been in time from a punctual start.
+pub spec fn only_left_late(bus: Run, need: Need) -> Bool {
+  bus.fate is :ran(t)
+    and t.departs > bus.planned.departs
+    and bus.planned.departs + (t.arrives - t.departs) <= need.deadline
+}
+
+pub spec fn is_last_due_before(way: Way, bus: Run, ferry: Run) -> Bool {
+  way.ferry.has(ferry)
+    and ferry.planned.arrives <= bus.planned.departs
+    and every other in way.ferry {
+      if other.planned.arrives <= bus.planned.departs {
+        other.planned.arrives <= ferry.planned.arrives
+      }
+    }
+}
+
+// It arrived late, and it wasn't due to sail while she was still at her appointment.
+pub spec fn can_take_the_blame(ferry: Run, need: Need) -> Bool {
+  ferry.fate is :ran(t)
+    and t.arrives > ferry.planned.arrives
+    and need.ready <= ferry.planned.departs
+}
+
 // She could get to this run's stop, and if it ran, in time to catch it.
 pub spec fn gets_to(way: Way, need: Need, leg: Leg, run: Run) -> Bool {
   end_of_day = service.last_minute + need.transfer

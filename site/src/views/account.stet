@@ -105,6 +105,11 @@ fn limits_in_the_way(day: Day, plan: Plan) -> List<Text> {
 fn what_broke(day: Day, plan: Plan, goal: Str) -> Text {
   culprit = blame.culprit(day, plan) else panic("a broken day has a culprit")
   name = "{clock(culprit.run.planned.departs)} {route.vehicle(culprit.direction, culprit.leg)}"
+  if culprit.held_up is some(bus) and bus.fate is :ran(ride) {
+    return "The {name} arrived {minutes(minutes_late(culprit.run))} late, and held up your last chance of {goal}: "
+      + "the {clock(bus.planned.departs)} village bus left at {clock(ride.departs)}."
+  }
+
   "The {name} was your last chance of {goal}. It {trouble(culprit)}."
 }
 

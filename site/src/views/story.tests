@@ -1,5 +1,6 @@
 import test_tabs { BrowserTab, css, open_tab, role }
 import ../model
+import ../reading { limited }
 import ../records/history
 import ../rules/service { Reason }
 
@@ -223,4 +224,50 @@ test "a day that the 06:10 bus rescued is broken for someone who leaves from 08:
     "Impossible: the trip out broke",
     "The 09:30 ferry was your last chance of reaching town in time. It arrived 9 minutes late, too late to change to the bus.",
   ]
+}
+
+test "with a time to be home by, a story says how late she was and what's to blame" {
+  (date, verdict, story) = each(
+    ("12-29", "Possible", "You could leave Lundavík at 08:55 and be home at 17:30."),
+    (
+      "11-10",
+      "Home late",
+      "The soonest you got home was 17:31, 1 minute past your limit of 17:30. The 17:10 village bus was your last chance of being home in time. It left on time, but arrived 1 minute late.",
+    ),
+    (
+      "12-21",
+      "Home late",
+      "The soonest you got home was 17:37, 7 minutes past your limit of 17:30. The 16:15 ferry arrived 12 minutes late, and held up your last chance of being home in time: the 17:10 village bus left at 17:17.",
+    ),
+    (
+      "12-22",
+      "Stranded overnight",
+      "The 19:00 ferry was your last chance of getting home. It was cancelled for high waves.",
+    ),
+  )
+
+  tab = open_tab("{limited}&day=2026-{date}")
+  expect tab.texts(css(".account h3, .account p")) == [verdict, story]
+}
+
+test "a late day shows both whole trips, though the one home isn't the one that's blamed" {
+  tab = open_tab("{limited}&day=2026-12-18")
+  expect tab.has_text(
+    css("dialog.home_late .account p"),
+    "was 20:15, 165 minutes past your limit of 17:30. The 15:35 town bus was",
+  )
+  expect tab.count(css(".rides.outward li")) == 3
+  expect tab.texts(css(".rides.homeward b"))
+    == ["18:20 town bus", "19:00 ferry", "19:55 village bus"]
+}
+
+test "a story names both limits if both are in the way, and none if the timetable had no trip" {
+  tab = open_tab("/?leave=0800&home=1715&day=2026-12-16")
+  expect tab.texts(css(".account p")) == [
+    "You can leave home from 08:00, but the latest bus that gets you there leaves at 06:10. You need to be home by 17:15, but the soonest you could be home is 17:30. That allows 5 minutes for each change and each walk.",
+  ]
+
+  tab.visit("/?leave=0800&home=1715&day=2026-12-20")
+  expect tab.has_text(css(".account p"), "The timetable's first way into town arrives at 13:35")
+  expect tab.texts(css("dialog")) == open_tab("/?day=2026-12-20").texts(css("dialog"))
 }
