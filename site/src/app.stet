@@ -63,7 +63,7 @@ view Dashboard(
         on.pick={@show = value}
       />
     </div>
-    <Culprits days={@counted} focus={@focus} on.open={@day = value}/>
+    <Culprits days={@counted} limits={@limits} focus={@focus} on.open={@day = value}/>
     <Method seed={edit @seed}/>
     if @days.first_where(it => it.date == @day) is some(opened) {
       <Story

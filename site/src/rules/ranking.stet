@@ -8,7 +8,14 @@ import ./service { Direction, Leg, Minute }
 pub data Connection { direction: Direction, leg: Leg, departs: Minute }
 
 // `lost` counts all the days that it broke, which are those when it was cancelled or ran late.
-pub data Standing { connection: Connection, lost: Size, cancelled: Size, latest: time.Date? }
+// `home_late` counts those of them when she still got home that night.
+pub data Standing {
+  connection: Connection,
+  lost: Size,
+  cancelled: Size,
+  home_late: Size,
+  latest: time.Date?,
+}
 
 pub spec fn is_blamed(day: Entry, connection: Connection) -> Bool {
   day.culprit is some(culprit)
@@ -42,6 +49,7 @@ spec fn days_lost_to(connection: Connection, days: [Entry]) -> [Entry] {
 spec fn sums_up(row: Standing, lost: [Entry]) -> Bool {
   row.lost == lost.size
     and row.cancelled == lost.count(day => was_cancelled(day))
+    and row.home_late == lost.count(day => day.outcome == :home_late)
     and row.latest is some(latest)
     and (any day in lost { day.date == latest })
     and (every day in lost { day.date <= latest })
@@ -99,6 +107,7 @@ fn standing(days: [Entry], connection: Connection) -> Standing {
     connection,
     lost: lost.size,
     cancelled: lost.count(day => was_cancelled(day)),
+    home_late: lost.count(day => day.outcome == :home_late),
     latest: lost.map(day => day.date).max(),
   }
 }

@@ -21,8 +21,8 @@ test "connections are ranked by days lost, with cancellations counted apart from
   ferry_home = Connection { direction: :homeward, leg: :ferry, departs: at(1915) }
   ferry_out = Connection { direction: :outward, leg: :ferry, departs: at(645) }
   expect ranked(days) == [
-    Standing { connection: ferry_home, lost: 2, cancelled: 1, latest: march(3) },
-    Standing { connection: ferry_out, lost: 1, cancelled: 1, latest: march(1) },
+    Standing { connection: ferry_home, lost: 2, cancelled: 1, home_late: 0, latest: march(3) },
+    Standing { connection: ferry_out, lost: 1, cancelled: 1, home_late: 0, latest: march(1) },
   ]
 }
 

@@ -4,8 +4,8 @@
 .connection small { color: var(--muted-foreground) }
 .lost { justify-content: end }
 .lost b { min-width: 2rem; text-align: end }
-.track { width: clamp(6rem, 22vw, 20rem) }
-.track span { display: block; min-width: 2px; height: 0.7rem; border-radius: 3px; background: var(--tone) }
+.track { display: flex; gap: 1px; width: clamp(6rem, 22vw, 20rem) }
+.track span { min-width: 2px; height: 0.7rem; border-radius: 3px; background: var(--tone) }
 footer { display: flex; flex-wrap: wrap; align-items: center; justify-content: space-between; gap: 0.5rem }
 footer:empty { display: none }
 footer button { margin-inline-start: auto }

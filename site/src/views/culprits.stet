@@ -6,6 +6,7 @@ import extra/data_table
 import ../rules/focus { Focus }
 import ../rules/ledger { Entry }
 import ../rules/outcome { Outcome }
+import ../rules/plan { Limits }
 import ../rules/ranking { Standing }
 import ./route
 import ./words
@@ -16,8 +17,11 @@ pub data Row {
   name: Text,
   stretch: Text,
   is_ferry: Bool,
+  // What its days came to, apart from the late ones.
   outcome: Outcome,
   lost: Int,
+  home_late: Int,
+  endings: Text,
   cancelled: Int,
   late: Int,
   latest: time.Date?,
@@ -34,15 +38,27 @@ fn row_of(standing: Standing) -> Row {
     is_ferry: leg == :ferry,
     outcome: if direction == :outward { :no_way_out } else { :stranded },
     lost: standing.lost,
+    home_late: standing.home_late,
+    endings: endings(standing),
     cancelled: standing.cancelled,
     late: standing.lost - standing.cancelled,
     latest: standing.latest,
   }
 }
 
-pub view Culprits(days: [Entry], focus: Focus, on.open: time.Date) {
+// For example, "80 home late, 2 stranded".
+fn endings(standing: Standing) -> Text {
+  otherwise = if standing.connection.direction == :outward { "trip out broke" } else { "stranded" }
+  [(Int(standing.home_late), "home late"), (standing.lost - standing.home_late, otherwise)]
+    .filter(((count, _)) => count > 0)
+    .map(((count, ending)) => "{count} {ending}")
+    .join(", ")
+}
+
+pub view Culprits(days: [Entry], limits: Limits, focus: Focus, on.open: time.Date) {
   var shows_all = false
 
+  live can_be_late = limits.home_by is not none
   live focused = focus.pick(days)
   live rows = ranking.rank(@focused).map(standing => row_of(standing))
   live not_offered = ledger.tally(@focused).not_offered
@@ -53,6 +69,9 @@ pub view Culprits(days: [Entry], focus: Focus, on.open: time.Date) {
         <h2 id="culprits-title">"What broke the trip"</h2>
         <p>
           "{subject(focus)} Each day is put down to one connection: the last chance that the timetable gave you."
+          if @can_be_late {
+            " If only a village bus's wait made you late, its ferry is blamed."
+          }
         </p>
       </hgroup>
     </header>
@@ -61,6 +80,7 @@ pub view Culprits(days: [Entry], focus: Focus, on.open: time.Date) {
     } else {
       <Ranking
         rows={if @shows_all { @rows } else { @rows[..min(short_list, @rows.size)] }}
+        can_be_late={@can_be_late}
         on.open={on.open(value)}
       />
     }
@@ -93,14 +113,17 @@ table why_empty(focus: Focus) -> Str {
   else         => "No connection broke a trip on these days."
 }
 
-view Ranking(rows: [Row], on.open: time.Date) {
+fn width_of(days: Int, most: Int) -> F64 { F64(days) * 100.0 / F64(most) }
+
+view Ranking(rows: [Row], can_be_late: Bool, on.open: time.Date) {
   live columns = [
     data_table.column("name", "Connection", sortable: false),
     data_table.column("lost", "Days lost", sortable: false),
+    data_table.column("endings", "Outcome", sortable: false),
     data_table.column("cancelled", "Cancelled", sortable: false),
     data_table.column("late", "Ran late", sortable: false),
     data_table.column("latest", "Last time", sortable: false),
-  ]
+  ].filter(column => can_be_late or column.field != "endings")
 
   // There are a few dozen connections at most, so one page holds them all.
   live table =
@@ -120,7 +143,12 @@ view Ranking(rows: [Row], on.open: time.Date) {
         "lost" => {
           <span class="lost {row.outcome.name}">
             <span class="track">
-              <span style.width="{F64(row.lost) * 100.0 / F64(@most)}%"></span>
+              if row.home_late > 0 {
+                <span class="home_late" style.width="{width_of(row.home_late, @most)}%"></span>
+              }
+              if row.lost > row.home_late {
+                <span style.width="{width_of(row.lost - row.home_late, @most)}%"></span>
+              }
             </span>
             <b>{row.lost}</b>
           </span>

@@ -1,5 +1,5 @@
 import test_tabs { BrowserTab, css, open_tab }
-import ../reading { outcomes_for }
+import ../reading { limited, outcomes_for }
 import ../records/history
 import ../model
 import ../rules/service { Day, Run }
@@ -114,4 +114,40 @@ test "each connection's bar is as long as its days" {
 test "each column has its own heading" {
   expect open_tab("/").texts(css(".culprits th"))
     == ["Connection", "Days lost", "Cancelled", "Ran late", "Last time"]
+}
+
+test "late days rank what kept her from being home in time" {
+  tab = open_tab("{limited}&show=home_late")
+  expect tab.texts(css(".culprits th"))
+    == ["Connection", "Days lost", "Outcome", "Cancelled", "Ran late", "Last time"]
+  expect tab.texts(css(".connection b"))
+    == ["15:35 town bus home", "16:15 ferry home", "17:10 village bus home"]
+  expect days_lost(tab) == [125, 80, 35]
+  expect tab.texts(css(".culprits tbody tr > :nth-child(4)")) == ["4", "1", "8"]
+}
+
+// In winter the 19:00 ferry is mostly the last, and in summer there's one after it.
+test "a connection keeps one row, which tells its late days from its stranded ones" {
+  tab = open_tab("/?hours=1100-1700")
+  tab.type("Home by", "20:15")
+  expect tab.texts(css(".culprits th"))[2] == "Outcome"
+  outcomes = history.invent(1)
+    .filter(day => model.blamed_for(day, 660, 1020, home_by: 1215)?.run.planned.departs == 19 * 60)
+    .map(day => model.outcome_of(day, 660, 1020, home_by: 1215))
+  (late, stranded) =
+    (outcomes.count(it => it == "home_late"), outcomes.count(it => it == "stranded"))
+
+  rows = tab.texts(css(".culprits tbody tr"))
+  expect rows.count(row => row.starts_with("19:00 ferry home")) == 1
+  expect rows[0].contains("Island pier {outcomes.size} {late} home late, {stranded} stranded ")
+
+  bars = tab.bounding_boxes(css(".track span"))
+  expect tab.bounding_boxes(css(".track .home_late"))[0].width == bars[0].width
+  expect bars[1].width.is_near(bars[0].width * F64(stranded) / F64(late), 1.0)
+}
+
+test "with limits, the ranking has every broken, late and stranded day once" {
+  tab = open_tab(limited)
+  tab.click(css(".culprits footer button"))
+  expect days_lost(tab).sum() == 246 + 240 + 26
 }
