@@ -152,3 +152,42 @@ pub fn blamed_under(day: Day, plan: Plan) -> Blamed? {
   (from, until, (leave, home_by)) = (plan.hours.from, plan.hours.until, limits_of(plan))
   blamed_for(day, from, until, transfer: plan.transfer, leave: leave, home_by: home_by)
 }
+
+// Every trip that connects, as the timetabled times of its first bus and its last.
+fn all_trips(
+  way: Way,
+  is_actual: Bool,
+  earliest: Int,
+  latest: Int,
+  transfer: Int,
+) -> List<(Times, Times)> {
+  var found = List<(Times, Times)>()
+  for first in way.first_bus {
+    for last in way.last_bus {
+      just_these = Way { first_bus: [first], ferry: way.ferry, last_bus: [last] }
+      if connects(just_these, is_actual, earliest, latest, transfer) {
+        found.push((first.planned, last.planned))
+      }
+    }
+  }
+
+  found
+}
+
+// The times are those of leaving home, leaving town and getting home.
+pub data Planned { times: List<Int>, held: Bool }
+
+pub fn planned_under(day: Day, plan: Plan) -> Planned? {
+  (transfer, (leave, home_by)) = (plan.transfer, limits_of(plan))
+  (due, free) = (plan.hours.from - transfer, plan.hours.until + transfer)
+  out = all_trips(day.outward, false, leave, due, transfer)
+  back = all_trips(day.homeward, false, free, home_by, transfer)
+  leaves = try out.map(trip => trip.0.departs).max()
+  home = try back.map(trip => trip.1.arrives).min()
+  returns = try back.filter(trip => trip.1.arrives == home).map(trip => trip.0.departs).max()
+  held = outcome_under(day, plan) == "possible"
+    and all_trips(day.outward, true, leave, due, transfer).any(trip => trip.0.departs == leaves)
+    and all_trips(day.homeward, true, free, 9999, transfer)
+      .any(trip => trip.0.departs == returns and trip.1.arrives == home)
+  Planned { times: [leaves, returns, home], held }
+}

@@ -1,0 +1,85 @@
+// The one trip that she would plan for a day from the timetable, and whether it held.
+import ./journey { Need, can_travel, has_trip, is_trip }
+import ./outcome { is_offered, judge }
+import ./plan { Plan }
+import ./reach { first_arrival, last_departure }
+import ./service { Day, Minute, Way }
+
+pub data Schedule { leaves_home: Minute, leaves_town: Minute, gets_home: Minute }
+
+pub data Trip { schedule: Schedule, held: Bool }
+
+// The timetable has a trip from `minute` on, and none that starts any later.
+spec fn is_last_start(way: Way, need: Need, minute: Minute) -> Bool {
+  need.ready <= minute
+    and has_trip(way, :timetable, Need { ..need, ready: minute })
+    and not has_trip(way, :timetable, Need { ..need, ready: minute + 1 })
+}
+
+// The timetable has a trip that ends by `minute`, and none that ends any sooner.
+spec fn is_soonest_end(way: Way, need: Need, minute: Minute) -> Bool {
+  minute <= need.deadline
+    and has_trip(way, :timetable, Need { ..need, deadline: minute })
+    and not has_trip(way, :timetable, Need { ..need, deadline: minute - 1 })
+}
+
+pub fn trip(day: Day, plan: Plan) -> Trip? {
+  claim never panics
+  claim (result is none) == (judge(day, plan) == :not_offered)
+  claim if result is some(found) {
+    found.schedule == schedule_for(day, plan)
+      and found.held == (judge(day, plan) == :possible and really_ran(found.schedule, day, plan))
+  }
+
+  schedule = try schedule_for(day, plan)
+  Trip { schedule, held: judge(day, plan) == :possible and really_ran(schedule, day, plan) }
+}
+
+fn schedule_for(day: Day, plan: Plan) -> Schedule? {
+  claim (result is not none) == is_offered(day, plan)
+  claim if result is some(times) {
+    that_arrival = Need { ..plan.homeward(), deadline: times.gets_home }
+    is_last_start(day.outward, plan.outward(), times.leaves_home)
+      and is_soonest_end(day.homeward, plan.home_in_time(), times.gets_home)
+      and is_last_start(day.homeward, that_arrival, times.leaves_town)
+  }
+
+  (out, back) = (plan.outward(), plan.home_in_time())
+  leaves_home = try last_departure(day.outward, :timetable, out.deadline, plan.transfer)
+  gets_home = try first_arrival(day.homeward, :timetable, back.ready, plan.transfer)
+  if leaves_home < out.ready or gets_home > back.deadline { return none }
+  leaves_town = last_departure(day.homeward, :timetable, gets_home, plan.transfer) else never
+  Schedule { leaves_home, leaves_town, gets_home }
+}
+
+// Whether she could have kept to those three buses, by whichever ferries and bus into town.
+fn really_ran(schedule: Schedule, day: Day, plan: Plan) -> Bool {
+  spec went = any first in day.outward.first_bus {
+    first.planned.departs == schedule.leaves_home and any ferry in day.outward.ferry {
+      any last in day.outward.last_bus { is_trip(first, ferry, last, :actual, plan.outward()) }
+    }
+  }
+
+  spec came_back = any first in day.homeward.first_bus {
+    first.planned.departs == schedule.leaves_town and any last in day.homeward.last_bus {
+      last.planned.arrives == schedule.gets_home and any ferry in day.homeward.ferry {
+        is_trip(first, ferry, last, :actual, plan.homeward())
+      }
+    }
+  }
+
+  claim result == (went and came_back)
+
+  there = Way {
+    ..day.outward,
+    first_bus: day.outward.first_bus.filter(bus => bus.planned.departs == schedule.leaves_home),
+  }
+
+  back = Way {
+    first_bus: day.homeward.first_bus.filter(bus => bus.planned.departs == schedule.leaves_town),
+    ferry: day.homeward.ferry,
+    last_bus: day.homeward.last_bus.filter(bus => bus.planned.arrives == schedule.gets_home),
+  }
+
+  can_travel(there, :actual, plan.outward()) and can_travel(back, :actual, plan.homeward())
+}

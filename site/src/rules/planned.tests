@@ -1,0 +1,65 @@
+import ../model
+import ../records/history
+import ./samples { at, calm_day, cancelled, home_by, late, leaving_from, on_time, sailing, visit }
+
+const morning = visit(1000, 1200)
+
+test "she plans the last bus out, the soonest arrival home, and the last bus that makes it" {
+  var day = calm_day()
+  day.outward.first_bus.push(on_time(620, 640))
+  day.homeward.first_bus.push(on_time(1400, 1430))
+  schedule = Schedule { leaves_home: at(620), leaves_town: at(1530), gets_home: at(1730) }
+  expect trip(day, morning) == Trip { schedule, held: true }
+  expect trip(day, leaving_from(morning, 630)) is none and trip(day, home_by(morning, 1715)) is none
+}
+
+test "a trip doesn't hold if the day was only possible by another bus" {
+  var day = calm_day()
+  match each(0..3) {
+    0 => day.outward.first_bus.push(cancelled(620, 640))
+    1 => day.homeward.first_bus.push(late(1540, 1610, 1))
+    else => day.homeward.last_bus[0] = cancelled(1710, 1730)
+  }
+
+  expect judge(day, morning) == :possible and trip(day, morning)?.held == false
+}
+
+test "a trip holds though it's a little late, unless that makes the day a late one" {
+  var day = calm_day()
+  day.homeward.last_bus[0] = late(1710, 1730, 1)
+  expect trip(day, morning)?.held == true
+  expect trip(day, home_by(morning, 1730))?.held == false
+}
+
+// README.md puts this to the owner as a question.
+test "if a lucky delay made the day possible, the planned trip holds even past her limit" {
+  var day = sailing(on_time(645, 730), [late(1615, 1700, 5), on_time(1915, 2000)])
+  day.homeward.first_bus[0] = late(1530, 1600, 5)
+  day.homeward.last_bus[1] = late(2010, 2030, 1)
+  expect trip(day, home_by(visit(1000, 1530), 2030))?.held == true
+}
+
+fn expect_the_models_answer(day: Day, plan: Plan) {
+  found = trip(day, plan).map(it => model.Planned {
+    times: [it.schedule.leaves_home, it.schedule.leaves_town, it.schedule.gets_home],
+    held: it.held,
+  })
+
+  expect found == model.planned_under(day, plan)
+}
+
+const sample_days: List<Day> = history.invent(1)[..365].filter(day => day.date.day <= 7)
+
+test "for any hours and limits, the planned trip is the slow model's" (seed: u32) {
+  for day in sample_days {
+    expect_the_models_answer(day, samples.any_limited_plan(seed))
+  }
+}
+
+test "so is a chaotic day's" (seed: u32) {
+  plan = Plan { ..visit(900, 1200), transfer: Int(seed % 16) }
+  for day in samples.chaotic_days(seed) {
+    expect_the_models_answer(day, plan)
+    expect_the_models_answer(day, home_by(leaving_from(plan, 715), 1400))
+  }
+}
