@@ -8,6 +8,7 @@ import ./rules/focus { Focus }
 import ./rules/journey { Transfer }
 import ./rules/ledger
 import ./rules/plan { Hours, Limits, Plan }
+import ./views/buses { Buses }
 import ./views/calendar { Calendar }
 import ./views/charts { Charts }
 import ./views/culprits { Culprits }
@@ -53,6 +54,7 @@ view Dashboard(
       chosen={edit @only.value}
       on.pick={@show = value}
     />
+    <Buses days={@counted}/>
     <div class="explore">
       <Calendar days={@counted} focus={@focus} on.open={@day = value}/>
       <Charts

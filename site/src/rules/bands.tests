@@ -7,6 +7,7 @@ fn entry(month: time.Month, wind: u8, waves: u8) -> Entry {
     sea: Sea { wind, waves },
     outcome: :possible,
     culprit: none,
+    trip: none,
     promised_stay: none,
     possible_stay: none,
     sailings: 0,

@@ -3,6 +3,7 @@ import time
 import ./blame { Culprit }
 import ./outcome { Outcome, judge }
 import ./plan { Hours, Plan }
+import ./planned
 import ./reach { Stay, days_fitting, fits }
 import ./service { Basis, Day, Sea, Way }
 
@@ -12,6 +13,7 @@ pub data Entry {
   sea: Sea,
   outcome: Outcome,
   culprit: Culprit?,
+  trip: planned.Trip?,
   promised_stay: Stay?,
   // The part of that stay which she could really have had. No delay makes it longer.
   possible_stay: Stay?,
@@ -38,6 +40,7 @@ pub fn entries(days: [Day], plan: Plan) -> List<Entry> {
       and result[i].outcome == judge(day, plan)
       and result[i].sea == day.worst_sea()
       and result[i].culprit == blame.culprit(day, plan)
+      and result[i].trip == planned.trip(day, plan)
   }
 
   claim every i, day in days {
@@ -62,6 +65,7 @@ pub fn entries(days: [Day], plan: Plan) -> List<Entry> {
       sea: day.worst_sea(),
       outcome: judge(day, plan),
       culprit: blame.culprit(day, plan),
+      trip: planned.trip(day, plan),
       promised_stay,
       possible_stay: reach.overlap(
         promised_stay,

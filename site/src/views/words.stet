@@ -23,11 +23,34 @@ expect clock(405) == "06:45" and clock(24 * 60 + 5) == "00:05"
 
 pub fn span(hours: Hours) -> Text { "{clock(hours.from)}–{clock(hours.until)}" }
 
+pub fn duration(minutes: Int) -> Text { "{minutes / 60} h {minutes % 60} min" }
+
 pub fn date(day: time.Date) -> Text { "{day.day} {time.month_names[day.month - 1]} {day.year}" }
 
 expect date(time.Date { year: 2024, month: 2, day: 29 }) == "29 February 2024"
 
 pub fn full_date(day: time.Date) -> Text { "{weekday_names[day.weekday() - 1]} {date(day)}" }
+
+// These count from 1 for Monday, and are in order. Three or more in a row are written as a range.
+pub fn weekdays(numbers: [Int]) -> Text {
+  var names = List<Text>()
+  for first in numbers.filter(number => not numbers.has(number - 1)) {
+    var last = first
+    while numbers.has(last + 1) { last += 1 }
+    if last - first >= 2 {
+      names.push("{weekday_names[first - 1]} to {weekday_names[last - 1]}")
+    } else {
+      for number in first..=last { names.push(weekday_names[number - 1]) }
+    }
+  }
+
+  final = names.pop() else return ""
+  if names.is_empty() { final } else { "{names.join(", ")} and {final}" }
+}
+
+expect weekdays([3]) == "Wednesday" and weekdays([6, 7]) == "Saturday and Sunday"
+expect weekdays([1, 2, 4, 5]) == "Monday, Tuesday, Thursday and Friday"
+expect weekdays([1, 2, 3, 7]) == "Monday to Wednesday and Sunday"
 
 pub fn days(count: Int) -> Text {
   "{count.with_commas()} {if count == 1 { "day" } else { "days" }}"

@@ -1,0 +1,64 @@
+// The planned trips of many days, gathered by their three times.
+import ./ledger { Entry }
+import ./planned { Schedule }
+
+// `weekdays` count from 1 for Monday, and are in order.
+pub data Routine { schedule: Schedule, weekdays: List<Int>, days: Size, held: Size }
+
+fn follows(day: Entry, schedule: Schedule) -> Bool {
+  day.trip is some(trip) and trip.schedule == schedule
+}
+
+// A row's figures are those of its days, of which there's at least one.
+spec fn sums_up(row: Routine, its_days: [Entry]) -> Bool {
+  0 < row.days == its_days.size
+    and row.held == its_days.count(day => day.trip is some(trip) and trip.held)
+    and (every weekday: Int {
+      row.weekdays.has(weekday) == any day in its_days { day.date.weekday() == weekday }
+    })
+}
+
+spec fn goes_before(one: Routine, other: Routine) -> Bool {
+  (a, b) = (one.schedule, other.schedule)
+  one.days > other.days
+    or (one.days == other.days
+      and (a.leaves_home, a.leaves_town, a.gets_home)
+        <= (b.leaves_home, b.leaves_town, b.gets_home))
+}
+
+pub fn gather(days: [Entry]) -> List<Routine> {
+  claim never panics
+  claim every i in 1..result.size { goes_before(result[i - 1], result[i]) }
+  claim every row in result { sums_up(row, days.filter(day => follows(day, row.schedule))) }
+  claim every day in days {
+    if day.trip is some(trip) { result.count(row => row.schedule == trip.schedule) == 1 }
+  }
+
+  var rows = schedules(days).map(schedule => routine(days, schedule))
+  rows.sort_by(
+    row => (-row.days, row.schedule.leaves_home, row.schedule.leaves_town, row.schedule.gets_home)
+  )
+  rows
+}
+
+fn schedules(days: [Entry]) -> List<Schedule> {
+  var found = List<Schedule>()
+  for day in days {
+    trip = day.trip else continue
+    if not found.has(trip.schedule) { found.push(trip.schedule) }
+  }
+
+  found
+}
+
+fn routine(days: [Entry], schedule: Schedule) -> Routine {
+  its_days = days.filter(day => follows(day, schedule))
+  Routine {
+    schedule,
+    weekdays: [1, 2, 3, 4, 5, 6, 7].filter(
+      weekday => its_days.any(day => day.date.weekday() == weekday)
+    ),
+    days: its_days.size,
+    held: its_days.count(day => day.trip is some(trip) and trip.held),
+  }
+}

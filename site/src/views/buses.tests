@@ -1,0 +1,55 @@
+import test_tabs { BrowserTab, css, open_tab }
+import ../reading { limited, shown_totals }
+
+with test_tabs
+
+const no_trip = "There's no trip to take: the timetable offered none on these days."
+
+fn shown_rows(tab: BrowserTab) -> List<Text> { tab.texts(css(".buses tbody tr")) }
+
+test "the first screen has a trip for weekdays, one for Saturdays and one for winter Wednesdays" {
+  tab = open_tab(each("/", "/?leave=0807&home=2500&show=home_late"))
+  expect tab.texts(css(".buses th"))
+    == ["Leave home", "Leave town", "Get home", "Time away", "Weekdays", "Days", "Held on"]
+  expect shown_rows(tab) == [
+    "08:55 15:35 17:30 8 h 35 min Monday to Friday 1,377 970 (70%)",
+    "07:25 15:35 17:30 10 h 5 min Saturday 311 233 (75%)",
+    "06:10 15:35 17:30 11 h 20 min Wednesday 180 128 (71%)",
+  ]
+
+  expect not tab.is_visible(no_trip)
+}
+
+test "the panel follows the limits, but not a clicked outcome" {
+  tab = open_tab(limited)
+  rows = shown_rows(tab)
+  expect rows == ["08:55 15:35 17:30 8 h 35 min Monday to Friday 1,377 865 (63%)"]
+  tab.click(css(".outcome.home_late"))
+  expect shown_rows(tab) == rows
+}
+
+test "the panel follows the chosen bars" {
+  tab = open_tab("/")
+  tab.click("Doctor")
+  expect shown_rows(tab) == [
+    "06:10 15:35 17:30 11 h 20 min Monday to Friday 901 603 (67%)",
+    "06:10 12:35 14:30 8 h 20 min Monday to Friday 656 582 (89%)",
+  ]
+
+  for month in [12, 1, 2] { tab.click(css(".chart-month .bar:nth-child({month})")) }
+  expect shown_rows(tab) == ["06:10 15:35 17:30 11 h 20 min Monday to Friday 379 231 (61%)"]
+}
+
+test "to be home from the doctor by 15:00, only the summer trip is left" {
+  tab = open_tab("/?hours=0900-1000&home=1500")
+  expect shown_totals(tab) == "600 1,535 48 5 3"
+  expect shown_rows(tab) == ["06:10 12:35 14:30 8 h 20 min Monday to Friday 656 582 (89%)"]
+}
+
+test "with no offered day, the panel says that there's no trip" {
+  (address, totals) =
+    each(("/?leave=0800&home=1715", "0 2,191 0 0 0"), ("/?only=month-7.waves-7", "0 0 0 0"))
+  tab = open_tab(address)
+  expect shown_totals(tab) == totals
+  expect tab.is_visible(no_trip) and shown_rows(tab).is_empty()
+}
