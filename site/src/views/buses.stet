@@ -52,12 +52,13 @@ pub view Buses(days: [Entry]) {
 }
 
 view Trips(rows: [Row]) {
+  // On a phone the first column is a card's title and has no label, which a time would need.
   live columns = [
+    data_table.column("weekdays", "Weekdays", sortable: false),
     data_table.column("leaves_home", "Leave home", sortable: false),
     data_table.column("leaves_town", "Leave town", sortable: false),
     data_table.column("gets_home", "Get home", sortable: false),
     data_table.column("away", "Time away", sortable: false),
-    data_table.column("weekdays", "Weekdays", sortable: false),
     data_table.column("days", "Days", sortable: false, numeric: true),
     data_table.column("held", "Held on", sortable: false, numeric: true),
   ]

@@ -10,11 +10,11 @@ fn shown_rows(tab: BrowserTab) -> List<Text> { tab.texts(css(".buses tbody tr"))
 test "the first screen has a trip for weekdays, one for Saturdays and one for winter Wednesdays" {
   tab = open_tab(each("/", "/?leave=0807&home=2500&show=home_late"))
   expect tab.texts(css(".buses th"))
-    == ["Leave home", "Leave town", "Get home", "Time away", "Weekdays", "Days", "Held on"]
+    == ["Weekdays", "Leave home", "Leave town", "Get home", "Time away", "Days", "Held on"]
   expect shown_rows(tab) == [
-    "08:55 15:35 17:30 8 h 35 min Monday to Friday 1,377 970 (70%)",
-    "07:25 15:35 17:30 10 h 5 min Saturday 311 233 (75%)",
-    "06:10 15:35 17:30 11 h 20 min Wednesday 180 128 (71%)",
+    "Monday to Friday 08:55 15:35 17:30 8 h 35 min 1,377 970 (70%)",
+    "Saturday 07:25 15:35 17:30 10 h 5 min 311 233 (75%)",
+    "Wednesday 06:10 15:35 17:30 11 h 20 min 180 128 (71%)",
   ]
 
   expect not tab.is_visible(no_trip)
@@ -23,7 +23,7 @@ test "the first screen has a trip for weekdays, one for Saturdays and one for wi
 test "the panel follows the limits, but not a clicked outcome" {
   tab = open_tab(limited)
   rows = shown_rows(tab)
-  expect rows == ["08:55 15:35 17:30 8 h 35 min Monday to Friday 1,377 865 (63%)"]
+  expect rows == ["Monday to Friday 08:55 15:35 17:30 8 h 35 min 1,377 865 (63%)"]
   tab.click(css(".outcome.home_late"))
   expect shown_rows(tab) == rows
 }
@@ -32,18 +32,18 @@ test "the panel follows the chosen bars" {
   tab = open_tab("/")
   tab.click("Doctor")
   expect shown_rows(tab) == [
-    "06:10 15:35 17:30 11 h 20 min Monday to Friday 901 603 (67%)",
-    "06:10 12:35 14:30 8 h 20 min Monday to Friday 656 582 (89%)",
+    "Monday to Friday 06:10 15:35 17:30 11 h 20 min 901 603 (67%)",
+    "Monday to Friday 06:10 12:35 14:30 8 h 20 min 656 582 (89%)",
   ]
 
   for month in [12, 1, 2] { tab.click(css(".chart-month .bar:nth-child({month})")) }
-  expect shown_rows(tab) == ["06:10 15:35 17:30 11 h 20 min Monday to Friday 379 231 (61%)"]
+  expect shown_rows(tab) == ["Monday to Friday 06:10 15:35 17:30 11 h 20 min 379 231 (61%)"]
 }
 
 test "to be home from the doctor by 15:00, only the summer trip is left" {
   tab = open_tab("/?hours=0900-1000&home=1500")
   expect shown_totals(tab) == "600 1,535 48 5 3"
-  expect shown_rows(tab) == ["06:10 12:35 14:30 8 h 20 min Monday to Friday 656 582 (89%)"]
+  expect shown_rows(tab) == ["Monday to Friday 06:10 12:35 14:30 8 h 20 min 656 582 (89%)"]
 }
 
 test "with no offered day, the panel says that there's no trip" {

@@ -6,6 +6,7 @@
 .lost b { min-width: 2rem; text-align: end }
 .track { display: flex; gap: 1px; width: clamp(6rem, 22vw, 20rem) }
 .track span { min-width: 2px; height: 0.7rem; border-radius: 3px; background: var(--tone) }
+.endings { display: block; color: var(--muted-foreground); white-space: normal }
 footer { display: flex; flex-wrap: wrap; align-items: center; justify-content: space-between; gap: 0.5rem }
 footer:empty { display: none }
 footer button { margin-inline-start: auto }
@@ -14,7 +15,7 @@ footer button { margin-inline-start: auto }
 @media (width < 60rem) { .connection small { display: none } }
 
 /* Here the rows are cards, whose figures line up on the left. */
-@media (width < 40rem) {
+@media (width < 48rem) {
   .lost { flex-direction: row-reverse; justify-content: left }
   .lost b { text-align: start }
 }

@@ -119,11 +119,10 @@ view Ranking(rows: [Row], can_be_late: Bool, on.open: time.Date) {
   live columns = [
     data_table.column("name", "Connection", sortable: false),
     data_table.column("lost", "Days lost", sortable: false),
-    data_table.column("endings", "Outcome", sortable: false),
     data_table.column("cancelled", "Cancelled", sortable: false),
     data_table.column("late", "Ran late", sortable: false),
     data_table.column("latest", "Last time", sortable: false),
-  ].filter(column => can_be_late or column.field != "endings")
+  ]
 
   // There are a few dozen connections at most, so one page holds them all.
   live table =
@@ -152,6 +151,7 @@ view Ranking(rows: [Row], can_be_late: Bool, on.open: time.Date) {
             </span>
             <b>{row.lost}</b>
           </span>
+          if can_be_late { <small class="endings">{row.endings}</small> }
         }
         "latest" => if row.latest is some(date) {
           <button class="link" on.click={on.open(date)}>{words.date(date)}</button>

@@ -118,19 +118,18 @@ test "each column has its own heading" {
 
 test "late days rank what kept her from being home in time" {
   tab = open_tab("{limited}&show=home_late")
-  expect tab.texts(css(".culprits th"))
-    == ["Connection", "Days lost", "Outcome", "Cancelled", "Ran late", "Last time"]
+  expect tab.texts(css(".endings")) == ["125 home late", "80 home late", "35 home late"]
   expect tab.texts(css(".connection b"))
     == ["15:35 town bus home", "16:15 ferry home", "17:10 village bus home"]
   expect days_lost(tab) == [125, 80, 35]
-  expect tab.texts(css(".culprits tbody tr > :nth-child(4)")) == ["4", "1", "8"]
+  expect tab.texts(css(".culprits tbody tr > :nth-child(3)")) == ["4", "1", "8"]
 }
 
 // In winter the 19:00 ferry is mostly the last, and in summer there's one after it.
 test "a connection keeps one row, which tells its late days from its stranded ones" {
   tab = open_tab("/?hours=1100-1700")
+  expect tab.count(css(".endings")) == 0
   tab.type("Home by", "20:15")
-  expect tab.texts(css(".culprits th"))[2] == "Outcome"
   outcomes = history.invent(1)
     .filter(day => model.blamed_for(day, 660, 1020, home_by: 1215)?.run.planned.departs == 19 * 60)
     .map(day => model.outcome_of(day, 660, 1020, home_by: 1215))
@@ -150,4 +149,16 @@ test "with limits, the ranking has every broken, late and stranded day once" {
   tab = open_tab(limited)
   tab.click(css(".culprits footer button"))
   expect days_lost(tab).sum() == 246 + 240 + 26
+}
+
+test "with late days in it, the ranking's last column is still inside its panel" {
+  set_time_limit(120s)
+  tab = open_tab("/?hours=1100-1700&home=2015")
+  for width in [340, 390, 800, 1100, 1280] {
+    tab.resize(width, 800)
+    panel = tab.bounding_box(css(".culprits"))
+    for date in tab.bounding_boxes(css(".culprits td button")) {
+      expect date.x + date.width <= panel.x + panel.width
+    }
+  }
 }

@@ -44,7 +44,7 @@ pub view Scoreboard(
         </div>
         if plan.limits.home_by is some(limit) {
           <Figure of={:home_late} tally={@tally} focus={focus} on.pick={on.pick(value)}>
-            "There, but home after {words.clock(limit)}"
+            "Home only after {words.clock(limit)}"
           </Figure>
         }
         <Figure of={:stranded} tally={@tally} focus={focus} on.pick={on.pick(value)}>

@@ -20,7 +20,7 @@ fn is_true_of(meaning: Str, rides: [Ride], plan: Plan) -> Bool {
   is_late = arrival(rides, :homeward) is some(home) and home > 17 * 60 + 30
   match meaning {
     "There, and home by 17:30" => is_there and is_home and not is_late
-    "There, but home after 17:30" => is_there and is_late
+    "Home only after 17:30" => is_there and is_late
     "There, and home that night" => is_there and is_home
     "There, but not back" => is_there and not is_home
     "Appointment not kept" => not is_there
