@@ -97,6 +97,9 @@ view Year(
         if days.is_empty() { "no days" } else { "{@share} possible" }
       </small>
     </h3>
+    <div class="weekdays" aria-hidden="true">
+      for name in words.weekday_names { <span>{name.first_bytes(3)}</span> }
+    </div>
     <svg
       viewBox="0 0 {grid.width} {grid.height}"
       role="presentation"

@@ -160,3 +160,21 @@ test "within limits, every day is drawn in its outcome's colour, and late days i
     expect squares_drawn(tab, 2026, name) == corners.map(((x, y)) => "{x} {y}")
   }
 }
+
+test "each row of a year has its weekday beside it" {
+  tab = open_tab("/")
+  expect tab.texts(css(".weekdays span")).join(" ")
+    == List.filled(6, "Mon Tue Wed Thu Fri Sat Sun").join(" ")
+  for (width, step) in [(1280, 1), (340, 2)] {
+    tab.resize(width, 800)
+    year = tab.bounding_box(css("[data-year='2024'] svg"))
+    for row in 0..7 by step {
+      name = tab.bounding_box(css("[data-year='2024'] .weekdays span:nth-child({row + 1})"))
+      expect (name.y + name.height / 2.0).is_near(
+        year.y + year.height * (F64(row) + 0.5) / 7.0,
+        1.0,
+      )
+      expect name.x + name.width <= year.x
+    }
+  }
+}
