@@ -218,3 +218,26 @@ test "Home late has a figure and a key, which go with its filter once any time w
   expect tab.count(css("button.home_late, .faded")) == 0
   expect below_the_address(tab) == below_the_address(open_tab("/?leave=0800"))
 }
+
+test "the page says how the limits change each outcome, and what a late day is" {
+  tab = open_tab("/")
+  expect tab.has_text(css(".method"), "The exact minute is within a limit.")
+  expect tab.has_text(css(".method .possible"), "home by your limit")
+  expect tab.has_text(css(".method .not_offered"), "within your limits")
+  expect tab.has_text(css(".method .no_way_out"), "before your leaving time")
+  expect tab.has_text(css(".method .home_late"), "that night, but only after your limit")
+  expect tab.has_text(css(".method .stranded"), "as if you had no time to be home by")
+}
+
+test "the keys reach both limits, and Home late" {
+  tab = open_tab(limited)
+  tab.focus("Time to change")
+  for label in ["Leave home from", "Home by"] {
+    tab.press("tab")
+    expect tab.is_focused(label)
+  }
+
+  tab.press_in(css(".outcome.no_way_out"), "tab")
+  tab.press("enter")
+  expect tab.attribute(css(".outcome.home_late"), "aria-pressed") == "true"
+}
