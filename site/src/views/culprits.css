@@ -15,7 +15,7 @@ footer button { margin-inline-start: auto }
 @media (width < 60rem) { .connection small { display: none } }
 
 /* Here the rows are cards, whose figures line up on the left. */
-@media (width < 48rem) {
+@media (width <= 48rem) {
   .lost { flex-direction: row-reverse; justify-content: left }
   .lost b { text-align: start }
 }
