@@ -40,7 +40,7 @@ pub fn entries(days: [Day], plan: Plan) -> List<Entry> {
       and result[i].outcome == judge(day, plan)
       and result[i].sea == day.worst_sea()
       and result[i].culprit == blame.culprit(day, plan)
-      and result[i].trip == planned.trip(day, plan)
+      and result[i].trip == planned.trip(day, plan, judge(day, plan))
   }
 
   claim every i, day in days {
@@ -59,13 +59,14 @@ pub fn entries(days: [Day], plan: Plan) -> List<Entry> {
   }
 
   days.map(day => {
+    outcome = judge(day, plan)
     promised_stay = reach.longest_stay(day, :timetable, plan.transfer, plan.limits)
     Entry {
       date: day.date,
       sea: day.worst_sea(),
-      outcome: judge(day, plan),
+      outcome,
       culprit: blame.culprit(day, plan),
-      trip: planned.trip(day, plan),
+      trip: planned.trip(day, plan, outcome),
       promised_stay,
       possible_stay: reach.overlap(
         promised_stay,

@@ -1,6 +1,6 @@
 // The one trip that she would plan for a day from the timetable, and whether it held.
 import ./journey { Need, can_travel, has_trip, is_trip }
-import ./outcome { is_offered, judge }
+import ./outcome { Outcome, is_offered, judge }
 import ./plan { Plan }
 import ./reach { first_arrival, last_departure }
 import ./service { Day, Minute, Way }
@@ -23,7 +23,9 @@ spec fn is_soonest_end(way: Way, need: Need, minute: Minute) -> Bool {
     and not has_trip(way, :timetable, Need { ..need, deadline: minute - 1 })
 }
 
-pub fn trip(day: Day, plan: Plan) -> Trip? {
+// This is asked of every day at each step of the brush, so the caller passes what it has judged.
+pub fn trip(day: Day, plan: Plan, outcome: Outcome) -> Trip? {
+  proved require outcome == judge(day, plan)
   claim never panics
   claim (result is none) == (judge(day, plan) == :not_offered)
   claim if result is some(found) {
@@ -31,8 +33,9 @@ pub fn trip(day: Day, plan: Plan) -> Trip? {
       and found.held == (judge(day, plan) == :possible and really_ran(found.schedule, day, plan))
   }
 
+  if outcome == :not_offered { return none }
   schedule = try schedule_for(day, plan)
-  Trip { schedule, held: judge(day, plan) == :possible and really_ran(schedule, day, plan) }
+  Trip { schedule, held: outcome == :possible and really_ran(schedule, day, plan) }
 }
 
 fn schedule_for(day: Day, plan: Plan) -> Schedule? {

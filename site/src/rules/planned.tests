@@ -4,13 +4,16 @@ import ./samples { at, calm_day, cancelled, home_by, late, leaving_from, on_time
 
 const morning = visit(1000, 1200)
 
+fn trip_on(day: Day, plan: Plan) -> Trip? { trip(day, plan, judge(day, plan)) }
+
 test "she plans the last bus out, the soonest arrival home, and the last bus that makes it" {
   var day = calm_day()
   day.outward.first_bus.push(on_time(620, 640))
   day.homeward.first_bus.push(on_time(1400, 1430))
   schedule = Schedule { leaves_home: at(620), leaves_town: at(1530), gets_home: at(1730) }
-  expect trip(day, morning) == Trip { schedule, held: true }
-  expect trip(day, leaving_from(morning, 630)) is none and trip(day, home_by(morning, 1715)) is none
+  expect trip_on(day, morning) == Trip { schedule, held: true }
+  expect trip_on(day, leaving_from(morning, 630)) is none
+    and trip_on(day, home_by(morning, 1715)) is none
 }
 
 test "a trip doesn't hold if the day was only possible by another bus" {
@@ -21,14 +24,14 @@ test "a trip doesn't hold if the day was only possible by another bus" {
     else => day.homeward.last_bus[0] = cancelled(1710, 1730)
   }
 
-  expect judge(day, morning) == :possible and trip(day, morning)?.held == false
+  expect judge(day, morning) == :possible and trip_on(day, morning)?.held == false
 }
 
 test "a trip holds though it's a little late, unless that makes the day a late one" {
   var day = calm_day()
   day.homeward.last_bus[0] = late(1710, 1730, 1)
-  expect trip(day, morning)?.held == true
-  expect trip(day, home_by(morning, 1730))?.held == false
+  expect trip_on(day, morning)?.held == true
+  expect trip_on(day, home_by(morning, 1730))?.held == false
 }
 
 // README.md puts this to the owner as a question.
@@ -36,11 +39,11 @@ test "if a lucky delay made the day possible, the planned trip holds even past h
   var day = sailing(on_time(645, 730), [late(1615, 1700, 5), on_time(1915, 2000)])
   day.homeward.first_bus[0] = late(1530, 1600, 5)
   day.homeward.last_bus[1] = late(2010, 2030, 1)
-  expect trip(day, home_by(visit(1000, 1530), 2030))?.held == true
+  expect trip_on(day, home_by(visit(1000, 1530), 2030))?.held == true
 }
 
 fn expect_the_models_answer(day: Day, plan: Plan) {
-  found = trip(day, plan).map(it => model.Planned {
+  found = trip_on(day, plan).map(it => model.Planned {
     times: [it.schedule.leaves_home, it.schedule.leaves_town, it.schedule.gets_home],
     held: it.held,
   })
