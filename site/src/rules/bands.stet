@@ -109,6 +109,11 @@ pub proof fn promises_are_kept(days: [Day], plan: Plan, chosen: [Band], hours: H
   prove every i in 0..days.size {
     reach.fits(hours, ours[i].possible_stay) == (theirs[i].outcome == :possible)
   }
+
+  prove ours.count(day => is_counted(day, chosen) and reach.fits(hours, day.possible_stay))
+    == theirs.count(day => is_counted(day, chosen) and day.outcome == :possible)
+  prove tally(after).of(:possible)
+    == theirs.count(day => is_counted(day, chosen) and day.outcome == :possible)
 }
 
 // Whichever bars are chosen, the hill's "as things ran" is never above its "by the timetable".

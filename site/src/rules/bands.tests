@@ -5,7 +5,7 @@ fn entry(month: time.Month, wind: u8, waves: u8) -> Entry {
   Entry {
     date: time.Date { year: 2026, month, day: 1 },
     sea: Sea { wind, waves },
-    outcome: :possible,
+    outcome: :not_offered,
     culprit: none,
     trip: none,
     promised_stay: none,

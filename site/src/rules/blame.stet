@@ -7,7 +7,7 @@
 import ./fault
 import ./journey { Need, has_trip, soonest_arrival }
 import ./outcome { judge }
-import ./plan { Plan }
+import ./plan { Limits, Plan }
 import ./service { Day, Direction, Leg, Run, Way }
 
 // If a ferry is blamed in place of the village bus that was her last chance, `held_up` is that bus.
@@ -191,4 +191,9 @@ pub proof fn never_blames_a_bystander(day: Day, plan: Plan) {
       }
     }
   }
+}
+
+pub proof fn home_by_never_moves_a_stranded_days_blame(day: Day, plan: Plan) {
+  spec any_time = Plan { ..plan, limits: Limits { ..plan.limits, home_by: none } }
+  claim if judge(day, plan) == :stranded { culprit(day, plan) == culprit(day, any_time) }
 }

@@ -57,6 +57,8 @@ pub fn Focus.count(self, tally: Tally) -> Int {
 // The figure on an outcome's button, or over a bar, is the number of days that a click leaves.
 pub proof fn counts_the_days_that_it_picks(focus: Focus, days: [Entry]) {
   claim focus.count(ledger.tally(days)) == focus.pick(days).size
+
+  if not days.is_empty() { counts_the_days_that_it_picks(focus, days[..days.size - 1]) }
 }
 
 // She can't be home late unless she has a time to be home by.

@@ -93,6 +93,12 @@ pub spec fn is_whole_trip(taken: [Ride], day: Day, plan: Plan, direction: Direct
     and is_trip(taken[0].run, taken[1].run, taken[2].run, :actual, plan.need(direction))
 }
 
+// No trip really got her home before this bus did.
+pub spec fn is_soonest_home(bus: Run, day: Day, plan: Plan) -> Bool {
+  bus.fate is :ran(t)
+    and not has_trip(day.homeward, :actual, Need { ..plan.homeward(), deadline: t.arrives - 1 })
+}
+
 pub spec fn is_broken_trip(taken: [Ride], day: Day, plan: Plan, direction: Direction) -> Bool {
   can_be_ridden(taken, day, plan, direction)
     and taken.last() is some(last)
@@ -106,6 +112,7 @@ pub fn rides(day: Day, plan: Plan) -> List<Ride> {
     :possible | :home_late => result.size == 6
       and is_whole_trip(result[..3], day, plan, :outward)
       and is_whole_trip(result[3..], day, plan, :homeward)
+      and is_soonest_home(result[5].run, day, plan)
     :not_offered => result.is_empty()
     :no_way_out => is_broken_trip(result, day, plan, :outward)
     :stranded => result.size > 3
@@ -125,6 +132,7 @@ fn whole_trip(day: Day, plan: Plan, direction: Direction) -> List<Ride> {
   proved require has_trip(day.way(direction), :actual, plan.need(direction))
   claim never panics
   claim is_whole_trip(result, day, plan, direction)
+  claim if direction == :homeward { is_soonest_home(result[2].run, day, plan) }
 
   trip = best_trip(day.way(direction), plan.need(direction), direction)
     else panic("the day's outcome says that there was a trip")

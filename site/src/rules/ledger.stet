@@ -19,7 +19,16 @@ pub data Entry {
   possible_stay: Stay?,
   sailings: Int,
   sailings_run: Int,
-} where is_explained_by(outcome, culprit)
+} where is_explained_by(outcome, culprit) and goes_with(outcome, trip)
+
+// Just the offered days have a planned trip, and it only holds on a possible one.
+fn goes_with(outcome: Outcome, trip: planned.Trip?) -> Bool {
+  match outcome {
+    :not_offered => trip is none
+    :possible => trip is not none
+    :no_way_out | :home_late | :stranded => trip is some(found) and not found.held
+  }
+}
 
 // Only a broken day has anything to blame, and that's in the direction that broke.
 fn is_explained_by(outcome: Outcome, culprit: Culprit?) -> Bool {

@@ -56,6 +56,25 @@ pub proof fn never_misleads(day: Day, plan: Plan) {
     any run in day.homeward.ferry { run.fate is :ran(t) and t.departs >= plan.hours.until }
   }
 
+  // A possible day never needs a bus that left before her leaving time or got in after her limit.
+  claim if judge(day, plan) == :possible and plan.limits.leave_from is some(limit) {
+    any run in day.outward.first_bus {
+      run.fate is :ran(t) and limit <= t.departs <= plan.hours.from
+    }
+  }
+
+  claim if judge(day, plan) == :possible and plan.limits.home_by is some(limit) {
+    any run in day.homeward.last_bus {
+      run.fate is :ran(t) and plan.hours.until <= t.arrives <= limit
+    }
+  }
+
+  // She's never counted as late unless she set a limit, and a bus really came home after it.
+  claim if judge(day, plan) == :home_late {
+    plan.limits.home_by is some(limit)
+      and any run in day.homeward.last_bus { run.fate is :ran(t) and t.arrives > limit }
+  }
+
   // She's never counted as stranded unless a ferry really took her off the island in time.
   claim if judge(day, plan) == :stranded {
     any run in day.outward.ferry { run.fate is :ran(t) and t.arrives <= plan.hours.from }
@@ -87,4 +106,12 @@ pub proof fn less_is_never_harder(day: Day, more: Plan, less: Plan) {
   require less.limits.earliest() <= more.limits.earliest()
   require less.limits.latest() >= more.limits.latest()
   claim if judge(day, more) == :possible { judge(day, less) == :possible }
+}
+
+// No limit, and no tighter one, makes a day possible or stranded that wasn't so without it.
+pub proof fn limits_only_take_away(day: Day, loose: Plan, tight: Plan) {
+  require tight.hours == loose.hours and tight.transfer == loose.transfer
+  require if loose.limits.leave_from is some(a) { tight.limits.leave_from is some(b) and a <= b }
+  require if loose.limits.home_by is some(a) { tight.limits.home_by is some(b) and b <= a }
+  claim if judge(day, tight) is :possible | :stranded { judge(day, loose) == judge(day, tight) }
 }

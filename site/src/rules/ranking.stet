@@ -1,6 +1,6 @@
 // The connections that broke the most trips.
 import time
-import ./focus { Focus }
+import ./focus { Focus, covers }
 import ./ledger { Entry }
 import ./service { Direction, Leg, Minute }
 
@@ -149,5 +149,11 @@ pub proof fn follows_the_focus(days: [Entry], focus: Focus) {
 
   claim if focus is :impossible | :no_way_out {
     every row in rows { row.connection.direction == :outward }
+  }
+
+  prove every row in rows {
+    any day in days {
+      covers(focus, day.outcome) and is_blamed(day, row.connection)
+    }
   }
 }

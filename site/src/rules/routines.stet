@@ -35,6 +35,10 @@ pub fn gather(days: [Entry]) -> List<Routine> {
   }
 
   var rows = schedules(days).map(schedule => routine(days, schedule))
+  prove every schedule: Schedule {
+    rows.count(row => row.schedule == schedule) == schedules(days).count(one => one == schedule)
+  }
+
   rows.sort_by(
     row => (-row.days, row.schedule.leaves_home, row.schedule.leaves_town, row.schedule.gets_home)
   )
@@ -42,8 +46,21 @@ pub fn gather(days: [Entry]) -> List<Routine> {
 }
 
 fn schedules(days: [Entry]) -> List<Schedule> {
+  claim every day in days {
+    if day.trip is some(trip) { result.count(one => one == trip.schedule) == 1 }
+  }
+
+  claim every one in result {
+    any day in days { follows(day, one) }
+  }
+
   var found = List<Schedule>()
-  for day in days {
+  for at, day in days {
+    invariant every one: Schedule { found.count(other => other == one) <= 1 }
+    invariant every seen in days[..at] {
+      if seen.trip is some(trip) { found.has(trip.schedule) }
+    }
+
     trip = day.trip else continue
     if not found.has(trip.schedule) { found.push(trip.schedule) }
   }
@@ -52,6 +69,9 @@ fn schedules(days: [Entry]) -> List<Schedule> {
 }
 
 fn routine(days: [Entry], schedule: Schedule) -> Routine {
+  proved require any day in days { follows(day, schedule) }
+  claim result.schedule == schedule and sums_up(result, days.filter(day => follows(day, schedule)))
+
   its_days = days.filter(day => follows(day, schedule))
   Routine {
     schedule,
@@ -60,5 +80,47 @@ fn routine(days: [Entry], schedule: Schedule) -> Routine {
     ),
     days: its_days.size,
     held: its_days.count(day => day.trip is some(trip) and trip.held),
+  }
+}
+
+// The rows add up to the offered days, and none held on more days than were possible with its
+// times.
+pub proof fn counts_each_offered_day_once(days: [Entry]) {
+  claim gather(days).sum(row => Int(row.days)) == days.count(day => day.outcome != :not_offered)
+  claim every row in gather(days) {
+    row.held <= days.count(day => follows(day, row.schedule) and day.outcome == :possible)
+  }
+
+  spec rows = gather(days)
+  prove every row in rows {
+    row.held <= days.count(day => follows(day, row.schedule) and day.outcome == :possible)
+  } by {
+    its_days = days.filter(day => follows(day, row.schedule))
+    prove every day in its_days {
+      if day.trip is some(trip) and trip.held { day.outcome == :possible }
+    }
+
+    prove row.held <= its_days.count(day => day.outcome == :possible)
+  }
+
+  shares_out(days, rows)
+  prove rows.sum(row => Int(row.days))
+    == rows.sum(row => days.count(day => follows(day, row.schedule)))
+}
+
+proof fn shares_out(days: [Entry], rows: [Routine]) {
+  require every day in days {
+    if day.trip is some(trip) { rows.count(row => row.schedule == trip.schedule) == 1 }
+  }
+
+  claim rows.sum(row => days.count(day => follows(day, row.schedule)))
+    == days.count(day => day.outcome != :not_offered)
+
+  if days.last() is some(last) {
+    spec earlier = days[..days.size - 1]
+    shares_out(earlier, rows)
+    prove rows.sum(row => days.count(day => follows(day, row.schedule)))
+      == rows.sum(row => earlier.count(day => follows(day, row.schedule)))
+        + rows.count(row => follows(last, row.schedule))
   }
 }
