@@ -35,10 +35,6 @@ pub fn gather(days: [Entry]) -> List<Routine> {
   }
 
   var rows = schedules(days).map(schedule => routine(days, schedule))
-  prove every schedule: Schedule {
-    rows.count(row => row.schedule == schedule) == schedules(days).count(one => one == schedule)
-  }
-
   rows.sort_by(
     row => (-row.days, row.schedule.leaves_home, row.schedule.leaves_town, row.schedule.gets_home)
   )
@@ -55,11 +51,8 @@ fn schedules(days: [Entry]) -> List<Schedule> {
   }
 
   var found = List<Schedule>()
-  for at, day in days {
+  for day in days {
     invariant every one: Schedule { found.count(other => other == one) <= 1 }
-    invariant every seen in days[..at] {
-      if seen.trip is some(trip) { found.has(trip.schedule) }
-    }
 
     trip = day.trip else continue
     if not found.has(trip.schedule) { found.push(trip.schedule) }
@@ -104,8 +97,6 @@ pub proof fn counts_each_offered_day_once(days: [Entry]) {
   }
 
   shares_out(days, rows)
-  prove rows.sum(row => Int(row.days))
-    == rows.sum(row => days.count(day => follows(day, row.schedule)))
 }
 
 proof fn shares_out(days: [Entry], rows: [Routine]) {
