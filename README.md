@@ -9,6 +9,10 @@ It's written in Stet, whose pages are experimental, and it has only been tried i
     stet test --thorough --scripts     # runs the tests, some of them in Chromium
     stet release                       # writes the site to site/dist
 
+## A question for the owner
+
+Should a planned trip hold if it got her home after "Home by", on a day that was only possible because she could catch an earlier bus that left late? As the rule is worded it does, so the page counts it. At `?hours=1100-1530&transfer=6&home=2015` that's 12 days, such as 26 September 2026.
+
 ## Using it
 
 - **Brush your hours** across the day, pick them from the lists, or nudge them with the arrow keys. Set how long you need to change. The page suggests the best time for a visit of that length.
@@ -48,19 +52,24 @@ Where the brief is silent, it was decided that:
 - Luck doesn't count. If a delay happens to make a round trip on a day when the timetable had none, the day is still never offered. Its story gives the timetable's reason, and no rides.
 - Her own island's pier isn't home, so missing the last bus from there counts as stranded. The village bus waits up to 20 minutes for a late ferry, but only leaves 5 minutes to board, however long she needs. A day's runs end by 03:00.
 - A broken day is blamed on one connection: her last chance, from as far as she got while the timetable still promised a way on. A delay is let off if it cost her no change: all that it was meant to connect with was cancelled, or left late enough for her to catch it. The blame then passes to her last chance on the next leg.
+- The ferry that takes a village bus's blame needn't be one that she was on, and may be due in at the very minute that the bus is due out. It's never one that was due to sail before she could leave town, which would take a timetable in which ferries overtake.
+- Setting "Home by" to "Any time" leaves `show=home_late` in the address, so the filter comes back with the next limit.
+- A row's weekdays are those of the days that it counts, so "Monday to Friday" may leave out winter Wednesdays, which then have their own row or no trip.
+- On a phone, the calendar only has room to label Monday, Wednesday, Friday and Sunday.
 - If her bus and her ferry were both cancelled, the bus is blamed, since it stopped her first.
 - Runs on different days are the same connection if they're on the same leg, in the same direction, and due to leave at the same time.
 - A day's wind and waves are the highest of its readings, from 06:00 to midnight.
 
 ## What's proved
 
-These hold for any records, hours and transfer time. The claims are in site/src/rules/, apart from those on a story's sentence, in site/src/views/account.stet.
+These hold for any records, hours, limits and transfer time. The claims are in site/src/rules/, apart from those on a story's sentence, in site/src/views/account.stet.
 
 **Outcomes**
 - Every day has exactly one outcome, as the table gives it. The search finds a trip exactly when some three runs connect with enough time to change.
-- A day is never offered exactly when the timetable had no round trip. Two days with the same timetable are both offered or both not, whatever was late or cancelled.
-- A day is stranded only if the trip out worked. A day when everything ran on time is never stranded or broken.
-- A shorter visit within the same hours, or a quicker change, never loses a possible day.
+- A day is never offered exactly when the timetable had no round trip within her limits. Two days with the same timetable are both offered or both not, whatever was late or cancelled.
+- A day is stranded only if the trip out worked. A day when everything ran on time is never stranded, late or broken.
+- A shorter visit within the same hours, a quicker change or a looser limit never loses a possible day.
+- No limit, and no tighter one, makes a day possible or stranded that wasn't so without it. No day is late without "Home by".
 - The totals count each day once, under its own outcome. "Impossible" adds up its two kinds, and each outcome's figure is the number of days that a click on it leaves.
 
 **Charts**
@@ -68,20 +77,24 @@ These hold for any records, hours and transfer time. The claims are in site/src/
 - Choosing bars leaves exactly the days that are in a chosen bar of every chart that has one. A chart itself is narrowed by the other charts alone.
 
 **Blame and the ranking**
-- A day has a connection to blame exactly when it's stranded or its trip out broke, so a trip that was never offered is never put down to a cancellation.
-- That connection is her last chance, by the rule above, which rules/fault.stet spells out. If two last chances were due to leave in the same minute, the proof allows either, and a test checks that the timetable has no such pair.
-- It was cancelled or arrived late. It's never a run out that was due after her appointment began, or a run home that was due to leave before it ended. A late run is only blamed if something that it was meant to meet left too soon for her to change, or if it got her to town too late.
-- The ranking has each blamed connection once and no others, with the worst first. Each row's days lost, days cancelled and last date are exact, and the days lost add up to the broken days.
-- Stranded days rank only connections home, and impossible days only connections out. Possible and never offered days rank none.
+- A day has a connection to blame exactly when it's late, it's stranded or its trip out broke, so a trip that was never offered is never put down to a cancellation.
+- That connection is her last chance, by the rule above, which rules/fault.stet spells out. On a late day the blame passes from the village bus to a ferry in just the cases given there. A stranded day's blame is the same with "Home by" as without. If two runs on a leg were due in the same minute, the proof allows either, and a test checks that the timetable has no such pair.
+- It was cancelled or arrived late. It's never a run out that was due after her appointment began, or a run home that was due to leave before it ended. A late run is only blamed if something that it was meant to meet left too soon for her to change, if it got her to town or home too late, or if it's the ferry before a village bus that left late and got in after her limit.
+- The ranking has each blamed connection once and no others, with the worst first. Each row's days lost, days cancelled, late days and last date are exact, and the days lost add up to the days that have something to blame.
+- Late and stranded days rank only connections home, and impossible days only connections out. Possible and never offered days rank none.
+
+**Which buses to take**
+- A day has a planned trip exactly when it was offered. Its three times, and whether it held, are as the rules above give them, so it holds only on a possible day.
+- Each offered day is counted in exactly one row, the one with its times. Each row's days, days held and set of weekdays are exact, and the rows are in the order given above.
 
 **The hill and the brush**
-- Each step of the hill counts the days when that quarter of an hour in town was possible, or was offered, with her transfer time. Whichever bars are chosen, "as things ran" is never above "by the timetable".
+- Each step of the hill counts the days when that quarter of an hour in town was possible, or was offered, with her limits and transfer time. Whichever bars are chosen, "as things ran" is never above "by the timetable".
 - No visit of the same length is possible on more days than the one that's suggested, and none that's possible on as many is nearer to her hours. Whichever bars are chosen, taking it gives exactly as many possible days as it promised. The best hours are either her own or hours that some day offered. That the page suggests nothing when they're her own is only tested.
 - A press takes hold of an edge only if it's near that edge, and counts as outside the visit exactly when it's beyond the reach of both. Dragging one edge leaves the other where it is, unless they meet. Sliding a visit keeps its length, and follows the pointer.
 
 **A day's story**
-- Its rides are that day's own runs, and she's in time for each one that ran. They make a whole trip in each direction that worked, and end at the blamed connection in one that broke. A day that was never offered has none.
-- Every day gets a sentence. Working out that sentence, the rides, the outcomes, the bars, the ranking, the hill and the suggestion never panics.
+- Its rides are that day's own runs, and she's in time for each one that ran. They make a whole trip in each direction that worked, and end at the blamed connection in one that broke. On a possible or a late day, no trip got her home sooner than the one that's shown. A day that was never offered has none.
+- Every day gets a sentence. Working out that sentence, the rides, the outcomes, the bars, the ranking, the planned trips, the hill and the suggestion never panics.
 
 ## Where the proofs stop
 
@@ -90,9 +103,10 @@ They end at the numbers and lists that the views are given. Nothing proves that 
 ## What's only tested
 
 - What the page draws, and how it answers the pointer and the keys, including turning pixels into minutes, a press on the hours' label, and what a click does. Page tests read back its figures, squares, bars, hill and every row of the ranking, and compare them with a slow model, site/src/model.tests, that shares no logic with rules/.
-- Adding up the company's figure from each day's sailings, whose counts are proved. The rounding of percentages, the bars' labels, and "ran late" as the days lost that weren't cancelled.
-- The words under the three large figures, which are checked against every day's rides.
-- The words of a day's story, whose times and reasons are compared with the slow model, its drawing, and which trip it shows when several worked.
+- Adding up the company's figure from each day's sailings, whose counts are proved. The rounding of percentages, the bars' labels, and "ran late" as the days lost that weren't cancelled. So are a row's stranded days, as those that weren't late, and the wording of a trip's weekdays and time away.
+- That limits move nothing else and nothing moves them, that Home late is hidden without "Home by", and that the panel follows bars but not outcomes.
+- The words under the large figures, which are checked against every day's rides.
+- The words of a day's story, whose times, reasons, limits and minutes late are compared with the slow model, its drawing, and which trip out it shows when several worked.
 - The invented records, on a sample of seeds: that there's one ferry, and that no run arrives early, which a story relies on when it calls a ride "on time".
 - That keys with Alt, Ctrl or Meta are left to the browser. test/keys.py, which needs Python 3, presses them on every control of the built page.
 - The address.

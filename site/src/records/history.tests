@@ -63,11 +63,12 @@ test "a sailing is only cancelled for the weather on a rough day" {
 
 // Of two such runs, blame would go to whichever came first in the records, and the ranking would
 // take them for one connection. Every seed has the same timetable.
-test "no two runs on one leg are due to leave in the same minute" {
+test "no two runs on one leg are due to leave, or to arrive, in the same minute" {
   for day in invent(1) {
     for way in [day.outward, day.homeward] {
       for runs in [way.first_bus, way.ferry, way.last_bus] {
         expect Set.of(runs.map(run => run.planned.departs)).size == runs.size
+        expect Set.of(runs.map(run => run.planned.arrives)).size == runs.size
       }
     }
   }
