@@ -11,37 +11,42 @@ It's written in Stet, whose pages are experimental, and it has only been tried i
 
 ## A question for the owner
 
-Should a planned trip hold if it got her home after "Home by", on a day that was only possible because she could catch an earlier bus that left late? As the rule is worded it does, so the page counts it. At `?hours=1100-1530&transfer=6&home=2015` that's 12 days, such as 26 September 2026.
+Should "Forgive being late" also forgive a trip that's late by the timetable itself? The page only forgives delays, since a broken day is blamed by her exact hours and limit, and such a day had no exact trip to blame. So at `?leave=0800&home=1715&forgive=15` every day is still never offered, though a bus is due home at 17:30.
 
 ## Using it
 
 - **Brush your hours** across the day, pick them from the lists, or nudge them with the arrow keys. Set how long you need to change. The page suggests the best time for a visit of that length.
 - **Give your limits** with "Leave home from" and "Home by". Each is "Any time" or a quarter hour from 06:00 to 23:45. They never move your hours or each other, and errands and suggestions leave them alone.
+- **Forgive being late** by 5, 10 or 15 minutes, or "Not at all", which is the default. Errands and suggestions leave that alone too.
 - **See which buses to take** in the panel under the figures, and how often each trip held.
 - **Click an outcome** to filter the calendar, the charts and the ranking of connections to its days.
 - **Click bars** in the charts to count only those days, such as winter Mondays.
 - **Click a day** for its story, with every bus and sailing drawn over the state of the sea. The arrow keys, Page Up and Page Down walk the calendar, and Enter opens a day.
 - **The browser keeps its shortcuts.** A key that's pressed with Alt, Ctrl or Meta changes nothing on the timeline, in the calendar or in a story.
-- **Copy the address** to share your hours, limits, filters and open day. Limits are written `leave=0800` and `home=1730`, and a bad one means any time.
+- **Copy the address** to share your hours, limits, filters and open day. Limits are written `leave=0800` and `home=1730`, and a bad one means any time. What you forgive is written `forgive=10`, and any value but 5, 10 or 15 means not at all.
 
 ## The rules
 
-A trip is a bus, the ferry and another bus. Every change takes the transfer time, and so does the walk to and from the appointment. The exact minute is within a limit. Each day has one of these outcomes.
+A trip is a bus, the ferry and another bus. Every change takes the transfer time, and so does the walk to and from the appointment. The exact minute is within a limit. By actual times, she's "in time" if she's late by no more than she forgives, at her appointment, after the walk, and at "Home by". Each day has one of these outcomes.
 
 | Outcome | When |
 |-|-|
-| Possible | The timetable had a round trip within both limits and, by actual times, she got there and a trip got her home by her limit. |
+| Possible | The timetable had a round trip within both limits and, by actual times, she got there in time and a trip got her home in time. |
 | Impossible: never offered | The timetable had no round trip within both limits, whatever really ran. |
 | Impossible: the trip out broke | The timetable had one, but no trip from her leaving time on got her there in time. |
-| Home late | The timetable had one, she got there, and she could get home that night, but only after her limit. |
+| Home late | The timetable had one, she got there, and she could get home that night, but not in time. |
 | Stranded overnight | The timetable had one and she got there, but no trip got her home that night. |
 
 - No limit makes a day possible or stranded that wasn't so without it.
+- Each end gets the whole allowance. Her visit ends when it did, changes take as long, and "Leave home from" stays exact.
+- With "Not at all", a day's outcome and blame go by her exact hours and limits alone. Forgiving more never loses a possible day.
+- A story only uses a forgiven trip in a direction where no trip was exactly in time. It then shows the one that arrived soonest, and says how many minutes were forgiven.
+- A day that still breaks is blamed by her exact hours and limit, and the minutes past her limit count from the limit itself.
 - Home late is neither impossible nor stranded. Without "Home by", its figure and key are hidden, and `show=home_late` means all days. Its story shows both whole trips, the soonest that she got home, the minutes past her limit, and what's to blame.
 - If only her limits kept a day from being offered, its story names each one in the way, with the latest bus that gets her there or the soonest that she could be home.
 - The hill and the suggested hours count within her limits. "As things ran" and the suggestion count possible days only, and taking the suggestion gives exactly the days that it promised.
 - A stranded day is blamed as if she had no "Home by". A late day is blamed on her last chance of being home in time. But if that's a village bus which left late, and whose ride would have been in time from a punctual start, the last ferry due in before it is blamed, provided that ferry arrived late. A connection has one row in the ranking, which tells its late days from its stranded ones.
-- Each offered day has one planned trip, by the timetable and within her limits: the last village bus that gets her there, the soonest arrival home, and the last bus from town that makes that arrival. It held if the day was possible, a real trip there began with that bus, and a real trip home ran from that town bus to that village bus.
+- Each offered day has one planned trip, by the timetable and within her limits: the last village bus that gets her there, the soonest arrival home, and the last bus from town that makes that arrival. It held only if that trip itself got her there and home in time, with whatever she forgives: a real trip there began with that bus, and a real trip home ran from that town bus to that village bus.
 - "Which buses to take" counts each offered day once, in the row for its three times. Rows go by most days, and then by those times, earliest first. It follows the chosen bars, but not a clicked outcome.
 
 Where the brief is silent, it was decided that:
@@ -50,6 +55,9 @@ Where the brief is silent, it was decided that:
 - Without "Leave home from", she may set out as early as it takes.
 - If the timetable has a way there but none back, she doesn't set out, so that day is never offered and not stranded.
 - Luck doesn't count. If a delay happens to make a round trip on a day when the timetable had none, the day is still never offered. Its story gives the timetable's reason, and no rides.
+- Only delays are forgiven. The timetable has to fit her exact hours and limits, so forgiving never changes which days were offered, the hill's "by the timetable" or a planned trip's times.
+- The words under the figures give "Home by" with the allowance added, so 17:30 and 10 minutes read "home by 17:40".
+- A visit of a quarter of an hour, forgiven 15 minutes, is kept even if she's at the door as it ends.
 - Her own island's pier isn't home, so missing the last bus from there counts as stranded. The village bus waits up to 20 minutes for a late ferry, but only leaves 5 minutes to board, however long she needs. A day's runs end by 03:00.
 - A broken day is blamed on one connection: her last chance, from as far as she got while the timetable still promised a way on. A delay is let off if it cost her no change: all that it was meant to connect with was cancelled, or left late enough for her to catch it. The blame then passes to her last chance on the next leg.
 - The ferry that takes a village bus's blame needn't be one that she was on, and may be due in at the very minute that the bus is due out. It's never one that was due to sail before she could leave town, which would take a timetable in which ferries overtake.
