@@ -185,9 +185,8 @@ pub fn planned_under(day: Day, plan: Plan) -> Planned? {
   leaves = try out.map(trip => trip.0.departs).max()
   home = try back.map(trip => trip.1.arrives).min()
   returns = try back.filter(trip => trip.1.arrives == home).map(trip => trip.0.departs).max()
-  held = outcome_under(day, plan) == "possible"
-    and all_trips(day.outward, true, leave, due, transfer).any(trip => trip.0.departs == leaves)
-    and all_trips(day.homeward, true, free, 9999, transfer)
+  held = all_trips(day.outward, true, leave, due, transfer).any(trip => trip.0.departs == leaves)
+    and all_trips(day.homeward, true, free, home_by, transfer)
       .any(trip => trip.0.departs == returns and trip.1.arrives == home)
   Planned { times: [leaves, returns, home], held }
 }

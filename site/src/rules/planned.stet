@@ -55,7 +55,7 @@ fn schedule_for(day: Day, plan: Plan) -> Schedule? {
   Schedule { leaves_home, leaves_town, gets_home }
 }
 
-// Whether she could have kept to those three buses, by whichever ferries and bus into town.
+// Whether those three buses got her there and home in time, by whichever ferries and bus into town.
 fn really_ran(schedule: Schedule, day: Day, plan: Plan) -> Bool {
   spec went = any first in day.outward.first_bus {
     first.planned.departs == schedule.leaves_home and any ferry in day.outward.ferry {
@@ -66,7 +66,7 @@ fn really_ran(schedule: Schedule, day: Day, plan: Plan) -> Bool {
   spec came_back = any first in day.homeward.first_bus {
     first.planned.departs == schedule.leaves_town and any last in day.homeward.last_bus {
       last.planned.arrives == schedule.gets_home and any ferry in day.homeward.ferry {
-        is_trip(first, ferry, last, :actual, plan.homeward())
+        is_trip(first, ferry, last, :actual, plan.home_in_time())
       }
     }
   }
@@ -84,5 +84,5 @@ fn really_ran(schedule: Schedule, day: Day, plan: Plan) -> Bool {
     last_bus: day.homeward.last_bus.filter(bus => bus.planned.arrives == schedule.gets_home),
   }
 
-  can_travel(there, :actual, plan.outward()) and can_travel(back, :actual, plan.homeward())
+  can_travel(there, :actual, plan.outward()) and can_travel(back, :actual, plan.home_in_time())
 }

@@ -34,12 +34,12 @@ test "a trip holds though it's a little late, unless that makes the day a late o
   expect trip_on(day, home_by(morning, 1730))?.held == false
 }
 
-// README.md puts this to the owner as a question.
-test "if a lucky delay made the day possible, the planned trip holds even past her limit" {
+test "a planned trip that's past her limit doesn't hold, even if luck made the day possible" {
   var day = sailing(on_time(645, 730), [late(1615, 1700, 5), on_time(1915, 2000)])
   day.homeward.first_bus[0] = late(1530, 1600, 5)
   day.homeward.last_bus[1] = late(2010, 2030, 1)
-  expect trip_on(day, home_by(visit(1000, 1530), 2030))?.held == true
+  plan = home_by(visit(1000, 1530), 2030)
+  expect judge(day, plan) == :possible and trip_on(day, plan)?.held == false
 }
 
 fn expect_the_models_answer(day: Day, plan: Plan) {

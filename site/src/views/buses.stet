@@ -39,7 +39,7 @@ pub view Buses(days: [Entry]) {
         <h2 id="buses-title">"Which buses to take"</h2>
         <p>
           "By the timetable: the last bus that gets you there, and the last from town that gets you home soonest. "
-          "A trip held if the day was possible, and you could keep to those buses."
+          "A trip held if those buses got you there and home in time."
         </p>
       </hgroup>
     </header>

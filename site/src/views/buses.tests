@@ -53,3 +53,13 @@ test "with no offered day, the panel says that there's no trip" {
   expect shown_totals(tab) == totals
   expect tab.is_visible(no_trip) and shown_rows(tab).is_empty()
 }
+
+fn days_held(tab: BrowserTab) -> List<Text> {
+  tab.texts(css(".buses tbody td:last-child")).map(held => Text(held.cut(' ').0))
+}
+
+test "a trip that got her home after her limit didn't hold, though the day was possible" {
+  tab = open_tab("/?hours=1100-1530&transfer=6&home=2015")
+  expect shown_totals(tab) == "1,402 503 131 62 93"
+  expect days_held(tab) == ["919", "118", "106"]
+}
