@@ -47,14 +47,15 @@ pub fn outcome_of(
   transfer: Int = 5,
   leave: Int = 0,
   home_by: Int = 9999,
+  forgive: Int = 0,
 ) -> Text {
   if not is_offered(day, from, until, transfer, leave: leave, home_by: home_by) {
     return "not_offered"
   }
 
-  there = connects(day.outward, true, leave, from - transfer, transfer)
+  there = connects(day.outward, true, leave, from + forgive - transfer, transfer)
   home = connects(day.homeward, true, until + transfer, 9999, transfer)
-  in_time = connects(day.homeward, true, until + transfer, home_by, transfer)
+  in_time = connects(day.homeward, true, until + transfer, home_by + forgive, transfer)
   if there and in_time { return "possible" }
   if there and home { return "home_late" }
   if there { "stranded" } else { "no_way_out" }
@@ -96,8 +97,9 @@ pub fn blamed_for(
   transfer: Int = 5,
   leave: Int = 0,
   home_by: Int = 9999,
+  forgive: Int = 0,
 ) -> Blamed? {
-  outcome = outcome_of(day, from, until, transfer: transfer, leave: leave, home_by: home_by)
+  outcome = outcome_of(day, from, until, transfer: transfer, leave: leave, home_by: home_by, forgive: forgive)
   if outcome == "possible" or outcome == "not_offered" { return none }
   is_homeward = outcome != "no_way_out"
   way = if is_homeward { day.homeward } else { day.outward }
@@ -145,12 +147,12 @@ pub fn limits_of(plan: Plan) -> (Int, Int) {
 
 pub fn outcome_under(day: Day, plan: Plan) -> Text {
   (from, until, (leave, home_by)) = (plan.hours.from, plan.hours.until, limits_of(plan))
-  outcome_of(day, from, until, transfer: plan.transfer, leave: leave, home_by: home_by)
+  outcome_of(day, from, until, transfer: plan.transfer, leave: leave, home_by: home_by, forgive: plan.allowance)
 }
 
 pub fn blamed_under(day: Day, plan: Plan) -> Blamed? {
   (from, until, (leave, home_by)) = (plan.hours.from, plan.hours.until, limits_of(plan))
-  blamed_for(day, from, until, transfer: plan.transfer, leave: leave, home_by: home_by)
+  blamed_for(day, from, until, transfer: plan.transfer, leave: leave, home_by: home_by, forgive: plan.allowance)
 }
 
 // Every trip that connects, as the timetabled times of its first bus and its last.
@@ -185,8 +187,8 @@ pub fn planned_under(day: Day, plan: Plan) -> Planned? {
   leaves = try out.map(trip => trip.0.departs).max()
   home = try back.map(trip => trip.1.arrives).min()
   returns = try back.filter(trip => trip.1.arrives == home).map(trip => trip.0.departs).max()
-  held = all_trips(day.outward, true, leave, due, transfer).any(trip => trip.0.departs == leaves)
-    and all_trips(day.homeward, true, free, home_by, transfer)
+  held = all_trips(day.outward, true, leave, due + plan.allowance, transfer).any(trip => trip.0.departs == leaves)
+    and all_trips(day.homeward, true, free, home_by + plan.allowance, transfer)
       .any(trip => trip.0.departs == returns and trip.1.arrives == home)
   Planned { times: [leaves, returns, home], held }
 }

@@ -142,6 +142,7 @@ pub fn culprit(day: Day, plan: Plan) -> Culprit? {
     }
   }
 
+  // What she forgives decides which trip broke, but has no say in who broke it.
   verdict = judge(day, plan)
   (direction, need) = match verdict {
     :possible | :not_offered => return none

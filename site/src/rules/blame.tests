@@ -1,6 +1,8 @@
 import ../model { Blamed }
 import ../records/history
-import ./samples { calm_day, cancelled, home_by, late, leaving_from, on_time, sailing, visit }
+import ./samples {
+  calm_day, cancelled, forgiving, home_by, late, leaving_from, on_time, sailing, visit,
+}
 
 const morning = visit(1000, 1200)
 
@@ -163,4 +165,28 @@ test "it's the last ferry due in that counts, even if she came by an earlier one
   expect culprit(day, by_half_past_five)?.run == late(1615, 1700, 12)
   day.homeward.ferry[0] = cancelled(1615, 1700)
   expect culprit(day, by_half_past_five)?.leg == :last_bus
+}
+
+test "a day that still breaks is blamed by her exact hours, and not on a bus that's due later" {
+  var day = calm_day()
+  day.outward.last_bus = [cancelled(745, 810), cancelled(750, 815)]
+  expect culprit(day, forgiving(visit(815, 1200), 10))?.run == cancelled(745, 810)
+}
+
+test "a village bus that was too slow for her exact limit keeps the blame, whatever she forgives" {
+  day = waiting_day(late(1615, 1700, 12), 1717, 1738)
+  expect culprit(day, forgiving(by_half_past_five, 5))?.leg == :last_bus
+}
+
+test "whatever she forgives, every invented day is judged and blamed as the slow model says" {
+  exact = each(visit(900, 1000), home_by(leaving_from(visit(1100, 1500), 800), 1730))
+  plan = forgiving(exact, each(5, 10, 15))
+  for day in history.invent(1) { expect_the_models_answer(day, plan) }
+}
+
+test "so is a chaotic day, whatever she forgives" (seed: u32) {
+  exact = home_by(Plan { ..visit(900, 1200), transfer: Int(seed % 16) }, 1400)
+  for day in samples.chaotic_days(seed) {
+    for allowance in [5, 10, 15] { expect_the_models_answer(day, forgiving(exact, allowance)) }
+  }
 }

@@ -56,7 +56,7 @@ pub fn entries(days: [Day], plan: Plan) -> List<Entry> {
     result[i].promised_stay == reach.longest_stay(day, :timetable, plan.transfer, plan.limits)
       and result[i].possible_stay == reach.overlap(
         result[i].promised_stay,
-        reach.longest_stay(day, :actual, plan.transfer, plan.limits),
+        reach.longest_stay(day, :actual, plan.transfer, plan.limits, allowance: plan.allowance),
       )
   }
 
@@ -79,7 +79,7 @@ pub fn entries(days: [Day], plan: Plan) -> List<Entry> {
       promised_stay,
       possible_stay: reach.overlap(
         promised_stay,
-        reach.longest_stay(day, :actual, plan.transfer, plan.limits),
+        reach.longest_stay(day, :actual, plan.transfer, plan.limits, allowance: plan.allowance),
       ),
       sailings: day.outward.ferry.size + day.homeward.ferry.size,
       sailings_run: sailings_run(day.outward) + sailings_run(day.homeward),
@@ -94,7 +94,7 @@ pub fn stays(days: [Entry], basis: Basis) -> List<Stay?> {
   days.map(day => if basis == :timetable { day.promised_stay } else { day.possible_stay })
 }
 
-// The entries for one plan also answer for any other hours, with the same limits and transfer.
+// The entries for one plan also answer for any other hours, if the rest of it is the same.
 pub proof fn stays_answer_for_all_hours(days: [Day], plan: Plan, hours: Hours) {
   spec other = Plan { ..plan, hours }
   claim days_fitting(hours, stays(entries(days, plan), :actual))

@@ -1,32 +1,34 @@
 // The one outcome that each day has.
 import ./journey { can_travel, has_trip }
 import ./plan { Plan }
-import ./service { Basis, Day }
+import ./service { Day }
 
 // A day is impossible for one of two reasons, which are never added up without saying so: the
 // timetable had no such round trip, or it had one and the trip out broke.
 pub type Outcome = possible | not_offered | no_way_out | home_late | stranded
 
-pub spec fn gets_there(day: Day, plan: Plan, basis: Basis) -> Bool {
-  has_trip(day.outward, basis, plan.outward())
+pub spec fn gets_there(day: Day, plan: Plan) -> Bool {
+  has_trip(day.outward, :actual, plan.forgiving(plan.outward()))
 }
 
-pub spec fn gets_home(day: Day, plan: Plan, basis: Basis) -> Bool {
-  has_trip(day.homeward, basis, plan.homeward())
+pub spec fn gets_home(day: Day, plan: Plan) -> Bool {
+  has_trip(day.homeward, :actual, plan.homeward())
 }
 
-pub spec fn gets_home_in_time(day: Day, plan: Plan, basis: Basis) -> Bool {
-  has_trip(day.homeward, basis, plan.home_in_time())
+pub spec fn gets_home_in_time(day: Day, plan: Plan) -> Bool {
+  has_trip(day.homeward, :actual, plan.forgiving(plan.home_in_time()))
 }
 
+// Only delays are forgiven, so the timetable has to fit exactly.
 pub spec fn is_offered(day: Day, plan: Plan) -> Bool {
-  gets_there(day, plan, :timetable) and gets_home_in_time(day, plan, :timetable)
+  has_trip(day.outward, :timetable, plan.outward())
+    and has_trip(day.homeward, :timetable, plan.home_in_time())
 }
 
 pub fn judge(day: Day, plan: Plan) -> Outcome {
-  spec there = gets_there(day, plan, :actual)
-  spec home = gets_home(day, plan, :actual)
-  spec in_time = gets_home_in_time(day, plan, :actual)
+  spec there = gets_there(day, plan)
+  spec home = gets_home(day, plan)
+  spec in_time = gets_home_in_time(day, plan)
   spec offered = is_offered(day, plan)
   claim (result == :possible) == (offered and there and in_time)
   claim (result == :not_offered) == not offered
@@ -40,8 +42,8 @@ pub fn judge(day: Day, plan: Plan) -> Outcome {
   if not can_travel(day.outward, :timetable, out) { return :not_offered }
   if not can_travel(day.homeward, :timetable, back) { return :not_offered }
 
-  if not can_travel(day.outward, :actual, out) { return :no_way_out }
-  if can_travel(day.homeward, :actual, back) { return :possible }
+  if not can_travel(day.outward, :actual, plan.forgiving(out)) { return :no_way_out }
+  if can_travel(day.homeward, :actual, plan.forgiving(back)) { return :possible }
   if can_travel(day.homeward, :actual, plan.homeward()) { :home_late } else { :stranded }
 }
 

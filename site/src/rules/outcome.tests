@@ -1,4 +1,6 @@
-import ./samples { calm_day, cancelled, home_by, late, leaving_from, on_time, sailing, visit }
+import ./samples {
+  calm_day, cancelled, forgiving, home_by, late, leaving_from, on_time, sailing, visit,
+}
 
 test "a calm day is possible between the first bus in and the last bus out" {
   expect judge(calm_day(), visit(815, 1815)) == :possible
@@ -71,4 +73,34 @@ test "she's late and not stranded while anything still gets her home that night"
   expect judge(day, home_by(visit(1000, 1200), 1730)) == :home_late
   day.homeward.last_bus[1] = cancelled(2010, 2030)
   expect judge(day, home_by(visit(1000, 1200), 1730)) == :stranded
+}
+
+test "each end gets the whole allowance, to the minute" {
+  allowance = each(5, 10, 15)
+  plan = forgiving(home_by(visit(815, 1200), 1730), allowance)
+  var day = calm_day()
+  day.outward.last_bus[0] = late(745, 810, allowance)
+  day.homeward.last_bus[0] = late(1710, 1730, allowance)
+  expect judge(day, plan) == :possible
+  day.homeward.last_bus[0] = late(1710, 1730, allowance + 1)
+  expect judge(day, plan) == :home_late
+  day.outward.last_bus[0] = late(745, 810, allowance + 1)
+  expect judge(day, plan) == :no_way_out
+}
+
+test "forgiving doesn't shorten a change, end her visit sooner or let her leave earlier" {
+  missed_change = sailing(late(645, 730, 11), [on_time(1615, 1700)])
+  expect judge(missed_change, forgiving(visit(1000, 1200), 15)) == :no_way_out
+
+  last_off = sailing(on_time(645, 730), [on_time(1615, 1700), cancelled(1915, 2000)])
+  expect judge(last_off, forgiving(visit(1000, 1530), 15)) == :stranded
+
+  var day = calm_day()
+  day.outward.first_bus.push(cancelled(615, 635))
+  expect judge(day, forgiving(leaving_from(visit(1000, 1200), 615), 15)) == :no_way_out
+}
+
+test "a trip that's late by the timetable itself is still never offered" {
+  plan = each(visit(800, 1200), home_by(visit(1000, 1200), 1715))
+  expect judge(calm_day(), forgiving(plan, 15)) == :not_offered
 }

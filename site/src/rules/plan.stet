@@ -27,7 +27,12 @@ pub fn Limits.earliest(self) -> service.Minute { @leave_from else 0 }
 
 pub fn Limits.latest(self) -> service.Minute { @home_by else service.last_minute }
 
-pub data Plan { hours: Hours, transfer: Transfer, limits: Limits }
+// The minutes by which she may be late, at her appointment and again at home.
+pub const longest_allowance = 15
+pub const allowance_step = 5
+pub type Allowance = Int where 0 <= it <= longest_allowance and it % allowance_step == 0
+
+pub data Plan { hours: Hours, transfer: Transfer, limits: Limits, allowance: Allowance = 0 }
 
 // She may leave home from her limit on, and needs time to walk from the bus.
 pub fn Plan.outward(self) -> Need {
@@ -51,6 +56,14 @@ pub fn Plan.home_in_time(self) -> Need {
   claim result.ready == @hours.until + @transfer and result.transfer == @transfer
 
   Need { ..@homeward(), deadline: @limits.latest() }
+}
+
+// Needs are exact, as the timetable and the blame take them. This is what a real trip has to meet.
+pub fn Plan.forgiving(self, need: Need) -> Need {
+  claim result.deadline == need.deadline + @allowance
+  claim result.ready == need.ready and result.transfer == need.transfer
+
+  Need { ..need, deadline: need.deadline + @allowance }
 }
 
 pub fn Plan.need(self, direction: service.Direction) -> Need {

@@ -59,14 +59,16 @@ fn schedule_for(day: Day, plan: Plan) -> Schedule? {
 fn really_ran(schedule: Schedule, day: Day, plan: Plan) -> Bool {
   spec went = any first in day.outward.first_bus {
     first.planned.departs == schedule.leaves_home and any ferry in day.outward.ferry {
-      any last in day.outward.last_bus { is_trip(first, ferry, last, :actual, plan.outward()) }
+      any last in day.outward.last_bus {
+        is_trip(first, ferry, last, :actual, plan.forgiving(plan.outward()))
+      }
     }
   }
 
   spec came_back = any first in day.homeward.first_bus {
     first.planned.departs == schedule.leaves_town and any last in day.homeward.last_bus {
       last.planned.arrives == schedule.gets_home and any ferry in day.homeward.ferry {
-        is_trip(first, ferry, last, :actual, plan.home_in_time())
+        is_trip(first, ferry, last, :actual, plan.forgiving(plan.home_in_time()))
       }
     }
   }
@@ -84,5 +86,6 @@ fn really_ran(schedule: Schedule, day: Day, plan: Plan) -> Bool {
     last_bus: day.homeward.last_bus.filter(bus => bus.planned.arrives == schedule.gets_home),
   }
 
-  can_travel(there, :actual, plan.outward()) and can_travel(back, :actual, plan.home_in_time())
+  can_travel(there, :actual, plan.forgiving(plan.outward()))
+    and can_travel(back, :actual, plan.forgiving(plan.home_in_time()))
 }

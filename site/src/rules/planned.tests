@@ -1,6 +1,8 @@
 import ../model
 import ../records/history
-import ./samples { at, calm_day, cancelled, home_by, late, leaving_from, on_time, sailing, visit }
+import ./samples {
+  at, calm_day, cancelled, forgiving, home_by, late, leaving_from, on_time, sailing, visit,
+}
 
 const morning = visit(1000, 1200)
 
@@ -42,6 +44,24 @@ test "a planned trip that's past her limit doesn't hold, even if luck made the d
   expect judge(day, plan) == :possible and trip_on(day, plan)?.held == false
 }
 
+test "a trip holds if it's late at both ends by no more than she forgives" {
+  var day = calm_day()
+  day.outward.last_bus[0] = late(745, 810, 10)
+  day.homeward.last_bus[0] = late(1710, 1730, 10)
+  plan = home_by(visit(815, 1200), 1730)
+  expect trip_on(day, forgiving(plan, 10))?.held == true
+  expect trip_on(day, forgiving(plan, 5))?.held == false
+}
+
+test "she doesn't plan on a later bus that would have to be forgiven" {
+  var day = calm_day()
+  day.outward.first_bus.push(on_time(620, 640))
+  day.outward.ferry[0] = on_time(640, 730)
+  day.outward.ferry.push(on_time(655, 745))
+  day.outward.last_bus.push(on_time(750, 815))
+  expect trip_on(day, forgiving(visit(815, 1200), 15))?.schedule.leaves_home == at(610)
+}
+
 fn expect_the_models_answer(day: Day, plan: Plan) {
   found = trip_on(day, plan).map(it => model.Planned {
     times: [it.schedule.leaves_home, it.schedule.leaves_town, it.schedule.gets_home],
@@ -56,6 +76,7 @@ const sample_days: List<Day> = history.invent(1)[..365].filter(day => day.date.d
 test "for any hours and limits, the planned trip is the slow model's" (seed: u32) {
   for day in sample_days {
     expect_the_models_answer(day, samples.any_limited_plan(seed))
+    expect_the_models_answer(day, forgiving(samples.any_limited_plan(seed), 10))
   }
 }
 
@@ -64,5 +85,6 @@ test "so is a chaotic day's" (seed: u32) {
   for day in samples.chaotic_days(seed) {
     expect_the_models_answer(day, plan)
     expect_the_models_answer(day, home_by(leaving_from(plan, 715), 1400))
+    expect_the_models_answer(day, forgiving(home_by(plan, 1400), 10))
   }
 }

@@ -1,10 +1,10 @@
 // The longest that she could stay in town on a day, which answers for all hours at once.
 import ./journey { Transfer, latest_departure, soonest_arrival }
-import ./outcome { gets_home_in_time, gets_there }
-import ./plan { Hours, Limits, Plan, closing, opening, quarter_hour }
+import ./outcome { gets_home_in_time, gets_there, is_offered }
+import ./plan { Allowance, Hours, Limits, Plan, closing, opening, quarter_hour }
 import ./service { Basis, Day, Minute, Way }
 
-// The walks from and to the bus are already taken off.
+// The walks from and to the bus are already taken off, and what she forgives is added.
 pub data Stay { from: Int, until: Int }
 
 pub fn first_arrival(way: Way, basis: Basis, ready: Int, transfer: Transfer) -> Minute? {
@@ -19,10 +19,16 @@ pub fn last_departure(way: Way, basis: Basis, deadline: Int, transfer: Transfer)
   latest_departure(way.first_bus, basis, ferry_goes - transfer)
 }
 
-pub fn longest_stay(day: Day, basis: Basis, transfer: Transfer, limits: Limits) -> Stay? {
+pub fn longest_stay(
+  day: Day,
+  basis: Basis,
+  transfer: Transfer,
+  limits: Limits,
+  allowance: Allowance = 0,
+) -> Stay? {
   arrives = try first_arrival(day.outward, basis, limits.earliest(), transfer)
-  leaves = try last_departure(day.homeward, basis, limits.latest(), transfer)
-  Stay { from: arrives + transfer, until: leaves - transfer }
+  leaves = try last_departure(day.homeward, basis, limits.latest() + allowance, transfer)
+  Stay { from: arrives + transfer - allowance, until: leaves - transfer }
 }
 
 pub fn fits(hours: Hours, longest: Stay?) -> Bool {
@@ -30,9 +36,13 @@ pub fn fits(hours: Hours, longest: Stay?) -> Bool {
 }
 
 // So this short cut always agrees with the way that days are judged.
-pub proof fn fits_exactly_the_round_trips(day: Day, plan: Plan, basis: Basis) {
-  claim fits(plan.hours, longest_stay(day, basis, plan.transfer, plan.limits))
-    == (gets_there(day, plan, basis) and gets_home_in_time(day, plan, basis))
+pub proof fn fits_exactly_the_round_trips(day: Day, plan: Plan) {
+  claim fits(plan.hours, longest_stay(day, :timetable, plan.transfer, plan.limits))
+    == is_offered(day, plan)
+  claim fits(
+    plan.hours,
+    longest_stay(day, :actual, plan.transfer, plan.limits, allowance: plan.allowance),
+  ) == (gets_there(day, plan) and gets_home_in_time(day, plan))
 }
 
 // The time that two stays have in common.

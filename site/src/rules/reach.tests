@@ -12,6 +12,12 @@ test "someone who's too slow for the last bus home has to take the earlier ferry
   expect longest_stay(calm_day(), :actual, 11, Limits {}) == stay(821, 1519)
 }
 
+test "what she forgives starts a stay sooner, and only ends it later by way of a later trip home" {
+  limits = Limits { home_by: at(2015) }
+  expect longest_stay(calm_day(), :actual, 5, limits, allowance: 10) == stay(805, 1525)
+  expect longest_stay(calm_day(), :actual, 5, limits, allowance: 15) == stay(800, 1825)
+}
+
 test "there's no stay without a way there" {
   expect longest_stay(sailing(cancelled(645, 730), [on_time(1615, 1700)]), :actual, 5, Limits {})
     is none

@@ -1,7 +1,7 @@
 // Runs for tests to build days from. A time is written as on a timetable, so 745 is 07:45.
 import random { Rng }
 import time
-import ./plan { Hours, Limits, Plan }
+import ./plan { Allowance, Hours, Limits, Plan }
 import ./service { Day, Minute, Run, Sea, Times, Way }
 
 pub fn at(clock: Int) -> Minute { clock / 100 * 60 + clock % 100 }
@@ -35,6 +35,8 @@ pub fn leaving_from(plan: Plan, clock: Int) -> Plan {
 pub fn home_by(plan: Plan, clock: Int) -> Plan {
   Plan { ..plan, limits: Limits { ..plan.limits, home_by: at(clock) } }
 }
+
+pub fn forgiving(plan: Plan, allowance: Allowance) -> Plan { Plan { ..plan, allowance } }
 
 // Any hours and time to change. A Plan that a test generates itself is seldom, if ever, offered.
 pub fn any_plan(seed: Int) -> Plan {
