@@ -155,6 +155,18 @@ pub fn blamed_under(day: Day, plan: Plan) -> Blamed? {
   blamed_for(day, from, until, transfer: plan.transfer, leave: leave, home_by: home_by, forgive: plan.allowance)
 }
 
+// The fewest minutes that had to be forgiven at her appointment and at home, at each end that she
+// reached in time.
+pub fn forgiven_under(day: Day, plan: Plan) -> (Int, Int) {
+  (transfer, (leave, home_by)) = (plan.transfer, limits_of(plan))
+  (due, free) = (plan.hours.from - transfer, plan.hours.until + transfer)
+  if outcome_under(day, plan) is "not_offered" | "no_way_out" { return (0, 0) }
+  counts = List.filled_by(plan.allowance + 1, count => count)
+  there = counts.first_where(count => connects(day.outward, true, leave, due + count, transfer))
+  home = counts.first_where(count => connects(day.homeward, true, free, home_by + count, transfer))
+  (there else 0, home else 0)
+}
+
 // Every trip that connects, as the timetabled times of its first bus and its last.
 fn all_trips(
   way: Way,

@@ -44,8 +44,9 @@ fn trips(way: Way, need: Need) -> List<Trip> {
     .filter(trip => trip.connects(need))
 }
 
-// She leaves home as late as she can, and gets back as early as she can.
-fn best_trip(way: Way, need: Need, direction: Direction) -> Trip? {
+type Preference = latest_start | soonest_end
+
+fn best_trip(way: Way, need: Need, preference: Preference) -> Trip? {
   claim (result is not none) == has_trip(way, :actual, need)
   claim if result is some(trip) {
     is_on(trip, way) and is_trip(trip.first, trip.ferry, trip.last, :actual, need)
@@ -53,7 +54,7 @@ fn best_trip(way: Way, need: Need, direction: Direction) -> Trip? {
 
   claim if result is some(trip) {
     every other in trips(way, need) {
-      if direction == :outward {
+      if preference == :latest_start {
         other.first.planned.departs <= trip.first.planned.departs
       } else {
         other.last.fate is :ran(theirs)
@@ -67,7 +68,7 @@ fn best_trip(way: Way, need: Need, direction: Direction) -> Trip? {
     (starts, sails, ends) =
       (trip.first.planned.departs, trip.ferry.planned.departs, trip.last.planned.arrives)
     really_ends = (trip.last.times(:actual) else never).arrives
-    if direction == :outward { (-starts, ends, sails) } else { (really_ends, -starts, sails) }
+    if preference == :latest_start { (-starts, ends, sails) } else { (really_ends, -starts, sails) }
   })
 }
 
@@ -90,7 +91,13 @@ pub spec fn can_be_ridden(taken: [Ride], day: Day, plan: Plan, direction: Direct
 pub spec fn is_whole_trip(taken: [Ride], day: Day, plan: Plan, direction: Direction) -> Bool {
   taken.size == 3
     and can_be_ridden(taken, day, plan, direction)
-    and is_trip(taken[0].run, taken[1].run, taken[2].run, :actual, plan.need(direction))
+    and is_trip(
+      taken[0].run,
+      taken[1].run,
+      taken[2].run,
+      :actual,
+      plan.forgiving(plan.need(direction)),
+    )
 }
 
 // No trip really got her home before this bus did.
@@ -128,19 +135,32 @@ pub fn rides(day: Day, plan: Plan) -> List<Ride> {
   }
 }
 
+// She leaves home as late as she can while still exactly in time. Failing that, and on the way
+// home, she arrives as early as she can.
 fn whole_trip(day: Day, plan: Plan, direction: Direction) -> List<Ride> {
-  proved require has_trip(day.way(direction), :actual, plan.need(direction))
+  proved require has_trip(day.way(direction), :actual, plan.forgiving(plan.need(direction)))
   claim never panics
   claim is_whole_trip(result, day, plan, direction)
   claim if direction == :homeward { is_soonest_home(result[2].run, day, plan) }
 
-  trip = best_trip(day.way(direction), plan.need(direction), direction)
+  (way, need) = (day.way(direction), plan.need(direction))
+  exact = if direction == :outward { best_trip(way, need, :latest_start) } else { none }
+  trip = exact
+    else best_trip(way, plan.forgiving(need), :soonest_end)
     else panic("the day's outcome says that there was a trip")
   [
     Ride { direction, leg: :first_bus, run: trip.first },
     Ride { direction, leg: :ferry, run: trip.ferry },
     Ride { direction, leg: :last_bus, run: trip.last },
   ]
+}
+
+// The minutes by which the day's rides were late at one end, if she forgives that many.
+pub fn minutes_forgiven(day: Day, plan: Plan, direction: Direction) -> Int? {
+  need = if direction == :outward { plan.outward() } else { plan.home_in_time() }
+  last_bus = try rides(day, plan).get(if direction == :outward { 2 } else { 5 })
+  late_by = (try last_bus.run.times(:actual)).arrives - need.deadline
+  if 0 < late_by <= plan.allowance { late_by } else { none }
 }
 
 // She presses on by the soonest run of each leg, until she comes to the one that's to blame.

@@ -1,4 +1,4 @@
-import ./samples { calm_day, cancelled, home_by, late, on_time, sailing, visit }
+import ./samples { calm_day, cancelled, forgiving, home_by, late, on_time, sailing, visit }
 import ../records/history
 
 fn departures(day: Day, plan: Plan) -> List<Int> {
@@ -39,4 +39,22 @@ test "a late day has both whole trips, and the one home is the one that really g
   var day = calm_day()
   day.homeward.last_bus[0] = late(1710, 1730, 181)
   expect departures(day, home_by(visit(1000, 1200), 1730)) == [610, 645, 745, 1830, 1915, 2010]
+}
+
+test "a forgiven trip out is only taken if none was exactly in time, and is then the soonest" {
+  var day = calm_day()
+  day.outward.first_bus.push(on_time(620, 640))
+  day.outward.ferry = [on_time(640, 730), on_time(650, 745)]
+  day.outward.last_bus = [on_time(745, 810), late(750, 810, 4)]
+  plan = forgiving(visit(815, 1200), 10)
+  expect departures(day, plan)[..3] == [610, 640, 745]
+  expect minutes_forgiven(day, plan, :outward) is none
+
+  day.outward.last_bus[0] = late(745, 810, 3)
+  expect departures(day, plan)[..3] == [610, 640, 745]
+  expect minutes_forgiven(day, plan, :outward) == 3
+
+  day.outward.last_bus[0] = late(745, 810, 5)
+  expect departures(day, plan)[..3] == [620, 650, 750]
+  expect minutes_forgiven(day, plan, :outward) == 4
 }

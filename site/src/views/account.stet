@@ -32,8 +32,8 @@ pub fn explain(day: Day, plan: Plan) -> Text {
     :possible => how_it_went(day, plan)
     :not_offered => why_not_offered(day, plan)
     :no_way_out => what_broke(day, plan, "reaching town in time")
-    :home_late => "{how_late(day, plan)} {what_broke(day, plan, "being home in time")}"
-    :stranded => what_broke(day, plan, "getting home")
+    :home_late => "{forgiven_trip_out(day, plan)}{how_late(day, plan)} {what_broke(day, plan, "being home in time")}"
+    :stranded => "{forgiven_trip_out(day, plan)}{what_broke(day, plan, "getting home")}"
   }
 }
 
@@ -47,8 +47,23 @@ fn how_late(day: Day, plan: Plan) -> Text {
 fn how_it_went(day: Day, plan: Plan) -> Text {
   times = itinerary.rides(day, plan).filter_map(ride => ride.run.times(:actual))
   [first, .., last] = times else panic("a possible day has rides")
-  "You could leave {words.village} at {clock(first.departs)} and be home at {clock(last.arrives)}."
+  there = forgiven_arrival(day, plan).map(arrival => ", get to {arrival},") else ""
+  forgiven =
+    itinerary.minutes_forgiven(day, plan, :homeward).map(count => with_forgiven(count)) else ""
+  "You could leave {words.village} at {clock(first.departs)}{there} and be home at {clock(last.arrives)}{forgiven}."
 }
+
+// This opens the story of a day whose trip home broke, so it ends with a space.
+fn forgiven_trip_out(day: Day, plan: Plan) -> Text {
+  forgiven_arrival(day, plan).map(arrival => "You got to {arrival}. ") else ""
+}
+
+fn forgiven_arrival(day: Day, plan: Plan) -> Text? {
+  count = try itinerary.minutes_forgiven(day, plan, :outward)
+  "your appointment at {clock(plan.hours.from + count)}{with_forgiven(count)}"
+}
+
+fn with_forgiven(count: Int) -> Text { ", with {minutes(count)} forgiven" }
 
 fn why_not_offered(day: Day, plan: Plan) -> Text {
   if day.outward.ferry.is_empty() { return "The timetable had no sailings at all on this day." }

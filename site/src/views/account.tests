@@ -2,7 +2,7 @@ import ../model
 import ../records/history
 import ../rules/plan { Limits }
 import ../rules/samples {
-  calm_day, cancelled, home_by, late, leaving_from, on_time, sailing, visit,
+  calm_day, cancelled, forgiving, home_by, late, leaving_from, on_time, sailing, visit,
 }
 
 test "a good day says when she leaves and gets home" {
@@ -95,13 +95,29 @@ test "for any hours, a day that was never offered is given a true and whole reas
   for day in sample_days { expect_a_true_reason(day, plan) }
 }
 
+// The minutes that are forgiven at the time that follows these words.
+fn forgiven_after(story: Str, lead: Str) -> Int {
+  rest = story.cut_text(lead).1 else return 0
+  count = rest.bytes[5..].strip_prefix(", with ") else return 0
+  count.cut(' ').0.parse_digits(10) else panic("it's a number")
+}
+
 fn expect_a_true_story(day: Day, plan: Plan) {
   (from, until, transfer) = (plan.hours.from, plan.hours.until, plan.transfer)
   story = explain(day, plan)
   expect not story.contains("luck")
+  (there, back) = (forgiven_after(story, "appointment at "), forgiven_after(story, "be home at "))
+  expect (there, back) == model.forgiven_under(day, plan)
+  expect story.split_text("forgiven").list().size == 1 + [there, back].count(it => it > 0)
+  if there > 0 {
+    expect time_after(story, "appointment at ") == from + there
+    expect itinerary.rides(day, plan)[2].run.times(:actual)?.arrives == from + there - transfer
+  }
+
   if model.blamed_under(day, plan) is some(blamed) {
     is_late = model.outcome_under(day, plan) == "home_late"
-    expect time_after(story, if is_late { ". The " } else { "The " }) == blamed.run.planned.departs
+    rest = story.cut_text("forgiven. ").1 else story
+    expect time_after(rest, if is_late { ". The " } else { "The " }) == blamed.run.planned.departs
     expect story.contains("getting home") == (blamed.is_homeward and not is_late)
     expect story.contains("being home in time") == is_late
     if is_late { expect_the_soonest_home(story, day, plan) }
@@ -115,9 +131,9 @@ fn expect_a_true_story(day: Day, plan: Plan) {
     home = time_after(story, "home at ") else panic("it says when she's home")
     expect day.outward.first_bus.any(run => run.fate is :ran(t) and t.departs == leaves)
     expect day.homeward.last_bus.any(run => run.fate is :ran(t) and t.arrives == home)
-    expect model.connects(day.outward, true, leaves, from - transfer, transfer)
+    expect model.connects(day.outward, true, leaves, from + there - transfer, transfer)
     expect model.connects(day.homeward, true, until + transfer, home, transfer)
-    expect model.limits_of(plan).0 <= leaves and home <= model.limits_of(plan).1
+    expect model.limits_of(plan).0 <= leaves and home <= model.limits_of(plan).1 + back
   }
 }
 
@@ -197,4 +213,29 @@ test "so does every invented day's, for someone who leaves from 08:00 and is hom
     expect_a_true_story(day, plan)
     expect_the_limits_in_the_way(day, plan)
   }
+}
+
+test "a story says how many minutes were forgiven at each end, even if the trip home broke" {
+  var day = calm_day()
+  day.outward.last_bus[0] = late(745, 810, 5)
+  day.homeward.last_bus[0] = late(1710, 1730, 1)
+  plan = forgiving(home_by(visit(815, 1200), 1730), 5)
+  expect explain(day, plan)
+    == "You could leave Lundavík at 06:10, get to your appointment at 08:20, with 5 minutes forgiven, and be home at 17:31, with 1 minute forgiven."
+
+  day.homeward.last_bus[0] = late(1710, 1730, 6)
+  expect explain(day, plan).starts_with(
+    "You got to your appointment at 08:20, with 5 minutes forgiven. The soonest you got home was 17:36, 6 minutes past your limit of 17:30. The 17:10 village bus"
+  )
+}
+
+test "whatever she forgives, every invented day's story agrees with the slow model" {
+  exact = each(visit(900, 1000), home_by(leaving_from(visit(1100, 1500), 800), 1730))
+  plan = forgiving(exact, each(5, 15))
+  for day in history.invent(1) { expect_a_true_story(day, plan) }
+}
+
+test "so does a chaotic day's, where many trips are a few minutes late" (seed: u32) {
+  plan = forgiving(home_by(Plan { ..visit(900, 1200), transfer: Int(seed % 16) }, 1400), 10)
+  for day in samples.chaotic_days(seed) { expect_a_true_story(day, plan) }
 }
