@@ -1,6 +1,6 @@
 // How the page's choices are written in its address, so that a link shows what its sender saw.
 import ./rules/bands { Band, Facet }
-import ./rules/plan { Hours, Limit, TownTime }
+import ./rules/plan { Allowance, Hours, Limit, TownTime }
 
 // Which six years to invent.
 pub type Seed = Int where 1 <= it <= last_seed
@@ -32,6 +32,20 @@ pub LimitParameter is FromText {
   fn read(text: Str) -> LimitParameter? {
     limit = try Limit.of(try read_time(text))
     LimitParameter { value: limit }
+  }
+}
+
+// This is written as 10, and is left out for not at all. No other spelling, such as 010, is read.
+pub data AllowanceParameter { value: Allowance = 0 }
+
+pub AllowanceParameter is Shown {
+  fn text(self) -> Text { "{@value}" }
+}
+
+pub AllowanceParameter is FromText {
+  fn read(text: Str) -> AllowanceParameter? {
+    value = try Allowance.of(try text.to_int())
+    if text == "{value}" { AllowanceParameter { value } } else { none }
   }
 }
 

@@ -38,3 +38,12 @@ test "a limit that the page couldn't have written is refused" {
     each("800", "0807", "0545", "2400", "2500", "0775", "+800", "08:00", "0é0")
   ) is none
 }
+
+test "any allowance reads back as it was written" {
+  written = AllowanceParameter { value: each(0, 5, 10, 15) }
+  expect AllowanceParameter.read("{written}") == written
+}
+
+test "an allowance that the page couldn't have written is refused" {
+  expect AllowanceParameter.read(each("", "7", "20", "-5", "+5", "010", "10.0", "ten")) is none
+}

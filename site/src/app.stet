@@ -1,7 +1,7 @@
 // The page. All that a resident chooses is kept in the address, and the rest is worked out from it.
 import time
 import widgets/tooltips
-import ./address { BandsParameter, HoursParameter, LimitParameter, Seed }
+import ./address { AllowanceParameter, BandsParameter, HoursParameter, LimitParameter, Seed }
 import ./records/history
 import ./rules/bands
 import ./rules/focus { Focus }
@@ -25,6 +25,7 @@ view Dashboard(
   edit transfer: Transfer = 5,
   edit leave: LimitParameter = LimitParameter {},
   edit home: LimitParameter = LimitParameter {},
+  edit forgive: AllowanceParameter = AllowanceParameter {},
   edit show: Focus = :every_day,
   edit only: BandsParameter = BandsParameter {},
   edit day: time.Date? = none,
@@ -32,7 +33,13 @@ view Dashboard(
 ) at "/" {
   live days = history.invent(@seed)
   live limits = Limits { leave_from: @leave.value, home_by: @home.value }
-  live plan = Plan { hours: @hours.value, transfer: @transfer, limits: @limits }
+  live plan = Plan {
+    hours: @hours.value,
+    transfer: @transfer,
+    limits: @limits,
+    allowance: @forgive.value,
+  }
+
   live entries = ledger.entries(@days, @plan)
   live counted = bands.narrow(@entries, @only.value)
   live focus = if @show.applies(@limits) { @show } else { Focus.every_day }
@@ -46,6 +53,7 @@ view Dashboard(
       transfer={edit @transfer}
       leave_from={edit @leave.value}
       home_by={edit @home.value}
+      allowance={edit @forgive.value}
     />
     <Scoreboard
       days={@counted}

@@ -117,7 +117,9 @@ test "another six years can be invented, and are judged for the same hours" {
 
 test "the page fits a phone and a tablet, even with its widest figures" {
   set_time_limit(120s)
-  tab = open_tab(each("/?hours=0600-2300", "/?hours=0600-2300&home=2345", limited))
+  tab = open_tab(
+    each("/?hours=0600-2300", "/?hours=0600-2300&home=2345", limited, "{limited}&forgive=15")
+  )
   for width in [340, 390, 740, 1030, 1280] {
     tab.resize(width, 800)
     expect not tab.overflows_horizontally(css("html, .outcome"))
@@ -229,10 +231,10 @@ test "the page says how the limits change each outcome, and what a late day is" 
   expect tab.has_text(css(".method .stranded"), "as if you had no time to be home by")
 }
 
-test "the keys reach both limits, and Home late" {
+test "the keys reach both limits, what she forgives, and Home late" {
   tab = open_tab(limited)
   tab.focus("Time to change")
-  for label in ["Leave home from", "Home by"] {
+  for label in ["Leave home from", "Home by", "Forgive being late"] {
     tab.press("tab")
     expect tab.is_focused(label)
   }

@@ -1,7 +1,7 @@
 // The controls with which a resident says what she needs of a day.
 import ../rules/brush
 import ../rules/journey { Transfer }
-import ../rules/plan { Hours, Limit, closing, last_limit, opening, quarter_hour }
+import ../rules/plan { Allowance, Hours, Limit, closing, last_limit, opening, quarter_hour }
 import ../rules/ledger { Entry }
 import ./odds { Advice, Hill, HillKey }
 import ./timeline { Timeline }
@@ -20,6 +20,7 @@ pub view Planner(
   edit transfer: Transfer,
   edit leave_from: Limit?,
   edit home_by: Limit?,
+  edit allowance: Allowance,
 ) {
   <section class="panel planner" aria-labelledby="planner-title">
     <header>
@@ -71,6 +72,7 @@ pub view Planner(
     <div class="fields limits">
       <LimitField label="Leave home from" limit={edit @leave_from}/>
       <LimitField label="Home by" limit={edit @home_by}/>
+      <AllowanceField allowance={edit @allowance}/>
       <Advice days={days} hours={edit @hours}/>
     </div>
   </section>
@@ -94,6 +96,19 @@ view LimitField(label: Str, edit limit: Limit?) {
       <option value="">"Any time"</option>
       for choice in opening..=last_limit by quarter_hour {
         <option value={choice}>{words.clock(choice)}</option>
+      }
+    </select>
+  </label>
+}
+
+view AllowanceField(edit allowance: Allowance) {
+  <label>
+    "Forgive being late"
+    <select value={edit @allowance}>
+      for choice in 0..=plan.longest_allowance by plan.allowance_step {
+        <option value={choice}>
+          if choice == 0 { "Not at all" } else { "{choice} minutes" }
+        </option>
       }
     </select>
   </label>

@@ -32,7 +32,10 @@ test "a limit is any time at first, and can be any quarter hour from 06:00 to 23
   tab = open_tab("/")
   times = List.filled_by(72, i => "{(6 + i / 4).zero_pad(2)}:{(i % 4 * 15).zero_pad(2)}")
   choices = [Text("Any time")] + times
-  expect tab.texts(css(".limits option")) == choices + choices
+  for place in [1, 2] {
+    expect tab.texts(css(".limits label:nth-child({place}) option")) == choices
+  }
+
   expect tab.value("Leave home from") == "" and tab.value("Home by") == ""
 }
 
@@ -78,4 +81,42 @@ test "limits that cross each other and the hours stay as they were set" {
   tab.type("Home by", "11:00")
   expect shown_hours(tab) == "11:00–15:00" and shown_limits(tab) == ["12:00", "11:00"]
   expect shown_totals(tab) == "0 2,191 0 0 0"
+}
+
+test "she forgives nothing at first, and each choice judges the days again and is in the address" {
+  tab = open_tab(limited)
+  expect tab.texts(css(".limits label:nth-child(3) option"))
+    == ["Not at all", "5 minutes", "10 minutes", "15 minutes"]
+  expect tab.value("Forgive being late") == "0"
+  for (choice, totals, address) in [
+    ("5 minutes", "918 814 229 204 26", "&forgive=5"),
+    ("10 minutes", "956 814 214 181 26", "&forgive=10"),
+    ("15 minutes", "984 814 209 158 26", "&forgive=15"),
+    ("Not at all", "865 814 246 240 26", ""),
+  ] {
+    tab.type("Forgive being late", choice)
+    expect shown_totals(tab) == totals
+    wait(1s)
+    expect tab.address() == "{limited}{address}"
+  }
+}
+
+test "any other value in the address means not at all" {
+  tab = open_tab("{limited}&forgive={each("7", "20", "010", "")}")
+  expect shown_totals(tab) == "865 814 246 240 26" and tab.value("Forgive being late") == "0"
+}
+
+test "the suggestion counts what she forgives, and neither it nor an errand changes that" {
+  tab = open_tab("{limited}&forgive=10")
+  expect tab.has_text(css(".advice"), ": 44% of days")
+  tab.click("Try 11:15–15:15")
+  expect shown_counts(tab)[0] == "960 days" and tab.value("Forgive being late") == "10"
+  tab.click("Cinema")
+  expect tab.value("Forgive being late") == "10"
+}
+
+test "without limits, she's still forgiven at her appointment" {
+  tab = open_tab("/?forgive=15")
+  tab.click("Doctor")
+  expect shown_totals(tab) == "1,370 634 151 36" and tab.count(css("button.home_late")) == 0
 }

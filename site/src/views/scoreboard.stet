@@ -3,7 +3,7 @@ import ../rules/focus { Focus, covers }
 import ../rules/ledger { Entry, Tally }
 import ../rules/outcome { Outcome }
 import ../rules/bands { Band }
-import ../rules/plan { Hours, Plan }
+import ../rules/plan { Plan }
 import ./words
 
 pub view Scoreboard(
@@ -24,11 +24,11 @@ pub view Scoreboard(
       <span class="count">"of {@sailings.with_commas()} sailings ran"</span>
     </p>
     <div class="resident">
-      <Scope hours={plan.hours} day_count={days.size} chosen={edit @chosen}/>
+      <Scope plan={plan} day_count={days.size} chosen={edit @chosen}/>
       <div class="outcomes" class.with-late={plan.limits.home_by is not none}>
         <Figure of={:possible} tally={@tally} focus={focus} on.pick={on.pick(value)}>
           if plan.limits.home_by is some(limit) {
-            "There, and home by {words.clock(limit)}"
+            "There, and home by {words.clock(limit + plan.allowance)}"
           } else {
             "There, and home that night"
           }
@@ -44,7 +44,7 @@ pub view Scoreboard(
         </div>
         if plan.limits.home_by is some(limit) {
           <Figure of={:home_late} tally={@tally} focus={focus} on.pick={on.pick(value)}>
-            "Home only after {words.clock(limit)}"
+            "Home only after {words.clock(limit + plan.allowance)}"
           </Figure>
         }
         <Figure of={:stranded} tally={@tally} focus={focus} on.pick={on.pick(value)}>
@@ -68,13 +68,16 @@ pub view Scoreboard(
 }
 
 // Says which days the figures are about, since the charts can narrow them.
-view Scope(hours: Hours, day_count: Int, edit chosen: List<Band>) {
+view Scope(plan: Plan, day_count: Int, edit chosen: List<Band>) {
+  live forgiving = if plan.allowance > 0 { ", forgiving {plan.allowance} minutes" } else { "" }
+  live visit = "{words.span(plan.hours)} in town{@forgiving}"
+
   <div class="scope">
     if @chosen.is_empty() {
-      <p>"{words.span(hours)} in town, on all {words.days(day_count)}"</p>
+      <p>"{@visit}, on all {words.days(day_count)}"</p>
       <span>"Click an outcome to see only its days"</span>
     } else {
-      <p>"{words.span(hours)} in town, on {words.days(day_count)}: {words.narrowing(@chosen)}"</p>
+      <p>"{@visit}, on {words.days(day_count)}: {words.narrowing(@chosen)}"</p>
       <button class="link" on.click={@chosen = []}>"Count all days"</button>
     }
   </div>
