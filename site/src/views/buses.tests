@@ -63,3 +63,10 @@ test "a trip that got her home after her limit didn't hold, though the day was p
   expect shown_totals(tab) == "1,402 503 131 62 93"
   expect days_held(tab) == ["919", "118", "106"]
 }
+
+test "a trip holds on more days when she forgives, and its row has the same days" {
+  tab = open_tab("{limited}&forgive=10")
+  expect shown_rows(tab) == ["Monday to Friday 08:55 15:35 17:30 8 h 35 min 1,377 956 (69%)"]
+  tab.visit("/?hours=1100-1530&transfer=6&home=2015&forgive=10")
+  expect days_held(tab) == ["961", "120", "107"]
+}

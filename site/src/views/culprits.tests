@@ -162,3 +162,11 @@ test "with late days in it, the ranking's last column is still inside its panel"
     }
   }
 }
+
+test "the days that are still late when she forgives are ranked by her exact limit" {
+  tab = open_tab("{limited}&forgive=10")
+  tab.click(css(".outcome.home_late"))
+  expect tab.texts(css(".connection b"))
+    == ["15:35 town bus home", "16:15 ferry home", "17:10 village bus home"]
+  expect days_lost(tab) == [129, 35, 17]
+}

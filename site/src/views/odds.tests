@@ -133,3 +133,18 @@ test "limits that leave no time flatten both hills, and nothing is suggested" {
   expect depths(tab, "promised") + depths(tab, "actual") == List.filled(2 * 68, Text("100.0"))
   expect tab.texts(css(".advice")) == ["A visit this long was never possible, at any time of day."]
 }
+
+test "the hill follows what she forgives as things ran, but not by the timetable" {
+  set_time_limit(120s)
+  tab = open_tab("{limited}&forgive=15&only=month-1")
+  days = history.invent(1).filter(day => day.date.month == 1)
+  expect depths(tab, "actual") == List.filled_by(68, step => {
+    from = 360 + step * 15
+    outcomes = days.map(
+      day => model.outcome_of(day, from, from + 15, leave: 480, home_by: 1050, forgive: 15)
+    )
+    depth_of(outcomes.count(it => it == "possible"), 186)
+  })
+
+  expect depths(tab, "promised") == depths(open_tab("{limited}&only=month-1"), "promised")
+}

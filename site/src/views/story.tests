@@ -271,3 +271,56 @@ test "a story names both limits if both are in the way, and none if the timetabl
   expect tab.has_text(css(".account p"), "The timetable's first way into town arrives at 13:35")
   expect tab.texts(css("dialog")) == open_tab("/?day=2026-12-20").texts(css("dialog"))
 }
+
+test "a few minutes past her limit are forgiven, and any more count from the limit itself" {
+  (forgive, date, verdict, story) = each(
+    (
+      5,
+      "11-10",
+      "Possible",
+      "You could leave Lundavík at 08:55 and be home at 17:31, with 1 minute forgiven.",
+    ),
+    (
+      5,
+      "12-21",
+      "Home late",
+      "The soonest you got home was 17:37, 7 minutes past your limit of 17:30. The 16:15 ferry arrived 12 minutes late, and held up your last chance of being home in time: the 17:10 village bus left at 17:17.",
+    ),
+    (
+      10,
+      "12-21",
+      "Possible",
+      "You could leave Lundavík at 08:55 and be home at 17:37, with 7 minutes forgiven.",
+    ),
+  )
+
+  tab = open_tab("{limited}&forgive={forgive}&day=2026-{date}")
+  expect tab.texts(css(".account h3, .account p")) == [verdict, story]
+}
+
+test "a late trip out is forgiven after the walk, unless an earlier one was exactly in time" {
+  tab = open_tab("{limited}&forgive=5&day=2026-07-15")
+  expect tab.texts(css(".account h3")) == ["Impossible: the trip out broke"]
+  expect tab.has_text(css(".account p"), "The 10:25 town bus was your last chance")
+
+  tab.visit("{limited}&forgive=10&day=2026-07-15")
+  expect tab.texts(css(".account h3")) == ["Possible"]
+  expect tab.has_text(css(".account p"), "your appointment at 11:10, with 10 minutes forgiven")
+  expect tab.texts(css(".rides.outward .fate span"))[2].ends_with("–11:05")
+
+  tab.visit("/?home=1730&forgive=10&day=2026-07-15")
+  expect tab.texts(css(".rides b"))[0] == "06:10 village bus"
+  expect not tab.has_text(css("dialog"), "forgiven")
+}
+
+test "a trip out that's forgiven can leave her stranded" {
+  tab = open_tab("/?hours=0900-1000&day=2026-12-22")
+  expect tab.texts(css(".account h3")) == ["Impossible: the trip out broke"]
+  tab.visit("/?hours=0900-1000&forgive=15&day=2026-12-22")
+  expect tab.texts(css(".account h3, .account p")) == [
+    "Stranded overnight",
+    "You got to your appointment at 09:10, with 10 minutes forgiven. The 19:00 ferry was your last chance of getting home. It was cancelled for high waves.",
+  ]
+
+  expect tab.texts(css(".rides.outward .fate span"))[2].ends_with("–09:05")
+}
