@@ -11,7 +11,7 @@ It's written in Stet, whose pages are experimental, and it has only been tried i
 
 ## A question for the owner
 
-Should "Forgive being late" also forgive a trip that's late by the timetable itself? The page only forgives delays, since a broken day is blamed by her exact hours and limit, and such a day had no exact trip to blame. So at `?leave=0800&home=1715&forgive=15` every day is still never offered, though a bus is due home at 17:30.
+Should "Forgive being late" also forgive a trip that's late by the timetable itself? The page only forgives trips as they really ran, since a broken day is blamed by her exact hours and limit, and such a day had no exact trip to blame. So at `?leave=0800&home=1715&forgive=15` every day is still never offered, though a bus is due home at 17:30.
 
 ## Using it
 
@@ -55,7 +55,7 @@ Where the brief is silent, it was decided that:
 - Without "Leave home from", she may set out as early as it takes.
 - If the timetable has a way there but none back, she doesn't set out, so that day is never offered and not stranded.
 - Luck doesn't count. If a delay happens to make a round trip on a day when the timetable had none, the day is still never offered. Its story gives the timetable's reason, and no rides.
-- Only delays are forgiven. The timetable has to fit her exact hours and limits, so forgiving never changes which days were offered, the hill's "by the timetable" or a planned trip's times.
+- Only real trips are forgiven, whether a delay made them late or she had to take a later bus. The timetable has to fit her exact hours and limits, so forgiving never changes which days were offered, the hill's "by the timetable" or a planned trip's times.
 - The words under the figures give "Home by" with the allowance added, so 17:30 and 10 minutes read "home by 17:40".
 - A visit of a quarter of an hour, forgiven 15 minutes, is kept even if she's at the door as it ends.
 - Her own island's pier isn't home, so missing the last bus from there counts as stranded. The village bus waits up to 20 minutes for a late ferry, but only leaves 5 minutes to board, however long she needs. A day's runs end by 03:00.

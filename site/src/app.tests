@@ -243,3 +243,13 @@ test "the keys reach both limits, what she forgives, and Home late" {
   tab.press("enter")
   expect tab.attribute(css(".outcome.home_late"), "aria-pressed") == "true"
 }
+
+test "the page says what's forgiven, and what stays exact" {
+  tab = open_tab("/")
+  expect tab.has_text(css(".method"), "at your appointment, after the walk, and again at “Home by”")
+  expect tab.has_text(css(".method"), "blamed by your exact hours and limit")
+  expect tab.has_text(css(".method .not_offered"), "the timetable has to fit exactly")
+  for name in ["possible", "no_way_out", "home_late"] {
+    expect tab.has_text(css(".method .{name}"), "you forgive")
+  }
+}

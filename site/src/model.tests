@@ -99,7 +99,15 @@ pub fn blamed_for(
   home_by: Int = 9999,
   forgive: Int = 0,
 ) -> Blamed? {
-  outcome = outcome_of(day, from, until, transfer: transfer, leave: leave, home_by: home_by, forgive: forgive)
+  outcome = outcome_of(
+    day,
+    from,
+    until,
+    transfer: transfer,
+    leave: leave,
+    home_by: home_by,
+    forgive: forgive,
+  )
   if outcome == "possible" or outcome == "not_offered" { return none }
   is_homeward = outcome != "no_way_out"
   way = if is_homeward { day.homeward } else { day.outward }
@@ -147,12 +155,28 @@ pub fn limits_of(plan: Plan) -> (Int, Int) {
 
 pub fn outcome_under(day: Day, plan: Plan) -> Text {
   (from, until, (leave, home_by)) = (plan.hours.from, plan.hours.until, limits_of(plan))
-  outcome_of(day, from, until, transfer: plan.transfer, leave: leave, home_by: home_by, forgive: plan.allowance)
+  outcome_of(
+    day,
+    from,
+    until,
+    transfer: plan.transfer,
+    leave: leave,
+    home_by: home_by,
+    forgive: plan.allowance,
+  )
 }
 
 pub fn blamed_under(day: Day, plan: Plan) -> Blamed? {
   (from, until, (leave, home_by)) = (plan.hours.from, plan.hours.until, limits_of(plan))
-  blamed_for(day, from, until, transfer: plan.transfer, leave: leave, home_by: home_by, forgive: plan.allowance)
+  blamed_for(
+    day,
+    from,
+    until,
+    transfer: plan.transfer,
+    leave: leave,
+    home_by: home_by,
+    forgive: plan.allowance,
+  )
 }
 
 // The fewest minutes that had to be forgiven at her appointment and at home, at each end that she
@@ -199,7 +223,8 @@ pub fn planned_under(day: Day, plan: Plan) -> Planned? {
   leaves = try out.map(trip => trip.0.departs).max()
   home = try back.map(trip => trip.1.arrives).min()
   returns = try back.filter(trip => trip.1.arrives == home).map(trip => trip.0.departs).max()
-  held = all_trips(day.outward, true, leave, due + plan.allowance, transfer).any(trip => trip.0.departs == leaves)
+  held = all_trips(day.outward, true, leave, due + plan.allowance, transfer)
+      .any(trip => trip.0.departs == leaves)
     and all_trips(day.homeward, true, free, home_by + plan.allowance, transfer)
       .any(trip => trip.0.departs == returns and trip.1.arrives == home)
   Planned { times: [leaves, returns, home], held }

@@ -19,7 +19,7 @@ pub spec fn gets_home_in_time(day: Day, plan: Plan) -> Bool {
   has_trip(day.homeward, :actual, plan.forgiving(plan.home_in_time()))
 }
 
-// Only delays are forgiven, so the timetable has to fit exactly.
+// Only real trips are forgiven, so the timetable has to fit exactly.
 pub spec fn is_offered(day: Day, plan: Plan) -> Bool {
   has_trip(day.outward, :timetable, plan.outward())
     and has_trip(day.homeward, :timetable, plan.home_in_time())

@@ -1,6 +1,6 @@
 .method { padding: 1rem clamp(1rem, 2vw, 1.5rem) 0; font-size: 0.875rem }
 h2 { font: 600 1.4rem / 1.25 var(--font-heading) }
-h2 + p { margin-top: 0.2rem; color: var(--muted-foreground) }
+.method > p { margin-top: 0.2rem; color: var(--muted-foreground) }
 dl { display: grid; grid-template-columns: repeat(auto-fit, minmax(12.5rem, 1fr)); gap: 1rem 1.5rem; margin-block: 0.9rem 1.5rem }
 dl div { padding-top: 0.5rem; border-top: 4px solid var(--tone) }
 dt { color: var(--foreground); font-weight: 600 }

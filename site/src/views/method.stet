@@ -8,11 +8,16 @@ pub view Method(edit seed: Seed) {
     <p>
       "A round trip has to fit your limits, “Leave home from” and “Home by”, if you've set them. The exact minute is within a limit."
     </p>
+    <p>
+      "With “Forgive being late”, a trip is still in time if it made you late by that many minutes or fewer, at your appointment, after the walk, and again at “Home by”. "
+      "Your visit ends when it did, changes take as long, and “Leave home from” stays exact. "
+      "A day that still breaks is blamed by your exact hours and limit."
+    </p>
     <dl>
       <div class="possible">
         <dt>"Possible"</dt>
         <dd>
-          "The timetable promised the round trip and, by the times that things really ran, some bus, ferry and bus got you to town in time, and others got you home by your limit. "
+          "The timetable promised the round trip and, by the times that things really ran, some bus, ferry and bus got you to town in time, and others got you home by your limit, apart from the minutes that you forgive. "
           "That's with hindsight: you may have had to guess right and take an earlier ferry, or catch something only because it was late."
         </dd>
       </div>
@@ -20,20 +25,21 @@ pub view Method(edit seed: Seed) {
         <dt>"Impossible: never offered"</dt>
         <dd>
           "The timetable had no way there in time, or no way home afterwards, within your limits, whatever really ran. "
-          "You wouldn't have set out, so a lucky delay doesn't count and no cancellation is blamed."
+          "You wouldn't have set out, so a lucky delay doesn't count and no cancellation is blamed. "
+          "Only real trips are forgiven, so the timetable has to fit exactly."
         </dd>
       </div>
       <div class="no_way_out">
         <dt>"Impossible: the trip out broke"</dt>
         <dd>
-          "The timetable promised the round trip, but a cancellation or a missed change kept you from your appointment. "
+          "The timetable promised the round trip, but a cancellation or a missed change kept you from your appointment, or made you later than you forgive. "
           "A bus before your leaving time is no help."
         </dd>
       </div>
       <div class="home_late">
         <dt>"Home late"</dt>
         <dd>
-          "The timetable promised the round trip and you got there. You could get home that night, but only after your limit. "
+          "The timetable promised the round trip and you got there. You could get home that night, but only after your limit, by more than you forgive. "
           "Your last chance of being in time is blamed, unless that was a village bus that was only too late because a late ferry held it up. Then the ferry is."
         </dd>
       </div>
