@@ -7,3 +7,9 @@
 .transfer input { width: 7rem }
 .transfer output { min-width: 3.2rem; font-weight: 400 }
 .errands [aria-pressed="true"] { background: var(--brush); color: var(--card) }
+
+/* On a phone each of these lists has its own line, so they're lined up. */
+@media (width < 30rem) {
+  .limits label { flex-basis: 100%; justify-content: space-between }
+  .limits select { width: 8.5rem }
+}

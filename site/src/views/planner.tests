@@ -120,3 +120,13 @@ test "without limits, she's still forgiven at her appointment" {
   tab.click("Doctor")
   expect shown_totals(tab) == "1,370 634 151 36" and tab.count(css("button.home_late")) == 0
 }
+
+test "on a phone, the limits and what she forgives line up inside the panel" {
+  tab = open_tab("{limited}&forgive=10")
+  tab.resize(340, 800)
+  (panel, lists) = (tab.bounding_box(css(".planner")), tab.bounding_boxes(css(".limits select")))
+  expect lists.size == 3
+  for list in lists {
+    expect list.x.is_near(lists[0].x, 1.0) and list.x + list.width <= panel.x + panel.width
+  }
+}
