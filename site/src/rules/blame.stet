@@ -177,11 +177,14 @@ pub proof fn never_blames_a_bystander(day: Day, plan: Plan) {
   // it was the bus that got her to town or home too late, or the ferry before such a bus home.
   claim if culprit(day, plan) is some(found) and found.run.fate is :ran(late) {
     if found.held_up is some(bus) {
-      bus.fate is :ran(t) and t.departs > bus.planned.departs and t.arrives > plan.limits.latest()
+      bus.fate is :ran(t)
+        and t.departs > bus.planned.departs
+        and t.arrives > plan.limits.latest() + plan.allowance
     } else if found.leg == :last_bus {
       match found.direction {
-        :outward => late.arrives + plan.transfer > plan.hours.from
-        :homeward => judge(day, plan) == :home_late and late.arrives > plan.limits.latest()
+        :outward => late.arrives + plan.transfer > plan.hours.from + plan.allowance
+        :homeward =>
+          judge(day, plan) == :home_late and late.arrives > plan.limits.latest() + plan.allowance
       }
     } else {
       any next in day.way(found.direction)
@@ -197,4 +200,14 @@ pub proof fn never_blames_a_bystander(day: Day, plan: Plan) {
 pub proof fn home_by_never_moves_a_stranded_days_blame(day: Day, plan: Plan) {
   spec any_time = Plan { ..plan, limits: Limits { ..plan.limits, home_by: none } }
   claim if judge(day, plan) == :stranded { culprit(day, plan) == culprit(day, any_time) }
+}
+
+// A day that still breaks is blamed as with "Not at all", unless that stopped her on the way out
+// and she now gets there.
+pub proof fn forgiving_never_moves_the_blame(day: Day, plan: Plan) {
+  spec exact = Plan { ..plan, allowance: 0 }
+  claim if judge(day, plan) == :no_way_out
+      or (judge(day, plan) is :home_late | :stranded and judge(day, exact) != :no_way_out) {
+    culprit(day, plan) == culprit(day, exact)
+  }
 }

@@ -106,6 +106,13 @@ pub spec fn is_soonest_home(bus: Run, day: Day, plan: Plan) -> Bool {
     and not has_trip(day.homeward, :actual, Need { ..plan.homeward(), deadline: t.arrives - 1 })
 }
 
+// This bus got her to town exactly in time, or else no trip got her there before it did.
+pub spec fn is_exact_or_soonest_there(bus: Run, day: Day, plan: Plan) -> Bool {
+  bus.fate is :ran(t)
+    and (t.arrives <= plan.outward().deadline
+      or not has_trip(day.outward, :actual, Need { ..plan.outward(), deadline: t.arrives - 1 }))
+}
+
 pub spec fn is_broken_trip(taken: [Ride], day: Day, plan: Plan, direction: Direction) -> Bool {
   can_be_ridden(taken, day, plan, direction)
     and taken.last() is some(last)
@@ -118,12 +125,14 @@ pub fn rides(day: Day, plan: Plan) -> List<Ride> {
   claim match judge(day, plan) {
     :possible | :home_late => result.size == 6
       and is_whole_trip(result[..3], day, plan, :outward)
+      and is_exact_or_soonest_there(result[2].run, day, plan)
       and is_whole_trip(result[3..], day, plan, :homeward)
       and is_soonest_home(result[5].run, day, plan)
     :not_offered => result.is_empty()
     :no_way_out => is_broken_trip(result, day, plan, :outward)
     :stranded => result.size > 3
       and is_whole_trip(result[..3], day, plan, :outward)
+      and is_exact_or_soonest_there(result[2].run, day, plan)
       and is_broken_trip(result[3..], day, plan, :homeward)
   }
 
@@ -141,6 +150,7 @@ fn whole_trip(day: Day, plan: Plan, direction: Direction) -> List<Ride> {
   proved require has_trip(day.way(direction), :actual, plan.forgiving(plan.need(direction)))
   claim never panics
   claim is_whole_trip(result, day, plan, direction)
+  claim if direction == :outward { is_exact_or_soonest_there(result[2].run, day, plan) }
   claim if direction == :homeward { is_soonest_home(result[2].run, day, plan) }
 
   (way, need) = (day.way(direction), plan.need(direction))
@@ -157,6 +167,24 @@ fn whole_trip(day: Day, plan: Plan, direction: Direction) -> List<Ride> {
 
 // The minutes by which the day's rides were late at one end, if she forgives that many.
 pub fn minutes_forgiven(day: Day, plan: Plan, direction: Direction) -> Int? {
+  spec way = day.way(direction)
+  spec exact = if direction == :outward { plan.outward() } else { plan.home_in_time() }
+  spec was_in_time = if direction == :outward {
+    judge(day, plan) is :possible | :home_late | :stranded
+  } else {
+    judge(day, plan) == :possible
+  }
+
+  claim never panics
+  claim (result is not none) == (was_in_time and not has_trip(way, :actual, exact))
+
+  // They're the fewest that would do.
+  claim if result is some(count) {
+    0 < count <= plan.allowance
+      and has_trip(way, :actual, Need { ..exact, deadline: exact.deadline + count })
+      and not has_trip(way, :actual, Need { ..exact, deadline: exact.deadline + count - 1 })
+  }
+
   need = if direction == :outward { plan.outward() } else { plan.home_in_time() }
   last_bus = try rides(day, plan).get(if direction == :outward { 2 } else { 5 })
   late_by = (try last_bus.run.times(:actual)).arrives - need.deadline

@@ -60,6 +60,8 @@ pub fn Plan.home_in_time(self) -> Need {
 
 // Needs are exact, as the timetable and the blame take them. This is what a real trip has to meet.
 pub fn Plan.forgiving(self, need: Need) -> Need {
+  proved require need.deadline <= service.last_minute
+  claim never panics
   claim result.deadline == need.deadline + @allowance
   claim result.ready == need.ready and result.transfer == need.transfer
 

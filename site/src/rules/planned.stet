@@ -30,7 +30,8 @@ pub fn trip(day: Day, plan: Plan, outcome: Outcome) -> Trip? {
   claim (result is none) == (judge(day, plan) == :not_offered)
   claim if result is some(found) {
     found.schedule == schedule_for(day, plan)
-      and found.held == (judge(day, plan) == :possible and really_ran(found.schedule, day, plan))
+      and found.held == really_ran(found.schedule, day, plan)
+      and (if found.held { judge(day, plan) == :possible })
   }
 
   if outcome == :not_offered { return none }
@@ -88,4 +89,19 @@ fn really_ran(schedule: Schedule, day: Day, plan: Plan) -> Bool {
 
   can_travel(there, :actual, plan.forgiving(plan.outward()))
     and can_travel(back, :actual, plan.forgiving(plan.home_in_time()))
+}
+
+// The harm that the panel must never do, said without the rules above: a trip that held really got
+// her to the door in time, and the very bus that it names got her home in time.
+pub proof fn never_holds_when_late(day: Day, plan: Plan) {
+  claim if trip(day, plan, judge(day, plan)) is some(found) and found.held {
+    (any bus in day.outward.last_bus {
+      bus.fate is :ran(t) and t.arrives + plan.transfer <= plan.hours.from + plan.allowance
+    })
+      and any bus in day.homeward.last_bus {
+        bus.planned.arrives == found.schedule.gets_home
+          and bus.fate is :ran(t)
+          and if plan.limits.home_by is some(limit) { t.arrives <= limit + plan.allowance }
+      }
+  }
 }
