@@ -70,15 +70,15 @@ Where the brief is silent, it was decided that:
 
 ## What's proved
 
-These hold for any records, hours, limits, allowance and transfer time. The claims are in site/src/rules/, apart from those on a story's sentence, in site/src/views/account.stet.
+These hold for any records, hours, limits, transfer time and allowance, which is the minutes that she forgives. They're about what the page works out. That it shows those answers is only tested. The claims are in site/src/rules/, apart from those on a story's sentence, in site/src/views/account.stet.
 
 **Outcomes**
-- Every day has exactly one outcome, as the table gives it. The search finds a trip exactly when some three runs connect with enough time to change.
+- Every day has exactly one outcome, as the table gives it. A trip is found exactly when a bus, a ferry and a bus connect with enough time to change.
 - A day is never offered exactly when the timetable had no round trip within her limits. Two days with the same timetable are both offered or both not, whatever was late or cancelled.
-- A day is stranded only if the trip out worked. A day when everything ran on time is never stranded, late or broken.
+- A day is stranded only if the trip out worked. A day when everything ran on time is either possible or never offered.
 - A shorter visit within the same hours, a quicker change, a looser limit or forgiving more never loses a possible day.
-- With "Not at all", the outcome goes by her exact hours and limits. Forgiving more never changes which days were offered, or a day that was stranded. She's never counted as there if no bus got her to the door by the end of her visit.
-- No limit, and no tighter one, makes a day possible or stranded that wasn't so without it. No day is late without "Home by".
+- With "Not at all", the outcome goes by her exact hours and limits. Forgiving more never changes which days were offered, and a stranded day stays stranded. She's only counted as there if she could be at the door by the last minute of her visit.
+- Setting or tightening a limit never makes a day possible or stranded that wasn't so before. No day is late without "Home by".
 - The totals count each day once, under its own outcome. "Impossible" adds up its two kinds, and each outcome's figure is the number of days that a click on it leaves.
 
 **Charts**
@@ -87,24 +87,27 @@ These hold for any records, hours, limits, allowance and transfer time. The clai
 
 **Blame and the ranking**
 - A day has a connection to blame exactly when it's late, it's stranded or its trip out broke, so a trip that was never offered is never put down to a cancellation.
-- That connection is her last chance, by the rule above, which rules/fault.stet spells out. On a late day the blame passes from the village bus to a ferry in just the cases given there. A stranded day's blame is the same with "Home by" as without. Whatever she forgives, her last chance goes by her exact hours and limit, and a day that still breaks has the same blame as with "Not at all", unless its trip out broke then and is now forgiven. If two runs on a leg were due in the same minute, the proof allows either, and a test checks that the timetable has no such pair.
-- It was cancelled or arrived late. It's never a run out that was due after her appointment began, or a run home that was due to leave before it ended. A late run is only blamed if something that it was meant to meet left too soon for her to change, if it got her to town or home later than she forgives, or if it's the ferry before a village bus that left late and got in later than that.
-- The ranking has each blamed connection once and no others, with the worst first. Each row's days lost, days cancelled, late days and last date are exact, and the days lost add up to the days that have something to blame.
+- That connection is her last chance, or on a late day the ferry that held up her village bus, just as the rules above say. rules/fault.stet spells them out. If two runs on a leg were due in the same minute, the proof allows either, and a test checks that the timetable has no such pair.
+- "Home by" never changes a stranded day's blame. Forgiving never changes the blame for a day that still breaks, unless it gets her to town and the trip home then breaks.
+- A blamed run was cancelled or arrived late. That doesn't mean that the day would have worked otherwise, since a later run may have failed too.
+- A run out is never blamed if it was due in after her appointment began, nor a run home that was due to leave before it ended.
+- A late run is only blamed if a run that it was meant to meet left too soon for her to change, if it got her to town or home later than she forgives, or if it's the ferry before a village bus that left late and got home later than she forgives.
+- The ranking has each blamed connection once and no others, with the worst first. Each row's days lost, days cancelled, days home late and last date are exact, and the days lost add up to the days that have something to blame.
 - Late and stranded days rank only connections home, and impossible days only connections out. Possible and never offered days rank none.
 
 **Which buses to take**
-- A day has a planned trip exactly when it was offered. Its three times, and whether it held, are as the rules above give them, so it holds only if it got her there and home in time, with whatever she forgives, and only on a possible day.
+- A day has a planned trip exactly when it was offered. Its three times, and whether it held, are as the rules above give them. So it holds only on a possible day, and only if it got her there and home in time, with whatever she forgives.
 - Each offered day is counted in exactly one row, the one with its times. Each row's days, days held and set of weekdays are exact, and the rows are in the order given above.
 
 **The hill and the brush**
 - Each step of the hill counts the days when that quarter of an hour in town was possible, or was offered, with her limits, allowance and transfer time. Whichever bars are chosen, "as things ran" is never above "by the timetable".
-- No visit of the same length is possible on more days than the one that's suggested, and none that's possible on as many is nearer to her hours. Whichever bars are chosen, taking it gives exactly as many possible days as it promised. The best hours are either her own or hours that some day offered. That the page suggests nothing when they're her own is only tested.
-- A press takes hold of an edge only if it's near that edge, and counts as outside the visit exactly when it's beyond the reach of both. Dragging one edge leaves the other where it is, unless they meet. Sliding a visit keeps its length, and follows the pointer.
+- No visit of the same length is possible on more days than the one that's suggested, and none that's possible on as many is nearer to her hours. Whichever bars are chosen, taking it gives exactly as many possible days as it promised. Hours other than her own are only suggested if some day offered them.
+- A press only takes hold of an edge that it's near, and only starts new hours if it's outside the visit and near neither edge. A press right on an edge takes that edge, but how near is near enough is only tested. Dragging one edge leaves the other where it is, unless they meet. Sliding a visit keeps its length, and follows the pointer.
 
 **A day's story**
-- Its rides are that day's own runs, and she's in time for each one that ran. They make a whole trip in each direction that worked, and end at the blamed connection in one that broke. On a possible or a late day, no trip got her home sooner than the one that's shown. A day that was never offered has none.
-- Its trip out is only a forgiven one if none was exactly in time, and then none arrived sooner. Minutes are forgiven at just those ends that she reached in time but by no exact trip, and they're the fewest that would do.
-- Every day gets a sentence. Working out that sentence, the rides, the outcomes, the bars, the ranking, the planned trips, the hill and the suggestion never panics.
+- Its rides are that day's own runs, and she could catch each one that ran. They make a whole trip in each direction that worked, and end at the blamed connection in one that broke. On a possible or a late day, no trip got her home sooner than the one that's shown. A day that was never offered has none.
+- It only shows a forgiven trip out if none was exactly in time, and then it shows the one that arrived soonest. Minutes are forgiven, at her appointment or at home, just when she was in time there only thanks to her allowance, and they're the fewest that would do.
+- Every day gets a sentence. Working out that sentence, the rides, the outcomes, the bars, the ranking, the planned trips, the hill and the suggestion never crashes.
 
 ## Where the proofs stop
 
@@ -114,6 +117,7 @@ They end at the numbers and lists that the views are given. Nothing proves that 
 
 - What the page draws, and how it answers the pointer and the keys, including turning pixels into minutes, a press on the hours' label, and what a click does. Page tests read back its figures, squares, bars, hill and every row of the ranking, and compare them with a slow model, site/src/model.tests, that shares no logic with rules/.
 - Adding up the company's figure from each day's sailings, whose counts are proved. The rounding of percentages, the bars' labels, and "ran late" as the days lost that weren't cancelled. So are a row's stranded days, as those that weren't late, and the wording of a trip's weekdays and time away.
+- That the page suggests nothing when her own hours are the best.
 - That limits move nothing else, that nothing moves them or what she forgives, that Home late is hidden without "Home by", and that the panel follows bars but not outcomes.
 - The words under the large figures, which are checked against every day's rides.
 - The words of a day's story, whose times, reasons, limits, minutes late and minutes forgiven are compared with the slow model, its drawing, and which trip out it shows when several were exactly in time.
