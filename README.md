@@ -9,10 +9,6 @@ It's written in Stet, whose pages are experimental, and it has only been tried i
     stet test --thorough --scripts     # runs the tests, some of them in Chromium
     stet release                       # writes the site to site/dist
 
-## A question for the owner
-
-Should "Forgive being late" also forgive a trip that's late by the timetable itself? The page only forgives trips as they really ran, since a broken day is blamed by her exact hours and limit, and such a day had no exact trip to blame. So at `?leave=0800&home=1715&forgive=15` every day is still never offered, though a bus is due home at 17:30.
-
 ## Using it
 
 - **Brush your hours** across the day, pick them from the lists, or nudge them with the arrow keys. Set how long you need to change. The page suggests the best time for a visit of that length.
@@ -40,6 +36,8 @@ A trip is a bus, the ferry and another bus. Every change takes the transfer time
 - No limit makes a day possible or stranded that wasn't so without it.
 - Each end gets the whole allowance. Her visit ends when it did, changes take as long, and "Leave home from" stays exact.
 - With "Not at all", a day's outcome and blame go by her exact hours and limits alone. Forgiving more never loses a possible day.
+- Only real trips are forgiven, whether a delay made them late or she had to take a later bus. The timetable has to fit her exact hours and limits, so forgiving never changes which days were offered, the hill's "by the timetable" or a planned trip's times.
+- A visit of a quarter of an hour, forgiven 15 minutes, is kept even if she's at the door as it ends.
 - A story only uses a forgiven trip in a direction where no trip was exactly in time. It then shows the one that arrived soonest, and says how many minutes were forgiven.
 - A day that still breaks is blamed by her exact hours and limit, and the minutes past her limit count from the limit itself.
 - Home late is neither impossible nor stranded. Without "Home by", its figure and key are hidden, and `show=home_late` means all days. Its story shows both whole trips, the soonest that she got home, the minutes past her limit, and what's to blame.
@@ -55,9 +53,7 @@ Where the brief is silent, it was decided that:
 - Without "Leave home from", she may set out as early as it takes.
 - If the timetable has a way there but none back, she doesn't set out, so that day is never offered and not stranded.
 - Luck doesn't count. If a delay happens to make a round trip on a day when the timetable had none, the day is still never offered. Its story gives the timetable's reason, and no rides.
-- Only real trips are forgiven, whether a delay made them late or she had to take a later bus. The timetable has to fit her exact hours and limits, so forgiving never changes which days were offered, the hill's "by the timetable" or a planned trip's times.
 - The words under the figures give "Home by" with the allowance added, so 17:30 and 10 minutes read "home by 17:40".
-- A visit of a quarter of an hour, forgiven 15 minutes, is kept even if she's at the door as it ends.
 - Her own island's pier isn't home, so missing the last bus from there counts as stranded. The village bus waits up to 20 minutes for a late ferry, but only leaves 5 minutes to board, however long she needs. A day's runs end by 03:00.
 - A broken day is blamed on one connection: her last chance, from as far as she got while the timetable still promised a way on. A delay is let off if it cost her no change: all that it was meant to connect with was cancelled, or left late enough for her to catch it. The blame then passes to her last chance on the next leg.
 - The ferry that takes a village bus's blame needn't be one that she was on, and may be due in at the very minute that the bus is due out. It's never one that was due to sail before she could leave town, which would take a timetable in which ferries overtake.

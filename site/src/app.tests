@@ -253,3 +253,8 @@ test "the page says what's forgiven, and what stays exact" {
     expect tab.has_text(css(".method .{name}"), "you forgive")
   }
 }
+
+test "lateness in the timetable isn't forgiven, but missing the whole of a short visit can be" {
+  expect shown_totals(open_tab("/?leave=0800&home=1715&forgive=15")) == "0 2,191 0 0 0"
+  expect shown_counts(open_tab("/?hours=0900-0915&transfer=10&forgive=15"))[0] == "960 days"
+}
