@@ -70,3 +70,26 @@ test "a trip holds on more days when she forgives, and its row has the same days
   tab.visit("/?hours=1100-1530&transfer=6&home=2015&forgive=10")
   expect days_held(tab) == ["961", "120", "107"]
 }
+
+fn shown_weekdays(tab: BrowserTab) -> List<Text> {
+  tab.texts(css(".buses tbody tr > :first-child"))
+}
+
+test "a trip that's only planned for part of the year names its months" {
+  (address, weekdays) = each(
+    (
+      "/?leave=0800",
+      "Monday, Tuesday, Thursday and Friday all year; Wednesday from May to September",
+    ),
+    (
+      "/?hours=0900-1000",
+      "Monday to Friday from October to April | Monday to Friday from May to September",
+    ),
+    ("/?hours=1930-2115", "Monday to Thursday from May to September; Friday all year"),
+    ("/?hours=0830-1700", "Monday to Friday"),
+    ("/?only=weekday-3", "Wednesday from October to April | Wednesday from May to September"),
+    ("/?hours=0900-1000&only=wind-7", "Monday to Friday from October to April"),
+  )
+
+  expect shown_weekdays(open_tab(address)).join(" | ") == weekdays
+}
