@@ -1,5 +1,10 @@
 import test_tabs { BrowserTab, css, open_tab }
+import time
+import ../address { HoursParameter, LimitParameter }
+import ../model
 import ../reading { limited, shown_totals }
+import ../records/history
+import ../rules/samples
 
 with test_tabs
 
@@ -92,4 +97,56 @@ test "a trip that's only planned for part of the year names its months" {
   )
 
   expect shown_weekdays(open_tab(address)).join(" | ") == weekdays
+}
+
+// Whether a list such as "Monday to Wednesday and Sunday" has this one of the names, counted from
+// 1. A range may go round the end of the year.
+fn lists(list: Str, names: [Str], number: Int) -> Bool {
+  list.replace(" and ", ", ").split_text(", ").list().any(range => {
+    (from, to) = range.cut_text(" to ")
+    first = names.find(from) else panic("it's a name")
+    last = names.find(to else from) else panic("it's a name")
+    (number - 1 - first).floor_mod(names.size) <= (last - first).floor_mod(names.size)
+  })
+}
+
+// Whether she would take a row's first cell to mean this date.
+fn offers(cell: Str, date: time.Date) -> Bool {
+  cell.replace(" all year", "").split_text("; ").list().any(part => {
+    (weekdays, months) = part.cut_text(" from ")
+    lists(weekdays, words.weekday_names, date.weekday())
+      and lists(months else "January to December", time.month_names, date.month)
+  })
+}
+
+// These have each weekday of each month, and the timetable is the same every year.
+const second_weeks = history.invent(1)[..365].filter(day => 8 <= day.date.day <= 14)
+
+test "for drawn plans and bars, a row offers its trip on just the dates when it's the planned one" {
+  set_time_limit(120s)
+  seed = each(0..90)
+  (plan, month) = (samples.any_limited_plan(seed), [none, some(1), some(7)][seed % 3])
+  trips = second_weeks.filter_map(
+    day => model.planned_under(day, plan).map(trip => (day.date, trip.times.map(it => clock(it))))
+  )
+
+  counted = trips.filter(((date, _)) => month is none or month == date.month)
+  if counted.is_empty() { return }
+  tab = open_tab(
+    "/?hours={HoursParameter { value: plan.hours }}&transfer={plan.transfer}"
+      + "&leave={LimitParameter { value: plan.limits.leave_from }}"
+      + "&home={LimitParameter { value: plan.limits.home_by }}"
+      + "&only={month.map(it => "month-{it}") else ""}"
+  )
+
+  cells = shown_weekdays(tab)
+  expect cells.size == Set.of(counted.map(trip => trip.1)).size
+  for i, cell in cells {
+    times = tab.texts(css(".buses tbody tr:nth-child({i + 1}) b"))
+    weekdays = counted.filter(trip => trip.1 == times).map(trip => trip.0.weekday())
+    for day in second_weeks {
+      expect offers(cell, day.date)
+        == (weekdays.has(day.date.weekday()) and trips.has((day.date, times)))
+    }
+  }
 }
