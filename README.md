@@ -46,6 +46,7 @@ A trip is a bus, the ferry and another bus. Every change takes the transfer time
 - A stranded day is blamed as if she had no "Home by". A late day is blamed on her last chance of being home in time. But if that's a village bus which left late, and whose ride would have been in time from a punctual start, the last ferry due in before it is blamed, provided that ferry arrived late. A connection has one row in the ranking, which tells its late days from its stranded ones.
 - Each offered day has one planned trip, by the timetable and within her limits: the last village bus that gets her there, the soonest arrival home, and the last bus from town that makes that arrival. It held only if that trip itself got her there and home in time, with whatever she forgives: a real trip there began with that bus, and a real trip home ran from that town bus to that village bus.
 - "Which buses to take" counts each offered day once, in the row for its three times. Rows go by most days, and then by those times, earliest first. It follows the chosen bars, but not a clicked outcome.
+- A row names the months for any weekday on which its trip is the planned one for only part of the year, and names weekdays with the same months together. The months go by all six years, whichever bars are chosen. So a row never offers a trip for a weekday and month in which it's never the planned one.
 
 Where the brief is silent, it was decided that:
 
@@ -58,7 +59,7 @@ Where the brief is silent, it was decided that:
 - A broken day is blamed on one connection: her last chance, from as far as she got while the timetable still promised a way on. A delay is let off if it cost her no change: all that it was meant to connect with was cancelled, or left late enough for her to catch it. The blame then passes to her last chance on the next leg.
 - The ferry that takes a village bus's blame needn't be one that she was on, and may be due in at the very minute that the bus is due out. It's never one that was due to sail before she could leave town, which would take a timetable in which ferries overtake.
 - Setting "Home by" to "Any time" leaves `show=home_late` in the address, so the filter comes back with the next limit.
-- A row's weekdays are those of the days that it counts, so "Monday to Friday" may leave out winter Wednesdays, which then have their own row or no trip.
+- A row's weekdays are those of the days that it counts. It only says "all year" to tell some of them from others that have months, and never mentions that nothing sails at Christmas and New Year.
 - On a phone, the calendar only has room to label Monday, Wednesday, Friday and Sunday.
 - If her bus and her ferry were both cancelled, the bus is blamed, since it stopped her first.
 - Runs on different days are the same connection if they're on the same leg, in the same direction, and due to leave at the same time.
@@ -94,6 +95,7 @@ These hold for any records, hours, limits, transfer time and allowance, which is
 **Which buses to take**
 - A day has a planned trip exactly when it was offered. Its three times, and whether it held, are as the rules above give them. So it holds only on a possible day, and only if it got her there and home in time, with whatever she forgives.
 - Each offered day is counted in exactly one row, the one with its times. Each row's days, days held and set of weekdays are exact, and the rows are in the order given above.
+- Each of a row's weekdays is given just the months in which its trip is the planned one on some such day, and weekdays with the same months are together. Putting that in words, and handing it all six years and not just the chosen bars' days, are only tested.
 
 **The hill and the brush**
 - Each step of the hill counts the days when that quarter of an hour in town was possible, or was offered, with her limits, allowance and transfer time. Whichever bars are chosen, "as things ran" is never above "by the timetable".

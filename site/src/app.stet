@@ -62,7 +62,7 @@ view Dashboard(
       chosen={edit @only.value}
       on.pick={@show = value}
     />
-    <Buses days={@counted}/>
+    <Buses days={@counted} all_days={@entries}/>
     <div class="explore">
       <Calendar days={@counted} focus={@focus} on.open={@day = value}/>
       <Charts

@@ -5,6 +5,8 @@ import ./planned { Schedule }
 // `weekdays` count from 1 for Monday, and are in order.
 pub data Routine { schedule: Schedule, weekdays: List<Int>, days: Size, held: Size }
 
+const every_month = [1, 2, 3, 4, 5, 6, 7, 8, 9, 10, 11, 12]
+
 fn follows(day: Entry, schedule: Schedule) -> Bool {
   day.trip is some(trip) and trip.schedule == schedule
 }
@@ -74,6 +76,52 @@ fn routine(days: [Entry], schedule: Schedule) -> Routine {
     days: its_days.size,
     held: its_days.count(day => day.trip is some(trip) and trip.held),
   }
+}
+
+// Some of a row's weekdays, and the months in which its trip is the planned one on each of them.
+// Both count from 1, and are in order.
+pub data Season { weekdays: List<Int>, months: List<Int> }
+
+fn months_planned(days: [Entry], schedule: Schedule, weekday: Int) -> List<Int> {
+  claim every month: Int {
+    result.has(month) == any day in days {
+      follows(day, schedule) and day.date.weekday() == weekday and day.date.month == month
+    }
+  }
+
+  its_days = days.filter(day => follows(day, schedule) and day.date.weekday() == weekday)
+  every_month.filter(month => its_days.any(day => day.date.month == month))
+}
+
+// `all_days` isn't narrowed by the bars, which would hide months in which the trip is planned.
+pub fn seasons(row: Routine, all_days: [Entry]) -> List<Season> {
+  claim never panics
+
+  // Each of the row's weekdays is named, with just its own months.
+  claim every weekday: Int {
+    row.weekdays.has(weekday) == any season in result { season.weekdays.has(weekday) }
+  }
+
+  claim every season in result {
+    every weekday in season.weekdays {
+      season.months == months_planned(all_days, row.schedule, weekday)
+    }
+  }
+
+  // Weekdays with the same months are named together.
+  claim every season in result { result.count(other => other.months == season.months) == 1 }
+
+  var found = List<Season>()
+  for weekday in row.weekdays {
+    months = months_planned(all_days, row.schedule, weekday)
+    if found.find_where(season => season.months == months) is some(at) {
+      found[at].weekdays.push(weekday)
+    } else {
+      found.push(Season { weekdays: [weekday], months })
+    }
+  }
+
+  found
 }
 
 // The rows add up to the offered days, and none held on more days than were possible with its

@@ -17,21 +17,22 @@ pub data Row {
 
 pub Row is fields.Fields
 
-fn row_of(routine: Routine) -> Row {
+fn row_of(routine: Routine, all_days: [Entry]) -> Row {
   times = routine.schedule
   Row {
     leaves_home: clock(times.leaves_home),
     leaves_town: clock(times.leaves_town),
     gets_home: clock(times.gets_home),
     away: words.duration(times.gets_home - times.leaves_home),
-    weekdays: words.weekdays(routine.weekdays),
+    weekdays: words.seasons(routines.seasons(routine, all_days)),
     days: routine.days.with_commas(),
     held: "{routine.held.with_commas()} ({words.percent(routine.held, routine.days)})",
   }
 }
 
-pub view Buses(days: [Entry]) {
-  live rows = routines.gather(days).map(routine => row_of(routine))
+// The rows count `days`, which the bars have left, but their months go by `all_days`.
+pub view Buses(days: [Entry], all_days: [Entry]) {
+  live rows = routines.gather(days).map(routine => row_of(routine, all_days))
 
   <section class="panel buses" aria-labelledby="buses-title">
     <header>
@@ -74,6 +75,7 @@ view Trips(rows: [Row]) {
   <data_table.Table table={@table} label="Planned trips">
     view cell(row, field) {
       match field {
+        "weekdays" => <span class="weekdays">{row.weekdays}</span>
         "leaves_home" | "leaves_town" | "gets_home" => <b>{@table.cell_text(row, field)}</b>
         else => "{@table.cell_text(row, field)}"
       }

@@ -10,6 +10,9 @@ with test_tabs
 
 const no_trip = "There's no trip to take: the timetable offered none on these days."
 
+const hospital_weekdays =
+  "Monday, Tuesday, Thursday and Friday all year; Wednesday from May to September"
+
 fn shown_rows(tab: BrowserTab) -> List<Text> { tab.texts(css(".buses tbody tr")) }
 
 test "the first screen has a trip for weekdays, one for Saturdays and one for winter Wednesdays" {
@@ -17,9 +20,9 @@ test "the first screen has a trip for weekdays, one for Saturdays and one for wi
   expect tab.texts(css(".buses th"))
     == ["Weekdays", "Leave home", "Leave town", "Get home", "Time away", "Days", "Held on"]
   expect shown_rows(tab) == [
-    "Monday to Friday 08:55 15:35 17:30 8 h 35 min 1,377 970 (70%)",
+    "{hospital_weekdays} 08:55 15:35 17:30 8 h 35 min 1,377 970 (70%)",
     "Saturday 07:25 15:35 17:30 10 h 5 min 311 233 (75%)",
-    "Wednesday 06:10 15:35 17:30 11 h 20 min 180 128 (71%)",
+    "Wednesday from October to April 06:10 15:35 17:30 11 h 20 min 180 128 (71%)",
   ]
 
   expect not tab.is_visible(no_trip)
@@ -28,7 +31,7 @@ test "the first screen has a trip for weekdays, one for Saturdays and one for wi
 test "the panel follows the limits, but not a clicked outcome" {
   tab = open_tab(limited)
   rows = shown_rows(tab)
-  expect rows == ["Monday to Friday 08:55 15:35 17:30 8 h 35 min 1,377 865 (63%)"]
+  expect rows == ["{hospital_weekdays} 08:55 15:35 17:30 8 h 35 min 1,377 865 (63%)"]
   tab.click(css(".outcome.home_late"))
   expect shown_rows(tab) == rows
 }
@@ -37,18 +40,20 @@ test "the panel follows the chosen bars" {
   tab = open_tab("/")
   tab.click("Doctor")
   expect shown_rows(tab) == [
-    "Monday to Friday 06:10 15:35 17:30 11 h 20 min 901 603 (67%)",
-    "Monday to Friday 06:10 12:35 14:30 8 h 20 min 656 582 (89%)",
+    "Monday to Friday from October to April 06:10 15:35 17:30 11 h 20 min 901 603 (67%)",
+    "Monday to Friday from May to September 06:10 12:35 14:30 8 h 20 min 656 582 (89%)",
   ]
 
   for month in [12, 1, 2] { tab.click(css(".chart-month .bar:nth-child({month})")) }
-  expect shown_rows(tab) == ["Monday to Friday 06:10 15:35 17:30 11 h 20 min 379 231 (61%)"]
+  expect shown_rows(tab)
+    == ["Monday to Friday from October to April 06:10 15:35 17:30 11 h 20 min 379 231 (61%)"]
 }
 
 test "to be home from the doctor by 15:00, only the summer trip is left" {
   tab = open_tab("/?hours=0900-1000&home=1500")
   expect shown_totals(tab) == "600 1,535 48 5 3"
-  expect shown_rows(tab) == ["Monday to Friday 06:10 12:35 14:30 8 h 20 min 656 582 (89%)"]
+  expect shown_rows(tab)
+    == ["Monday to Friday from May to September 06:10 12:35 14:30 8 h 20 min 656 582 (89%)"]
 }
 
 test "with no offered day, the panel says that there's no trip" {
@@ -71,7 +76,7 @@ test "a trip that got her home after her limit didn't hold, though the day was p
 
 test "a trip holds on more days when she forgives, and its row has the same days" {
   tab = open_tab("{limited}&forgive=10")
-  expect shown_rows(tab) == ["Monday to Friday 08:55 15:35 17:30 8 h 35 min 1,377 956 (69%)"]
+  expect shown_rows(tab) == ["{hospital_weekdays} 08:55 15:35 17:30 8 h 35 min 1,377 956 (69%)"]
   tab.visit("/?hours=1100-1530&transfer=6&home=2015&forgive=10")
   expect days_held(tab) == ["961", "120", "107"]
 }
@@ -82,10 +87,7 @@ fn shown_weekdays(tab: BrowserTab) -> List<Text> {
 
 test "a trip that's only planned for part of the year names its months" {
   (address, weekdays) = each(
-    (
-      "/?leave=0800",
-      "Monday, Tuesday, Thursday and Friday all year; Wednesday from May to September",
-    ),
+    ("/?leave=0800", hospital_weekdays),
     (
       "/?hours=0900-1000",
       "Monday to Friday from October to April | Monday to Friday from May to September",
@@ -148,5 +150,25 @@ test "for drawn plans and bars, a row offers its trip on just the dates when it'
       expect offers(cell, day.date)
         == (weekdays.has(day.date.weekday()) and trips.has((day.date, times)))
     }
+  }
+}
+
+test "the bars narrow a row's weekdays and its days, but not its months" {
+  tab = open_tab("/?only=weekday-3")
+  expect shown_rows(tab) == [
+    "Wednesday from October to April 06:10 15:35 17:30 11 h 20 min 180 128 (71%)",
+    "Wednesday from May to September 08:55 15:35 17:30 8 h 35 min 131 101 (77%)",
+  ]
+
+  tab.visit("/?only=month-1")
+  expect shown_weekdays(tab)
+    == ["Monday, Tuesday, Thursday and Friday", "Saturday", "Wednesday from October to April"]
+}
+
+test "the longest weekdays are all in sight, and so are the counts, at any width" {
+  tab = open_tab("/")
+  for width in [340, 390, 780, 1030, 1280] {
+    tab.resize(width, 800)
+    expect not tab.overflows_horizontally(css(".buses, .buses div, .buses td"))
   }
 }

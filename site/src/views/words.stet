@@ -4,6 +4,7 @@ import ../rules/bands { Band, Facet }
 import ../rules/focus { Focus }
 import ../rules/ledger { Tally }
 import ../rules/plan { Hours }
+import ../rules/routines { Season }
 
 pub const village = "Lundavík"
 pub const town = "Tórshavn"
@@ -44,6 +45,10 @@ pub fn weekdays(numbers: [Int]) -> Text {
     }
   }
 
+  listed(names)
+}
+
+fn listed(take names: List<Text>) -> Text {
   final = names.pop() else return ""
   if names.is_empty() { final } else { "{names.join(", ")} and {final}" }
 }
@@ -51,6 +56,29 @@ pub fn weekdays(numbers: [Int]) -> Text {
 expect weekdays([3]) == "Wednesday" and weekdays([6, 7]) == "Saturday and Sunday"
 expect weekdays([1, 2, 4, 5]) == "Monday, Tuesday, Thursday and Friday"
 expect weekdays([1, 2, 3, 7]) == "Monday to Wednesday and Sunday"
+
+// These count from 1 for January, and are in order. A range may go on past December.
+fn months(numbers: [Int]) -> Text {
+  if numbers.size == 12 { return "all year" }
+  var ranges = List<Text>()
+  for first in numbers.filter(number => not numbers.has((number + 10) % 12 + 1)) {
+    var last = first
+    while numbers.has(last % 12 + 1) { last = last % 12 + 1 }
+    (from, to) = (time.month_names[first - 1], time.month_names[last - 1])
+    ranges.push(if first == last { "in {from}" } else { "from {from} to {to}" })
+  }
+
+  listed(ranges)
+}
+
+expect months([1, 2, 3, 4, 10, 11, 12]) == "from October to April"
+expect months([1, 5, 6, 9]) == "in January, from May to June and in September"
+
+// "All year" is only said to tell some weekdays from others that have months.
+pub fn seasons(all: [Season]) -> Text {
+  if all is [only] and only.months.size == 12 { return weekdays(only.weekdays) }
+  all.map(season => "{weekdays(season.weekdays)} {months(season.months)}").join("; ")
+}
 
 pub fn days(count: Int) -> Text {
   "{count.with_commas()} {if count == 1 { "day" } else { "days" }}"
