@@ -130,3 +130,36 @@ test "on a phone, the limits and what she forgives line up inside the panel" {
     expect list.x.is_near(lists[0].x, 1.0) and list.x + list.width <= panel.x + panel.width
   }
 }
+
+// This presses the keys on the closed list, where `tab.type` would pick from it. A space is a
+// pause of two seconds.
+fn type_and_leave(tab: BrowserTab, label: Str, keys: Str) {
+  tab.focus(label)
+  for key in keys.chars {
+    if key == ' ' { wait(2s) } else { tab.press("{key}") }
+  }
+
+  tab.press("tab")
+}
+
+test "typing a time in one list doesn't throw away the other's" {
+  (hours, label, keys, wanted) = each(
+    ("1100-2000", "Until", "17", "11:00–17:00"),
+    ("1100-2000", "Until", "17:00", "11:00–17:00"),
+    ("0800-0900", "From", "16:30", "16:30–17:30"),
+    ("1100-1500", "Until", "10:30", "06:30–10:30"),
+  )
+
+  tab = open_tab("/?hours={hours}")
+  type_and_leave(tab, label, keys)
+  expect shown_hours(tab) == wanted
+  if wanted == "11:00–17:00" { expect shown_counts(tab)[0] == "1,480 days" }
+}
+
+test "a time can be typed in each list in turn" {
+  tab = open_tab("/")
+  tab.click("Cinema")
+  type_and_leave(tab, "From", "14")
+  type_and_leave(tab, "Until", "18")
+  expect shown_hours(tab) == "14:00–18:00" and shown_counts(tab)[0] == "1,725 days"
+}
