@@ -1,5 +1,7 @@
+import random
 import test_tabs { BrowserTab, css, open_tab, wait }
 import ../reading { counts_of, limited, outcomes_for, shown_counts, shown_hours, shown_totals }
+import ../rules/samples
 
 with test_tabs
 
@@ -162,4 +164,28 @@ test "a time can be typed in each list in turn" {
   type_and_leave(tab, "From", "14")
   type_and_leave(tab, "Until", "18")
   expect shown_hours(tab) == "14:00–18:00" and shown_counts(tab)[0] == "1,725 days"
+}
+
+fn pick_hours(tab: BrowserTab, hours: Hours) {
+  tab.type("From", words.clock(hours.from))
+  tab.type("Until", words.clock(hours.until))
+  expect shown_hours(tab) == words.span(hours)
+}
+
+test "from any hours, a time in any hour of the day does the same when it's typed as when picked" {
+  set_time_limit(180s)
+  label = each("From", "Until")
+  tab = open_tab("/")
+  var rng = random.new(label.size)
+  for hour in 7..=22 {
+    (hours, time) = (samples.any_plan(rng.below(1000)).hours, hour * 60 + rng.below(4) * 15)
+    for (meant, keys) in [(time, words.clock(time)), (hour * 60, hour.zero_pad(2))] {
+      pick_hours(tab, hours)
+      tab.type(label, words.clock(meant))
+      picked = shown_hours(tab)
+      pick_hours(tab, hours)
+      type_and_leave(tab, label, keys)
+      expect (label, keys, shown_hours(tab)) == (label, keys, picked)
+    }
+  }
 }
