@@ -12,6 +12,7 @@ It's written in Stet, whose pages are experimental, and it has only been tried i
 ## Using it
 
 - **Brush your hours** across the day, pick them from the lists, or nudge them with the arrow keys. Set how long you need to change. The page suggests the best time for a visit of that length.
+- **Type a time** in "From" or "Until", as 17, 17:30, 1730 or 9:15. It gives the same hours as picking it would have before you began to type in that list. After a second's pause you can begin another time, or go on with the same one. A time that isn't in the list changes nothing.
 - **Give your limits** with "Leave home from" and "Home by". Each is "Any time" or a quarter hour from 06:00 to 23:45. They never move your hours or each other, and errands and suggestions leave them alone.
 - **Forgive being late** by 5, 10 or 15 minutes, or "Not at all", which is the default. Errands and suggestions leave that alone too.
 - **See which buses to take** in the panel under the figures, and how often each trip held.
@@ -120,6 +121,7 @@ They end at the numbers and lists that the views are given. Nothing proves that 
 - The words under the large figures, which are checked against every day's rides.
 - The words of a day's story, whose times, reasons, limits, minutes late and minutes forgiven are compared with the slow model, its drawing, and which trip out it shows when several were exactly in time.
 - The invented records, on a sample of seeds: that there's one ferry, and that no run arrives early, which a story relies on when it calls a ride "on time".
+- That typing a time does the same as picking it. Reading the keys is tested for every time in the lists, and the page for each hour from 07 to 22.
 - That keys with Alt, Ctrl or Meta are left to the browser. test/keys.py, which needs Python 3, presses them on every control of the built page.
 - The address.
 
@@ -127,4 +129,4 @@ They end at the numbers and lists that the views are given. Nothing proves that 
 
 In site/src/, rules/ judges days and has no views, records/ invents the years, and views/ draws. app.stet joins them. Every key handler first asks views/keys.stet whether the press is the browser's.
 
-It uses Stet's look, data table, dialog, tooltips and icons. It leaves out widgets/range_slider, whose two thumbs can't draw new hours or slide a whole visit, and would be read out as minutes and not as times of day. Stet has no part for charts, so those are drawn here.
+It uses Stet's look, data table, dialog, tooltips and icons. It leaves out widgets/range_slider, whose two thumbs can't draw new hours or slide a whole visit, and would be read out as minutes and not as times of day. It leaves out widgets/combobox, since the lists are the browser's own and picking from them suits a phone, and widgets/list_keys, whose typeahead goes by a label's first letters and so wouldn't read 9 or 1730. Stet has no part for charts, so those are drawn here.

@@ -1,10 +1,14 @@
 // The controls with which a resident says what she needs of a day.
 import ../rules/brush
 import ../rules/journey { Transfer }
-import ../rules/plan { Allowance, Hours, Limit, closing, last_limit, opening, quarter_hour }
+import ../rules/plan {
+  Allowance, Hours, Limit, TownTime, closing, last_limit, opening, quarter_hour,
+}
 import ../rules/ledger { Entry }
+import ./keys
 import ./odds { Advice, Hill, HillKey }
 import ./timeline { Timeline }
+import ./typing { Typed }
 import ./words
 
 table Errand | label: Str | hours: Hours {
@@ -48,14 +52,16 @@ pub view Planner(
         minute={@hours.from}
         first={opening}
         last={closing - quarter_hour}
-        on.pick={@hours = brush.start_at(@hours, brush.snap(value))}
+        hours={edit @hours}
+        set={brush.start_at}
       />
       <TimeField
         label="Until"
         minute={@hours.until}
         first={opening + quarter_hour}
         last={closing}
-        on.pick={@hours = brush.end_at(@hours, brush.snap(value))}
+        hours={edit @hours}
+        set={brush.end_at}
       />
       <label class="transfer">
         "Time to change"
@@ -78,13 +84,46 @@ pub view Planner(
   </section>
 }
 
-view TimeField(label: Str, minute: Int, first: Int, last: Int, on.pick: Int) {
+// What she has typed in a list, with the hours before she began and the hours that it gave.
+data Typing { keys: Typed, before: Hours, after: Hours }
+
+// `set` gives the hours once this list's end of them is put at a time.
+view TimeField(
+  label: Str,
+  minute: Int,
+  first: Int,
+  last: Int,
+  edit hours: Hours,
+  set: fn(Hours, TownTime) -> Hours,
+) {
+  var typed: Typing? = none
+
+  live choices = List.filled_by((last - first) / quarter_hour + 1, i => first + i * quarter_hour)
+
+  // The 10 on the way to 10:30 can take the other end along, so each key starts from the same
+  // hours.
+  fn type_key(event: KeyEvent) {
+    if keys.is_for_browser(event) or not typing.is_part_of_a_time(event.key) { return }
+    event.prevent_default()
+    var so_far = Typed(), before = @hours
+    if @typed is some(earlier) and earlier.after == @hours {
+      (so_far, before) = (earlier.keys, earlier.before)
+    }
+
+    so_far.add(event.key, event.time_stamp)
+    @hours = so_far.time(@choices).map(time => set(before, brush.snap(time))) else before
+    @typed = Typing { keys: so_far, before, after: @hours }
+  }
+
   <label>
     {label}
-    <select value={minute} on.change={on.pick(value)}>
-      for choice in first..=last by quarter_hour {
-        <option value={choice}>{words.clock(choice)}</option>
-      }
+    <select
+      value={minute}
+      on.change={@hours = set(@hours, brush.snap(value))}
+      on.keydown={type_key(event)}
+      on.blur={@typed = none}
+    >
+      for choice in @choices { <option value={choice}>{words.clock(choice)}</option> }
     </select>
   </label>
 }

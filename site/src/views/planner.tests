@@ -158,6 +158,33 @@ test "typing a time in one list doesn't throw away the other's" {
   if wanted == "11:00–17:00" { expect shown_counts(tab)[0] == "1,480 days" }
 }
 
+test "she can type slowly, or think again, and a time that isn't in the list changes nothing" {
+  set_time_limit(120s)
+  tab = open_tab("/")
+  for (keys, until) in [
+    ("1 7 :3 0", "17:30"), ("10 17", "17:00"), ("17 14", "14:00"), ("10:40", "15:00"),
+  ] {
+    tab.click("Hospital")
+    type_and_leave(tab, "Until", keys)
+    expect shown_hours(tab) == "11:00–{until}"
+    expect tab.value("Until").to_int().map(it => words.clock(it)) == until
+  }
+}
+
+test "a pick, or leaving the list, is the end of what she was typing" {
+  tab = open_tab("/")
+  type_and_leave(tab, "Until", "10")
+  type_and_leave(tab, "Until", "17")
+  expect shown_hours(tab) == "06:00–17:00"
+
+  tab.click("Hospital")
+  tab.focus("Until")
+  for key in ["1", "0", "down"] { tab.press(key) }
+  expect shown_hours(tab) == "06:00–10:15"
+  type_and_leave(tab, "Until", "17")
+  expect shown_hours(tab) == "06:00–17:00"
+}
+
 test "a time can be typed in each list in turn" {
   tab = open_tab("/")
   tab.click("Cinema")
