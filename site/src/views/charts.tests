@@ -1,4 +1,4 @@
-import test_tabs { BrowserTab, css, open_tab }
+import test_tabs { BrowserTab, css, open_tab, wait }
 import ../model
 import ../reading { counts_of, limited, limited_outcome, shown_counts }
 import ../records/history
@@ -185,4 +185,38 @@ test "the key for Home late filters every chart to the late days" {
   expect_charts_of(tab, history.invent(1).filter(day => limited_outcome(day) == "home_late"))
   expect tab.has_text(css(".caption"), "The number of days when you got home late.")
   expect tab.count(css(".part")) == tab.count(css(".part.home_late"))
+}
+
+// Scrolls until the bar is this far from the top of the window, or as near as the page allows.
+fn scroll_bar_to(tab: BrowserTab, bar: Str, top: F64) {
+  tab.hover(bar)
+  tab.scroll_by(bar, 0.0, tab.bounding_box(bar).y - top)
+  wait(1s)
+}
+
+fn expect_to_stay_put(tab: BrowserTab, bar: Str, press: fn()) {
+  before = tab.bounding_box(bar)
+  press()
+  wait(1s)
+  after = tab.bounding_box(bar)
+  expect after.y.is_near(before.y, 2.0) and after.x.is_near(before.x, 2.0)
+  expect after.height.is_near(before.height, 2.0)
+}
+
+test "two presses on one spot choose a bar and let go of it" {
+  set_time_limit(120s)
+  (width, height, chart, position, top, name) = each(
+    (390, 844, "month", 7, 100.0, "July"),
+    (390, 844, "weekday", 1, 376.0, "Monday"),
+    (1920, 1080, "weekday", 1, 850.0, "Monday"),
+  )
+
+  (tab, bar) = (open_tab("/"), css(".chart-{chart} .bar:nth-child({position})"))
+  tab.resize(width, height)
+  scroll_bar_to(tab, bar, top)
+  expect tab.bounding_box(bar).y.is_near(top, 1.0)
+  for scope in [" days: {name}", "on all 2,191 days"] {
+    expect_to_stay_put(tab, bar, () => if width == 390 { tab.tap(bar) } else { tab.click(bar) })
+    expect tab.texts(css(".scope p"))[0].ends_with(scope)
+  }
 }
