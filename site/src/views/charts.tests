@@ -220,3 +220,46 @@ test "two presses on one spot choose a bar and let go of it" {
     expect tab.texts(css(".scope p"))[0].ends_with(scope)
   }
 }
+
+// The panels above and below shrink until no day is left, and then grow again.
+const bars_in_turn = [("month", 7), ("weekday", 3), ("waves", 7), ("wind", 7)]
+
+// The last two windows are so tall that the page can't scroll far enough to make up for a change.
+test "a bar stays put, wherever it is on whichever screen, as the page shrinks and grows" {
+  set_time_limit(180s)
+  (width, height, share) = each(
+    (390, 844, 0.05),
+    (390, 844, 0.8),
+    (844, 390, 0.4),
+    (1920, 1080, 0.05),
+    (1920, 1080, 0.8),
+    (1440, 2000, 0.0),
+    (1440, 2000, 1.0),
+  )
+
+  tab = open_tab("/")
+  tab.resize(width, height)
+  for (chart, position) in bars_in_turn + bars_in_turn.reversed() {
+    bar = css(".chart-{chart} .bar:nth-child({position})")
+    scroll_bar_to(tab, bar, share * F64(height))
+    expect_to_stay_put(tab, bar, () => if position == 3 {
+      tab.press_in(bar, "enter")
+    } else {
+      tab.click(bar)
+    })
+  }
+
+  expect tab.count(css(".bar[aria-pressed=true]")) == 0
+}
+
+test "so does an outcome's key, though the caption above it and the ranking below it change" {
+  set_time_limit(120s)
+  (width, height) = each((340, 844), (1440, 2000))
+  tab = open_tab(limited)
+  tab.resize(width, height)
+  for name in ["possible", "stranded", "stranded"] {
+    key = css(".legend .{name}")
+    scroll_bar_to(tab, key, 200.0)
+    expect_to_stay_put(tab, key, () => tab.click(key))
+  }
+}
