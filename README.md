@@ -17,7 +17,7 @@ It's written in Stet, whose pages are experimental, and it has only been tried i
 - **Forgive being late** by 5, 10 or 15 minutes, or "Not at all", which is the default. Errands and suggestions leave that alone too.
 - **See which buses to take** in the panel under the figures, and how often each trip held.
 - **Click an outcome** to filter the calendar, the charts and the ranking of connections to its days.
-- **Click bars** in the charts to count only those days, such as winter Mondays.
+- **Click bars** in the charts to count only those days, such as winter Mondays. A bar that you choose or let go of stays where it is on the screen, and so does an outcome's key above the charts. Where the page can't scroll far enough for that, it leaves a gap in "Which buses to take" or at its foot.
 - **Click a day** for its story, with every bus and sailing drawn over the state of the sea. The arrow keys, Page Up and Page Down walk the calendar, and Enter opens a day.
 - **The browser keeps its shortcuts.** A key that's pressed with Alt, Ctrl or Meta changes nothing on the timeline, in the calendar or in a story.
 - **Copy the address** to share your hours, limits, filters and open day. Limits are written `leave=0800` and `home=1730`, and a bad one means any time. What you forgive is written `forgive=10`, and any value but 5, 10 or 15 means not at all.
@@ -122,6 +122,7 @@ They end at the numbers and lists that the views are given. Nothing proves that 
 - The words of a day's story, whose times, reasons, limits, minutes late and minutes forgiven are compared with the slow model, its drawing, and which trip out it shows when several were exactly in time.
 - The invented records, on a sample of seeds: that there's one ferry, and that no run arrives early, which a story relies on when it calls a ride "on time".
 - That typing a time does the same as picking it. Reading the keys is tested for every time in the lists, and the page for each hour from 07 to 22.
+- That a pressed bar stays within 2 pixels of where it was, in four sizes of window.
 - That keys with Alt, Ctrl or Meta are left to the browser. test/keys.py, which needs Python 3, presses them on every control of the built page.
 - The address.
 

@@ -21,6 +21,8 @@
   --stranded: light-dark(#9c1f52, #ff6b9a);
 }
 
+/* A scroll bar that came and went with the page's height would move everything sideways. */
+html { overflow-y: scroll }
 body { background: var(--paper); font-variant-numeric: tabular-nums }
 p { margin-block: 0 }
 
@@ -28,6 +30,7 @@ p { margin-block: 0 }
   position: relative;
   display: grid;
   grid-template-columns: minmax(0, 1fr);
+  align-content: start;
   gap: 1rem;
   max-width: 80rem;
   margin: -1.5rem auto 0;

@@ -8,6 +8,7 @@ import ./rules/focus { Focus }
 import ./rules/journey { Transfer }
 import ./rules/ledger
 import ./rules/plan { Hours, Limits, Plan }
+import ./views/anchor
 import ./views/buses { Buses }
 import ./views/calendar { Calendar }
 import ./views/charts { Charts }
@@ -46,7 +47,7 @@ view Dashboard(
 
   <title>"There and Back Today"</title>
   <Masthead/>
-  <main class="dashboard">
+  <main class="dashboard" style.min-height="{anchor.least_dashboard_height}px">
     <Planner
       days={@counted}
       hours={edit @hours.value}

@@ -4,6 +4,7 @@ import ../rules/focus { Focus, covers }
 import ../rules/ledger { Entry, Tally }
 import ../rules/outcome { Outcome }
 import ../rules/plan { Limits }
+import ./anchor
 import ./words
 
 table Scale | label: Str {
@@ -77,7 +78,10 @@ view Legend(limits: Limits, focus: Focus, on.pick: Focus) {
         class="small ghost {choice.name}"
         aria-label="Chart: {choice.label}"
         aria-pressed={focus == choice}
-        on.click={on.pick(focus.toggled(choice))}
+        on.click={
+          anchor.hold(".legend")
+          on.pick(focus.toggled(choice))
+        }
       >
         {choice.label}
       </button>
@@ -101,7 +105,10 @@ view Chart(facet: Facet, bars: [Tally], focus: Focus, scale: Scale, edit chosen:
           day_height={100.0 * weight(bar, scale) / @tallest}
           figure={figure(bar, focus, scale)}
           aria-pressed={@chosen.has(band)}
-          on.click={@chosen = bands.toggled(@chosen, band)}
+          on.click={
+            anchor.hold(".chart-{facet.name}")
+            @chosen = bands.toggled(@chosen, band)
+          }
         />
       }
     </div>
