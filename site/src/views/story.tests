@@ -33,6 +33,17 @@ test "pointing at a square names its day, and a click tells its story" {
   expect not tab.is_visible(role(:dialog))
 }
 
+test "on a scaled screen, a click just inside a square's top or left edge opens that day" {
+  (ratio, (x, y)) = (each(1.25, 2.0), each((494.0, 50.1), (490.1, 54.0)))
+  tab = open_tab("/")
+  tab.resize(1440, 900, pixel_ratio: ratio)
+  tab.point_at(css("[data-year='2023'] svg"), x, y)
+  expect tab.texts(css(".readout")) == ["Saturday 9 December 2023 · Stranded overnight"]
+  tab.pointer_down()
+  tab.pointer_up()
+  expect title(tab) == "Saturday 9 December 2023"
+}
+
 test "the corner before New Year's Day is no day at all" {
   tab = open_tab("/")
   click_square(tab, 2021, 0.0, 0.0)
