@@ -1,4 +1,5 @@
-import test_tabs { BrowserTab, css, open_tab, role }
+import random
+import test_tabs { BrowserTab, css, open_blank_tab, open_tab, role, wait }
 import ../model
 import ../reading { limited }
 import ../records/history
@@ -334,4 +335,70 @@ test "a trip out that's forgiven can leave her stranded" {
   ]
 
   expect tab.texts(css(".rides.outward .fate span"))[2].ends_with("–09:05")
+}
+
+// This is empty if no day is named, as `title` is if no story is open.
+fn named_day(tab: BrowserTab) -> Text {
+  (date, verdict) = tab.texts(css(".readout"))[0].cut_text(" · ")
+  if verdict is none { "" } else { date }
+}
+
+fn expect_a_click_to_open_the_named_day(tab: BrowserTab) {
+  named = named_day(tab)
+  expect tab.count(css(".cursor")) == if named.is_empty() { 0 } else { 1 }
+  tab.pointer_down()
+  tab.pointer_up()
+  expect title(tab) == named
+  if not named.is_empty() { tab.press("escape") }
+  wait(1s)
+}
+
+test "at any scaling, wherever the pointer is in the calendar, a click opens the day that it names" {
+  set_time_limit(180s)
+  ratio = each(1.0, 1.25, 2.0)
+  tab = open_tab("/")
+  tab.resize(1440, 900, pixel_ratio: ratio)
+  var rng = random.new(1)
+  for _ in 0..8 {
+    year = rng.between(2021, 2026)
+    (week, weekday) = (F64(rng.between(1, 51)), F64(rng.between(1, 6)))
+    tab.point_at(
+      css("[data-year='{year}'] svg"),
+      week * 10.0 + rng.float() - 0.5,
+      weekday * 10.0 + rng.float() - 0.5,
+    )
+    expect not named_day(tab).is_empty()
+    expect_a_click_to_open_the_named_day(tab)
+
+    // She may also move from a square on to the words round it.
+    point_at_square(tab, year, week, weekday)
+    tab.hover(css("[data-year='{year}'] {["h3", ".weekdays", "svg"][rng.below(3)]}"))
+    expect_a_click_to_open_the_named_day(tab)
+  }
+}
+
+test "so it does once the calendar has been scrolled under a resting mouse" {
+  tab = open_tab("/")
+  tab.hover(css("[data-year='2023'] svg"))
+  before = named_day(tab)
+  tab.scroll_by(css("[data-year='2023'] svg"), 0.0, 25.0)
+  wait(1s)
+  expect not named_day(tab).is_empty() and named_day(tab) != before
+  expect_a_click_to_open_the_named_day(tab)
+}
+
+test "a tap opens the day under her finger, right up to its edges, whichever day was outlined" {
+  set_time_limit(120s)
+  tab = open_blank_tab()
+  tab.add_touch_screen()
+  tab.visit("/")
+  tab.resize(390, 844, pixel_ratio: 3.0)
+  tab.press_in(css(".years"), "down")
+  for (x, y) in [(490.3, 50.3), (494.5, 54.5), (498.9, 58.9)] {
+    tab.finger_down(css("[data-year='2023'] svg"), x, y)
+    tab.finger_up()
+    expect title(tab) == "Saturday 9 December 2023"
+    tab.press("escape")
+    wait(1s)
+  }
 }
