@@ -18,7 +18,7 @@ It's written in Stet, whose pages are experimental, and it has only been tried i
 - **See which buses to take** in the panel under the figures, and how often each trip held.
 - **Click an outcome** to filter the calendar, the charts and the ranking of connections to its days.
 - **Click bars** in the charts to count only those days, such as winter Mondays. A bar that you choose or let go of stays where it is on the screen, and so does an outcome's key above the charts. Where the page can't scroll far enough for that, it leaves a gap in "Which buses to take" or at its foot.
-- **Click a day** for its story, with every bus and sailing drawn over the state of the sea. The arrow keys, Page Up and Page Down walk the calendar, and Enter opens a day.
+- **Click a day** for its story, with every bus and sailing drawn over the state of the sea. The arrow keys, Page Up and Page Down walk the calendar, and Enter opens a day. A click opens the day that the pointer has outlined and named, at any scaling, and a tap opens the one that your finger landed on. If the keys have taken the outline elsewhere, a press brings it back to the pointer.
 - **The browser keeps its shortcuts.** A key that's pressed with Alt, Ctrl or Meta changes nothing on the timeline, in the calendar or in a story.
 - **Copy the address** to share your hours, limits, filters and open day. Limits are written `leave=0800` and `home=1730`, and a bad one means any time. What you forgive is written `forgive=10`, and any value but 5, 10 or 15 means not at all.
 
@@ -123,6 +123,7 @@ They end at the numbers and lists that the views are given. Nothing proves that 
 - The invented records, on a sample of seeds: that there's one ferry, and that no run arrives early, which a story relies on when it calls a ride "on time".
 - That typing a time does the same as picking it. Reading the keys is tested for every time in the lists, and the page for each hour from 07 to 22.
 - That a pressed bar stays within 2 pixels of where it was, in four sizes of window.
+- That a click opens the day that's named, at 100%, 125% and 200%, and a tap the day under the finger.
 - That keys with Alt, Ctrl or Meta are left to the browser. test/keys.py, which needs Python 3, presses them on every control of the built page.
 - The address.
 

@@ -387,7 +387,7 @@ test "so it does once the calendar has been scrolled under a resting mouse" {
   expect_a_click_to_open_the_named_day(tab)
 }
 
-test "a tap opens the day under her finger, right up to its edges, whichever day was outlined" {
+test "a tap opens the day that her finger landed on, right up to its edges, whichever day was outlined" {
   set_time_limit(120s)
   tab = open_blank_tab()
   tab.add_touch_screen()
@@ -396,9 +396,21 @@ test "a tap opens the day under her finger, right up to its edges, whichever day
   tab.press_in(css(".years"), "down")
   for (x, y) in [(490.3, 50.3), (494.5, 54.5), (498.9, 58.9)] {
     tab.finger_down(css("[data-year='2023'] svg"), x, y)
+    tab.finger_move(css("[data-year='2023'] svg"), x + 6.0, y + 6.0)
     tab.finger_up()
     expect title(tab) == "Saturday 9 December 2023"
     tab.press("escape")
     wait(1s)
   }
+}
+
+test "after the keys, a click without moving goes back to the day under the mouse" {
+  tab = open_tab("/")
+  tab.focus(css(".years"))
+  point_at_square(tab, 2023, 49.0, 5.0)
+  tab.press("left")
+  tab.pointer_down()
+  expect named_day(tab) == "Saturday 9 December 2023"
+  tab.pointer_up()
+  expect title(tab) == "Saturday 9 December 2023"
 }
