@@ -258,3 +258,10 @@ test "lateness in the timetable isn't forgiven, but missing the whole of a short
   expect shown_totals(open_tab("/?leave=0800&home=1715&forgive=15")) == "0 2,191 0 0 0"
   expect shown_counts(open_tab("/?hours=0900-0915&transfer=10&forgive=15"))[0] == "960 days"
 }
+
+test "the page says how long the village bus waits, and how little time it leaves" {
+  expect open_tab("/").has_text(
+    css(".method"),
+    "The village bus waits up to 20 minutes for a late ferry, but only leaves 5 minutes to board, however long you need to change.",
+  )
+}

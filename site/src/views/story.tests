@@ -414,3 +414,31 @@ test "after the keys, a click without moving goes back to the day under the mous
   tab.pointer_up()
   expect title(tab) == "Saturday 9 December 2023"
 }
+
+test "a village bus that left too soon after the ferry is given its time, and the ferry's" {
+  (date, story) = each(
+    (
+      "2026-12-16",
+      "It arrived 7 minutes late, and was in at 19:52. The village bus waited, and left at 19:57",
+    ),
+    (
+      "2026-02-02",
+      "It arrived 5 minutes late, and was in at 19:50. The village bus left on time, at 19:55",
+    ),
+  )
+
+  tab = open_tab("/?hours=0830-1700&transfer=6&day={date}")
+  expect tab.texts(css(".account h3, .account p")) == [
+    "Stranded overnight",
+    "The 19:00 ferry was your last chance of getting home. {story}, but you need 6 minutes to change.",
+  ]
+
+  tab.press("escape")
+  expect tab.texts(css(".outcome.stranded .count")) == ["125 days"]
+}
+
+test "with a minute less to change, she catches the bus that waited" {
+  tab = open_tab("/?hours=0830-1700&day=2026-12-16")
+  expect tab.texts(css(".account h3")) == ["Possible"]
+  expect tab.has_text(css(".account p"), "be home at 20:17.")
+}
