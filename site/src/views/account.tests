@@ -121,6 +121,7 @@ fn expect_a_true_story(day: Day, plan: Plan) {
     expect story.contains("getting home") == (blamed.is_homeward and not is_late)
     expect story.contains("being home in time") == is_late
     if is_late { expect_the_soonest_home(story, day, plan) }
+    expect_the_missed_bus(story, day, plan, blamed)
     expect story.contains(match blamed.run.fate {
       :cancelled(_) => "was cancelled"
       :ran(times) => "arrived {times.arrives - blamed.run.planned.arrives} minute"
@@ -134,6 +135,46 @@ fn expect_a_true_story(day: Day, plan: Plan) {
     expect model.connects(day.outward, true, leaves, from + there - transfer, transfer)
     expect model.connects(day.homeward, true, until + transfer, home, transfer)
     expect model.limits_of(plan).0 <= leaves and home <= model.limits_of(plan).1 + back
+  }
+}
+
+// If a ferry home cost her a change, this is when it was in, and the village bus that's timed for
+// it.
+fn missed_change(day: Day, blamed: model.Blamed) -> (Int, Run)? {
+  if not (blamed.is_homeward and blamed.leg == 1) { return none }
+  buses = day.homeward.last_bus.sorted_by(run => run.planned.departs)
+  bus = try buses.first_where(run => run.planned.departs >= blamed.run.planned.arrives)
+  :ran(crossing) = blamed.run.fate else return none
+  (crossing.arrives, bus)
+}
+
+fn expect_the_missed_bus(story: Str, day: Day, plan: Plan, blamed: model.Blamed) {
+  if not story.contains("held up")
+      and missed_change(day, blamed) is some((is_in, bus))
+      and bus.fate is :ran(ride)
+      and ride.departs >= is_in {
+    expect time_after(story, "was in at ") == is_in
+    expect story.contains("at {clock(ride.departs)}, but you need {plan.transfer} minute")
+    expect story.contains("waited") == (ride.departs > bus.planned.departs)
+    expect not story.contains("too late to change")
+  } else {
+    expect not story.contains("was in at") and not story.contains("waited")
+  }
+}
+
+// With over 10 minutes to change, the timetable itself has her wait for the next village bus.
+test "however long she needs to change, the times of a missed village bus show why she missed it" {
+  set_time_limit(120s)
+  exact = each(visit(830, 1700), home_by(visit(1100, 1500), 1730))
+  plan = Plan { ..exact, transfer: each(1, 5, 6, 10, 11) }
+  for day in history.invent(1) {
+    blamed = model.blamed_under(day, plan) else continue
+    story = explain(day, plan)
+    expect_the_missed_bus(story, day, plan, blamed)
+    if time_after(story, "was in at ") is some(is_in) {
+      left = time_after(story, "and left at ") else time_after(story, "on time, at ")
+      expect left is some(minute) and is_in <= minute < is_in + plan.transfer
+    }
   }
 }
 
