@@ -42,6 +42,7 @@ A trip is a bus, the ferry and another bus. Every change takes the transfer time
 - A story only uses a forgiven trip in a direction where no trip was exactly in time. It then shows the one that arrived soonest, and says how many minutes were forgiven.
 - A day that still breaks is blamed by her exact hours and limit, and the minutes past her limit count from the limit itself.
 - Home late is neither impossible nor stranded. Without "Home by", its figure and key are hidden, and `show=home_late` means all days. Its story shows both whole trips, the soonest that she got home, the minutes past her limit, and what's to blame.
+- If a story blames a ferry home for a missed change, and the village bus that's timed for it ran and didn't leave before it was in, it gives both of those times and the minutes that she needs to change. It says that the bus waited only if it left late.
 - If only her limits kept a day from being offered, its story names each one in the way, with the latest bus that gets her there or the soonest that she could be home.
 - The hill and the suggested hours count within her limits. "As things ran" and the suggestion count possible days only, and taking the suggestion gives exactly the days that it promised.
 - A stranded day is blamed as if she had no "Home by". A late day is blamed on her last chance of being home in time. But if that's a village bus which left late, and whose ride would have been in time from a punctual start, the last ferry due in before it is blamed, provided that ferry arrived late. A connection has one row in the ranking, which tells its late days from its stranded ones.
@@ -56,7 +57,7 @@ Where the brief is silent, it was decided that:
 - If the timetable has a way there but none back, she doesn't set out, so that day is never offered and not stranded.
 - Luck doesn't count. If a delay happens to make a round trip on a day when the timetable had none, the day is still never offered. Its story gives the timetable's reason, and no rides.
 - The words under the figures give "Home by" with the allowance added, so 17:30 and 10 minutes read "home by 17:40".
-- Her own island's pier isn't home, so missing the last bus from there counts as stranded. The village bus waits up to 20 minutes for a late ferry, but only leaves 5 minutes to board, however long she needs. A day's runs end by 03:00.
+- Her own island's pier isn't home, so missing the last bus from there counts as stranded. The village bus waits up to 20 minutes for a late ferry, but only leaves 5 minutes to board, however long she needs, as "How a day is judged" says. The bus that's timed for a ferry is the first that's due out once it's due in. A day's runs end by 03:00.
 - A broken day is blamed on one connection: her last chance, from as far as she got while the timetable still promised a way on. A delay is let off if it cost her no change: all that it was meant to connect with was cancelled, or left late enough for her to catch it. The blame then passes to her last chance on the next leg.
 - The ferry that takes a village bus's blame needn't be one that she was on, and may be due in at the very minute that the bus is due out. It's never one that was due to sail before she could leave town, which would take a timetable in which ferries overtake.
 - Setting "Home by" to "Any time" leaves `show=home_late` in the address, so the filter comes back with the next limit.
@@ -119,7 +120,7 @@ They end at the numbers and lists that the views are given. Nothing proves that 
 - That the page suggests nothing when her own hours are the best.
 - That limits move nothing else, that nothing moves them or what she forgives, that Home late is hidden without "Home by", and that the panel follows bars but not outcomes.
 - The words under the large figures, which are checked against every day's rides.
-- The words of a day's story, whose times, reasons, limits, minutes late and minutes forgiven are compared with the slow model, its drawing, and which trip out it shows when several were exactly in time.
+- The words of a day's story, whose times, reasons, limits, minutes late and minutes forgiven are compared with the slow model, the times of a village bus that she missed, its drawing, and which trip out it shows when several were exactly in time.
 - The invented records, on a sample of seeds: that there's one ferry, and that no run arrives early, which a story relies on when it calls a ride "on time".
 - That typing a time does the same as picking it. Reading the keys is tested for every time in the lists, and the page for each hour from 07 to 22.
 - That a pressed bar stays within 2 pixels of where it was, in four sizes of window.

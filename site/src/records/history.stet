@@ -14,8 +14,8 @@ pub const last_date = time.Date { year: last_year, month: 12, day: 31 }
 const quickest_turnaround = 8
 
 // The village bus waits this long for a late ferry. The town bus has other passengers, and doesn't.
-const longest_wait = 20
-const walk_to_bus = 5
+pub const longest_wait = 20
+pub const walk_to_bus = 5
 
 // What the whole of a day has to put up with.
 data Conditions { readings: List<Sea>, wave_limit: Int, broken_from: Minute?, is_icy: Bool }

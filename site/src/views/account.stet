@@ -125,10 +125,10 @@ fn what_broke(day: Day, plan: Plan, goal: Str) -> Text {
       + "the {clock(bus.planned.departs)} village bus left at {clock(ride.departs)}."
   }
 
-  "The {name} was your last chance of {goal}. It {trouble(culprit)}."
+  "The {name} was your last chance of {goal}. It {trouble(culprit, day, plan)}."
 }
 
-fn trouble(culprit: Culprit) -> Text {
+fn trouble(culprit: Culprit, day: Day, plan: Plan) -> Text {
   left_late_by = match culprit.run.fate {
     :cancelled(reason) => return "was cancelled for {cause(reason)}"
     :ran(actual) => actual.departs - culprit.run.planned.departs
@@ -137,11 +137,22 @@ fn trouble(culprit: Culprit) -> Text {
   arrived = "arrived {minutes(minutes_late(culprit.run))} late"
   match culprit.leg {
     :first_bus => "{arrived}, too late to change to the ferry"
-    :ferry => "{arrived}, too late to change to the bus"
+    :ferry => "{arrived}, {near_miss(culprit, day, plan) else "too late to change to the bus"}"
     :last_bus if culprit.direction == :outward => "{arrived}, too late for your appointment"
     :last_bus if left_late_by == 0 => "left on time, but {arrived}"
     :last_bus => "left {minutes(left_late_by)} late, and {arrived}"
   }
+}
+
+// If the village bus was still there when this ferry came in, it's her time to change that lost it.
+fn near_miss(ferry: Culprit, day: Day, plan: Plan) -> Text? {
+  if ferry.direction == :outward { return none }
+  later = day.homeward.last_bus.filter(run => run.planned.departs >= ferry.run.planned.arrives)
+  bus = try later.min_by(run => run.planned.departs)
+  (is_in, left) = ((try ferry.run.times(:actual)).arrives, (try bus.times(:actual)).departs)
+  if left < is_in { return none }
+  how = if left > bus.planned.departs { "waited, and left" } else { "left on time," }
+  "and was in at {clock(is_in)}. The village bus {how} at {clock(left)}, but you need {minutes(plan.transfer)} to change"
 }
 
 fn minutes(count: Int) -> Text { count.with_noun("minute", "minutes") }

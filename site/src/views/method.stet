@@ -1,5 +1,6 @@
 // How days are judged, and where the records come from.
 import ../address { Seed }
+import ../records/history { longest_wait, walk_to_bus }
 import ./words
 
 pub view Method(edit seed: Seed) {
@@ -12,6 +13,9 @@ pub view Method(edit seed: Seed) {
       "With “Forgive being late”, a trip is still in time if it made you late by that many minutes or fewer, at your appointment, after the walk, and again at “Home by”. "
       "Your visit ends when it did, changes take as long, and “Leave home from” stays exact. "
       "A day that still breaks is blamed by your exact hours and limit."
+    </p>
+    <p>
+      "The village bus waits up to {longest_wait} minutes for a late ferry, but only leaves {walk_to_bus} minutes to board, however long you need to change."
     </p>
     <dl>
       <div class="possible">
