@@ -49,9 +49,11 @@ pub view Calendar(days: [Entry], focus: Focus, on.open: time.Date) {
   // The browser reports no move when the calendar is scrolled under a resting mouse. Tabbing to it
   // scrolls it too, but forgets the pointer, so that the keys go on from the day that was outlined.
   task follow_scrolling {
+    run while @pointer is not none
+
     loop {
       await Window.wait_for(["scroll"])
-      if @pointer is not none { point(@pointer) }
+      point(@pointer)
     }
   }
 
