@@ -69,7 +69,7 @@ Where the brief is silent, it was decided that:
 
 ## What's proved
 
-These hold for any records, hours, limits, transfer time and allowance, which is the minutes that she forgives. They're about what the page works out. That it shows those answers is only tested. The claims are in site/src/rules/, apart from those on a story's sentence, in site/src/views/account.stet.
+These hold for any records, hours, limits, transfer time and allowance, which is the minutes that she forgives. They're about what the page works out. That it shows those answers is only tested. The claims are in site/src/rules/, apart from those on a story's sentence and a typed time, in site/src/views/account.stet and typing.stet.
 
 **Outcomes**
 - Every day has exactly one outcome, as the table gives it. A trip is found exactly when a bus, a ferry and a bus connect with enough time to change.
@@ -103,6 +103,7 @@ These hold for any records, hours, limits, transfer time and allowance, which is
 - Each step of the hill counts the days when that quarter of an hour in town was possible, or was offered, with her limits, allowance and transfer time. Whichever bars are chosen, "as things ran" is never above "by the timetable".
 - No visit of the same length is possible on more days than the one that's suggested, and none that's possible on as many is nearer to her hours. Whichever bars are chosen, taking it gives exactly as many possible days as it promised. Hours other than her own are only suggested if some day offered them.
 - A press only takes hold of an edge that it's near, and only starts new hours if it's outside the visit and near neither edge. A press right on an edge takes that edge, but how near is near enough is only tested. Dragging one edge leaves the other where it is, unless they meet. Sliding a visit keeps its length, and follows the pointer.
+- Whatever is typed in "From" or "Until" is read as one of that list's times, or as none. Which time is only tested.
 
 **A day's story**
 - Its rides are that day's own runs, and she could catch each one that ran. They make a whole trip in each direction that worked, and end at the blamed connection in one that broke. On a possible or a late day, no trip got her home sooner than the one that's shown. A day that was never offered has none.
@@ -130,6 +131,6 @@ They end at the numbers and lists that the views are given. Nothing proves that 
 
 ## The code
 
-In site/src/, rules/ judges days and has no views, records/ invents the years, and views/ draws. app.stet joins them. Every key handler first asks views/keys.stet whether the press is the browser's.
+In site/src/, rules/ judges days and has no views, records/ invents the years, and views/ draws. app.stet joins them. Every key handler first asks views/keys.stet whether the press is the browser's. A control in the charts that changes the height of other panels calls `hold`, in views/anchor.stet, to stay in place.
 
 It uses Stet's look, data table, dialog, tooltips and icons. It leaves out widgets/range_slider, whose two thumbs can't draw new hours or slide a whole visit, and would be read out as minutes and not as times of day. It leaves out widgets/combobox, since the lists are the browser's own and picking from them suits a phone, and widgets/list_keys, whose typeahead goes by a label's first letters and so wouldn't read 9 or 1730. Stet has no part for charts, so those are drawn here.

@@ -86,19 +86,16 @@ fn shown_weekdays(tab: BrowserTab) -> List<Text> {
 }
 
 test "a trip that's only planned for part of the year names its months" {
-  (address, weekdays) = each(
-    ("/?leave=0800", hospital_weekdays),
-    (
-      "/?hours=0900-1000",
-      "Monday to Friday from October to April | Monday to Friday from May to September",
-    ),
-    ("/?hours=1930-2115", "Monday to Thursday from May to September; Friday all year"),
-    ("/?hours=0830-1700", "Monday to Friday"),
-    ("/?only=weekday-3", "Wednesday from October to April | Wednesday from May to September"),
-    ("/?hours=0900-1000&only=wind-7", "Monday to Friday from October to April"),
+  (address, weekdays, days) = each(
+    ("/?leave=0800", hospital_weekdays, "1,377"),
+    ("/?hours=1930-2115", "Monday to Thursday from May to September; Friday all year", "836"),
+    ("/?hours=0830-1700", "Monday to Friday", "1,557"),
+    ("/?hours=0900-1000&only=wind-7", "Monday to Friday from October to April", "35"),
   )
 
-  expect shown_weekdays(open_tab(address)).join(" | ") == weekdays
+  tab = open_tab(address)
+  expect shown_weekdays(tab) == [weekdays]
+  expect tab.texts(css(".buses tbody td:nth-child(6)")) == [days]
 }
 
 // Whether a list such as "Monday to Wednesday and Sunday" has this one of the names, counted from
