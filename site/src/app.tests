@@ -265,3 +265,20 @@ test "the page says how long the village bus waits, and how little time it leave
     "The village bus waits up to 20 minutes for a late ferry, but only leaves 5 minutes to board, however long you need to change.",
   )
 }
+
+test "the filter for Home late comes back with the next limit" {
+  tab = open_tab("{limited}&show=home_late")
+  tab.type("Home by", "Any time")
+  tab.type("Home by", "20:15")
+  expect tab.attribute(css(".outcome.home_late"), "aria-pressed") == "true"
+  expect tab.texts(css(".outcome.home_late .count")) == ["22 days"]
+  expect tab.texts(css(".connection b")) == ["19:00 ferry home", "19:55 village bus home"]
+  expect tab.texts(css(".lost b")) == ["14", "8"]
+}
+
+test "when the bars leave no day, the calendar, the charts and the ranking say so" {
+  tab = open_tab("/?only=month-7.waves-7")
+  expect tab.texts(css(".year h3 small")) == List.filled(6, Text("no days"))
+  expect tab.attribute(css(".chart-wind .bar:first-child"), "aria-label") == "Wind 0–5 m/s: no days"
+  expect tab.texts(css(".culprits .empty")) == ["No connection broke a trip on these days."]
+}

@@ -178,3 +178,14 @@ test "each row of a year has its weekday beside it" {
     }
   }
 }
+
+test "Page Down stops short of the end of the records, and Space opens the day" {
+  tab = open_tab("/")
+  tab.focus(css(".years"))
+  for _ in 0..6 { tab.press("pagedown") }
+  expect tab.has_text(css(".readout"), "Friday 25 December 2026")
+  tab.press("pagedown")
+  expect tab.has_text(css(".readout"), "Friday 25 December 2026")
+  tab.press("space")
+  expect tab.texts(css("#story-title")) == ["Friday 25 December 2026"]
+}

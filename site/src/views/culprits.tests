@@ -170,3 +170,20 @@ test "the days that are still late when she forgives are ranked by her exact lim
     == ["15:35 town bus home", "16:15 ferry home", "17:10 village bus home"]
   expect days_lost(tab) == [129, 35, 17]
 }
+
+test "connections that tie go by the time that they leave, and the top six can be had back" {
+  tab = open_tab("/")
+  tab.click("Show all 14 connections")
+  expect days_lost(tab) == [93, 43, 23, 17, 16, 8, 8, 7, 5, 4, 3, 2, 1, 1]
+  names = tab.texts(css(".connection b"))
+  expect names[5..7] == ["06:10 village bus out", "15:35 town bus home"]
+  expect names[12..] == ["08:40 town bus out", "08:55 town bus out"]
+  tab.click("Show the top 6")
+  expect tab.texts(css(".connection b")) == names[..6]
+}
+
+test "with a time to be home by, a connection out says that the trip out broke" {
+  tab = open_tab(limited)
+  expect tab.texts(css(".connection b"))[0] == "09:30 ferry out"
+  expect tab.texts(css(".endings"))[0] == "171 trip out broke"
+}

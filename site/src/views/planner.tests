@@ -216,3 +216,15 @@ test "from any hours, a time in any hour of the day does the same when it's type
     }
   }
 }
+
+test "each list reads only its own times, at either end of the day" {
+  (label, keys, wanted) = each(
+    ("Until", "6", "06:00–06:15"),
+    ("Until", "23", "11:00–23:00"),
+    ("From", "23", "11:00–15:00"),
+  )
+
+  tab = open_tab("/?hours=1100-1500")
+  type_and_leave(tab, label, keys)
+  expect shown_hours(tab) == wanted
+}

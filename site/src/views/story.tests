@@ -442,3 +442,15 @@ test "with a minute less to change, she catches the bus that waited" {
   expect tab.texts(css(".account h3")) == ["Possible"]
   expect tab.has_text(css(".account p"), "be home at 20:17.")
 }
+
+test "a visit that's too long at both ends is given both of the timetable's reasons" {
+  expect open_tab("/?hours=0600-2300&day=2026-12-16").texts(css(".account p")) == [
+    "The timetable's first way into town arrives at 08:05, too late for 06:00. The timetable's last way home leaves town at 18:20, too early for 23:00. That allows 5 minutes for each change and each walk.",
+  ]
+}
+
+test "stepping through the days stops at the last" {
+  tab = open_tab("/?day=2026-12-31")
+  tab.press("right")
+  expect title(tab) == "Thursday 31 December 2026"
+}
