@@ -1,19 +1,23 @@
 import test_tabs { BrowserTab, css, open_tab, wait }
 import ./model
-import ./reading { counts_of, limited, outcomes_for, shown_counts, shown_totals }
+import ./reading {
+  counts_of, limited_page, outcomes_for, shown_counts, shown_totals, usual_outcomes,
+}
+import ./rules/samples { doctor, hospital }
 
 with test_tabs
 
 test "the first screen's figures are those of a plain count" {
-  expect shown_counts(open_tab("/")) == counts_of(outcomes_for(11, 15))
+  expect shown_counts(open_tab("/")) == counts_of(outcomes_for(hospital))
 }
 
 test "the strip under the figures is divided as the days are" {
   tab = open_tab("/")
-  (outcomes, whole) = (outcomes_for(11, 15), tab.bounding_box(css(".shares")).width)
-  for name in ["possible", "not_offered", "no_way_out", "stranded"] {
-    days = outcomes.count(outcome => outcome == name)
-    expect tab.bounding_box(css(".shares .{name}")).width.is_near(whole * F64(days) / 2191.0, 1.0)
+  (outcomes, whole) = (outcomes_for(hospital), tab.bounding_box(css(".shares")).width)
+  for outcome in usual_outcomes {
+    days = outcomes.count(it => it == outcome)
+    expect tab.bounding_box(css(".shares .{outcome.name}")).width
+      .is_near(whole * F64(days) / 2191.0, 1.0)
   }
 }
 
@@ -26,11 +30,11 @@ test "the company counts sailings, and the resident counts days" {
   expect tab.texts(css(".company strong")) == [share(ran, sailings.size)]
   expect tab.texts(css(".company .count")) == ["of {sailings.size.with_commas()} sailings ran"]
 
-  outcomes = outcomes_for(11, 15)
+  outcomes = outcomes_for(hospital)
   counts = [
-    outcomes.count(name => name == "possible"),
-    outcomes.count(name => name == "not_offered" or name == "no_way_out"),
-    outcomes.count(name => name == "stranded"),
+    outcomes.count(it => it == :possible),
+    outcomes.count(it => it is :not_offered | :no_way_out),
+    outcomes.count(it => it == :stranded),
   ]
   expect counts.sum() == 2191
   expect tab.texts(css(".figure strong")) == counts.map(count => share(count, 2191))
@@ -42,10 +46,10 @@ test "the company's figure and every share are of the days that the bars leave" 
   sailings = days.flat_map(day => day.outward.ferry + day.homeward.ferry)
   expect tab.texts(css(".company strong"))
     == [share(sailings.count(run => run.fate is :ran(_)), sailings.size)]
-  for name in ["possible", "not_offered", "no_way_out", "stranded"] {
-    count = days.count(day => model.outcome_of(day, 660, 900) == name)
-    expect tab.texts(css(".outcome.{name} strong")) == [share(count, 186)]
-    if name == "possible" {
+  for outcome in usual_outcomes {
+    count = days.count(day => model.outcome_of(day, hospital) == outcome)
+    expect tab.texts(css(".outcome.{outcome.name} strong")) == [share(count, 186)]
+    if outcome == :possible {
       expect tab.texts(css(".scoreboard [role=status]"))
         == ["Possible on {(F64(count) / 1.86).to_fixed(0)}% of 186 days"]
     }
@@ -67,9 +71,9 @@ test "a click on an outcome picks out the same days in every panel" {
   expect tab.count(css(".outcome[aria-pressed=true]")) == 1
   expect tab.attribute(css(".outcome.{clicked}"), "aria-pressed") == "true"
 
-  outcomes = outcomes_for(11, 15)
-  for name in ["possible", "not_offered", "no_way_out", "stranded"] {
-    is_picked = picked.contains(name)
+  outcomes = outcomes_for(hospital)
+  for outcome in usual_outcomes {
+    (name, is_picked) = (outcome.name, picked.contains(outcome.name))
     expect tab.count(css(".shares .{name}.faded")) == if is_picked { 0 } else { 1 }
     expect tab.count(css(".days.{name}.faded")) == if is_picked { 0 } else { 6 }
     expect (tab.count(css(".part.{name}")) > 0) == is_picked
@@ -78,7 +82,7 @@ test "a click on an outcome picks out the same days in every panel" {
   for name in ["no_way_out", "stranded"] {
     lost = tab.texts(css(".lost.{name} b")).sum(text => text.to_int() else panic("it's a number"))
     expect lost
-      == if picked.contains(name) { outcomes.count(outcome => outcome == name) } else { 0 }
+      == if picked.contains(name) { outcomes.count(outcome => outcome.name == name) } else { 0 }
   }
 
   expect tab.count(css(".apart")) == if picked.contains("not_offered") { 1 } else { 0 }
@@ -104,21 +108,25 @@ test "a link can open a day" {
 
 test "a damaged link shows the first screen" {
   tab = open_tab("/?hours=1500-1100&transfer=99&show=x&only=month-13&day=1999-01-01&seed=0")
-  expect shown_counts(tab) == counts_of(outcomes_for(11, 15))
+  expect shown_counts(tab) == counts_of(outcomes_for(hospital))
   expect tab.count(css("dialog[open]")) == 0
 }
 
 test "another six years can be invented, and are judged for the same hours" {
   tab = open_tab("/?hours=0900-1000")
   tab.click("Invent another six years")
-  expect shown_counts(tab)
-    == counts_of(history.invent(2).map(day => model.outcome_of(day, 540, 600)))
+  expect shown_counts(tab) == counts_of(history.invent(2).map(day => model.outcome_of(day, doctor)))
 }
 
 test "the page fits a phone and a tablet, even with its widest figures" {
   set_time_limit(120s)
   tab = open_tab(
-    each("/?hours=0600-2300", "/?hours=0600-2300&home=2345", limited, "{limited}&forgive=15")
+    each(
+      "/?hours=0600-2300",
+      "/?hours=0600-2300&home=2345",
+      limited_page,
+      "{limited_page}&forgive=15",
+    )
   )
   for width in [340, 390, 740, 1030, 1280] {
     tab.resize(width, 800)
@@ -146,8 +154,7 @@ test "a day's story is from the years that were invented" {
   (first, second) = (history.invent(1), history.invent(2))
   at = first.find_where(day => {
     other = second[time.days_between(history.first_date, day.date)]
-    model.outcome_of(day, 660, 900) == "possible"
-      and model.outcome_of(other, 660, 900) == "stranded"
+    model.outcome_of(day, hospital) == :possible and model.outcome_of(other, hospital) == :stranded
   }) else panic("there is one")
 
   expect open_tab("/?seed=2&day={first[at].date}").texts(css(".account h3"))
@@ -205,7 +212,7 @@ test "bad limits mean any time, and then Home late is hidden and its filter mean
 }
 
 test "Home late has a figure and a key, which go with its filter once any time will do" {
-  tab = open_tab(limited)
+  tab = open_tab(limited_page)
   expect tab.texts(css(".figure .count")) == ["865 days", "1,060 days", "240 days", "26 days"]
   expect tab.texts(css(".outcome.home_late .name, .outcome.home_late strong"))
     == ["Home late", "11.0%"]
@@ -214,7 +221,7 @@ test "Home late has a figure and a key, which go with its filter once any time w
   expect tab.count(css(".shares .faded")) == 4 and tab.count(css(".days.faded")) == 24
   expect tab.count(css(".home_late.faded")) == 0
   wait(1s)
-  expect tab.address() == "{limited}&show=home_late"
+  expect tab.address() == "{limited_page}&show=home_late"
 
   tab.type("Home by", "Any time")
   expect tab.count(css("button.home_late, .faded")) == 0
@@ -232,7 +239,7 @@ test "the page says how the limits change each outcome, and what a late day is" 
 }
 
 test "the keys reach both limits, what she forgives, and Home late" {
-  tab = open_tab(limited)
+  tab = open_tab(limited_page)
   tab.focus("Time to change")
   for label in ["Leave home from", "Home by", "Forgive being late"] {
     tab.press("tab")
@@ -267,7 +274,7 @@ test "the page says how long the village bus waits, and how little time it leave
 }
 
 test "the filter for Home late comes back with the next limit" {
-  tab = open_tab("{limited}&show=home_late")
+  tab = open_tab("{limited_page}&show=home_late")
   tab.type("Home by", "Any time")
   tab.type("Home by", "20:15")
   expect tab.attribute(css(".outcome.home_late"), "aria-pressed") == "true"

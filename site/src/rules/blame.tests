@@ -1,7 +1,8 @@
 import ../model { Blamed }
 import ../records/history
 import ./samples {
-  calm_day, cancelled, forgiving, home_by, late, leaving_from, on_time, sailing, visit,
+  calm_day, cancelled, changing_in, doctor, forgiving, home_by, hospital, late, leaving_from,
+  limited, on_time, sailing, visit,
 }
 
 const morning = visit(1000, 1200)
@@ -96,29 +97,29 @@ fn expect_the_models_answer(day: Day, plan: Plan) {
   found = culprit(day, plan)
     .map(it => Blamed { is_homeward: it.direction == :homeward, leg: Int(it.leg), run: it.run })
 
-  expect judge(day, plan).name == model.outcome_under(day, plan)
-  expect found == model.blamed_under(day, plan)
+  expect judge(day, plan) == model.outcome_of(day, plan)
+  expect found == model.blamed_for(day, plan)
 }
 
 test "every invented day is blamed as the slow model blames it" {
-  plan = Plan { ..visit(each(815, 1100, 1630), each(1700, 2100)), transfer: each(0, 5, 10) }
+  plan = changing_in(visit(each(815, 1100, 1630), each(1700, 2100)), each(0, 5, 10))
   for day in history.invent(1) { expect_the_models_answer(day, plan) }
 }
 
 test "so is a chaotic day, with runs out of order, tied, overtaken and in early" (seed: u32) {
   for day in samples.chaotic_days(seed) {
-    expect_the_models_answer(day, Plan { ..visit(900, 1200), transfer: Int(seed % 16) })
+    expect_the_models_answer(day, changing_in(visit(900, 1200), Int(seed % 16)))
   }
 }
 
 test "so is every invented day within limits" {
-  unlimited = Plan { ..each(visit(1100, 1500), visit(1630, 1700)), transfer: each(0, 5, 11) }
+  unlimited = changing_in(each(hospital, visit(1630, 1700)), each(0, 5, 11))
   plan = home_by(leaving_from(unlimited, each(600, 800)), each(1730, 2015))
   for day in history.invent(1) { expect_the_models_answer(day, plan) }
 }
 
 test "so is a chaotic day within limits" (seed: u32) {
-  unlimited = Plan { ..visit(900, 1200), transfer: Int(seed % 16) }
+  unlimited = changing_in(visit(900, 1200), Int(seed % 16))
   for day in samples.chaotic_days(seed) {
     for (leave, home) in [(700, 1345), (700, 1400), (715, 1400), (715, 1415)] {
       expect_the_models_answer(day, home_by(leaving_from(unlimited, leave), home))
@@ -179,13 +180,13 @@ test "a village bus that was too slow for her exact limit keeps the blame, whate
 }
 
 test "whatever she forgives, every invented day is judged and blamed as the slow model says" {
-  exact = each(visit(900, 1000), home_by(leaving_from(visit(1100, 1500), 800), 1730))
+  exact = each(doctor, limited)
   plan = forgiving(exact, each(5, 10, 15))
   for day in history.invent(1) { expect_the_models_answer(day, plan) }
 }
 
 test "so is a chaotic day, whatever she forgives" (seed: u32) {
-  exact = home_by(Plan { ..visit(900, 1200), transfer: Int(seed % 16) }, 1400)
+  exact = home_by(changing_in(visit(900, 1200), Int(seed % 16)), 1400)
   for day in samples.chaotic_days(seed) {
     for allowance in [5, 10, 15] { expect_the_models_answer(day, forgiving(exact, allowance)) }
   }

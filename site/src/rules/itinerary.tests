@@ -1,4 +1,6 @@
-import ./samples { calm_day, cancelled, forgiving, home_by, late, on_time, sailing, visit }
+import ./samples {
+  calm_day, cancelled, changing_in, forgiving, home_by, late, on_time, sailing, visit,
+}
 import ../records/history
 
 fn departures(day: Day, plan: Plan) -> List<Int> {
@@ -23,7 +25,7 @@ test "a broken day's rides end with the one that's to blame" {
 }
 
 test "on every invented day, she can catch each ride from the one before" {
-  plan = Plan { ..visit(each(830, 1100, 1630), each(1700, 1815, 2100)), transfer: each(0, 5, 12) }
+  plan = changing_in(visit(each(830, 1100, 1630), each(1700, 1815, 2100)), each(0, 5, 12))
   for day in history.invent(1) {
     var ready = 0
     for ride in rides(day, plan) {

@@ -1,5 +1,5 @@
 import ./samples {
-  calm_day, cancelled, forgiving, home_by, late, leaving_from, on_time, sailing, visit,
+  calm_day, cancelled, changing_in, forgiving, home_by, late, leaving_from, on_time, sailing, visit,
 }
 
 test "a calm day is possible between the first bus in and the last bus out" {
@@ -7,7 +7,7 @@ test "a calm day is possible between the first bus in and the last bus out" {
 }
 
 test "the walk to and from the appointment takes the transfer time too" {
-  expect judge(calm_day(), Plan { ..visit(815, 1200), transfer: 6 }) == :not_offered
+  expect judge(calm_day(), changing_in(visit(815, 1200), 6)) == :not_offered
   expect judge(calm_day(), visit(1000, 1830)) == :not_offered
 }
 

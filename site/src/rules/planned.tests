@@ -1,7 +1,8 @@
 import ../model
 import ../records/history
 import ./samples {
-  at, calm_day, cancelled, forgiving, home_by, late, leaving_from, on_time, sailing, visit,
+  at, calm_day, cancelled, changing_in, forgiving, home_by, late, leaving_from, on_time, sailing,
+  visit,
 }
 
 const morning = visit(1000, 1200)
@@ -68,7 +69,7 @@ fn expect_the_models_answer(day: Day, plan: Plan) {
     held: it.held,
   })
 
-  expect found == model.planned_under(day, plan)
+  expect found == model.planned_for(day, plan)
 }
 
 const sample_days: List<Day> = history.invent(1)[..365].filter(day => day.date.day <= 7)
@@ -81,7 +82,7 @@ test "for any hours and limits, the planned trip is the slow model's" (seed: u32
 }
 
 test "so is a chaotic day's" (seed: u32) {
-  plan = Plan { ..visit(900, 1200), transfer: Int(seed % 16) }
+  plan = changing_in(visit(900, 1200), Int(seed % 16))
   for day in samples.chaotic_days(seed) {
     expect_the_models_answer(day, plan)
     expect_the_models_answer(day, home_by(leaving_from(plan, 715), 1400))

@@ -1,6 +1,7 @@
 // Runs for tests to build days from. A time is written as on a timetable, so 745 is 07:45.
 import random { Rng }
 import time
+import ./journey { Transfer }
 import ./plan { Allowance, Hours, Limits, Plan }
 import ./service { Day, Minute, Run, Sea, Times, Way }
 
@@ -37,6 +38,15 @@ pub fn home_by(plan: Plan, clock: Int) -> Plan {
 }
 
 pub fn forgiving(plan: Plan, allowance: Allowance) -> Plan { Plan { ..plan, allowance } }
+
+pub fn changing_in(plan: Plan, transfer: Transfer) -> Plan { Plan { ..plan, transfer } }
+
+// The plans of two of the errands. The page opens with the hospital's.
+pub const hospital = visit(1100, 1500)
+pub const doctor = visit(900, 1000)
+
+// The plan that most tests of the limits use.
+pub const limited = home_by(leaving_from(hospital, 800), 1730)
 
 // Any hours and time to change. A Plan that a test generates itself is seldom, if ever, offered.
 pub fn any_plan(seed: Int) -> Plan {

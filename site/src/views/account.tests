@@ -1,8 +1,10 @@
-import ../model
+import ../model { Bounds, bounds_home, bounds_out, connects }
 import ../records/history
 import ../rules/plan { Limits }
+import ../rules/service { Basis, Way }
 import ../rules/samples {
-  calm_day, cancelled, forgiving, home_by, late, leaving_from, on_time, sailing, visit,
+  calm_day, cancelled, changing_in, doctor, forgiving, home_by, hospital, late, leaving_from,
+  limited, on_time, sailing, visit,
 }
 
 test "a good day says when she leaves and gets home" {
@@ -60,9 +62,19 @@ fn time_after(story: Str, lead: Str) -> Int? {
   samples.at(rest.first_bytes(5).replace(":", "").to_int() else panic("it's a time"))
 }
 
+fn is_soonest_end(minute: Int, way: Way, basis: Basis, bounds: Bounds) -> Bool {
+  connects(way, basis, Bounds { ..bounds, latest: minute })
+    and not connects(way, basis, Bounds { ..bounds, latest: minute - 1 })
+}
+
+fn is_latest_start(minute: Int, way: Way, basis: Basis, bounds: Bounds) -> Bool {
+  connects(way, basis, Bounds { ..bounds, earliest: minute })
+    and not connects(way, basis, Bounds { ..bounds, earliest: minute + 1 })
+}
+
 fn expect_a_true_reason(day: Day, plan: Plan) {
   (from, until, transfer) = (plan.hours.from, plan.hours.until, plan.transfer)
-  if model.outcome_of(day, from, until, transfer: transfer) != "not_offered" { return }
+  if model.outcome_of(day, plan) != :not_offered { return }
   story = explain(day, plan)
   if day.outward.ferry.is_empty() {
     expect story.contains("no sailings at all")
@@ -71,19 +83,18 @@ fn expect_a_true_reason(day: Day, plan: Plan) {
 
   // What the timetable offers depends on how long she needs, so no reason is whole without that.
   expect story.contains(" {transfer} minute")
+  any_time = Bounds { earliest: none, latest: none, transfer }
   if time_after(story, "arrives at ") is some(first) {
     expect first + transfer > from and time_after(story, "too late for ") == from
-    expect model.connects(day.outward, false, 0, first, transfer)
-    expect not model.connects(day.outward, false, 0, first - 1, transfer)
+    expect is_soonest_end(first, day.outward, :timetable, any_time)
   } else if time_after(story, "leaves town at ") is none {
     way = if story.ends_with("on the way out.") { day.outward } else { day.homeward }
-    expect not model.connects(way, false, 0, 9999, transfer)
+    expect not connects(way, :timetable, any_time)
   }
 
   if time_after(story, "leaves town at ") is some(last) {
     expect last - transfer < until and time_after(story, "too early for ") == until
-    expect model.connects(day.homeward, false, last, 9999, transfer)
-    expect not model.connects(day.homeward, false, last + 1, 9999, transfer)
+    expect is_latest_start(last, day.homeward, :timetable, any_time)
   }
 }
 
@@ -103,19 +114,19 @@ fn forgiven_after(story: Str, lead: Str) -> Int {
 }
 
 fn expect_a_true_story(day: Day, plan: Plan) {
-  (from, until, transfer) = (plan.hours.from, plan.hours.until, plan.transfer)
+  (from, transfer) = (plan.hours.from, plan.transfer)
   story = explain(day, plan)
   expect not story.contains("luck")
   (there, back) = (forgiven_after(story, "appointment at "), forgiven_after(story, "be home at "))
-  expect (there, back) == model.forgiven_under(day, plan)
+  expect (there, back) == model.minutes_forgiven(day, plan)
   expect story.split_text("forgiven").list().size == 1 + [there, back].count(it => it > 0)
   if there > 0 {
     expect time_after(story, "appointment at ") == from + there
     expect itinerary.rides(day, plan)[2].run.times(:actual)?.arrives == from + there - transfer
   }
 
-  if model.blamed_under(day, plan) is some(blamed) {
-    is_late = model.outcome_under(day, plan) == "home_late"
+  if model.blamed_for(day, plan) is some(blamed) {
+    is_late = model.outcome_of(day, plan) == :home_late
     rest = story.cut_text("forgiven. ").1 else story
     expect time_after(rest, if is_late { ". The " } else { "The " }) == blamed.run.planned.departs
     expect story.contains("getting home") == (blamed.is_homeward and not is_late)
@@ -126,15 +137,16 @@ fn expect_a_true_story(day: Day, plan: Plan) {
       :cancelled(_) => "was cancelled"
       :ran(times) => "arrived {times.arrives - blamed.run.planned.arrives} minute"
     })
-  } else if model.outcome_under(day, plan) == "possible" {
+  } else if model.outcome_of(day, plan) == :possible {
     // She really could have left at that minute, and been home at that one.
     leaves = time_after(story, "Lundavík at ") else panic("it says when she leaves")
     home = time_after(story, "home at ") else panic("it says when she's home")
     expect day.outward.first_bus.any(run => run.fate is :ran(t) and t.departs == leaves)
     expect day.homeward.last_bus.any(run => run.fate is :ran(t) and t.arrives == home)
-    expect model.connects(day.outward, true, leaves, from + there - transfer, transfer)
-    expect model.connects(day.homeward, true, until + transfer, home, transfer)
-    expect model.limits_of(plan).0 <= leaves and home <= model.limits_of(plan).1 + back
+    (trip_out, trip_home) = (bounds_out(plan).later_by(there), bounds_home(plan).later_by(back))
+    expect connects(day.outward, :actual, Bounds { ..trip_out, earliest: leaves })
+    expect connects(day.homeward, :actual, Bounds { ..trip_home, latest: home })
+    expect trip_out.can_start_at(leaves) and trip_home.can_end_at(home)
   }
 }
 
@@ -165,10 +177,10 @@ fn expect_the_missed_bus(story: Str, day: Day, plan: Plan, blamed: model.Blamed)
 // With over 10 minutes to change, the timetable itself has her wait for the next village bus.
 test "however long she needs to change, the times of a missed village bus show why she missed it" {
   set_time_limit(120s)
-  exact = each(visit(830, 1700), home_by(visit(1100, 1500), 1730))
-  plan = Plan { ..exact, transfer: each(1, 5, 6, 10, 11) }
+  exact = each(visit(830, 1700), home_by(hospital, 1730))
+  plan = changing_in(exact, each(1, 5, 6, 10, 11))
   for day in history.invent(1) {
-    blamed = model.blamed_under(day, plan) else continue
+    blamed = model.blamed_for(day, plan) else continue
     story = explain(day, plan)
     expect_the_missed_bus(story, day, plan, blamed)
     if time_after(story, "was in at ") is some(is_in) {
@@ -179,10 +191,9 @@ test "however long she needs to change, the times of a missed village bus show w
 }
 
 fn expect_the_soonest_home(story: Str, day: Day, plan: Plan) {
-  (ready, limit) = (plan.hours.until + plan.transfer, model.limits_of(plan).1)
+  limit = plan.limits.home_by else panic("she's only late if she has a limit")
   home = time_after(story, "got home was ") else panic("it says when she's home")
-  expect model.connects(day.homeward, true, ready, home, plan.transfer)
-  expect not model.connects(day.homeward, true, ready, home - 1, plan.transfer)
+  expect is_soonest_end(home, day.homeward, :actual, bounds_home(plan))
   expect story.contains(", {home - limit} minute") and time_after(story, "limit of ") == limit
   expect itinerary.rides(day, plan)[5].run.times(:actual)?.arrives == home
 }
@@ -193,7 +204,7 @@ test "for any hours, a possible or a broken day's story agrees with the slow mod
 }
 
 test "so does every invented day's, for the first hours and for some that only delays make work" {
-  plan = each(visit(1100, 1500), Plan { ..visit(1930, 2115), transfer: 6 })
+  plan = each(hospital, changing_in(visit(1930, 2115), 6))
   for day in history.invent(1) {
     expect_a_true_story(day, plan)
     expect_a_true_reason(day, plan)
@@ -215,28 +226,27 @@ test "a late day says how late she was, and how the village bus lost its time" {
 }
 
 fn expect_the_limits_in_the_way(day: Day, plan: Plan) {
-  if model.outcome_under(day, plan) != "not_offered" { return }
-  (from, until, transfer) = (plan.hours.from, plan.hours.until, plan.transfer)
-  (story, (leave, home)) = (explain(day, plan), model.limits_of(plan))
-  if not model.is_offered(day, from, until, transfer) {
-    expect story == explain(day, Plan { ..plan, limits: Limits {} })
+  if model.outcome_of(day, plan) != :not_offered { return }
+  (story, unlimited) = (explain(day, plan), Plan { ..plan, limits: Limits {} })
+  if not model.is_offered(day, unlimited) {
+    expect story == explain(day, unlimited)
     return
   }
 
-  can_leave = model.connects(day.outward, false, leave, from - transfer, transfer)
-  expect time_after(story, "leave home from ") == if can_leave { none } else { some(leave) }
-  if not can_leave {
+  if connects(day.outward, :timetable, bounds_out(plan)) {
+    expect time_after(story, "leave home from ") is none
+  } else {
     latest = time_after(story, "leaves at ") else panic("it names the bus")
-    expect model.connects(day.outward, false, latest, from - transfer, transfer)
-    expect not model.connects(day.outward, false, latest + 1, from - transfer, transfer)
+    expect time_after(story, "leave home from ") == bounds_out(plan).earliest
+    expect is_latest_start(latest, day.outward, :timetable, bounds_out(plan))
   }
 
-  can_return = model.connects(day.homeward, false, until + transfer, home, transfer)
-  expect time_after(story, "home by ") == if can_return { none } else { some(home) }
-  if not can_return {
+  if connects(day.homeward, :timetable, bounds_home(plan)) {
+    expect time_after(story, "home by ") is none
+  } else {
     soonest = time_after(story, "could be home is ") else panic("it names the time")
-    expect model.connects(day.homeward, false, until + transfer, soonest, transfer)
-    expect not model.connects(day.homeward, false, until + transfer, soonest - 1, transfer)
+    expect time_after(story, "home by ") == bounds_home(plan).latest
+    expect is_soonest_end(soonest, day.homeward, :timetable, bounds_home(plan))
   }
 }
 
@@ -249,7 +259,7 @@ test "within any limits, every story agrees with the slow model" (seed: u32) {
 }
 
 test "so does every invented day's, for someone who leaves from 08:00 and is home by 17:30" {
-  plan = home_by(leaving_from(visit(1100, 1500), 800), 1730)
+  plan = limited
   for day in history.invent(1) {
     expect_a_true_story(day, plan)
     expect_the_limits_in_the_way(day, plan)
@@ -271,12 +281,12 @@ test "a story says how many minutes were forgiven at each end, even if the trip 
 }
 
 test "whatever she forgives, every invented day's story agrees with the slow model" {
-  exact = each(visit(900, 1000), home_by(leaving_from(visit(1100, 1500), 800), 1730))
+  exact = each(doctor, limited)
   plan = forgiving(exact, each(5, 15))
   for day in history.invent(1) { expect_a_true_story(day, plan) }
 }
 
 test "so does a chaotic day's, where many trips are a few minutes late" (seed: u32) {
-  plan = forgiving(home_by(Plan { ..visit(900, 1200), transfer: Int(seed % 16) }, 1400), 10)
+  plan = forgiving(home_by(changing_in(visit(900, 1200), Int(seed % 16)), 1400), 10)
   for day in samples.chaotic_days(seed) { expect_a_true_story(day, plan) }
 }

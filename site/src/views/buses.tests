@@ -2,7 +2,7 @@ import test_tabs { BrowserTab, css, open_tab }
 import time
 import ../address { HoursParameter, LimitParameter }
 import ../model
-import ../reading { limited, shown_totals }
+import ../reading { limited_page, shown_totals }
 import ../records/history
 import ../rules/samples
 
@@ -29,7 +29,7 @@ test "the first screen has a trip for weekdays, one for Saturdays and one for wi
 }
 
 test "the panel follows the limits, but not a clicked outcome" {
-  tab = open_tab(limited)
+  tab = open_tab(limited_page)
   rows = shown_rows(tab)
   expect rows == ["{hospital_weekdays} 08:55 15:35 17:30 8 h 35 min 1,377 865 (63%)"]
   tab.click(css(".outcome.home_late"))
@@ -75,7 +75,7 @@ test "a trip that got her home after her limit didn't hold, though the day was p
 }
 
 test "a trip holds on more days when she forgives, and its row has the same days" {
-  tab = open_tab("{limited}&forgive=10")
+  tab = open_tab("{limited_page}&forgive=10")
   expect shown_rows(tab) == ["{hospital_weekdays} 08:55 15:35 17:30 8 h 35 min 1,377 956 (69%)"]
   tab.visit("/?hours=1100-1530&transfer=6&home=2015&forgive=10")
   expect days_held(tab) == ["961", "120", "107"]
@@ -126,7 +126,7 @@ test "for drawn plans and bars, a row offers its trip on just the dates when it'
   seed = each(0..90)
   (plan, month) = (samples.any_limited_plan(seed), [none, some(1), some(7)][seed % 3])
   trips = second_weeks.filter_map(
-    day => model.planned_under(day, plan).map(trip => (day.date, trip.times.map(it => clock(it))))
+    day => model.planned_for(day, plan).map(trip => (day.date, trip.times.map(it => clock(it))))
   )
 
   counted = trips.filter(((date, _)) => month is none or month == date.month)

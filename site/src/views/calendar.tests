@@ -1,12 +1,14 @@
 import test_tabs { BrowserTab, css, open_tab }
 import ../model
-import ../reading { limited, limited_outcome }
+import ../reading { limited_page, usual_outcomes }
+import ../rules/samples { hospital, limited }
 
 with test_tabs
 
 // The corners of the squares that a year's drawing has in one colour, as in "10 0".
-fn squares_drawn(tab: BrowserTab, year: Int, name: Str) -> List<Text> {
-  path = tab.attribute(css("[data-year='{year}'] .days.{name}"), "d") else panic("it's drawn")
+fn squares_drawn(tab: BrowserTab, year: Int, outcome: Outcome) -> List<Text> {
+  path =
+    tab.attribute(css("[data-year='{year}'] .days.{outcome.name}"), "d") else panic("it's drawn")
   path.split('M')
     .list()
     .filter(square => not square.is_empty())
@@ -17,16 +19,16 @@ test "every day is drawn once, in its place and in its outcome's colour" {
   tab = open_tab("/")
   for year in 2021..=2026 {
     days = history.invent(1).filter(day => day.date.year == year)
-    for name in ["possible", "not_offered", "no_way_out", "stranded"] {
+    for outcome in usual_outcomes {
       var wanted = List<Text>(), week = 0
       for i, day in days {
         if i > 0 and day.date.weekday() == 1 { week += 1 }
-        if model.outcome_of(day, 11 * 60, 15 * 60) != name { continue }
+        if model.outcome_of(day, hospital) != outcome { continue }
         wanted.push("{week * 10} {(day.date.weekday() - 1) * 10}")
       }
 
-      expect squares_drawn(tab, year, name) == wanted
-      if name == "possible" {
+      expect squares_drawn(tab, year, outcome) == wanted
+      if outcome == :possible {
         share = (F64(wanted.size) * 100.0 / F64(days.size)).to_fixed(0)
         expect tab.texts(css("[data-year='{year}'] h3")) == ["{year} {share}% possible"]
       }
@@ -36,8 +38,8 @@ test "every day is drawn once, in its place and in its outcome's colour" {
 
 test "a year whose only trips were down to delays has no possible square" {
   tab = open_tab("/?hours=1930-2115&transfer=6")
-  expect squares_drawn(tab, 2026, "not_offered").size == 365
-  expect squares_drawn(tab, 2026, "possible").is_empty()
+  expect squares_drawn(tab, 2026, :not_offered).size == 365
+  expect squares_drawn(tab, 2026, :possible).is_empty()
 }
 
 test "clicking an outcome fades the other days, and clicking it again brings them back" {
@@ -51,14 +53,14 @@ test "clicking an outcome fades the other days, and clicking it again brings the
 
 test "days that aren't counted have no colour" {
   tab = open_tab("/?only=weekday-7")
-  expect squares_drawn(tab, 2021, "not_offered").size == 52
-  expect squares_drawn(tab, 2021, "possible").is_empty()
+  expect squares_drawn(tab, 2021, :not_offered).size == 52
+  expect squares_drawn(tab, 2021, :possible).is_empty()
 }
 
 test "a year's share, and the day under the cursor, are of the days that are counted" {
   tab = open_tab("/?only=month-2")
   days = history.invent(1).filter(day => day.date.year == 2021 and day.date.month == 2)
-  possible = days.count(day => model.outcome_of(day, 660, 900) == "possible")
+  possible = days.count(day => model.outcome_of(day, hospital) == :possible)
   expect tab.texts(css("[data-year='2021'] h3"))
     == ["2021 {(F64(possible) / 0.28).to_fixed(0)}% possible"]
   tab.focus(css(".years"))
@@ -153,11 +155,13 @@ test "Alt+Left and Ctrl+Page Down leave the keys' day alone, and Left by itself 
 }
 
 test "within limits, every day is drawn in its outcome's colour, and late days in their own" {
-  tab = open_tab(limited)
+  tab = open_tab(limited_page)
   days = history.invent(1).filter(day => day.date.year == 2026)
-  for name in ["possible", "not_offered", "no_way_out", "home_late", "stranded"] {
-    corners = days.filter(day => limited_outcome(day) == name).map(day => grid.corner(day.date))
-    expect squares_drawn(tab, 2026, name) == corners.map(((x, y)) => "{x} {y}")
+  for outcome in Outcome.all {
+    corners = days
+      .filter(day => model.outcome_of(day, limited) == outcome)
+      .map(day => grid.corner(day.date))
+    expect squares_drawn(tab, 2026, outcome) == corners.map(((x, y)) => "{x} {y}")
   }
 }
 

@@ -1,15 +1,14 @@
 import test_tabs { BrowserTab, css, open_tab, wait }
 import ../model
-import ../reading { counts_of, limited, limited_outcome, shown_counts }
+import ../reading { counts_of, limited_page, shown_counts, usual_outcomes }
 import ../records/history
+import ../rules/samples { hospital, limited }
 import ../rules/service { Day }
 
 with test_tabs
 
-fn outcome(day: Day) -> Text { model.outcome_of(day, 11 * 60, 15 * 60) }
-
-fn days_that_were(names: [Str]) -> List<Day> {
-  history.invent(1).filter(day => names.has(outcome(day)))
+fn days_that_were(outcomes: [Outcome]) -> List<Day> {
+  history.invent(1).filter(day => outcomes.has(model.outcome_of(day, hospital)))
 }
 
 // How many readings fall between each edge and the next.
@@ -47,18 +46,18 @@ test "clicking an outcome filters every chart to its days" {
   tab.click("Days")
   expect_charts_of(tab, history.invent(1))
   tab.click(css(".outcome.stranded"))
-  expect_charts_of(tab, days_that_were(["stranded"]))
+  expect_charts_of(tab, days_that_were([:stranded]))
   tab.click(css(".outcome.impossible"))
-  expect_charts_of(tab, days_that_were(["not_offered", "no_way_out"]))
+  expect_charts_of(tab, days_that_were([:not_offered, :no_way_out]))
   tab.click("Chart: Trip out broke")
-  expect_charts_of(tab, days_that_were(["no_way_out"]))
+  expect_charts_of(tab, days_that_were([:no_way_out]))
   tab.click(css(".outcome.no_way_out"))
   expect_charts_of(tab, history.invent(1))
 }
 
 test "a bar shows the share of its days that were possible" {
   tab = open_tab("/")
-  possible = days_that_were(["possible"]).count(day => day.date.month == 1)
+  possible = days_that_were([:possible]).count(day => day.date.month == 1)
   share = "{(F64(possible) * 100.0 / 186.0).to_fixed(0)}%"
   expect values(tab, "month")[0] == share
   expect tab.is_visible("January: possible on {possible} of 186 days ({share})")
@@ -66,7 +65,7 @@ test "a bar shows the share of its days that were possible" {
 
 test "once an outcome is clicked, a bar shows that outcome's share" {
   tab = open_tab("/?show=stranded")
-  stranded = days_that_were(["stranded"]).count(day => day.date.month == 1)
+  stranded = days_that_were([:stranded]).count(day => day.date.month == 1)
   share = "{(F64(stranded) * 100.0 / 186.0).to_fixed(0)}%"
   expect values(tab, "month")[0] == share
   expect tab.is_visible("January: stranded overnight on {stranded} of 186 days ({share})")
@@ -103,7 +102,7 @@ fn expect_heights(tab: BrowserTab, sizes: [F64]) {
 test "a bar is as tall as its days, on either scale" {
   tab = open_tab("/")
   tab.click(css(".outcome.possible"))
-  (all, possible) = (history.invent(1), days_that_were(["possible"]))
+  (all, possible) = (history.invent(1), days_that_were([:possible]))
   counts = List.filled_by(12, i => F64(possible.count(day => day.date.month == i + 1)))
   expect_heights(
     tab,
@@ -119,7 +118,7 @@ test "clicking bars counts only their days, until all days are asked for" {
   click_bar(tab, "month", 1)
   click_bar(tab, "weekday", 3)
   days = history.invent(1).filter(day => day.date.month is 1 | 12 and day.date.weekday() == 3)
-  expect shown_counts(tab) == counts_of(days.map(day => outcome(day)))
+  expect shown_counts(tab) == counts_of(days.map(day => model.outcome_of(day, hospital)))
   expect tab.texts(css(".scope p"))
     == ["11:00–15:00 in town, on {days.size} days: January or December; Wednesday"]
 
@@ -149,9 +148,9 @@ test "a chart is narrowed by the other charts, and keeps its own bars" {
 test "each part of a bar has its own outcome's colour and height" {
   tab = open_tab("/")
   full = tab.bounding_boxes(css(".chart-month .column"))[0].height - 1.0
-  for name in ["possible", "not_offered", "no_way_out", "stranded"] {
-    days = days_that_were([name]).count(day => day.date.month == 1)
-    part = tab.bounding_box(css(".chart-month .bar:first-child .part.{name}"))
+  for outcome in usual_outcomes {
+    days = days_that_were([outcome]).count(day => day.date.month == 1)
+    part = tab.bounding_box(css(".chart-month .bar:first-child .part.{outcome.name}"))
     expect part.height.is_near(full * F64(days) / 186.0, 0.5)
   }
 }
@@ -179,10 +178,13 @@ test "the caption says which days are charted, and how" {
 }
 
 test "the key for Home late filters every chart to the late days" {
-  tab = open_tab(limited)
+  tab = open_tab(limited_page)
   tab.click("Days")
   tab.click("Chart: Home late")
-  expect_charts_of(tab, history.invent(1).filter(day => limited_outcome(day) == "home_late"))
+  expect_charts_of(
+    tab,
+    history.invent(1).filter(day => model.outcome_of(day, limited) == :home_late),
+  )
   expect tab.has_text(css(".caption"), "The number of days when you got home late.")
   expect tab.count(css(".part")) == tab.count(css(".part.home_late"))
 }
@@ -255,7 +257,7 @@ test "a bar stays put, wherever it is on whichever screen, as the page shrinks a
 test "so does an outcome's key, though the caption above it and the ranking below it change" {
   set_time_limit(120s)
   (width, height) = each((340, 844), (1440, 2000))
-  tab = open_tab(limited)
+  tab = open_tab(limited_page)
   tab.resize(width, height)
   for name in ["possible", "stranded", "stranded"] {
     key = css(".legend .{name}")

@@ -1,7 +1,9 @@
 import test_tabs { BrowserTab, css, open_tab }
-import ../reading { limited, outcomes_for }
+import ../reading { limited_page, outcomes_for }
 import ../records/history
 import ../model
+import ../rules/plan { Plan }
+import ../rules/samples { changing_in, doctor, home_by, hospital, visit }
 import ../rules/service { Day, Run }
 
 with test_tabs
@@ -10,7 +12,7 @@ fn days_lost(tab: BrowserTab) -> List<Int> {
   tab.texts(css(".lost b")).map(text => text.to_int() else panic("it's a number"))
 }
 
-fn days_that_were(name: Str) -> Int { outcomes_for(11, 15).count(outcome => outcome == name) }
+fn days_that_were(outcome: Outcome) -> Int { outcomes_for(hospital).count(it => it == outcome) }
 
 test "the ranking has every broken day once, worst first, and none that was never offered" {
   tab = open_tab("/")
@@ -18,9 +20,9 @@ test "the ranking has every broken day once, worst first, and none that was neve
   tab.click(css(".culprits footer button"))
   lost = days_lost(tab)
   expect lost == lost.sorted().reversed()
-  expect lost.sum() == days_that_were("no_way_out") + days_that_were("stranded")
+  expect lost.sum() == days_that_were(:no_way_out) + days_that_were(:stranded)
   expect tab.texts(css(".apart")) == [
-    "Not in this ranking: {days_that_were("not_offered")} days when the timetable never offered the trip.",
+    "Not in this ranking: {days_that_were(:not_offered)} days when the timetable never offered the trip.",
   ]
 }
 
@@ -28,7 +30,7 @@ test "stranded days are put down to connections on the way home" {
   tab = open_tab("/")
   tab.click(css(".culprits footer button"))
   tab.click(css(".outcome.stranded"))
-  expect days_lost(tab).sum() == days_that_were("stranded")
+  expect days_lost(tab).sum() == days_that_were(:stranded)
   expect tab.texts(css(".connection b")).all(name => name.ends_with(" home"))
   expect tab.count(css(".apart")) == 0
 }
@@ -38,7 +40,7 @@ test "the first ferry's row counts the days when it let down a doctor's appointm
   tab = open_tab("/")
   tab.click("Doctor")
   lost = history.invent(1).filter(day => {
-    if model.outcome_of(day, 540, 600) != "no_way_out" { return false }
+    if model.outcome_of(day, doctor) != :no_way_out { return false }
     :ran(bus) = day.outward.first_bus[0].fate else return false
     :ran(ferry) = day.outward.ferry[0].fate else return true
     :ran(onward) = day.outward.last_bus[0].fate else return false
@@ -52,7 +54,7 @@ test "the first ferry's row counts the days when it let down a doctor's appointm
 }
 
 // What each row should say, in any order, with the names of the legs written out.
-fn plain_rows(days: [Day], from: Int, until: Int, transfer: Int) -> List<Text> {
+fn plain_rows(days: [Day], plan: Plan) -> List<Text> {
   names = [
     "village bus out Lundavík → Island pier",
     "ferry out Island pier → Mainland quay",
@@ -64,7 +66,7 @@ fn plain_rows(days: [Day], from: Int, until: Int, transfer: Int) -> List<Text> {
 
   var lost = Map<Text, List<(time.Date, Run)>>()
   for day in days {
-    blamed = model.blamed_for(day, from, until, transfer: transfer) else continue
+    blamed = model.blamed_for(day, plan) else continue
     name = names[blamed.leg + if blamed.is_homeward { 3 } else { 0 }]
     lost.get_or_insert("{words.clock(blamed.run.planned.departs)} {name}", [])
       .push((day.date, blamed.run))
@@ -82,7 +84,7 @@ test "every row of the ranking is that of a plain count" {
   short_list = tab.texts(css(".culprits tbody tr"))
   tab.click(css(".culprits footer button"))
   rows = tab.texts(css(".culprits tbody tr"))
-  expect rows.sorted() == plain_rows(history.invent(1), 660, 900, transfer).sorted()
+  expect rows.sorted() == plain_rows(history.invent(1), changing_in(hospital, transfer)).sorted()
   expect short_list == rows[..6]
 }
 
@@ -99,7 +101,7 @@ test "the ranking is of the days that the charts have narrowed the page to" {
   tab = open_tab("/?only=weekday-6&show=stranded")
   saturdays = history.invent(1).filter(day => day.date.weekday() == 6)
   expect days_lost(tab).sum()
-    == saturdays.count(day => model.outcome_of(day, 660, 900) == "stranded")
+    == saturdays.count(day => model.outcome_of(day, hospital) == :stranded)
 }
 
 test "each connection's bar is as long as its days" {
@@ -117,7 +119,7 @@ test "each column has its own heading" {
 }
 
 test "late days rank what kept her from being home in time" {
-  tab = open_tab("{limited}&show=home_late")
+  tab = open_tab("{limited_page}&show=home_late")
   expect tab.texts(css(".endings")) == ["125 home late", "80 home late", "35 home late"]
   expect tab.texts(css(".connection b"))
     == ["15:35 town bus home", "16:15 ferry home", "17:10 village bus home"]
@@ -130,11 +132,11 @@ test "a connection keeps one row, which tells its late days from its stranded on
   tab = open_tab("/?hours=1100-1700")
   expect tab.count(css(".endings")) == 0
   tab.type("Home by", "20:15")
+  plan = home_by(visit(1100, 1700), 2015)
   outcomes = history.invent(1)
-    .filter(day => model.blamed_for(day, 660, 1020, home_by: 1215)?.run.planned.departs == 19 * 60)
-    .map(day => model.outcome_of(day, 660, 1020, home_by: 1215))
-  (late, stranded) =
-    (outcomes.count(it => it == "home_late"), outcomes.count(it => it == "stranded"))
+    .filter(day => model.blamed_for(day, plan)?.run.planned.departs == 19 * 60)
+    .map(day => model.outcome_of(day, plan))
+  (late, stranded) = (outcomes.count(it => it == :home_late), outcomes.count(it => it == :stranded))
 
   rows = tab.texts(css(".culprits tbody tr"))
   expect rows.count(row => row.starts_with("19:00 ferry home")) == 1
@@ -146,7 +148,7 @@ test "a connection keeps one row, which tells its late days from its stranded on
 }
 
 test "with limits, the ranking has every broken, late and stranded day once" {
-  tab = open_tab(limited)
+  tab = open_tab(limited_page)
   tab.click(css(".culprits footer button"))
   expect days_lost(tab).sum() == 246 + 240 + 26
 }
@@ -164,7 +166,7 @@ test "with late days in it, the ranking's last column is still inside its panel"
 }
 
 test "the days that are still late when she forgives are ranked by her exact limit" {
-  tab = open_tab("{limited}&forgive=10")
+  tab = open_tab("{limited_page}&forgive=10")
   tab.click(css(".outcome.home_late"))
   expect tab.texts(css(".connection b"))
     == ["15:35 town bus home", "16:15 ferry home", "17:10 village bus home"]
@@ -183,7 +185,7 @@ test "connections that tie go by the time that they leave, and the top six can b
 }
 
 test "with a time to be home by, a connection out says that the trip out broke" {
-  tab = open_tab(limited)
+  tab = open_tab(limited_page)
   expect tab.texts(css(".connection b"))[0] == "09:30 ferry out"
   expect tab.texts(css(".endings"))[0] == "171 trip out broke"
 }

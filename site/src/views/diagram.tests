@@ -1,6 +1,8 @@
 import ../records/history
 import ../rules/plan { Plan }
-import ../rules/samples { calm_day, cancelled, late, on_time, sailing, visit }
+import ../rules/samples {
+  calm_day, cancelled, changing_in, hospital, late, on_time, sailing, visit,
+}
 
 test "her path follows the actual times, and stops where a ferry never left" {
   day = sailing(late(645, 730, 4), [cancelled(1615, 1700)])
@@ -34,10 +36,10 @@ fn expect_a_path_she_could_take(day: Day, plan: Plan) {
 
 test "on any day, her path only goes forward in time" (seed: u32) {
   for day in samples.chaotic_days(seed) {
-    expect_a_path_she_could_take(day, Plan { ..visit(900, 1200), transfer: Int(seed % 16) })
+    expect_a_path_she_could_take(day, changing_in(visit(900, 1200), Int(seed % 16)))
   }
 }
 
 test "so does it on every invented day" {
-  for day in history.invent(1) { expect_a_path_she_could_take(day, visit(1100, 1500)) }
+  for day in history.invent(1) { expect_a_path_she_could_take(day, hospital) }
 }

@@ -1,7 +1,9 @@
 import test_tabs { BrowserTab, css, open_tab }
 import ../model
-import ../reading { limited, shown_counts, shown_hours }
+import ../reading { limited_page, shown_counts, shown_hours }
 import ../records/history
+import ../rules/plan { Plan }
+import ../rules/samples { at, changing_in, doctor, forgiving, hospital, limited, visit }
 import ../rules/service { Day }
 
 with test_tabs
@@ -17,18 +19,27 @@ fn depth_at(tab: BrowserTab, name: Str, hour: Int) -> Text { depths(tab, name)[(
 
 fn depth_of(part: Int, whole: Int) -> Text { (F64(whole - part) * 100.0 / F64(whole)).to_fixed(1) }
 
-fn count(days: [Day], name: Str, from: Int, minutes: Int) -> Int {
-  days.count(day => model.outcome_of(day, from, from + minutes) == name)
+// The same plan at every time of day, for a visit of this many minutes.
+fn at_every_time(plan: Plan, minutes: Int) -> List<Plan> {
+  List.filled_by((at(2300) - at(600) - minutes) / 15 + 1, step => {
+    from = at(600) + step * 15
+    Plan { ..plan, hours: Hours { from, until: from + minutes } }
+  })
 }
+
+fn days_possible(days: [Day], plan: Plan) -> Int {
+  days.count(day => model.outcome_of(day, plan) == :possible)
+}
+
+fn days_offered(days: [Day], plan: Plan) -> Int { days.count(day => model.is_offered(day, plan)) }
 
 test "the hill is as high as the share of days, by the timetable and as things ran" {
   tab = open_tab("/")
   days = history.invent(1)
   for hour in [7, 9, 12, 17, 20] {
-    not_possible = days.size - count(days, "possible", hour * 60, 15)
-    expect depth_at(tab, "actual", hour) == (F64(not_possible) / 21.91).to_fixed(1)
-    not_offered = count(days, "not_offered", hour * 60, 15)
-    expect depth_at(tab, "promised", hour) == (F64(not_offered) / 21.91).to_fixed(1)
+    plan = visit(hour * 100, hour * 100 + 15)
+    expect depth_at(tab, "actual", hour) == depth_of(days_possible(days, plan), days.size)
+    expect depth_at(tab, "promised", hour) == depth_of(days_offered(days, plan), days.size)
   }
 }
 
@@ -36,7 +47,7 @@ test "the time that's suggested is the best there is, and taking it gives the sh
   tab = open_tab("/")
   tab.click("Doctor")
   days = history.invent(1)
-  most = List.filled_by(65, step => count(days, "possible", 360 + step * 15, 60)).max() else 0
+  most = at_every_time(doctor, 60).map(plan => days_possible(days, plan)).max() else 0
   expect tab.has_text(css(".advice"), ": {(F64(most) / 21.91).to_fixed(0)}% of days")
 
   suggestion = tab.texts(css(".advice button"))
@@ -50,27 +61,18 @@ test "every step of the hill follows the time to change" {
   set_time_limit(120s)
   tab = open_tab("/?transfer=10&only=month-1")
   days = history.invent(1).filter(day => day.date.month == 1)
-  quarters = List.filled_by(68, step => 360 + step * 15)
-  expect depths(tab, "actual") == quarters.map(from => {
-    depth_of(
-      days.count(day => model.outcome_of(day, from, from + 15, transfer: 10) == "possible"),
-      186,
-    )
-  })
-
-  expect depths(tab, "promised") == quarters.map(from => {
-    depth_of(days.count(day => model.is_offered(day, from, from + 15, 10)), 186)
-  })
+  quarters = at_every_time(changing_in(hospital, 10), 15)
+  expect depths(tab, "actual")
+    == quarters.map(plan => depth_of(days_possible(days, plan), days.size))
+  expect depths(tab, "promised")
+    == quarters.map(plan => depth_of(days_offered(days, plan), days.size))
 }
 
 test "the suggestion follows the time to change, and the chosen bars" {
   tab = open_tab("/?hours=0900-1000&transfer=10&only=month-1")
   days = history.invent(1).filter(day => day.date.month == 1)
-  counts = List.filled_by(65, step => days.count(day => {
-    model.outcome_of(day, 360 + step * 15, 420 + step * 15, transfer: 10) == "possible"
-  }))
-
-  most = counts.max() else 0
+  visits = at_every_time(changing_in(doctor, 10), 60)
+  most = visits.map(plan => days_possible(days, plan)).max() else 0
   expect tab.has_text(css(".advice"), ": {(F64(most) / 1.86).to_fixed(0)}% of days")
   tab.click(css(".advice button"))
   expect shown_counts(tab)[0] == "{most} days"
@@ -118,7 +120,7 @@ test "the key names each hill" {
 }
 
 test "the hill counts within the limits" {
-  tab = open_tab(limited)
+  tab = open_tab(limited_page)
 
   // These steps are 15:15–15:30 and 15:30–15:45.
   expect depths(tab, "promised")[37..39] == [depth_of(1508, 2191), "100.0"]
@@ -136,15 +138,10 @@ test "limits that leave no time flatten both hills, and nothing is suggested" {
 
 test "the hill follows what she forgives as things ran, but not by the timetable" {
   set_time_limit(120s)
-  tab = open_tab("{limited}&forgive=15&only=month-1")
+  tab = open_tab("{limited_page}&forgive=15&only=month-1")
   days = history.invent(1).filter(day => day.date.month == 1)
-  expect depths(tab, "actual") == List.filled_by(68, step => {
-    from = 360 + step * 15
-    outcomes = days.map(
-      day => model.outcome_of(day, from, from + 15, leave: 480, home_by: 1050, forgive: 15)
-    )
-    depth_of(outcomes.count(it => it == "possible"), 186)
-  })
-
-  expect depths(tab, "promised") == depths(open_tab("{limited}&only=month-1"), "promised")
+  quarters = at_every_time(forgiving(limited, 15), 15)
+  expect depths(tab, "actual")
+    == quarters.map(plan => depth_of(days_possible(days, plan), days.size))
+  expect depths(tab, "promised") == depths(open_tab("{limited_page}&only=month-1"), "promised")
 }

@@ -1,7 +1,7 @@
 import random
 import test_tabs { BrowserTab, css, open_tab, wait }
-import ../reading { counts_of, limited, outcomes_for, shown_counts, shown_hours, shown_totals }
-import ../rules/samples
+import ../reading { counts_of, limited_page, outcomes_for, shown_counts, shown_hours, shown_totals }
+import ../rules/samples { changing_in, doctor, hospital, visit }
 
 with test_tabs
 
@@ -10,7 +10,7 @@ test "an errand sets the hours, and every day is judged again" {
   tab.click("Doctor")
   expect shown_hours(tab) == "09:00–10:00"
   expect tab.texts(css(".errands [aria-pressed=true]")) == ["Doctor"]
-  expect shown_counts(tab) == counts_of(outcomes_for(9, 10))
+  expect shown_counts(tab) == counts_of(outcomes_for(doctor))
 }
 
 test "the hours can be picked from lists, even with the start after the end" {
@@ -19,15 +19,15 @@ test "the hours can be picked from lists, even with the start after the end" {
   expect shown_hours(tab) == "17:00–21:00"
   tab.type("Until", "18:00")
   expect shown_hours(tab) == "17:00–18:00"
-  expect shown_counts(tab) == counts_of(outcomes_for(17, 18))
+  expect shown_counts(tab) == counts_of(outcomes_for(visit(1700, 1800)))
 }
 
 test "someone who needs longer to change has fewer days" {
   tab = open_tab("/")
   tab.type("Time to change", "9")
   expect tab.is_visible("9 min")
-  expect shown_counts(tab) == counts_of(outcomes_for(11, 15, transfer: 9))
-  expect shown_counts(tab) != counts_of(outcomes_for(11, 15))
+  expect shown_counts(tab) == counts_of(outcomes_for(changing_in(hospital, 9)))
+  expect shown_counts(tab) != counts_of(outcomes_for(hospital))
 }
 
 test "a limit is any time at first, and can be any quarter hour from 06:00 to 23:45" {
@@ -48,7 +48,7 @@ test "leaving from 08:00 loses the days that needed an earlier bus" {
   wait(1s)
   expect tab.address() == "/?leave=0800"
   tab.type("Leave home from", "Any time")
-  expect shown_counts(tab) == counts_of(outcomes_for(11, 15))
+  expect shown_counts(tab) == counts_of(outcomes_for(hospital))
   wait(1s)
   expect tab.address() == "/"
 }
@@ -65,11 +65,11 @@ test "being home by 17:30 makes some possible days late, and no more of them str
   tab.type("Home by", "17:30")
   expect shown_totals(tab) == "865 814 246 240 26"
   wait(1s)
-  expect tab.address() == limited
+  expect tab.address() == limited_page
 }
 
 test "the suggestion counts within the limits, and neither it nor an errand moves them" {
-  tab = open_tab(limited)
+  tab = open_tab(limited_page)
   expect tab.has_text(css(".advice"), ": 41% of days")
   tab.click("Try 11:15–15:15")
   expect shown_counts(tab)[0] == "895 days" and shown_limits(tab) == ["08:00", "17:30"]
@@ -86,7 +86,7 @@ test "limits that cross each other and the hours stay as they were set" {
 }
 
 test "she forgives nothing at first, and each choice judges the days again and is in the address" {
-  tab = open_tab(limited)
+  tab = open_tab(limited_page)
   expect tab.texts(css(".limits label:nth-child(3) option"))
     == ["Not at all", "5 minutes", "10 minutes", "15 minutes"]
   expect tab.value("Forgive being late") == "0"
@@ -99,17 +99,17 @@ test "she forgives nothing at first, and each choice judges the days again and i
     tab.type("Forgive being late", choice)
     expect shown_totals(tab) == totals
     wait(1s)
-    expect tab.address() == "{limited}{address}"
+    expect tab.address() == "{limited_page}{address}"
   }
 }
 
 test "any other value in the address means not at all" {
-  tab = open_tab("{limited}&forgive={each("7", "20", "010", "")}")
+  tab = open_tab("{limited_page}&forgive={each("7", "20", "010", "")}")
   expect shown_totals(tab) == "865 814 246 240 26" and tab.value("Forgive being late") == "0"
 }
 
 test "the suggestion counts what she forgives, and neither it nor an errand changes that" {
-  tab = open_tab("{limited}&forgive=10")
+  tab = open_tab("{limited_page}&forgive=10")
   expect tab.has_text(css(".advice"), ": 44% of days")
   tab.click("Try 11:15–15:15")
   expect shown_counts(tab)[0] == "960 days" and tab.value("Forgive being late") == "10"
@@ -124,7 +124,7 @@ test "without limits, she's still forgiven at her appointment" {
 }
 
 test "on a phone, the limits and what she forgives line up inside the panel" {
-  tab = open_tab("{limited}&forgive=10")
+  tab = open_tab("{limited_page}&forgive=10")
   tab.resize(340, 800)
   (panel, lists) = (tab.bounding_box(css(".planner")), tab.bounding_boxes(css(".limits select")))
   expect lists.size == 3

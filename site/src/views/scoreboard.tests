@@ -1,10 +1,10 @@
 import test_tabs { css, open_tab }
-import ../reading { limited }
+import ../reading { limited_page }
 import ../records/history
 import ../rules/itinerary { Ride }
 import ../rules/outcome { judge }
 import ../rules/plan { Plan }
-import ../rules/samples { forgiving, home_by, leaving_from, visit }
+import ../rules/samples { changing_in, forgiving, hospital, limited, visit }
 import ../rules/service { Direction }
 
 // When these rides bring her to the end of the way, if they do.
@@ -35,7 +35,7 @@ fn is_true_of(meaning: Str, rides: [Ride], plan: Plan) -> Bool {
 test "the words under a figure are true of each of its days, and of no other" with test_tabs {
   set_time_limit(120s)
   tab = open_tab("/")
-  plan = each(visit(1100, 1500), Plan { ..visit(1930, 2115), transfer: 6 }, visit(830, 1700))
+  plan = each(hospital, changing_in(visit(1930, 2115), 6), visit(830, 1700))
   days = history.invent(1).map(day => (judge(day, plan), itinerary.rides(day, plan)))
   for figure in [Focus.possible, Focus.impossible, Focus.stranded] {
     meaning = tab.texts(css(".outcome.{figure.name} .meaning"))[0]
@@ -48,8 +48,8 @@ test "the words under a figure are true of each of its days, and of no other" wi
 test "so are they within limits, and when she forgives" with test_tabs {
   set_time_limit(120s)
   (address, allowance) = each(("", 0), ("&forgive=10", 10))
-  tab = open_tab("{limited}{address}")
-  plan = forgiving(home_by(leaving_from(visit(1100, 1500), 800), 1730), allowance)
+  tab = open_tab("{limited_page}{address}")
+  plan = forgiving(limited, allowance)
   days = history.invent(1).map(day => (judge(day, plan), itinerary.rides(day, plan)))
   for figure in [Focus.possible, Focus.impossible, Focus.home_late, Focus.stranded] {
     meaning = tab.texts(css(".outcome.{figure.name} .meaning"))[0]

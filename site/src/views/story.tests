@@ -1,8 +1,9 @@
 import random
 import test_tabs { BrowserTab, css, open_blank_tab, open_tab, role, wait }
 import ../model
-import ../reading { limited }
+import ../reading { limited_page }
 import ../records/history
+import ../rules/samples { changing_in, doctor, hospital }
 import ../rules/service { Reason }
 
 with test_tabs
@@ -61,7 +62,7 @@ test "stepping through the days stops at the first, and shows each one's outcome
   for day in history.invent(1)[1..20] {
     tab.press("right")
     expect title(tab).ends_with(" {day.date.day} January 2021")
-    expect tab.count(css("dialog.{model.outcome_of(day, 660, 900)}")) == 1
+    expect tab.count(css("dialog.{model.outcome_of(day, hospital).name}")) == 1
   }
 }
 
@@ -102,9 +103,9 @@ test "a story blames the ferry that she caught late, and not the bus that she ca
 
 test "a story is told for the hours and the time to change that she chose" {
   day = history.invent(1).first_where(day => {
-    model.outcome_of(day, 540, 600, transfer: 10) == "no_way_out"
-      and model.outcome_of(day, 540, 600) == "possible"
-      and model.outcome_of(day, 660, 900, transfer: 10) == "possible"
+    model.outcome_of(day, changing_in(doctor, 10)) == :no_way_out
+      and model.outcome_of(day, doctor) == :possible
+      and model.outcome_of(day, changing_in(hospital, 10)) == :possible
   }) else panic("there is one")
 
   tab = open_tab("/?hours=0900-1000&transfer=10&day={day.date}")
@@ -116,7 +117,7 @@ test "a story is told for the hours and the time to change that she chose" {
 
 test "a day's drawing shows its cancellations, the hours in town and the sea" {
   tab = open_tab("/")
-  day = history.invent(1).last_where(day => model.outcome_of(day, 660, 900) == "no_way_out")
+  day = history.invent(1).last_where(day => model.outcome_of(day, hospital) == :no_way_out)
     else panic("there is one")
   tab.click(css(".outcome.no_way_out"))
   tab.click(css(".culprits td button", text: words.date(day.date)))
@@ -147,7 +148,7 @@ test "Alt+Left leaves a story on its day, and Left by itself steps back" {
 }
 
 test "a possible day is called possible, and has both trips" {
-  day = history.invent(1).first_where(day => model.outcome_of(day, 660, 900) == "possible")
+  day = history.invent(1).first_where(day => model.outcome_of(day, hospital) == :possible)
     else panic("there is one")
   tab = open_tab("/?day={day.date}")
   expect tab.texts(css(".account h3")) == ["Possible"]
@@ -189,7 +190,7 @@ test "a cancellation is given the reason that was recorded" {
   )
 
   day = history.invent(1)
-      .first_where(day => model.blamed_for(day, 540, 600)?.run.fate == :cancelled(reason))
+      .first_where(day => model.blamed_for(day, doctor)?.run.fate == :cancelled(reason))
     else panic("there is one")
   tab = open_tab("/?hours=0900-1000&day={day.date}")
   expect tab.has_text(css(".account p"), "It was cancelled for {cause}.")
@@ -258,12 +259,12 @@ test "with a time to be home by, a story says how late she was and what's to bla
     ),
   )
 
-  tab = open_tab("{limited}&day=2026-{date}")
+  tab = open_tab("{limited_page}&day=2026-{date}")
   expect tab.texts(css(".account h3, .account p")) == [verdict, story]
 }
 
 test "a late day shows both whole trips, though the one home isn't the one that's blamed" {
-  tab = open_tab("{limited}&day=2026-12-18")
+  tab = open_tab("{limited_page}&day=2026-12-18")
   expect tab.has_text(
     css("dialog.home_late .account p"),
     "was 20:15, 165 minutes past your limit of 17:30. The 15:35 town bus was",
@@ -306,16 +307,16 @@ test "a few minutes past her limit are forgiven, and any more count from the lim
     ),
   )
 
-  tab = open_tab("{limited}&forgive={forgive}&day=2026-{date}")
+  tab = open_tab("{limited_page}&forgive={forgive}&day=2026-{date}")
   expect tab.texts(css(".account h3, .account p")) == [verdict, story]
 }
 
 test "a late trip out is forgiven after the walk, unless an earlier one was exactly in time" {
-  tab = open_tab("{limited}&forgive=5&day=2026-07-15")
+  tab = open_tab("{limited_page}&forgive=5&day=2026-07-15")
   expect tab.texts(css(".account h3")) == ["Impossible: the trip out broke"]
   expect tab.has_text(css(".account p"), "The 10:25 town bus was your last chance")
 
-  tab.visit("{limited}&forgive=10&day=2026-07-15")
+  tab.visit("{limited_page}&forgive=10&day=2026-07-15")
   expect tab.texts(css(".account h3")) == ["Possible"]
   expect tab.has_text(css(".account p"), "your appointment at 11:10, with 10 minutes forgiven")
   expect tab.texts(css(".rides.outward .fate span"))[2].ends_with("–11:05")
