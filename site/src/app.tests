@@ -1,43 +1,38 @@
 import test_tabs { BrowserTab, css, open_tab, wait }
 import ./model
 import ./reading {
-  counts_of, limited_page, outcomes_for, shown_counts, shown_totals, usual_outcomes,
+  Counts, counts_of, days_that_were, limited_page, percent_of, shown_counts, usual_outcomes,
 }
+import ./rules/outcome { Outcome }
 import ./rules/samples { doctor, hospital }
 
 with test_tabs
 
 test "the first screen's figures are those of a plain count" {
-  expect shown_counts(open_tab("/")) == counts_of(outcomes_for(hospital))
+  expect shown_counts(open_tab("/")) == counts_of(history.invent(1), hospital)
 }
 
 test "the strip under the figures is divided as the days are" {
   tab = open_tab("/")
-  (outcomes, whole) = (outcomes_for(hospital), tab.bounding_box(css(".shares")).width)
+  (days, whole) = (history.invent(1), tab.bounding_box(css(".shares")).width)
   for outcome in usual_outcomes {
-    days = outcomes.count(it => it == outcome)
-    expect tab.bounding_box(css(".shares .{outcome.name}")).width
-      .is_near(whole * F64(days) / 2191.0, 1.0)
+    share = F64(days_that_were(outcome, days, hospital).size) / F64(days.size)
+    expect tab.bounding_box(css(".shares .{outcome.name}")).width.is_near(whole * share, 1.0)
   }
 }
-
-fn share(part: Int, whole: Int) -> Text { "{(F64(part) * 100.0 / F64(whole)).to_fixed(1)}%" }
 
 test "the company counts sailings, and the resident counts days" {
   tab = open_tab("/")
   sailings = history.invent(1).flat_map(day => day.outward.ferry + day.homeward.ferry)
   ran = sailings.count(run => run.fate is :ran(_))
-  expect tab.texts(css(".company strong")) == [share(ran, sailings.size)]
+  expect tab.texts(css(".company strong")) == [percent_of(ran, sailings.size, decimals: 1)]
   expect tab.texts(css(".company .count")) == ["of {sailings.size.with_commas()} sailings ran"]
 
-  outcomes = outcomes_for(hospital)
-  counts = [
-    outcomes.count(it => it == :possible),
-    outcomes.count(it => it is :not_offered | :no_way_out),
-    outcomes.count(it => it == :stranded),
-  ]
-  expect counts.sum() == 2191
-  expect tab.texts(css(".figure strong")) == counts.map(count => share(count, 2191))
+  counts = counts_of(history.invent(1), hospital)
+  figures = [counts.possible, counts.not_offered + counts.no_way_out, counts.stranded]
+  expect figures.sum() == 2191
+  expect tab.texts(css(".figure strong"))
+    == figures.map(count => percent_of(count, figures.sum(), decimals: 1))
 }
 
 test "the company's figure and every share are of the days that the bars leave" {
@@ -45,13 +40,14 @@ test "the company's figure and every share are of the days that the bars leave" 
   days = history.invent(1).filter(day => day.date.month == 1)
   sailings = days.flat_map(day => day.outward.ferry + day.homeward.ferry)
   expect tab.texts(css(".company strong"))
-    == [share(sailings.count(run => run.fate is :ran(_)), sailings.size)]
+    == [percent_of(sailings.count(run => run.fate is :ran(_)), sailings.size, decimals: 1)]
   for outcome in usual_outcomes {
-    count = days.count(day => model.outcome_of(day, hospital) == outcome)
-    expect tab.texts(css(".outcome.{outcome.name} strong")) == [share(count, 186)]
+    count = days_that_were(outcome, days, hospital).size
+    expect tab.texts(css(".outcome.{outcome.name} strong"))
+      == [percent_of(count, days.size, decimals: 1)]
     if outcome == :possible {
       expect tab.texts(css(".scoreboard [role=status]"))
-        == ["Possible on {(F64(count) / 1.86).to_fixed(0)}% of 186 days"]
+        == ["Possible on {percent_of(count, days.size)} of 186 days"]
     }
   }
 }
@@ -71,7 +67,6 @@ test "a click on an outcome picks out the same days in every panel" {
   expect tab.count(css(".outcome[aria-pressed=true]")) == 1
   expect tab.attribute(css(".outcome.{clicked}"), "aria-pressed") == "true"
 
-  outcomes = outcomes_for(hospital)
   for outcome in usual_outcomes {
     (name, is_picked) = (outcome.name, picked.contains(outcome.name))
     expect tab.count(css(".shares .{name}.faded")) == if is_picked { 0 } else { 1 }
@@ -79,10 +74,11 @@ test "a click on an outcome picks out the same days in every panel" {
     expect (tab.count(css(".part.{name}")) > 0) == is_picked
   }
 
-  for name in ["no_way_out", "stranded"] {
-    lost = tab.texts(css(".lost.{name} b")).sum(text => text.to_int() else panic("it's a number"))
-    expect lost
-      == if picked.contains(name) { outcomes.count(outcome => outcome.name == name) } else { 0 }
+  for outcome in [Outcome.no_way_out, Outcome.stranded] {
+    days = days_that_were(outcome, history.invent(1), hospital)
+    lost = tab.texts(css(".lost.{outcome.name} b"))
+      .sum(text => text.to_int() else panic("it's a number"))
+    expect lost == if picked.contains(outcome.name) { days.size } else { 0 }
   }
 
   expect tab.count(css(".apart")) == if picked.contains("not_offered") { 1 } else { 0 }
@@ -108,14 +104,14 @@ test "a link can open a day" {
 
 test "a damaged link shows the first screen" {
   tab = open_tab("/?hours=1500-1100&transfer=99&show=x&only=month-13&day=1999-01-01&seed=0")
-  expect shown_counts(tab) == counts_of(outcomes_for(hospital))
+  expect shown_counts(tab) == counts_of(history.invent(1), hospital)
   expect tab.count(css("dialog[open]")) == 0
 }
 
 test "another six years can be invented, and are judged for the same hours" {
   tab = open_tab("/?hours=0900-1000")
   tab.click("Invent another six years")
-  expect shown_counts(tab) == counts_of(history.invent(2).map(day => model.outcome_of(day, doctor)))
+  expect shown_counts(tab) == counts_of(history.invent(2), doctor)
 }
 
 test "the page fits a phone and a tablet, even with its widest figures" {
@@ -163,12 +159,15 @@ test "a day's story is from the years that were invented" {
 
 test "a day that the timetable didn't offer isn't counted as possible, whatever ran" {
   (address, counts) = each(
-    ("/?hours=1930-2115&transfer=6", ["0 days", "2,191 days", "0 days", "0 days"]),
-    ("/?transfer=11", ["1,240 days", "634 days", "173 days", "144 days"]),
-    ("/", ["1,637 days", "323 days", "175 days", "56 days"]),
+    (
+      "/?hours=1930-2115&transfer=6",
+      Counts { possible: 0, not_offered: 2191, no_way_out: 0, stranded: 0 },
+    ),
+    ("/?transfer=11", Counts { possible: 1240, not_offered: 634, no_way_out: 173, stranded: 144 }),
+    ("/", Counts { possible: 1637, not_offered: 323, no_way_out: 175, stranded: 56 }),
   )
 
-  expect shown_counts(open_tab(address)) == counts.map(count => Text(count))
+  expect shown_counts(open_tab(address)) == counts
 }
 
 const page_keys = ["left", "right", "up", "down", "pageup", "pagedown", "enter", "space", "escape"]
@@ -206,7 +205,8 @@ fn below_the_address(tab: BrowserTab) -> Text { tab.screen().lines()[1..].join("
 
 test "bad limits mean any time, and then Home late is hidden and its filter means all days" {
   tab = open_tab("/?leave=0807&home=2500&show=home_late")
-  expect shown_totals(tab) == "1,637 323 175 56"
+  expect shown_counts(tab)
+    == Counts { possible: 1637, not_offered: 323, no_way_out: 175, stranded: 56 }
   expect tab.count(css("button.home_late, .faded")) == 0
   expect below_the_address(tab) == below_the_address(open_tab("/"))
 }
@@ -262,8 +262,9 @@ test "the page says what's forgiven, and what stays exact" {
 }
 
 test "lateness in the timetable isn't forgiven, but missing the whole of a short visit can be" {
-  expect shown_totals(open_tab("/?leave=0800&home=1715&forgive=15")) == "0 2,191 0 0 0"
-  expect shown_counts(open_tab("/?hours=0900-0915&transfer=10&forgive=15"))[0] == "960 days"
+  expect shown_counts(open_tab("/?leave=0800&home=1715&forgive=15"))
+    == Counts { possible: 0, not_offered: 2191, no_way_out: 0, home_late: 0, stranded: 0 }
+  expect shown_counts(open_tab("/?hours=0900-0915&transfer=10&forgive=15")).possible == 960
 }
 
 test "the page says how long the village bus waits, and how little time it leaves" {

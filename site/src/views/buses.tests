@@ -2,7 +2,7 @@ import test_tabs { BrowserTab, css, open_tab }
 import time
 import ../address { HoursParameter, LimitParameter }
 import ../model
-import ../reading { limited_page, shown_totals }
+import ../reading { Counts, limited_page, shown_counts }
 import ../records/history
 import ../rules/samples
 
@@ -51,16 +51,18 @@ test "the panel follows the chosen bars" {
 
 test "to be home from the doctor by 15:00, only the summer trip is left" {
   tab = open_tab("/?hours=0900-1000&home=1500")
-  expect shown_totals(tab) == "600 1,535 48 5 3"
+  expect shown_counts(tab)
+    == Counts { possible: 600, not_offered: 1535, no_way_out: 48, home_late: 5, stranded: 3 }
   expect shown_rows(tab)
     == ["Monday to Friday from May to September 06:10 12:35 14:30 8 h 20 min 656 582 (89%)"]
 }
 
 test "with no offered day, the panel says that there's no trip" {
-  (address, totals) =
-    each(("/?leave=0800&home=1715", "0 2,191 0 0 0"), ("/?only=month-7.waves-7", "0 0 0 0"))
+  (address, not_offered, home_late) =
+    each(("/?leave=0800&home=1715", 2191, some(0)), ("/?only=month-7.waves-7", 0, none))
   tab = open_tab(address)
-  expect shown_totals(tab) == totals
+  expect shown_counts(tab)
+    == Counts { possible: 0, not_offered, no_way_out: 0, home_late, stranded: 0 }
   expect tab.is_visible(no_trip) and shown_rows(tab).is_empty()
 }
 
@@ -70,7 +72,8 @@ fn days_held(tab: BrowserTab) -> List<Text> {
 
 test "a trip that got her home after her limit didn't hold, though the day was possible" {
   tab = open_tab("/?hours=1100-1530&transfer=6&home=2015")
-  expect shown_totals(tab) == "1,402 503 131 62 93"
+  expect shown_counts(tab)
+    == Counts { possible: 1402, not_offered: 503, no_way_out: 131, home_late: 62, stranded: 93 }
   expect days_held(tab) == ["919", "118", "106"]
 }
 

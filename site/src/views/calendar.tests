@@ -1,6 +1,6 @@
 import test_tabs { BrowserTab, css, open_tab }
 import ../model
-import ../reading { limited_page, usual_outcomes }
+import ../reading { counts_of, days_that_were, limited_page, percent_of, usual_outcomes }
 import ../rules/samples { hospital, limited }
 
 with test_tabs
@@ -29,8 +29,8 @@ test "every day is drawn once, in its place and in its outcome's colour" {
 
       expect squares_drawn(tab, year, outcome) == wanted
       if outcome == :possible {
-        share = (F64(wanted.size) * 100.0 / F64(days.size)).to_fixed(0)
-        expect tab.texts(css("[data-year='{year}'] h3")) == ["{year} {share}% possible"]
+        share = percent_of(wanted.size, days.size)
+        expect tab.texts(css("[data-year='{year}'] h3")) == ["{year} {share} possible"]
       }
     }
   }
@@ -60,9 +60,9 @@ test "days that aren't counted have no colour" {
 test "a year's share, and the day under the cursor, are of the days that are counted" {
   tab = open_tab("/?only=month-2")
   days = history.invent(1).filter(day => day.date.year == 2021 and day.date.month == 2)
-  possible = days.count(day => model.outcome_of(day, hospital) == :possible)
+  possible = counts_of(days, hospital).possible
   expect tab.texts(css("[data-year='2021'] h3"))
-    == ["2021 {(F64(possible) / 0.28).to_fixed(0)}% possible"]
+    == ["2021 {percent_of(possible, days.size)} possible"]
   tab.focus(css(".years"))
   tab.press("down")
   expect tab.texts(css(".readout")) == ["Saturday 2 January 2021 · Not counted"]
@@ -158,9 +158,7 @@ test "within limits, every day is drawn in its outcome's colour, and late days i
   tab = open_tab(limited_page)
   days = history.invent(1).filter(day => day.date.year == 2026)
   for outcome in Outcome.all {
-    corners = days
-      .filter(day => model.outcome_of(day, limited) == outcome)
-      .map(day => grid.corner(day.date))
+    corners = days_that_were(outcome, days, limited).map(day => grid.corner(day.date))
     expect squares_drawn(tab, 2026, outcome) == corners.map(((x, y)) => "{x} {y}")
   }
 }

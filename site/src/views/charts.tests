@@ -1,15 +1,14 @@
 import test_tabs { BrowserTab, css, open_tab, wait }
-import ../model
-import ../reading { counts_of, limited_page, shown_counts, usual_outcomes }
+import ../reading {
+  counts_of, days_that_were, limited_page, percent_of, shown_counts, usual_outcomes,
+}
 import ../records/history
 import ../rules/samples { hospital, limited }
 import ../rules/service { Day }
 
 with test_tabs
 
-fn days_that_were(outcomes: [Outcome]) -> List<Day> {
-  history.invent(1).filter(day => outcomes.has(model.outcome_of(day, hospital)))
-}
+fn januaries() -> List<Day> { history.invent(1).filter(day => day.date.month == 1) }
 
 // How many readings fall between each edge and the next.
 fn count_between(readings: [Int], edges: [Int]) -> List<Text> {
@@ -42,31 +41,32 @@ test "the charts file a day that only a delay made work under never offered" {
 }
 
 test "clicking an outcome filters every chart to its days" {
-  tab = open_tab("/")
+  (tab, days) = (open_tab("/"), history.invent(1))
   tab.click("Days")
-  expect_charts_of(tab, history.invent(1))
+  expect_charts_of(tab, days)
   tab.click(css(".outcome.stranded"))
-  expect_charts_of(tab, days_that_were([:stranded]))
+  expect_charts_of(tab, days_that_were(:stranded, days, hospital))
   tab.click(css(".outcome.impossible"))
-  expect_charts_of(tab, days_that_were([:not_offered, :no_way_out]))
+  broken = days_that_were(:no_way_out, days, hospital)
+  expect_charts_of(tab, days_that_were(:not_offered, days, hospital) + broken)
   tab.click("Chart: Trip out broke")
-  expect_charts_of(tab, days_that_were([:no_way_out]))
+  expect_charts_of(tab, broken)
   tab.click(css(".outcome.no_way_out"))
-  expect_charts_of(tab, history.invent(1))
+  expect_charts_of(tab, days)
 }
 
 test "a bar shows the share of its days that were possible" {
   tab = open_tab("/")
-  possible = days_that_were([:possible]).count(day => day.date.month == 1)
-  share = "{(F64(possible) * 100.0 / 186.0).to_fixed(0)}%"
+  possible = counts_of(januaries(), hospital).possible
+  share = percent_of(possible, januaries().size)
   expect values(tab, "month")[0] == share
   expect tab.is_visible("January: possible on {possible} of 186 days ({share})")
 }
 
 test "once an outcome is clicked, a bar shows that outcome's share" {
   tab = open_tab("/?show=stranded")
-  stranded = days_that_were([:stranded]).count(day => day.date.month == 1)
-  share = "{(F64(stranded) * 100.0 / 186.0).to_fixed(0)}%"
+  stranded = counts_of(januaries(), hospital).stranded
+  share = percent_of(stranded, januaries().size)
   expect values(tab, "month")[0] == share
   expect tab.is_visible("January: stranded overnight on {stranded} of 186 days ({share})")
 }
@@ -102,7 +102,8 @@ fn expect_heights(tab: BrowserTab, sizes: [F64]) {
 test "a bar is as tall as its days, on either scale" {
   tab = open_tab("/")
   tab.click(css(".outcome.possible"))
-  (all, possible) = (history.invent(1), days_that_were([:possible]))
+  all = history.invent(1)
+  possible = days_that_were(:possible, all, hospital)
   counts = List.filled_by(12, i => F64(possible.count(day => day.date.month == i + 1)))
   expect_heights(
     tab,
@@ -118,7 +119,7 @@ test "clicking bars counts only their days, until all days are asked for" {
   click_bar(tab, "month", 1)
   click_bar(tab, "weekday", 3)
   days = history.invent(1).filter(day => day.date.month is 1 | 12 and day.date.weekday() == 3)
-  expect shown_counts(tab) == counts_of(days.map(day => model.outcome_of(day, hospital)))
+  expect shown_counts(tab) == counts_of(days, hospital)
   expect tab.texts(css(".scope p"))
     == ["11:00–15:00 in town, on {days.size} days: January or December; Wednesday"]
 
@@ -131,7 +132,7 @@ test "bars that have no day in common give no percentages" {
   tab = open_tab("/")
   click_bar(tab, "month", 7)
   click_bar(tab, "waves", 7)
-  expect shown_counts(tab) == counts_of([])
+  expect shown_counts(tab) == counts_of([], hospital)
   expect tab.texts(css(".company strong, .figure strong")) == ["–", "–", "–", "–"]
   expect tab.texts(css(".advice")) == ["No day matches the bars that you've chosen."]
 }
@@ -149,9 +150,9 @@ test "each part of a bar has its own outcome's colour and height" {
   tab = open_tab("/")
   full = tab.bounding_boxes(css(".chart-month .column"))[0].height - 1.0
   for outcome in usual_outcomes {
-    days = days_that_were([outcome]).count(day => day.date.month == 1)
+    share = F64(days_that_were(outcome, januaries(), hospital).size) / F64(januaries().size)
     part = tab.bounding_box(css(".chart-month .bar:first-child .part.{outcome.name}"))
-    expect part.height.is_near(full * F64(days) / 186.0, 0.5)
+    expect part.height.is_near(full * share, 0.5)
   }
 }
 
@@ -181,10 +182,7 @@ test "the key for Home late filters every chart to the late days" {
   tab = open_tab(limited_page)
   tab.click("Days")
   tab.click("Chart: Home late")
-  expect_charts_of(
-    tab,
-    history.invent(1).filter(day => model.outcome_of(day, limited) == :home_late),
-  )
+  expect_charts_of(tab, days_that_were(:home_late, history.invent(1), limited))
   expect tab.has_text(css(".caption"), "The number of days when you got home late.")
   expect tab.count(css(".part")) == tab.count(css(".part.home_late"))
 }

@@ -1,5 +1,5 @@
 import test_tabs { BrowserTab, css, open_tab }
-import ../reading { limited_page, outcomes_for }
+import ../reading { counts_of, limited_page }
 import ../records/history
 import ../model
 import ../rules/plan { Plan }
@@ -12,25 +12,23 @@ fn days_lost(tab: BrowserTab) -> List<Int> {
   tab.texts(css(".lost b")).map(text => text.to_int() else panic("it's a number"))
 }
 
-fn days_that_were(outcome: Outcome) -> Int { outcomes_for(hospital).count(it => it == outcome) }
-
 test "the ranking has every broken day once, worst first, and none that was never offered" {
   tab = open_tab("/")
   expect days_lost(tab).size == 6
   tab.click(css(".culprits footer button"))
   lost = days_lost(tab)
   expect lost == lost.sorted().reversed()
-  expect lost.sum() == days_that_were(:no_way_out) + days_that_were(:stranded)
-  expect tab.texts(css(".apart")) == [
-    "Not in this ranking: {days_that_were(:not_offered)} days when the timetable never offered the trip.",
-  ]
+  counts = counts_of(history.invent(1), hospital)
+  expect lost.sum() == counts.no_way_out + counts.stranded
+  expect tab.texts(css(".apart"))
+    == ["Not in this ranking: {counts.not_offered} days when the timetable never offered the trip."]
 }
 
 test "stranded days are put down to connections on the way home" {
   tab = open_tab("/")
   tab.click(css(".culprits footer button"))
   tab.click(css(".outcome.stranded"))
-  expect days_lost(tab).sum() == days_that_were(:stranded)
+  expect days_lost(tab).sum() == counts_of(history.invent(1), hospital).stranded
   expect tab.texts(css(".connection b")).all(name => name.ends_with(" home"))
   expect tab.count(css(".apart")) == 0
 }
@@ -100,8 +98,7 @@ test "days that nothing broke have no ranking, and the page says why" {
 test "the ranking is of the days that the charts have narrowed the page to" {
   tab = open_tab("/?only=weekday-6&show=stranded")
   saturdays = history.invent(1).filter(day => day.date.weekday() == 6)
-  expect days_lost(tab).sum()
-    == saturdays.count(day => model.outcome_of(day, hospital) == :stranded)
+  expect days_lost(tab).sum() == counts_of(saturdays, hospital).stranded
 }
 
 test "each connection's bar is as long as its days" {

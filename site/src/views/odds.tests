@@ -1,6 +1,6 @@
 import test_tabs { BrowserTab, css, open_tab }
 import ../model
-import ../reading { limited_page, shown_counts, shown_hours }
+import ../reading { days_that_were, limited_page, percent_of, shown_counts, shown_hours }
 import ../records/history
 import ../rules/plan { Plan }
 import ../rules/samples { at, changing_in, doctor, forgiving, hospital, limited, visit }
@@ -27,10 +27,6 @@ fn at_every_time(plan: Plan, minutes: Int) -> List<Plan> {
   })
 }
 
-fn days_possible(days: [Day], plan: Plan) -> Int {
-  days.count(day => model.outcome_of(day, plan) == :possible)
-}
-
 fn days_offered(days: [Day], plan: Plan) -> Int { days.count(day => model.is_offered(day, plan)) }
 
 test "the hill is as high as the share of days, by the timetable and as things ran" {
@@ -38,7 +34,8 @@ test "the hill is as high as the share of days, by the timetable and as things r
   days = history.invent(1)
   for hour in [7, 9, 12, 17, 20] {
     plan = visit(hour * 100, hour * 100 + 15)
-    expect depth_at(tab, "actual", hour) == depth_of(days_possible(days, plan), days.size)
+    expect depth_at(tab, "actual", hour)
+      == depth_of(days_that_were(:possible, days, plan).size, days.size)
     expect depth_at(tab, "promised", hour) == depth_of(days_offered(days, plan), days.size)
   }
 }
@@ -47,13 +44,14 @@ test "the time that's suggested is the best there is, and taking it gives the sh
   tab = open_tab("/")
   tab.click("Doctor")
   days = history.invent(1)
-  most = at_every_time(doctor, 60).map(plan => days_possible(days, plan)).max() else 0
-  expect tab.has_text(css(".advice"), ": {(F64(most) / 21.91).to_fixed(0)}% of days")
+  most =
+    at_every_time(doctor, 60).map(plan => days_that_were(:possible, days, plan).size).max() else 0
+  expect tab.has_text(css(".advice"), ": {percent_of(most, days.size)} of days")
 
   suggestion = tab.texts(css(".advice button"))
   tab.click(css(".advice button"))
   expect suggestion == ["Try {shown_hours(tab)}"]
-  expect shown_counts(tab)[0] == "{most.with_commas()} days"
+  expect shown_counts(tab).possible == most
   expect tab.is_visible("No other time does better for a visit this long.")
 }
 
@@ -63,7 +61,7 @@ test "every step of the hill follows the time to change" {
   days = history.invent(1).filter(day => day.date.month == 1)
   quarters = at_every_time(changing_in(hospital, 10), 15)
   expect depths(tab, "actual")
-    == quarters.map(plan => depth_of(days_possible(days, plan), days.size))
+    == quarters.map(plan => depth_of(days_that_were(:possible, days, plan).size, days.size))
   expect depths(tab, "promised")
     == quarters.map(plan => depth_of(days_offered(days, plan), days.size))
 }
@@ -72,10 +70,10 @@ test "the suggestion follows the time to change, and the chosen bars" {
   tab = open_tab("/?hours=0900-1000&transfer=10&only=month-1")
   days = history.invent(1).filter(day => day.date.month == 1)
   visits = at_every_time(changing_in(doctor, 10), 60)
-  most = visits.map(plan => days_possible(days, plan)).max() else 0
-  expect tab.has_text(css(".advice"), ": {(F64(most) / 1.86).to_fixed(0)}% of days")
+  most = visits.map(plan => days_that_were(:possible, days, plan).size).max() else 0
+  expect tab.has_text(css(".advice"), ": {percent_of(most, days.size)} of days")
   tab.click(css(".advice button"))
-  expect shown_counts(tab)[0] == "{most} days"
+  expect shown_counts(tab).possible == most
 }
 
 test "nothing is suggested for a visit that never fits" {
@@ -97,14 +95,14 @@ test "a delay that lets her stay later than the timetable did adds nothing to th
 
 test "the suggestion counts no days that only a delay made work" {
   tab = open_tab("/?hours=0900-1000&transfer=11")
-  expect shown_counts(tab)[0] == "0 days"
+  expect shown_counts(tab).possible == 0
   tab.click("Try 14:00–15:00")
-  expect shown_hours(tab) == "14:00–15:00" and shown_counts(tab)[0] == "1,382 days"
+  expect shown_hours(tab) == "14:00–15:00" and shown_counts(tab).possible == 1382
 }
 
 test "nothing is suggested for a visit so long that the timetable never offered it" {
   tab = open_tab("/?hours=0845-1730&transfer=11")
-  expect shown_counts(tab)[0] == "0 days"
+  expect shown_counts(tab).possible == 0
   expect tab.texts(css(".advice")) == ["A visit this long was never possible, at any time of day."]
 }
 
@@ -142,6 +140,6 @@ test "the hill follows what she forgives as things ran, but not by the timetable
   days = history.invent(1).filter(day => day.date.month == 1)
   quarters = at_every_time(forgiving(limited, 15), 15)
   expect depths(tab, "actual")
-    == quarters.map(plan => depth_of(days_possible(days, plan), days.size))
+    == quarters.map(plan => depth_of(days_that_were(:possible, days, plan).size, days.size))
   expect depths(tab, "promised") == depths(open_tab("{limited_page}&only=month-1"), "promised")
 }

@@ -1,6 +1,7 @@
 import random
 import test_tabs { BrowserTab, css, open_tab, wait }
-import ../reading { counts_of, limited_page, outcomes_for, shown_counts, shown_hours, shown_totals }
+import ../reading { Counts, counts_of, limited_page, shown_counts, shown_hours }
+import ../records/history
 import ../rules/samples { changing_in, doctor, hospital, visit }
 
 with test_tabs
@@ -10,7 +11,7 @@ test "an errand sets the hours, and every day is judged again" {
   tab.click("Doctor")
   expect shown_hours(tab) == "09:00–10:00"
   expect tab.texts(css(".errands [aria-pressed=true]")) == ["Doctor"]
-  expect shown_counts(tab) == counts_of(outcomes_for(doctor))
+  expect shown_counts(tab) == counts_of(history.invent(1), doctor)
 }
 
 test "the hours can be picked from lists, even with the start after the end" {
@@ -19,15 +20,15 @@ test "the hours can be picked from lists, even with the start after the end" {
   expect shown_hours(tab) == "17:00–21:00"
   tab.type("Until", "18:00")
   expect shown_hours(tab) == "17:00–18:00"
-  expect shown_counts(tab) == counts_of(outcomes_for(visit(1700, 1800)))
+  expect shown_counts(tab) == counts_of(history.invent(1), visit(1700, 1800))
 }
 
 test "someone who needs longer to change has fewer days" {
   tab = open_tab("/")
   tab.type("Time to change", "9")
   expect tab.is_visible("9 min")
-  expect shown_counts(tab) == counts_of(outcomes_for(changing_in(hospital, 9)))
-  expect shown_counts(tab) != counts_of(outcomes_for(hospital))
+  expect shown_counts(tab) == counts_of(history.invent(1), changing_in(hospital, 9))
+  expect shown_counts(tab) != counts_of(history.invent(1), hospital)
 }
 
 test "a limit is any time at first, and can be any quarter hour from 06:00 to 23:45" {
@@ -44,11 +45,12 @@ test "a limit is any time at first, and can be any quarter hour from 06:00 to 23
 test "leaving from 08:00 loses the days that needed an earlier bus" {
   tab = open_tab("/")
   tab.type("Leave home from", "08:00")
-  expect shown_counts(tab) == ["1,105 days", "814 days", "246 days", "26 days"]
+  expect shown_counts(tab)
+    == Counts { possible: 1105, not_offered: 814, no_way_out: 246, stranded: 26 }
   wait(1s)
   expect tab.address() == "/?leave=0800"
   tab.type("Leave home from", "Any time")
-  expect shown_counts(tab) == counts_of(outcomes_for(hospital))
+  expect shown_counts(tab) == counts_of(history.invent(1), hospital)
   wait(1s)
   expect tab.address() == "/"
 }
@@ -61,9 +63,11 @@ fn shown_limits(tab: BrowserTab) -> List<Text> {
 
 test "being home by 17:30 makes some possible days late, and no more of them stranded" {
   tab = open_tab("/?leave=0800")
-  expect shown_totals(tab) == "1,105 814 246 26"
+  expect shown_counts(tab)
+    == Counts { possible: 1105, not_offered: 814, no_way_out: 246, stranded: 26 }
   tab.type("Home by", "17:30")
-  expect shown_totals(tab) == "865 814 246 240 26"
+  expect shown_counts(tab)
+    == Counts { possible: 865, not_offered: 814, no_way_out: 246, home_late: 240, stranded: 26 }
   wait(1s)
   expect tab.address() == limited_page
 }
@@ -72,7 +76,7 @@ test "the suggestion counts within the limits, and neither it nor an errand move
   tab = open_tab(limited_page)
   expect tab.has_text(css(".advice"), ": 41% of days")
   tab.click("Try 11:15–15:15")
-  expect shown_counts(tab)[0] == "895 days" and shown_limits(tab) == ["08:00", "17:30"]
+  expect shown_counts(tab).possible == 895 and shown_limits(tab) == ["08:00", "17:30"]
   tab.click("Cinema")
   expect shown_hours(tab) == "19:30–21:15" and shown_limits(tab) == ["08:00", "17:30"]
 }
@@ -82,7 +86,8 @@ test "limits that cross each other and the hours stay as they were set" {
   tab.type("Leave home from", "12:00")
   tab.type("Home by", "11:00")
   expect shown_hours(tab) == "11:00–15:00" and shown_limits(tab) == ["12:00", "11:00"]
-  expect shown_totals(tab) == "0 2,191 0 0 0"
+  expect shown_counts(tab)
+    == Counts { possible: 0, not_offered: 2191, no_way_out: 0, home_late: 0, stranded: 0 }
 }
 
 test "she forgives nothing at first, and each choice judges the days again and is in the address" {
@@ -90,14 +95,15 @@ test "she forgives nothing at first, and each choice judges the days again and i
   expect tab.texts(css(".limits label:nth-child(3) option"))
     == ["Not at all", "5 minutes", "10 minutes", "15 minutes"]
   expect tab.value("Forgive being late") == "0"
-  for (choice, totals, address) in [
-    ("5 minutes", "918 814 229 204 26", "&forgive=5"),
-    ("10 minutes", "956 814 214 181 26", "&forgive=10"),
-    ("15 minutes", "984 814 209 158 26", "&forgive=15"),
-    ("Not at all", "865 814 246 240 26", ""),
+  for (choice, possible, no_way_out, home_late, address) in [
+    ("5 minutes", 918, 229, 204, "&forgive=5"),
+    ("10 minutes", 956, 214, 181, "&forgive=10"),
+    ("15 minutes", 984, 209, 158, "&forgive=15"),
+    ("Not at all", 865, 246, 240, ""),
   ] {
     tab.type("Forgive being late", choice)
-    expect shown_totals(tab) == totals
+    expect shown_counts(tab)
+      == Counts { possible, not_offered: 814, no_way_out, home_late, stranded: 26 }
     wait(1s)
     expect tab.address() == "{limited_page}{address}"
   }
@@ -105,14 +111,16 @@ test "she forgives nothing at first, and each choice judges the days again and i
 
 test "any other value in the address means not at all" {
   tab = open_tab("{limited_page}&forgive={each("7", "20", "010", "")}")
-  expect shown_totals(tab) == "865 814 246 240 26" and tab.value("Forgive being late") == "0"
+  expect shown_counts(tab)
+    == Counts { possible: 865, not_offered: 814, no_way_out: 246, home_late: 240, stranded: 26 }
+  expect tab.value("Forgive being late") == "0"
 }
 
 test "the suggestion counts what she forgives, and neither it nor an errand changes that" {
   tab = open_tab("{limited_page}&forgive=10")
   expect tab.has_text(css(".advice"), ": 44% of days")
   tab.click("Try 11:15–15:15")
-  expect shown_counts(tab)[0] == "960 days" and tab.value("Forgive being late") == "10"
+  expect shown_counts(tab).possible == 960 and tab.value("Forgive being late") == "10"
   tab.click("Cinema")
   expect tab.value("Forgive being late") == "10"
 }
@@ -120,7 +128,9 @@ test "the suggestion counts what she forgives, and neither it nor an errand chan
 test "without limits, she's still forgiven at her appointment" {
   tab = open_tab("/?forgive=15")
   tab.click("Doctor")
-  expect shown_totals(tab) == "1,370 634 151 36" and tab.count(css("button.home_late")) == 0
+  expect shown_counts(tab)
+    == Counts { possible: 1370, not_offered: 634, no_way_out: 151, stranded: 36 }
+  expect tab.count(css("button.home_late")) == 0
 }
 
 test "on a phone, the limits and what she forgives line up inside the panel" {
@@ -155,7 +165,7 @@ test "typing a time in one list doesn't throw away the other's" {
   tab = open_tab("/?hours={hours}")
   type_and_leave(tab, label, keys)
   expect shown_hours(tab) == wanted
-  if wanted == "11:00–17:00" { expect shown_counts(tab)[0] == "1,480 days" }
+  if wanted == "11:00–17:00" { expect shown_counts(tab).possible == 1480 }
 }
 
 test "she can type slowly, or think again, and a time that isn't in the list changes nothing" {
@@ -190,7 +200,7 @@ test "a time can be typed in each list in turn" {
   tab.click("Cinema")
   type_and_leave(tab, "From", "14")
   type_and_leave(tab, "Until", "18")
-  expect shown_hours(tab) == "14:00–18:00" and shown_counts(tab)[0] == "1,725 days"
+  expect shown_hours(tab) == "14:00–18:00" and shown_counts(tab).possible == 1725
 }
 
 fn pick_hours(tab: BrowserTab, hours: Hours) {

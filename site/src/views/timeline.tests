@@ -1,5 +1,6 @@
 import test_tabs { BrowserTab, css, open_tab }
-import ../reading { counts_of, outcomes_for, shown_counts, shown_hours }
+import ../reading { counts_of, shown_counts, shown_hours }
+import ../records/history
 import ../rules/samples { visit }
 
 with test_tabs
@@ -21,7 +22,7 @@ fn begin_drag(tab: BrowserTab, from: F64, to: F64) {
 test "brushing draws, stretches and slides the hours, and the figures follow" {
   tab = open_tab("/")
   begin_drag(tab, 18.0, 16.0)
-  expect shown_counts(tab) == counts_of(outcomes_for(visit(1600, 1800)))
+  expect shown_counts(tab) == counts_of(history.invent(1), visit(1600, 1800))
   tab.pointer_up()
   begin_drag(tab, 16.0, 15.5)
   tab.pointer_up()
