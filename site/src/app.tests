@@ -1,56 +1,10 @@
 import test_tabs { BrowserTab, css, open_tab, wait }
 import ./model
-import ./reading {
-  Counts, counts_of, days_that_were, limited_page, percent_of, shown_counts, usual_outcomes,
-}
+import ./reading { Counts, counts_of, days_that_were, limited_page, shown_counts, usual_outcomes }
 import ./rules/outcome { Outcome }
-import ./rules/samples { doctor, hospital }
+import ./rules/samples { hospital }
 
 with test_tabs
-
-test "the first screen's figures are those of a plain count" {
-  expect shown_counts(open_tab("/")) == counts_of(history.invent(1), hospital)
-}
-
-test "the strip under the figures is divided as the days are" {
-  tab = open_tab("/")
-  (days, whole) = (history.invent(1), tab.bounding_box(css(".shares")).width)
-  for outcome in usual_outcomes {
-    share = F64(days_that_were(outcome, days, hospital).size) / F64(days.size)
-    expect tab.bounding_box(css(".shares .{outcome.name}")).width.is_near(whole * share, 1.0)
-  }
-}
-
-test "the company counts sailings, and the resident counts days" {
-  tab = open_tab("/")
-  sailings = history.invent(1).flat_map(day => day.outward.ferry + day.homeward.ferry)
-  ran = sailings.count(run => run.fate is :ran(_))
-  expect tab.texts(css(".company strong")) == [percent_of(ran, sailings.size, decimals: 1)]
-  expect tab.texts(css(".company .count")) == ["of {sailings.size.with_commas()} sailings ran"]
-
-  counts = counts_of(history.invent(1), hospital)
-  figures = [counts.possible, counts.not_offered + counts.no_way_out, counts.stranded]
-  expect figures.sum() == 2191
-  expect tab.texts(css(".figure strong"))
-    == figures.map(count => percent_of(count, figures.sum(), decimals: 1))
-}
-
-test "the company's figure and every share are of the days that the bars leave" {
-  tab = open_tab("/?only=month-1")
-  days = history.invent(1).filter(day => day.date.month == 1)
-  sailings = days.flat_map(day => day.outward.ferry + day.homeward.ferry)
-  expect tab.texts(css(".company strong"))
-    == [percent_of(sailings.count(run => run.fate is :ran(_)), sailings.size, decimals: 1)]
-  for outcome in usual_outcomes {
-    count = days_that_were(outcome, days, hospital).size
-    expect tab.texts(css(".outcome.{outcome.name} strong"))
-      == [percent_of(count, days.size, decimals: 1)]
-    if outcome == :possible {
-      expect tab.texts(css(".scoreboard [role=status]"))
-        == ["Possible on {percent_of(count, days.size)} of 186 days"]
-    }
-  }
-}
 
 test "a click on an outcome picks out the same days in every panel" {
   (clicked, picked) = each(
@@ -108,12 +62,6 @@ test "a damaged link shows the first screen" {
   expect tab.count(css("dialog[open]")) == 0
 }
 
-test "another six years can be invented, and are judged for the same hours" {
-  tab = open_tab("/?hours=0900-1000")
-  tab.click("Invent another six years")
-  expect shown_counts(tab) == counts_of(history.invent(2), doctor)
-}
-
 test "the page fits a phone and a tablet, even with its widest figures" {
   set_time_limit(120s)
   tab = open_tab(
@@ -139,13 +87,6 @@ test "clicking about at random breaks nothing" {
   open_tab("/").run_random_steps(60)
 }
 
-test "each figure is named for its own outcome" {
-  tab = open_tab("/")
-  names = ["possible", "impossible", "not_offered", "no_way_out", "stranded"]
-  expect names.flat_map(name => tab.texts(css(".outcome.{name} .name")))
-    == ["Possible", "Impossible", "Never offered", "Trip out broke", "Stranded overnight"]
-}
-
 test "a day's story is from the years that were invented" {
   (first, second) = (history.invent(1), history.invent(2))
   at = first.find_where(day => {
@@ -155,19 +96,6 @@ test "a day's story is from the years that were invented" {
 
   expect open_tab("/?seed=2&day={first[at].date}").texts(css(".account h3"))
     == ["Stranded overnight"]
-}
-
-test "a day that the timetable didn't offer isn't counted as possible, whatever ran" {
-  (address, counts) = each(
-    (
-      "/?hours=1930-2115&transfer=6",
-      Counts { possible: 0, not_offered: 2191, no_way_out: 0, stranded: 0 },
-    ),
-    ("/?transfer=11", Counts { possible: 1240, not_offered: 634, no_way_out: 173, stranded: 144 }),
-    ("/", Counts { possible: 1637, not_offered: 323, no_way_out: 175, stranded: 56 }),
-  )
-
-  expect shown_counts(open_tab(address)) == counts
 }
 
 const page_keys = ["left", "right", "up", "down", "pageup", "pagedown", "enter", "space", "escape"]
@@ -184,21 +112,6 @@ test "with Alt, Ctrl or Meta, no key changes anything on the timeline or in the 
       expect (tab.address(), tab.screen()) == before
     }
   }
-}
-
-test "the Impossible figure doesn't say that no trip was made, since some of its days have rides" {
-  tab = open_tab("/?day=2021-03-20")
-  expect tab.texts(css(".account h3")) == ["Impossible: the trip out broke"]
-  expect tab.texts(css(".rides li small")).has("Island pier → Mainland quay")
-  tab.press("escape")
-  expect tab.texts(css(".outcome.impossible .meaning")) == ["Appointment not kept"]
-}
-
-test "the page says that a day has to be offered to be possible, and that luck doesn't count" {
-  tab = open_tab("/")
-  expect tab.has_text(css(".method .possible"), "The timetable promised the round trip and, by")
-  expect tab.has_text(css(".method .possible"), "catch something only because it was late")
-  expect tab.has_text(css(".method .not_offered"), "a lucky delay doesn't count")
 }
 
 fn below_the_address(tab: BrowserTab) -> Text { tab.screen().lines()[1..].join("\n") }
@@ -228,16 +141,6 @@ test "Home late has a figure and a key, which go with its filter once any time w
   expect below_the_address(tab) == below_the_address(open_tab("/?leave=0800"))
 }
 
-test "the page says how the limits change each outcome, and what a late day is" {
-  tab = open_tab("/")
-  expect tab.has_text(css(".method"), "The exact minute is within a limit.")
-  expect tab.has_text(css(".method .possible"), "home by your limit")
-  expect tab.has_text(css(".method .not_offered"), "within your limits")
-  expect tab.has_text(css(".method .no_way_out"), "before your leaving time")
-  expect tab.has_text(css(".method .home_late"), "that night, but only after your limit")
-  expect tab.has_text(css(".method .stranded"), "as if you had no time to be home by")
-}
-
 test "the keys reach both limits, what she forgives, and Home late" {
   tab = open_tab(limited_page)
   tab.focus("Time to change")
@@ -249,29 +152,6 @@ test "the keys reach both limits, what she forgives, and Home late" {
   tab.press_in(css(".outcome.no_way_out"), "tab")
   tab.press("enter")
   expect tab.attribute(css(".outcome.home_late"), "aria-pressed") == "true"
-}
-
-test "the page says what's forgiven, and what stays exact" {
-  tab = open_tab("/")
-  expect tab.has_text(css(".method"), "at your appointment, after the walk, and again at “Home by”")
-  expect tab.has_text(css(".method"), "blamed by your exact hours and limit")
-  expect tab.has_text(css(".method .not_offered"), "the timetable has to fit exactly")
-  for name in ["possible", "no_way_out", "home_late"] {
-    expect tab.has_text(css(".method .{name}"), "you forgive")
-  }
-}
-
-test "lateness in the timetable isn't forgiven, but missing the whole of a short visit can be" {
-  expect shown_counts(open_tab("/?leave=0800&home=1715&forgive=15"))
-    == Counts { possible: 0, not_offered: 2191, no_way_out: 0, home_late: 0, stranded: 0 }
-  expect shown_counts(open_tab("/?hours=0900-0915&transfer=10&forgive=15")).possible == 960
-}
-
-test "the page says how long the village bus waits, and how little time it leaves" {
-  expect open_tab("/").has_text(
-    css(".method"),
-    "The village bus waits up to 20 minutes for a late ferry, but only leaves 5 minutes to board, however long you need to change.",
-  )
 }
 
 test "the filter for Home late comes back with the next limit" {

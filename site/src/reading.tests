@@ -13,6 +13,9 @@ pub const usual_outcomes = Outcome.all.filter(outcome => outcome != :home_late)
 
 pub fn shown_hours(tab: BrowserTab) -> Text { tab.texts(css(".brush")).join("") }
 
+// The heading of the open story, which is empty if there's none.
+pub fn shown_day(tab: BrowserTab) -> Text { tab.texts(css("#story-title")).join("") }
+
 // The days of each outcome. Without "Home by", there's no figure for Home late.
 pub data Counts {
   possible: Int,

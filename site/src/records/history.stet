@@ -2,7 +2,7 @@
 // years.
 import random { Rng }
 import time
-import ../rules/service { Day, Fate, Minute, Reason, Run, Sea, Times, Way }
+import ../rules/service { Day, Minute, Reason, Run, Sea, Times, Way }
 import ./timetable { Round }
 import ./weather { Weather }
 

@@ -1,6 +1,6 @@
 // The bars that the charts sort days into, and narrowing the page to some of them.
 import ./ledger { Entry, Tally, tally }
-import ./outcome { Outcome }
+import ./outcome
 import ./plan { Hours, Plan, opening, quarter_hour }
 import ./reach
 import ./service { Day }

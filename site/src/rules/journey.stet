@@ -1,5 +1,5 @@
 // Whether a traveller can get from one end of a way to the other.
-import ./service { Basis, Run, Times, Way }
+import ./service { Basis, Run, Way }
 
 // The minutes that it takes to get from one vehicle to the next, or to walk to an appointment.
 pub type Transfer = Int where 0 <= it <= longest_transfer

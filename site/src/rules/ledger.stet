@@ -4,7 +4,7 @@ import ./blame { Culprit }
 import ./outcome { Outcome, judge }
 import ./plan { Hours, Plan }
 import ./planned
-import ./reach { Stay, days_fitting, fits }
+import ./reach { Stay, days_fitting }
 import ./service { Basis, Day, Sea, Way }
 
 // All that the charts need to know about one day.

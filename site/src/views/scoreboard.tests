@@ -1,11 +1,94 @@
 import test_tabs { css, open_tab }
-import ../reading { limited_page }
+import ../reading {
+  Counts, counts_of, days_that_were, limited_page, percent_of, shown_counts, usual_outcomes,
+}
 import ../records/history
 import ../rules/itinerary { Ride }
 import ../rules/outcome { judge }
 import ../rules/plan { Plan }
 import ../rules/samples { changing_in, forgiving, hospital, limited, visit }
 import ../rules/service { Direction }
+
+with test_tabs
+
+test "the first screen's figures are those of a plain count" {
+  expect shown_counts(open_tab("/")) == counts_of(history.invent(1), hospital)
+}
+
+test "each figure is named for its own outcome" {
+  tab = open_tab("/")
+  names = ["possible", "impossible", "not_offered", "no_way_out", "stranded"]
+  expect names.flat_map(name => tab.texts(css(".outcome.{name} .name")))
+    == ["Possible", "Impossible", "Never offered", "Trip out broke", "Stranded overnight"]
+}
+
+test "the strip under the figures is divided as the days are" {
+  tab = open_tab("/")
+  (days, whole) = (history.invent(1), tab.bounding_box(css(".shares")).width)
+  for outcome in usual_outcomes {
+    share = F64(days_that_were(outcome, days, hospital).size) / F64(days.size)
+    expect tab.bounding_box(css(".shares .{outcome.name}")).width.is_near(whole * share, 1.0)
+  }
+}
+
+test "the company counts sailings, and the resident counts days" {
+  tab = open_tab("/")
+  sailings = history.invent(1).flat_map(day => day.outward.ferry + day.homeward.ferry)
+  ran = sailings.count(run => run.fate is :ran(_))
+  expect tab.texts(css(".company strong")) == [percent_of(ran, sailings.size, decimals: 1)]
+  expect tab.texts(css(".company .count")) == ["of {sailings.size.with_commas()} sailings ran"]
+
+  counts = counts_of(history.invent(1), hospital)
+  figures = [counts.possible, counts.not_offered + counts.no_way_out, counts.stranded]
+  expect figures.sum() == 2191
+  expect tab.texts(css(".figure strong"))
+    == figures.map(count => percent_of(count, figures.sum(), decimals: 1))
+}
+
+test "the company's figure and every share are of the days that the bars leave" {
+  tab = open_tab("/?only=month-1")
+  days = history.invent(1).filter(day => day.date.month == 1)
+  sailings = days.flat_map(day => day.outward.ferry + day.homeward.ferry)
+  expect tab.texts(css(".company strong"))
+    == [percent_of(sailings.count(run => run.fate is :ran(_)), sailings.size, decimals: 1)]
+  for outcome in usual_outcomes {
+    count = days_that_were(outcome, days, hospital).size
+    expect tab.texts(css(".outcome.{outcome.name} strong"))
+      == [percent_of(count, days.size, decimals: 1)]
+    if outcome == :possible {
+      expect tab.texts(css(".scoreboard [role=status]"))
+        == ["Possible on {percent_of(count, days.size)} of 186 days"]
+    }
+  }
+}
+
+test "a day that the timetable didn't offer isn't counted as possible, whatever ran" {
+  (address, counts) = each(
+    (
+      "/?hours=1930-2115&transfer=6",
+      Counts { possible: 0, not_offered: 2191, no_way_out: 0, stranded: 0 },
+    ),
+    ("/?transfer=11", Counts { possible: 1240, not_offered: 634, no_way_out: 173, stranded: 144 }),
+    ("/", Counts { possible: 1637, not_offered: 323, no_way_out: 175, stranded: 56 }),
+  )
+
+  expect shown_counts(open_tab(address)) == counts
+}
+
+test "lateness in the timetable isn't forgiven, but missing the whole of a short visit can be" {
+  expect shown_counts(open_tab("/?leave=0800&home=1715&forgive=15"))
+    == Counts { possible: 0, not_offered: 2191, no_way_out: 0, home_late: 0, stranded: 0 }
+  expect shown_counts(open_tab("/?hours=0900-0915&transfer=10&forgive=15")).possible == 960
+}
+
+test "the line above the figures says what she forgives" {
+  tab = open_tab("/?forgive=10")
+  expect tab.texts(css(".scope p"))
+    == ["11:00–15:00 in town, forgiving 10 minutes, on all 2,191 days"]
+  tab.visit("/?forgive=5&only=month-1")
+  expect tab.texts(css(".scope p"))
+    == ["11:00–15:00 in town, forgiving 5 minutes, on 186 days: January"]
+}
 
 // When these rides bring her to the end of the way, if they do.
 fn arrival(rides: [Ride], direction: Direction) -> Int? {
@@ -32,7 +115,7 @@ fn is_true_of(meaning: Str, rides: [Ride], plan: Plan) -> Bool {
   }
 }
 
-test "the words under a figure are true of each of its days, and of no other" with test_tabs {
+test "the words under a figure are true of each of its days, and of no other" {
   set_time_limit(120s)
   tab = open_tab("/")
   plan = each(hospital, changing_in(visit(1930, 2115), 6), visit(830, 1700))
@@ -45,7 +128,7 @@ test "the words under a figure are true of each of its days, and of no other" wi
   }
 }
 
-test "so are they within limits, and when she forgives" with test_tabs {
+test "so are they within limits, and when she forgives" {
   set_time_limit(120s)
   (address, allowance) = each(("", 0), ("&forgive=10", 10))
   tab = open_tab("{limited_page}{address}")
@@ -59,11 +142,10 @@ test "so are they within limits, and when she forgives" with test_tabs {
   }
 }
 
-test "the line above the figures says what she forgives" with test_tabs {
-  tab = open_tab("/?forgive=10")
-  expect tab.texts(css(".scope p"))
-    == ["11:00–15:00 in town, forgiving 10 minutes, on all 2,191 days"]
-  tab.visit("/?forgive=5&only=month-1")
-  expect tab.texts(css(".scope p"))
-    == ["11:00–15:00 in town, forgiving 5 minutes, on 186 days: January"]
+test "the Impossible figure doesn't say that no trip was made, since some of its days have rides" {
+  tab = open_tab("/?day=2021-03-20")
+  expect tab.texts(css(".account h3")) == ["Impossible: the trip out broke"]
+  expect tab.texts(css(".rides li small")).has("Island pier → Mainland quay")
+  tab.press("escape")
+  expect tab.texts(css(".outcome.impossible .meaning")) == ["Appointment not kept"]
 }

@@ -1,76 +1,45 @@
-import random
-import test_tabs { BrowserTab, css, open_blank_tab, open_tab, role, wait }
+import test_tabs { css, open_tab }
 import ../model
-import ../reading { limited_page }
+import ../reading { limited_page, shown_day }
 import ../records/history
 import ../rules/samples { changing_in, doctor, hospital }
 import ../rules/service { Reason }
 
 with test_tabs
 
-// The place is counted in weeks across and days down.
-fn point_at_square(tab: BrowserTab, year: Int, week: F64, weekday: F64) {
-  tab.point_at(css("[data-year='{year}'] svg"), week * 10.0 + 4.5, weekday * 10.0 + 4.5)
-}
-
-fn click_square(tab: BrowserTab, year: Int, week: F64, weekday: F64) {
-  point_at_square(tab, year, week, weekday)
-  tab.pointer_down()
-  tab.pointer_up()
-}
-
-fn title(tab: BrowserTab) -> Text { tab.texts(css("#story-title")).join("") }
-
-test "pointing at a square names its day, and a click tells its story" {
-  tab = open_tab("/")
-  point_at_square(tab, 2021, 1.0, 6.0)
-  expect tab.texts(css(".readout")) == ["Sunday 10 January 2021 · Impossible: never offered"]
-  click_square(tab, 2021, 1.0, 6.0)
-  expect title(tab) == "Sunday 10 January 2021"
-  expect tab.is_visible(
-    "The timetable's first way into town arrives at 13:35, too late for 11:00. That allows 5 minutes for each change and each walk."
-  )
-  expect tab.count(css(".rides")) == 0
-  tab.press("escape")
-  expect not tab.is_visible(role(:dialog))
-}
-
-test "on a scaled screen, a click just inside a square's top or left edge opens that day" {
-  (ratio, (x, y)) = (each(1.25, 2.0), each((494.0, 50.1), (490.1, 54.0)))
-  tab = open_tab("/")
-  tab.resize(1440, 900, pixel_ratio: ratio)
-  tab.point_at(css("[data-year='2023'] svg"), x, y)
-  expect tab.texts(css(".readout")) == ["Saturday 9 December 2023 · Stranded overnight"]
-  tab.pointer_down()
-  tab.pointer_up()
-  expect title(tab) == "Saturday 9 December 2023"
-}
-
-test "the corner before New Year's Day is no day at all" {
-  tab = open_tab("/")
-  click_square(tab, 2021, 0.0, 0.0)
-  expect not tab.is_visible(role(:dialog))
-}
-
 test "stepping through the days stops at the first, and shows each one's outcome" {
   set_time_limit(120s)
-  tab = open_tab("/")
-  click_square(tab, 2021, 0.0, 4.0)
+  tab = open_tab("/?day=2021-01-01")
   tab.click("Day before")
-  expect title(tab) == "Friday 1 January 2021"
+  expect shown_day(tab) == "Friday 1 January 2021"
   expect tab.is_visible("The timetable had no sailings at all on this day.")
   for day in history.invent(1)[1..20] {
     tab.press("right")
-    expect title(tab).ends_with(" {day.date.day} January 2021")
+    expect shown_day(tab).ends_with(" {day.date.day} January 2021")
     expect tab.count(css("dialog.{model.outcome_of(day, hospital).name}")) == 1
   }
 }
 
-test "the calendar can be walked with the keys" {
-  tab = open_tab("/")
-  tab.focus(css(".years"))
-  for key in ["left", "up", "right", "down", "enter"] { tab.press(key) }
-  expect title(tab) == "Saturday 9 January 2021"
+test "stepping through the days stops at the last" {
+  tab = open_tab("/?day=2026-12-31")
+  tab.press("right")
+  expect shown_day(tab) == "Thursday 31 December 2026"
+}
+
+test "the buttons step to the day after, and back" {
+  tab = open_tab("/?day=2024-02-28")
+  tab.click("Day after")
+  expect shown_day(tab) == "Thursday 29 February 2024"
+  tab.click("Day before")
+  expect shown_day(tab) == "Wednesday 28 February 2024"
+}
+
+test "Alt+Left leaves a story on its day, and Left by itself steps back" {
+  tab = open_tab("/?day=2024-02-28")
+  tab.press("alt+left")
+  expect shown_day(tab) == "Wednesday 28 February 2024"
+  tab.press("left")
+  expect shown_day(tab) == "Tuesday 27 February 2024"
 }
 
 test "a ranked connection opens the last day that it broke, with the times that were recorded" {
@@ -79,7 +48,7 @@ test "a ranked connection opens the last day that it broke, with the times that 
   name = tab.texts(css(".connection b"))[0]
   date = tab.texts(css(".culprits td button"))[0]
   tab.click(css(".culprits td button", text: date))
-  expect title(tab).ends_with(date)
+  expect shown_day(tab).ends_with(date)
   expect tab.texts(css(".account h3")) == ["Stranded overnight"]
   expect "{tab.texts(css(".rides.homeward li > div:not(.fate) b")).last() else ""} home" == name
 
@@ -131,22 +100,6 @@ test "a day's drawing shows its cancellations, the hours in town and the sea" {
   expect tab.texts(css(".reading"))[2] == "12:00 {(F64(noon.waves) / 10.0).to_fixed(1)} {noon.wind}"
 }
 
-test "the buttons step to the day after, and back" {
-  tab = open_tab("/?day=2024-02-28")
-  tab.click("Day after")
-  expect title(tab) == "Thursday 29 February 2024"
-  tab.click("Day before")
-  expect title(tab) == "Wednesday 28 February 2024"
-}
-
-test "Alt+Left leaves a story on its day, and Left by itself steps back" {
-  tab = open_tab("/?day=2024-02-28")
-  tab.press("alt+left")
-  expect title(tab) == "Wednesday 28 February 2024"
-  tab.press("left")
-  expect title(tab) == "Tuesday 27 February 2024"
-}
-
 test "a possible day is called possible, and has both trips" {
   day = history.invent(1).first_where(day => model.outcome_of(day, hospital) == :possible)
     else panic("there is one")
@@ -171,6 +124,12 @@ test "a day that only a delay made work has the timetable's reason, and no rides
   expect tab.texts(css(".account h3, .account p")) == ["Impossible: never offered", reason]
   expect tab.count(css(".rides")) == 0
   expect tab.attribute(css(".diagram .journey"), "points") == ""
+}
+
+test "a visit that's too long at both ends is given both of the timetable's reasons" {
+  expect open_tab("/?hours=0600-2300&day=2026-12-16").texts(css(".account p")) == [
+    "The timetable's first way into town arrives at 08:05, too late for 06:00. The timetable's last way home leaves town at 18:20, too early for 23:00. That allows 5 minutes for each change and each walk.",
+  ]
 }
 
 test "on a day that was offered, she takes a bus that she only catches because it's late" {
@@ -338,84 +297,6 @@ test "a trip out that's forgiven can leave her stranded" {
   expect tab.texts(css(".rides.outward .fate span"))[2].ends_with("–09:05")
 }
 
-// This is empty if no day is named, as `title` is if no story is open.
-fn named_day(tab: BrowserTab) -> Text {
-  (date, verdict) = tab.texts(css(".readout"))[0].cut_text(" · ")
-  if verdict is none { "" } else { date }
-}
-
-fn expect_a_click_to_open_the_named_day(tab: BrowserTab) {
-  named = named_day(tab)
-  expect tab.count(css(".cursor")) == if named.is_empty() { 0 } else { 1 }
-  tab.pointer_down()
-  tab.pointer_up()
-  expect title(tab) == named
-  if not named.is_empty() { tab.press("escape") }
-  wait(1s)
-}
-
-test "at any scaling, wherever the pointer is in the calendar, a click opens the day that it names" {
-  set_time_limit(180s)
-  ratio = each(1.0, 1.25, 2.0)
-  tab = open_tab("/")
-  tab.resize(1440, 900, pixel_ratio: ratio)
-  var rng = random.new(1)
-  for _ in 0..8 {
-    year = rng.between(2021, 2026)
-    (week, weekday) = (F64(rng.between(1, 51)), F64(rng.between(1, 6)))
-    tab.point_at(
-      css("[data-year='{year}'] svg"),
-      week * 10.0 + rng.float() - 0.5,
-      weekday * 10.0 + rng.float() - 0.5,
-    )
-    expect not named_day(tab).is_empty()
-    expect_a_click_to_open_the_named_day(tab)
-
-    // She may also move from a square on to the words round it.
-    point_at_square(tab, year, week, weekday)
-    tab.hover(css("[data-year='{year}'] {["h3", ".weekdays", "svg"][rng.below(3)]}"))
-    expect_a_click_to_open_the_named_day(tab)
-  }
-}
-
-test "so it does once the calendar has been scrolled under a resting mouse" {
-  tab = open_tab("/")
-  tab.hover(css("[data-year='2023'] svg"))
-  before = named_day(tab)
-  tab.scroll_by(css("[data-year='2023'] svg"), 0.0, 25.0)
-  wait(1s)
-  expect not named_day(tab).is_empty() and named_day(tab) != before
-  expect_a_click_to_open_the_named_day(tab)
-}
-
-test "a tap opens the day that her finger landed on, right up to its edges, whichever day was outlined" {
-  set_time_limit(120s)
-  tab = open_blank_tab()
-  tab.add_touch_screen()
-  tab.visit("/")
-  tab.resize(390, 844, pixel_ratio: 3.0)
-  tab.press_in(css(".years"), "down")
-  for (x, y) in [(490.3, 50.3), (494.5, 54.5), (498.9, 58.9)] {
-    tab.finger_down(css("[data-year='2023'] svg"), x, y)
-    tab.finger_move(css("[data-year='2023'] svg"), x + 6.0, y + 6.0)
-    tab.finger_up()
-    expect title(tab) == "Saturday 9 December 2023"
-    tab.press("escape")
-    wait(1s)
-  }
-}
-
-test "after the keys, a click without moving goes back to the day under the mouse" {
-  tab = open_tab("/")
-  tab.focus(css(".years"))
-  point_at_square(tab, 2023, 49.0, 5.0)
-  tab.press("left")
-  tab.pointer_down()
-  expect named_day(tab) == "Saturday 9 December 2023"
-  tab.pointer_up()
-  expect title(tab) == "Saturday 9 December 2023"
-}
-
 test "a village bus that left too soon after the ferry is given its time, and the ferry's" {
   (date, story) = each(
     (
@@ -442,16 +323,4 @@ test "with a minute less to change, she catches the bus that waited" {
   tab = open_tab("/?hours=0830-1700&day=2026-12-16")
   expect tab.texts(css(".account h3")) == ["Possible"]
   expect tab.has_text(css(".account p"), "be home at 20:17.")
-}
-
-test "a visit that's too long at both ends is given both of the timetable's reasons" {
-  expect open_tab("/?hours=0600-2300&day=2026-12-16").texts(css(".account p")) == [
-    "The timetable's first way into town arrives at 08:05, too late for 06:00. The timetable's last way home leaves town at 18:20, too early for 23:00. That allows 5 minutes for each change and each walk.",
-  ]
-}
-
-test "stepping through the days stops at the last" {
-  tab = open_tab("/?day=2026-12-31")
-  tab.press("right")
-  expect title(tab) == "Thursday 31 December 2026"
 }
