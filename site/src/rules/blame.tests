@@ -1,8 +1,8 @@
 import ../model { Blamed }
 import ../records/history
 import ./samples {
-  calm_day, cancelled, changing_in, doctor, forgiving, home_by, hospital, late, leaving_from,
-  limited, on_time, sailing, visit,
+  calm_day, cancelled, changing_in, chaotic_days, chaotic_plans, doctor, forgiving, home_by,
+  hospital, late, leaving_from, limited, on_time, sailing, visit,
 }
 
 const morning = visit(1000, 1200)
@@ -93,40 +93,6 @@ test "an evening ferry isn't blamed for a morning appointment" {
   expect culprit(day, morning)?.run == late(645, 730, 20)
 }
 
-fn expect_the_models_answer(day: Day, plan: Plan) {
-  found = culprit(day, plan)
-    .map(it => Blamed { is_homeward: it.direction == :homeward, leg: Int(it.leg), run: it.run })
-
-  expect judge(day, plan) == model.outcome_of(day, plan)
-  expect found == model.blamed_for(day, plan)
-}
-
-test "every invented day is blamed as the slow model blames it" {
-  plan = changing_in(visit(each(815, 1100, 1630), each(1700, 2100)), each(0, 5, 10))
-  for day in history.invent(1) { expect_the_models_answer(day, plan) }
-}
-
-test "so is a chaotic day, with runs out of order, tied, overtaken and in early" (seed: u32) {
-  for day in samples.chaotic_days(seed) {
-    expect_the_models_answer(day, changing_in(visit(900, 1200), Int(seed % 16)))
-  }
-}
-
-test "so is every invented day within limits" {
-  unlimited = changing_in(each(hospital, visit(1630, 1700)), each(0, 5, 11))
-  plan = home_by(leaving_from(unlimited, each(600, 800)), each(1730, 2015))
-  for day in history.invent(1) { expect_the_models_answer(day, plan) }
-}
-
-test "so is a chaotic day within limits" (seed: u32) {
-  unlimited = changing_in(visit(900, 1200), Int(seed % 16))
-  for day in samples.chaotic_days(seed) {
-    for (leave, home) in [(700, 1345), (700, 1400), (715, 1400), (715, 1415)] {
-      expect_the_models_answer(day, home_by(leaving_from(unlimited, leave), home))
-    }
-  }
-}
-
 test "a late day blames her last chance of being home in time, and a stranded day her last of all" {
   var day = sailing(on_time(645, 730), [cancelled(1615, 1700), on_time(1915, 2000)])
   expect culprit(day, home_by(morning, 1730))?.run == cancelled(1615, 1700)
@@ -179,15 +145,30 @@ test "a village bus that was too slow for her exact limit keeps the blame, whate
   expect culprit(day, forgiving(by_half_past_five, 5))?.leg == :last_bus
 }
 
-test "whatever she forgives, every invented day is judged and blamed as the slow model says" {
-  exact = each(doctor, limited)
-  plan = forgiving(exact, each(5, 10, 15))
+fn expect_the_models_answer(day: Day, plan: Plan) {
+  found = culprit(day, plan)
+    .map(it => Blamed { is_homeward: it.direction == :homeward, leg: Int(it.leg), run: it.run })
+
+  expect judge(day, plan) == model.outcome_of(day, plan)
+  expect found == model.blamed_for(day, plan)
+}
+
+test "every invented day is judged and blamed as the slow model says" {
+  plan = each(
+    changing_in(visit(each(815, 1100, 1630), each(1700, 2100)), each(0, 5, 10)),
+    home_by(
+      leaving_from(changing_in(each(hospital, visit(1630, 1700)), each(0, 5, 11)), each(600, 800)),
+      each(1730, 2015),
+    ),
+    forgiving(each(doctor, limited), each(5, 10, 15)),
+  )
+
   for day in history.invent(1) { expect_the_models_answer(day, plan) }
 }
 
-test "so is a chaotic day, whatever she forgives" (seed: u32) {
-  exact = home_by(changing_in(visit(900, 1200), Int(seed % 16)), 1400)
-  for day in samples.chaotic_days(seed) {
-    for allowance in [5, 10, 15] { expect_the_models_answer(day, forgiving(exact, allowance)) }
+// Its runs are out of order, tied, overtaken and in early.
+test "a chaotic day is judged and blamed as the slow model says" (seed: u32) {
+  for day in chaotic_days(seed) {
+    for plan in chaotic_plans(seed) { expect_the_models_answer(day, plan) }
   }
 }

@@ -1,8 +1,7 @@
 import ../model
-import ../records/history
 import ./samples {
-  at, calm_day, cancelled, changing_in, forgiving, home_by, late, leaving_from, on_time, sailing,
-  visit,
+  at, calm_day, cancelled, chaotic_days, chaotic_plans, forgiving, home_by, late, leaving_from,
+  on_time, sailing, sample_days, visit,
 }
 
 const morning = visit(1000, 1200)
@@ -72,8 +71,6 @@ fn expect_the_models_answer(day: Day, plan: Plan) {
   expect found == model.planned_for(day, plan)
 }
 
-const sample_days: List<Day> = history.invent(1)[..365].filter(day => day.date.day <= 7)
-
 test "for any hours and limits, the planned trip is the slow model's" (seed: u32) {
   for day in sample_days {
     expect_the_models_answer(day, samples.any_limited_plan(seed))
@@ -81,11 +78,8 @@ test "for any hours and limits, the planned trip is the slow model's" (seed: u32
   }
 }
 
-test "so is a chaotic day's" (seed: u32) {
-  plan = changing_in(visit(900, 1200), Int(seed % 16))
-  for day in samples.chaotic_days(seed) {
-    expect_the_models_answer(day, plan)
-    expect_the_models_answer(day, home_by(leaving_from(plan, 715), 1400))
-    expect_the_models_answer(day, forgiving(home_by(plan, 1400), 10))
+test "a chaotic day's planned trip is the slow model's" (seed: u32) {
+  for day in chaotic_days(seed) {
+    for plan in chaotic_plans(seed) { expect_the_models_answer(day, plan) }
   }
 }

@@ -1,6 +1,7 @@
 // Runs for tests to build days from. A time is written as on a timetable, so 745 is 07:45.
 import random { Rng }
 import time
+import ../records/history
 import ./journey { Transfer }
 import ./plan { Allowance, Hours, Limits, Plan }
 import ./service { Day, Minute, Run, Sea, Times, Way }
@@ -102,6 +103,9 @@ pub fn sailing(out: Run, home: List<Run>) -> Day {
   day
 }
 
+// These have every timetable of the year, and a day when nothing runs.
+pub const sample_days: List<Day> = history.invent(1)[..365].filter(day => day.date.day <= 7)
+
 // Days for a visit from 09:00 to 12:00, whose runs are so close together that most changes are
 // near things.
 pub fn chaotic_days(seed: Int) -> List<Day> {
@@ -112,6 +116,21 @@ pub fn chaotic_days(seed: Int) -> List<Day> {
   }
 
   days
+}
+
+// That visit by itself, within limits that are near things too, and with each allowance.
+pub fn chaotic_plans(seed: Int) -> List<Plan> {
+  plan = changing_in(visit(900, 1200), seed % 16)
+  [
+    plan,
+    home_by(leaving_from(plan, 700), 1345),
+    home_by(leaving_from(plan, 700), 1400),
+    home_by(leaving_from(plan, 715), 1400),
+    home_by(leaving_from(plan, 715), 1415),
+    forgiving(home_by(plan, 1400), 5),
+    forgiving(home_by(plan, 1400), 10),
+    forgiving(home_by(plan, 1400), 15),
+  ]
 }
 
 fn chaotic_way(edit rng: Rng, start: Int) -> Way {

@@ -3,8 +3,8 @@ import ../records/history
 import ../rules/plan { Limits }
 import ../rules/service { Basis, Way }
 import ../rules/samples {
-  calm_day, cancelled, changing_in, doctor, forgiving, home_by, hospital, late, leaving_from,
-  limited, on_time, sailing, visit,
+  calm_day, cancelled, changing_in, chaotic_days, chaotic_plans, doctor, forgiving, home_by,
+  hospital, late, leaving_from, limited, on_time, sailing, sample_days, visit,
 }
 
 test "a good day says when she leaves and gets home" {
@@ -56,10 +56,45 @@ test "a bus that leaves after her appointment is only too early because of the w
     == "The timetable's last way home leaves town at 18:33, too early for 18:30. That allows 5 minutes for each change and each walk."
 }
 
+test "a limit is named if it's in the way of a trip that the timetable had" {
+  expect explain(calm_day(), leaving_from(visit(1000, 1200), 615))
+    == "You can leave home from 06:15, but the latest bus that gets you there leaves at 06:10. That allows 5 minutes for each change and each walk."
+  expect explain(calm_day(), leaving_from(visit(1000, 1900), 615))
+    == explain(calm_day(), visit(1000, 1900))
+}
+
+test "a late day says how late she was, and how the village bus lost its time" {
+  var day = calm_day()
+  day.homeward.last_bus[0] = late(1710, 1730, 2)
+  expect explain(day, home_by(visit(1000, 1200), 1730))
+    == "The soonest you got home was 17:32, 2 minutes past your limit of 17:30. The 17:10 village bus was your last chance of being home in time. It left 2 minutes late, and arrived 2 minutes late."
+}
+
+test "a story says how many minutes were forgiven at each end, even if the trip home broke" {
+  var day = calm_day()
+  day.outward.last_bus[0] = late(745, 810, 5)
+  day.homeward.last_bus[0] = late(1710, 1730, 1)
+  plan = forgiving(home_by(visit(815, 1200), 1730), 5)
+  expect explain(day, plan)
+    == "You could leave Lundavík at 06:10, get to your appointment at 08:20, with 5 minutes forgiven, and be home at 17:31, with 1 minute forgiven."
+
+  day.homeward.last_bus[0] = late(1710, 1730, 6)
+  expect explain(day, plan).starts_with(
+    "You got to your appointment at 08:20, with 5 minutes forgiven. The soonest you got home was 17:36, 6 minutes past your limit of 17:30. The 17:10 village bus"
+  )
+}
+
 // The time of day that follows these words, if the story has them.
 fn time_after(story: Str, lead: Str) -> Int? {
   rest = try story.cut_text(lead).1
   samples.at(rest.first_bytes(5).replace(":", "").to_int() else panic("it's a time"))
+}
+
+// The minutes that are forgiven at the time that follows these words.
+fn forgiven_after(story: Str, lead: Str) -> Int {
+  rest = story.cut_text(lead).1 else return 0
+  count = rest.bytes[5..].strip_prefix(", with ") else return 0
+  count.cut(' ').0.parse_digits(10) else panic("it's a number")
 }
 
 fn is_soonest_end(minute: Int, way: Way, basis: Basis, bounds: Bounds) -> Bool {
@@ -72,16 +107,78 @@ fn is_latest_start(minute: Int, way: Way, basis: Basis, bounds: Bounds) -> Bool 
     and not connects(way, basis, Bounds { ..bounds, earliest: minute + 1 })
 }
 
-fn expect_a_true_reason(day: Day, plan: Plan) {
-  (from, until, transfer) = (plan.hours.from, plan.hours.until, plan.transfer)
-  if model.outcome_of(day, plan) != :not_offered { return }
-  story = explain(day, plan)
+// This compares every time, reason and count of minutes in a day's story with the slow model.
+fn expect_a_true_story(story: Str, day: Day, plan: Plan) {
+  expect not story.contains("luck")
+  expect_the_minutes_forgiven(story, day, plan)
+  unlimited = Plan { ..plan, limits: Limits {} }
+  match model.outcome_of(day, plan) {
+    :possible => expect_a_trip_she_could_make(story, day, plan)
+    :not_offered if model.is_offered(day, unlimited) =>
+      expect_the_limits_in_the_way(story, day, plan)
+    :not_offered => {
+      expect story == explain(day, unlimited)
+      expect_what_the_timetable_lacked(story, day, plan)
+    }
+    :no_way_out | :stranded => expect_what_broke(story, day, plan)
+    :home_late => {
+      expect_the_soonest_home(story, day, plan)
+      expect_what_broke(story, day, plan)
+    }
+  }
+}
+
+fn expect_the_minutes_forgiven(story: Str, day: Day, plan: Plan) {
+  (there, back) = (forgiven_after(story, "appointment at "), forgiven_after(story, "be home at "))
+  expect (there, back) == model.minutes_forgiven(day, plan)
+  expect story.split_text("forgiven").list().size == 1 + [there, back].count(it => it > 0)
+  if there > 0 {
+    at_the_door = plan.hours.from + there
+    expect time_after(story, "appointment at ") == at_the_door
+    expect itinerary.rides(day, plan)[2].run.times(:actual)?.arrives == at_the_door - plan.transfer
+  }
+}
+
+// She really could have left at that minute, and been home at that one.
+fn expect_a_trip_she_could_make(story: Str, day: Day, plan: Plan) {
+  leaves = time_after(story, "Lundavík at ") else panic("it says when she leaves")
+  home = time_after(story, "home at ") else panic("it says when she's home")
+  expect day.outward.first_bus.any(run => run.fate is :ran(t) and t.departs == leaves)
+  expect day.homeward.last_bus.any(run => run.fate is :ran(t) and t.arrives == home)
+
+  (there, back) = model.minutes_forgiven(day, plan)
+  (trip_out, trip_home) = (bounds_out(plan).later_by(there), bounds_home(plan).later_by(back))
+  expect connects(day.outward, :actual, Bounds { ..trip_out, earliest: leaves })
+  expect connects(day.homeward, :actual, Bounds { ..trip_home, latest: home })
+  expect trip_out.can_start_at(leaves) and trip_home.can_end_at(home)
+}
+
+fn expect_the_limits_in_the_way(story: Str, day: Day, plan: Plan) {
+  if connects(day.outward, :timetable, bounds_out(plan)) {
+    expect time_after(story, "leave home from ") is none
+  } else {
+    latest = time_after(story, "leaves at ") else panic("it names the bus")
+    expect time_after(story, "leave home from ") == bounds_out(plan).earliest
+    expect is_latest_start(latest, day.outward, :timetable, bounds_out(plan))
+  }
+
+  if connects(day.homeward, :timetable, bounds_home(plan)) {
+    expect time_after(story, "home by ") is none
+  } else {
+    soonest = time_after(story, "could be home is ") else panic("it names the time")
+    expect time_after(story, "home by ") == bounds_home(plan).latest
+    expect is_soonest_end(soonest, day.homeward, :timetable, bounds_home(plan))
+  }
+}
+
+fn expect_what_the_timetable_lacked(story: Str, day: Day, plan: Plan) {
   if day.outward.ferry.is_empty() {
     expect story.contains("no sailings at all")
     return
   }
 
   // What the timetable offers depends on how long she needs, so no reason is whole without that.
+  (from, until, transfer) = (plan.hours.from, plan.hours.until, plan.transfer)
   expect story.contains(" {transfer} minute")
   any_time = Bounds { earliest: none, latest: none, transfer }
   if time_after(story, "arrives at ") is some(first) {
@@ -98,56 +195,27 @@ fn expect_a_true_reason(day: Day, plan: Plan) {
   }
 }
 
-// These have every timetable of the year, and a day when nothing runs.
-const sample_days: List<Day> = history.invent(1)[..365].filter(day => day.date.day <= 7)
-
-test "for any hours, a day that was never offered is given a true and whole reason" (seed: u32) {
-  plan = samples.any_plan(seed)
-  for day in sample_days { expect_a_true_reason(day, plan) }
+fn expect_the_soonest_home(story: Str, day: Day, plan: Plan) {
+  limit = plan.limits.home_by else panic("she's only late if she has a limit")
+  home = time_after(story, "got home was ") else panic("it says when she's home")
+  expect is_soonest_end(home, day.homeward, :actual, bounds_home(plan))
+  expect story.contains(", {home - limit} minute") and time_after(story, "limit of ") == limit
+  expect itinerary.rides(day, plan)[5].run.times(:actual)?.arrives == home
 }
 
-// The minutes that are forgiven at the time that follows these words.
-fn forgiven_after(story: Str, lead: Str) -> Int {
-  rest = story.cut_text(lead).1 else return 0
-  count = rest.bytes[5..].strip_prefix(", with ") else return 0
-  count.cut(' ').0.parse_digits(10) else panic("it's a number")
-}
+fn expect_what_broke(story: Str, day: Day, plan: Plan) {
+  blamed = model.blamed_for(day, plan) else panic("a broken day has something to blame")
+  is_late = model.outcome_of(day, plan) == :home_late
+  rest = story.cut_text("forgiven. ").1 else story
+  expect time_after(rest, if is_late { ". The " } else { "The " }) == blamed.run.planned.departs
+  expect story.contains("getting home") == (blamed.is_homeward and not is_late)
+  expect story.contains("being home in time") == is_late
+  expect story.contains(match blamed.run.fate {
+    :cancelled(_) => "was cancelled"
+    :ran(times) => "arrived {times.arrives - blamed.run.planned.arrives} minute"
+  })
 
-fn expect_a_true_story(day: Day, plan: Plan) {
-  (from, transfer) = (plan.hours.from, plan.transfer)
-  story = explain(day, plan)
-  expect not story.contains("luck")
-  (there, back) = (forgiven_after(story, "appointment at "), forgiven_after(story, "be home at "))
-  expect (there, back) == model.minutes_forgiven(day, plan)
-  expect story.split_text("forgiven").list().size == 1 + [there, back].count(it => it > 0)
-  if there > 0 {
-    expect time_after(story, "appointment at ") == from + there
-    expect itinerary.rides(day, plan)[2].run.times(:actual)?.arrives == from + there - transfer
-  }
-
-  if model.blamed_for(day, plan) is some(blamed) {
-    is_late = model.outcome_of(day, plan) == :home_late
-    rest = story.cut_text("forgiven. ").1 else story
-    expect time_after(rest, if is_late { ". The " } else { "The " }) == blamed.run.planned.departs
-    expect story.contains("getting home") == (blamed.is_homeward and not is_late)
-    expect story.contains("being home in time") == is_late
-    if is_late { expect_the_soonest_home(story, day, plan) }
-    expect_the_missed_bus(story, day, plan, blamed)
-    expect story.contains(match blamed.run.fate {
-      :cancelled(_) => "was cancelled"
-      :ran(times) => "arrived {times.arrives - blamed.run.planned.arrives} minute"
-    })
-  } else if model.outcome_of(day, plan) == :possible {
-    // She really could have left at that minute, and been home at that one.
-    leaves = time_after(story, "Lundavík at ") else panic("it says when she leaves")
-    home = time_after(story, "home at ") else panic("it says when she's home")
-    expect day.outward.first_bus.any(run => run.fate is :ran(t) and t.departs == leaves)
-    expect day.homeward.last_bus.any(run => run.fate is :ran(t) and t.arrives == home)
-    (trip_out, trip_home) = (bounds_out(plan).later_by(there), bounds_home(plan).later_by(back))
-    expect connects(day.outward, :actual, Bounds { ..trip_out, earliest: leaves })
-    expect connects(day.homeward, :actual, Bounds { ..trip_home, latest: home })
-    expect trip_out.can_start_at(leaves) and trip_home.can_end_at(home)
-  }
+  expect_the_missed_bus(story, day, plan, blamed)
 }
 
 // If a ferry home cost her a change, this is when it was in, and the village bus that's timed for
@@ -174,119 +242,36 @@ fn expect_the_missed_bus(story: Str, day: Day, plan: Plan, blamed: model.Blamed)
   }
 }
 
-// With over 10 minutes to change, the timetable itself has her wait for the next village bus.
-test "however long she needs to change, the times of a missed village bus show why she missed it" {
+test "for any hours and limits, a story agrees with the slow model" (seed: u32) {
+  for plan in [samples.any_plan(seed), samples.any_limited_plan(seed)] {
+    for day in sample_days { expect_a_true_story(explain(day, plan), day, plan) }
+  }
+}
+
+test "a chaotic day's story agrees with the slow model" (seed: u32) {
+  for day in chaotic_days(seed) {
+    for plan in chaotic_plans(seed) { expect_a_true_story(explain(day, plan), day, plan) }
+  }
+}
+
+test "every invented day's story agrees with the slow model, and shows why she missed a bus" {
   set_time_limit(120s)
-  exact = each(visit(830, 1700), home_by(hospital, 1730))
-  plan = changing_in(exact, each(1, 5, 6, 10, 11))
+  plan = each(
+    hospital,
+    limited,
+    forgiving(each(doctor, limited), each(5, 15)),
+    // Only delays make this one work.
+    changing_in(visit(1930, 2115), 6),
+    // With over 10 minutes to change, the timetable itself has her wait for the next village bus.
+    changing_in(each(visit(830, 1700), home_by(hospital, 1730)), each(1, 5, 6, 10, 11)),
+  )
+
   for day in history.invent(1) {
-    blamed = model.blamed_for(day, plan) else continue
     story = explain(day, plan)
-    expect_the_missed_bus(story, day, plan, blamed)
+    expect_a_true_story(story, day, plan)
     if time_after(story, "was in at ") is some(is_in) {
       left = time_after(story, "and left at ") else time_after(story, "on time, at ")
       expect left is some(minute) and is_in <= minute < is_in + plan.transfer
     }
   }
-}
-
-fn expect_the_soonest_home(story: Str, day: Day, plan: Plan) {
-  limit = plan.limits.home_by else panic("she's only late if she has a limit")
-  home = time_after(story, "got home was ") else panic("it says when she's home")
-  expect is_soonest_end(home, day.homeward, :actual, bounds_home(plan))
-  expect story.contains(", {home - limit} minute") and time_after(story, "limit of ") == limit
-  expect itinerary.rides(day, plan)[5].run.times(:actual)?.arrives == home
-}
-
-test "for any hours, a possible or a broken day's story agrees with the slow model" (seed: u32) {
-  plan = samples.any_plan(seed)
-  for day in sample_days { expect_a_true_story(day, plan) }
-}
-
-test "so does every invented day's, for the first hours and for some that only delays make work" {
-  plan = each(hospital, changing_in(visit(1930, 2115), 6))
-  for day in history.invent(1) {
-    expect_a_true_story(day, plan)
-    expect_a_true_reason(day, plan)
-  }
-}
-
-test "a limit is named if it's in the way of a trip that the timetable had" {
-  expect explain(calm_day(), leaving_from(visit(1000, 1200), 615))
-    == "You can leave home from 06:15, but the latest bus that gets you there leaves at 06:10. That allows 5 minutes for each change and each walk."
-  expect explain(calm_day(), leaving_from(visit(1000, 1900), 615))
-    == explain(calm_day(), visit(1000, 1900))
-}
-
-test "a late day says how late she was, and how the village bus lost its time" {
-  var day = calm_day()
-  day.homeward.last_bus[0] = late(1710, 1730, 2)
-  expect explain(day, home_by(visit(1000, 1200), 1730))
-    == "The soonest you got home was 17:32, 2 minutes past your limit of 17:30. The 17:10 village bus was your last chance of being home in time. It left 2 minutes late, and arrived 2 minutes late."
-}
-
-fn expect_the_limits_in_the_way(day: Day, plan: Plan) {
-  if model.outcome_of(day, plan) != :not_offered { return }
-  (story, unlimited) = (explain(day, plan), Plan { ..plan, limits: Limits {} })
-  if not model.is_offered(day, unlimited) {
-    expect story == explain(day, unlimited)
-    return
-  }
-
-  if connects(day.outward, :timetable, bounds_out(plan)) {
-    expect time_after(story, "leave home from ") is none
-  } else {
-    latest = time_after(story, "leaves at ") else panic("it names the bus")
-    expect time_after(story, "leave home from ") == bounds_out(plan).earliest
-    expect is_latest_start(latest, day.outward, :timetable, bounds_out(plan))
-  }
-
-  if connects(day.homeward, :timetable, bounds_home(plan)) {
-    expect time_after(story, "home by ") is none
-  } else {
-    soonest = time_after(story, "could be home is ") else panic("it names the time")
-    expect time_after(story, "home by ") == bounds_home(plan).latest
-    expect is_soonest_end(soonest, day.homeward, :timetable, bounds_home(plan))
-  }
-}
-
-test "within any limits, every story agrees with the slow model" (seed: u32) {
-  plan = samples.any_limited_plan(seed)
-  for day in sample_days {
-    expect_a_true_story(day, plan)
-    expect_the_limits_in_the_way(day, plan)
-  }
-}
-
-test "so does every invented day's, for someone who leaves from 08:00 and is home by 17:30" {
-  plan = limited
-  for day in history.invent(1) {
-    expect_a_true_story(day, plan)
-    expect_the_limits_in_the_way(day, plan)
-  }
-}
-
-test "a story says how many minutes were forgiven at each end, even if the trip home broke" {
-  var day = calm_day()
-  day.outward.last_bus[0] = late(745, 810, 5)
-  day.homeward.last_bus[0] = late(1710, 1730, 1)
-  plan = forgiving(home_by(visit(815, 1200), 1730), 5)
-  expect explain(day, plan)
-    == "You could leave Lundavík at 06:10, get to your appointment at 08:20, with 5 minutes forgiven, and be home at 17:31, with 1 minute forgiven."
-
-  day.homeward.last_bus[0] = late(1710, 1730, 6)
-  expect explain(day, plan).starts_with(
-    "You got to your appointment at 08:20, with 5 minutes forgiven. The soonest you got home was 17:36, 6 minutes past your limit of 17:30. The 17:10 village bus"
-  )
-}
-
-test "whatever she forgives, every invented day's story agrees with the slow model" {
-  exact = each(doctor, limited)
-  plan = forgiving(exact, each(5, 15))
-  for day in history.invent(1) { expect_a_true_story(day, plan) }
-}
-
-test "so does a chaotic day's, where many trips are a few minutes late" (seed: u32) {
-  plan = forgiving(home_by(changing_in(visit(900, 1200), Int(seed % 16)), 1400), 10)
-  for day in samples.chaotic_days(seed) { expect_a_true_story(day, plan) }
 }

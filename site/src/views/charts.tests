@@ -252,7 +252,7 @@ test "a bar stays put, wherever it is on whichever screen, as the page shrinks a
   expect tab.count(css(".bar[aria-pressed=true]")) == 0
 }
 
-test "so does an outcome's key, though the caption above it and the ranking below it change" {
+test "an outcome's key stays put, though the caption above it and the ranking below it change" {
   set_time_limit(120s)
   (width, height) = each((340, 844), (1440, 2000))
   tab = open_tab(limited_page)

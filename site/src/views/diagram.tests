@@ -34,12 +34,12 @@ fn expect_a_path_she_could_take(day: Day, plan: Plan) {
   }
 }
 
-test "on any day, her path only goes forward in time" (seed: u32) {
+test "on a chaotic day, her path only goes forward in time" (seed: u32) {
   for day in samples.chaotic_days(seed) {
     expect_a_path_she_could_take(day, changing_in(visit(900, 1200), Int(seed % 16)))
   }
 }
 
-test "so does it on every invented day" {
+test "on every invented day, her path only goes forward in time" {
   for day in history.invent(1) { expect_a_path_she_could_take(day, hospital) }
 }

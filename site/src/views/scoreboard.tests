@@ -117,24 +117,18 @@ fn is_true_of(meaning: Str, rides: [Ride], plan: Plan) -> Bool {
 
 test "the words under a figure are true of each of its days, and of no other" {
   set_time_limit(120s)
-  tab = open_tab("/")
-  plan = each(hospital, changing_in(visit(1930, 2115), 6), visit(830, 1700))
-  days = history.invent(1).map(day => (judge(day, plan), itinerary.rides(day, plan)))
-  for figure in [Focus.possible, Focus.impossible, Focus.stranded] {
-    meaning = tab.texts(css(".outcome.{figure.name} .meaning"))[0]
-    for (outcome, rides) in days {
-      expect is_true_of(meaning, rides, plan) == covers(figure, outcome)
-    }
-  }
-}
+  (address, plan) = each(
+    ("/", hospital),
+    ("/?hours=1930-2115&transfer=6", changing_in(visit(1930, 2115), 6)),
+    ("/?hours=0830-1700", visit(830, 1700)),
+    (limited_page, limited),
+    ("{limited_page}&forgive=10", forgiving(limited, 10)),
+  )
 
-test "so are they within limits, and when she forgives" {
-  set_time_limit(120s)
-  (address, allowance) = each(("", 0), ("&forgive=10", 10))
-  tab = open_tab("{limited_page}{address}")
-  plan = forgiving(limited, allowance)
+  tab = open_tab(address)
   days = history.invent(1).map(day => (judge(day, plan), itinerary.rides(day, plan)))
   for figure in [Focus.possible, Focus.impossible, Focus.home_late, Focus.stranded] {
+    if figure == :home_late and plan.limits.home_by is none { continue }
     meaning = tab.texts(css(".outcome.{figure.name} .meaning"))[0]
     for (outcome, rides) in days {
       expect is_true_of(meaning, rides, plan) == covers(figure, outcome)
