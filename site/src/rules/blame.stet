@@ -108,10 +108,10 @@ pub fn culprit(day: Day, plan: Plan) -> Culprit? {
   // It's her last chance, or else it held her last chance up.
   claim if result is some(found) {
     way = day.way(found.direction)
-    need = if judge(day, plan) == :home_late {
-      plan.home_in_time()
+    need = if judge(day, plan) == :stranded {
+      plan.home_that_night()
     } else {
-      plan.need(found.direction)
+      plan.exact(found.direction)
     }
 
     (leg, run) = if found.held_up is some(bus) {
@@ -127,18 +127,18 @@ pub fn culprit(day: Day, plan: Plan) -> Culprit? {
   claim if result is some(found) and found.held_up is some(bus) {
     judge(day, plan) == :home_late
       and found.leg == :ferry
-      and fault.only_left_late(bus, plan.home_in_time())
+      and fault.only_left_late(bus, plan.exact(:homeward))
       and fault.is_last_due_before(day.homeward, bus, found.run)
-      and fault.can_take_the_blame(found.run, plan.home_in_time())
+      and fault.can_take_the_blame(found.run, plan.exact(:homeward))
   }
 
   claim if judge(day, plan) == :home_late
       and result is some(found)
       and found.leg == :last_bus
-      and fault.only_left_late(found.run, plan.home_in_time()) {
+      and fault.only_left_late(found.run, plan.exact(:homeward)) {
     any ferry in day.homeward.ferry {
       fault.is_last_due_before(day.homeward, found.run, ferry)
-        and not fault.can_take_the_blame(ferry, plan.home_in_time())
+        and not fault.can_take_the_blame(ferry, plan.exact(:homeward))
     }
   }
 
@@ -146,9 +146,9 @@ pub fn culprit(day: Day, plan: Plan) -> Culprit? {
   verdict = judge(day, plan)
   (direction, need) = match verdict {
     :possible | :not_offered => return none
-    :no_way_out => (Direction.outward, plan.outward())
-    :home_late => (Direction.homeward, plan.home_in_time())
-    :stranded => (Direction.homeward, plan.homeward())
+    :no_way_out => (Direction.outward, plan.exact(:outward))
+    :home_late => (Direction.homeward, plan.exact(:homeward))
+    :stranded => (Direction.homeward, plan.home_that_night())
   }
 
   (leg, run) = broken_link(day.way(direction), need)

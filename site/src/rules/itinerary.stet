@@ -21,6 +21,14 @@ fn Trip.connects(self, need: Need) -> Bool {
     and ferry.arrives + need.transfer <= last.departs
 }
 
+fn Trip.rides(self, direction: Direction) -> List<Ride> {
+  [
+    Ride { direction, leg: :first_bus, run: @first },
+    Ride { direction, leg: :ferry, run: @ferry },
+    Ride { direction, leg: :last_bus, run: @last },
+  ]
+}
+
 spec fn is_on(trip: Trip, way: Way) -> Bool {
   way.first_bus.has(trip.first) and way.ferry.has(trip.ferry) and way.last_bus.has(trip.last)
 }
@@ -80,7 +88,7 @@ pub spec fn can_be_ridden(taken: [Ride], day: Day, plan: Plan, direction: Direct
       and Int(ride.leg) == i
       and day.way(direction).runs(ride.leg).has(ride.run)
       and if i == 0 {
-        if ride.run.fate is :ran(t) { plan.need(direction).ready <= t.departs }
+        if ride.run.fate is :ran(t) { plan.exact(direction).ready <= t.departs }
       } else {
         taken[i - 1].run.fate is :ran(before)
           and if ride.run.fate is :ran(t) { before.arrives + plan.transfer <= t.departs }
@@ -88,29 +96,29 @@ pub spec fn can_be_ridden(taken: [Ride], day: Day, plan: Plan, direction: Direct
   }
 }
 
+// It gets her to town in time, or home that night.
 pub spec fn is_whole_trip(taken: [Ride], day: Day, plan: Plan, direction: Direction) -> Bool {
+  need = if direction == :outward { plan.forgiving(:outward) } else { plan.home_that_night() }
   taken.size == 3
     and can_be_ridden(taken, day, plan, direction)
-    and is_trip(
-      taken[0].run,
-      taken[1].run,
-      taken[2].run,
-      :actual,
-      plan.forgiving(plan.need(direction)),
-    )
+    and is_trip(taken[0].run, taken[1].run, taken[2].run, :actual, need)
 }
 
 // No trip really got her home before this bus did.
 pub spec fn is_soonest_home(bus: Run, day: Day, plan: Plan) -> Bool {
-  bus.fate is :ran(t)
-    and not has_trip(day.homeward, :actual, Need { ..plan.homeward(), deadline: t.arrives - 1 })
+  bus.fate is :ran(t) and not has_trip(day.homeward, :actual, Need {
+    ..plan.home_that_night(),
+    deadline: t.arrives - 1,
+  })
 }
 
 // This bus got her to town exactly in time, or else no trip got her there before it did.
 pub spec fn is_exact_or_soonest_there(bus: Run, day: Day, plan: Plan) -> Bool {
   bus.fate is :ran(t)
-    and (t.arrives <= plan.outward().deadline
-      or not has_trip(day.outward, :actual, Need { ..plan.outward(), deadline: t.arrives - 1 }))
+    and (t.arrives <= plan.exact(:outward).deadline or not has_trip(day.outward, :actual, Need {
+      ..plan.exact(:outward),
+      deadline: t.arrives - 1,
+    }))
 }
 
 pub spec fn is_broken_trip(taken: [Ride], day: Day, plan: Plan, direction: Direction) -> Bool {
@@ -137,38 +145,42 @@ pub fn rides(day: Day, plan: Plan) -> List<Ride> {
   }
 
   match judge(day, plan) {
-    :possible | :home_late => whole_trip(day, plan, :outward) + whole_trip(day, plan, :homeward)
+    :possible | :home_late => rides_out(day, plan) + rides_home(day, plan)
     :not_offered => []
     :no_way_out => broken_trip(day, plan)
-    :stranded => whole_trip(day, plan, :outward) + broken_trip(day, plan)
+    :stranded => rides_out(day, plan) + broken_trip(day, plan)
   }
 }
 
-// She leaves home as late as she can while still exactly in time. Failing that, and on the way
-// home, she arrives as early as she can.
-fn whole_trip(day: Day, plan: Plan, direction: Direction) -> List<Ride> {
-  proved require has_trip(day.way(direction), :actual, plan.forgiving(plan.need(direction)))
+// She leaves home as late as she can while still exactly in time. Failing that, she arrives as
+// early as she can.
+fn rides_out(day: Day, plan: Plan) -> List<Ride> {
+  proved require outcome.gets_there(day, plan)
   claim never panics
-  claim is_whole_trip(result, day, plan, direction)
-  claim if direction == :outward { is_exact_or_soonest_there(result[2].run, day, plan) }
-  claim if direction == :homeward { is_soonest_home(result[2].run, day, plan) }
+  claim is_whole_trip(result, day, plan, :outward)
+  claim is_exact_or_soonest_there(result[2].run, day, plan)
 
-  (way, need) = (day.way(direction), plan.need(direction))
-  exact = if direction == :outward { best_trip(way, need, :latest_start) } else { none }
-  trip = exact
-    else best_trip(way, plan.forgiving(need), :soonest_end)
-    else panic("the day's outcome says that there was a trip")
-  [
-    Ride { direction, leg: :first_bus, run: trip.first },
-    Ride { direction, leg: :ferry, run: trip.ferry },
-    Ride { direction, leg: :last_bus, run: trip.last },
-  ]
+  trip = best_trip(day.outward, plan.exact(:outward), :latest_start)
+    else best_trip(day.outward, plan.forgiving(:outward), :soonest_end)
+    else panic("the day's outcome says that she got there")
+  trip.rides(:outward)
+}
+
+fn rides_home(day: Day, plan: Plan) -> List<Ride> {
+  proved require outcome.gets_home(day, plan)
+  claim never panics
+  claim is_whole_trip(result, day, plan, :homeward)
+  claim is_soonest_home(result[2].run, day, plan)
+
+  trip = best_trip(day.homeward, plan.home_that_night(), :soonest_end)
+    else panic("the day's outcome says that she got home")
+  trip.rides(:homeward)
 }
 
 // The minutes by which the day's rides were late at one end, if she forgives that many.
 pub fn minutes_forgiven(day: Day, plan: Plan, direction: Direction) -> Int? {
   spec way = day.way(direction)
-  spec exact = if direction == :outward { plan.outward() } else { plan.home_in_time() }
+  spec exact = plan.exact(direction)
   spec was_in_time = if direction == :outward {
     judge(day, plan) is :possible | :home_late | :stranded
   } else {
@@ -185,9 +197,9 @@ pub fn minutes_forgiven(day: Day, plan: Plan, direction: Direction) -> Int? {
       and not has_trip(way, :actual, Need { ..exact, deadline: exact.deadline + count - 1 })
   }
 
-  need = if direction == :outward { plan.outward() } else { plan.home_in_time() }
-  last_bus = try rides(day, plan).get(if direction == :outward { 2 } else { 5 })
-  late_by = (try last_bus.run.times(:actual)).arrives - need.deadline
+  last_bus =
+    try rides(day, plan).first_where(ride => ride.direction == direction and ride.leg == :last_bus)
+  late_by = (try last_bus.run.times(:actual)).arrives - plan.exact(direction).deadline
   if 0 < late_by <= plan.allowance { late_by } else { none }
 }
 
@@ -204,7 +216,7 @@ fn broken_trip(day: Day, plan: Plan) -> List<Ride> {
 
   culprit = blame.culprit(day, plan) else panic("a broken day has a culprit")
   direction = culprit.direction
-  var taken = List<Ride>(), ready = plan.need(direction).ready
+  var taken = List<Ride>(), ready = plan.exact(direction).ready
   for leg in Leg.all[..Int(culprit.leg)] {
     (run, arrives) =
       soonest_run(day.way(direction).runs(leg), ready) else panic("she got as far as the culprit")

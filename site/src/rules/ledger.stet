@@ -53,11 +53,9 @@ pub fn entries(days: [Day], plan: Plan) -> List<Entry> {
   }
 
   claim every i, day in days {
-    result[i].promised_stay == reach.longest_stay(day, :timetable, plan.transfer, plan.limits)
-      and result[i].possible_stay == reach.overlap(
-        result[i].promised_stay,
-        reach.longest_stay(day, :actual, plan.transfer, plan.limits, allowance: plan.allowance),
-      )
+    result[i].promised_stay == reach.longest_stay(day, :timetable, plan)
+      and result[i].possible_stay
+        == reach.overlap(result[i].promised_stay, reach.longest_stay(day, :actual, plan))
   }
 
   // The company counts its sailings in both directions, and a late one as having run.
@@ -69,7 +67,7 @@ pub fn entries(days: [Day], plan: Plan) -> List<Entry> {
 
   days.map(day => {
     outcome = judge(day, plan)
-    promised_stay = reach.longest_stay(day, :timetable, plan.transfer, plan.limits)
+    promised_stay = reach.longest_stay(day, :timetable, plan)
     Entry {
       date: day.date,
       sea: day.worst_sea(),
@@ -77,10 +75,7 @@ pub fn entries(days: [Day], plan: Plan) -> List<Entry> {
       culprit: blame.culprit(day, plan),
       trip: planned.trip(day, plan, outcome),
       promised_stay,
-      possible_stay: reach.overlap(
-        promised_stay,
-        reach.longest_stay(day, :actual, plan.transfer, plan.limits, allowance: plan.allowance),
-      ),
+      possible_stay: reach.overlap(promised_stay, reach.longest_stay(day, :actual, plan)),
       sailings: day.outward.ferry.size + day.homeward.ferry.size,
       sailings_run: sailings_run(day.outward) + sailings_run(day.homeward),
     }

@@ -8,21 +8,21 @@ import ./service { Day }
 pub type Outcome = possible | not_offered | no_way_out | home_late | stranded
 
 pub spec fn gets_there(day: Day, plan: Plan) -> Bool {
-  has_trip(day.outward, :actual, plan.forgiving(plan.outward()))
+  has_trip(day.outward, :actual, plan.forgiving(:outward))
 }
 
 pub spec fn gets_home(day: Day, plan: Plan) -> Bool {
-  has_trip(day.homeward, :actual, plan.homeward())
+  has_trip(day.homeward, :actual, plan.home_that_night())
 }
 
 pub spec fn gets_home_in_time(day: Day, plan: Plan) -> Bool {
-  has_trip(day.homeward, :actual, plan.forgiving(plan.home_in_time()))
+  has_trip(day.homeward, :actual, plan.forgiving(:homeward))
 }
 
 // Only real trips are forgiven, so the timetable has to fit exactly.
 pub spec fn is_offered(day: Day, plan: Plan) -> Bool {
-  has_trip(day.outward, :timetable, plan.outward())
-    and has_trip(day.homeward, :timetable, plan.home_in_time())
+  has_trip(day.outward, :timetable, plan.exact(:outward))
+    and has_trip(day.homeward, :timetable, plan.exact(:homeward))
 }
 
 pub fn judge(day: Day, plan: Plan) -> Outcome {
@@ -36,15 +36,13 @@ pub fn judge(day: Day, plan: Plan) -> Outcome {
   claim (result == :home_late) == (offered and there and home and not in_time)
   claim (result == :stranded) == (offered and there and not home)
 
-  (out, back) = (plan.outward(), plan.home_in_time())
-
   // Nobody sets out on a trip that the timetable lacks, so what really ran makes no difference.
-  if not can_travel(day.outward, :timetable, out) { return :not_offered }
-  if not can_travel(day.homeward, :timetable, back) { return :not_offered }
+  if not can_travel(day.outward, :timetable, plan.exact(:outward)) { return :not_offered }
+  if not can_travel(day.homeward, :timetable, plan.exact(:homeward)) { return :not_offered }
 
-  if not can_travel(day.outward, :actual, plan.forgiving(out)) { return :no_way_out }
-  if can_travel(day.homeward, :actual, plan.forgiving(back)) { return :possible }
-  if can_travel(day.homeward, :actual, plan.homeward()) { :home_late } else { :stranded }
+  if not can_travel(day.outward, :actual, plan.forgiving(:outward)) { return :no_way_out }
+  if can_travel(day.homeward, :actual, plan.forgiving(:homeward)) { return :possible }
+  if can_travel(day.homeward, :actual, plan.home_that_night()) { :home_late } else { :stranded }
 }
 
 spec fn kept_to_time(way: service.Way) -> Bool {
@@ -137,11 +135,11 @@ pub proof fn not_at_all_is_exact(day: Day, plan: Plan) {
   claim judge(day, plan)
     == if not is_offered(day, plan) {
       Outcome.not_offered
-    } else if not has_trip(day.outward, :actual, plan.outward()) {
+    } else if not has_trip(day.outward, :actual, plan.exact(:outward)) {
       Outcome.no_way_out
-    } else if has_trip(day.homeward, :actual, plan.home_in_time()) {
+    } else if has_trip(day.homeward, :actual, plan.exact(:homeward)) {
       Outcome.possible
-    } else if has_trip(day.homeward, :actual, plan.homeward()) {
+    } else if has_trip(day.homeward, :actual, plan.home_that_night()) {
       Outcome.home_late
     } else {
       Outcome.stranded

@@ -1,6 +1,6 @@
 // What a resident asks of a day.
 import ./journey { Need, Transfer }
-import ./service
+import ./service { Direction }
 
 pub const opening = 6 * 60
 pub const closing = 23 * 60
@@ -34,40 +34,42 @@ pub type Allowance = Int where 0 <= it <= longest_allowance and it % allowance_s
 
 pub data Plan { hours: Hours, transfer: Transfer, limits: Limits, allowance: Allowance = 0 }
 
-// She may leave home from her limit on, and needs time to walk from the bus.
-pub fn Plan.outward(self) -> Need {
-  claim result.ready == (@limits.leave_from else 0) and result.transfer == @transfer
-  claim result.deadline + @transfer == @hours.from
+// A trip is judged against one of the three needs below.
 
-  Need { ready: @limits.earliest(), deadline: @hours.from - @transfer, transfer: @transfer }
+// Her hours and her limits to the minute, with time to walk between the bus and her appointment.
+// The timetable has to meet this, and a day that broke is blamed by it.
+pub fn Plan.exact(self, direction: Direction) -> Need {
+  claim result.transfer == @transfer
+  claim if direction == :outward {
+    result.ready == (@limits.leave_from else 0) and result.deadline + @transfer == @hours.from
+  } else {
+    result.ready == @hours.until + @transfer
+      and result.deadline == (@limits.home_by else service.last_minute)
+  }
+
+  (ready, deadline) = match direction {
+    :outward => (Int(@limits.earliest()), @hours.from - @transfer)
+    :homeward => (@hours.until + @transfer, Int(@limits.latest()))
+  }
+
+  Need { ready, deadline, transfer: @transfer }
 }
 
-// She needs time to walk back to the bus, and any run that gets her home that night will do.
-pub fn Plan.homeward(self) -> Need {
-  claim result.deadline == service.last_minute and result.transfer == @transfer
-  claim result.ready == @hours.until + @transfer
-
-  Need { ready: @hours.until + @transfer, deadline: service.last_minute, transfer: @transfer }
-}
-
-// The same, if she's to be home by her limit.
-pub fn Plan.home_in_time(self) -> Need {
-  claim result.deadline == (@limits.home_by else service.last_minute)
-  claim result.ready == @hours.until + @transfer and result.transfer == @transfer
-
-  Need { ..@homeward(), deadline: @limits.latest() }
-}
-
-// Needs are exact, as the timetable and the blame take them. This is what a real trip has to meet.
-pub fn Plan.forgiving(self, need: Need) -> Need {
-  proved require need.deadline <= service.last_minute
+// The same, with her allowance. A real trip that meets this is in time.
+pub fn Plan.forgiving(self, direction: Direction) -> Need {
+  spec strict = @exact(direction)
   claim never panics
-  claim result.deadline == need.deadline + @allowance
-  claim result.ready == need.ready and result.transfer == need.transfer
+  claim result.deadline == strict.deadline + @allowance
+  claim result.ready == strict.ready and result.transfer == strict.transfer
 
+  need = @exact(direction)
   Need { ..need, deadline: need.deadline + @allowance }
 }
 
-pub fn Plan.need(self, direction: service.Direction) -> Need {
-  if direction == :outward { @outward() } else { @homeward() }
+// The trip home as if she had no "Home by". If no real trip meets this, she's stranded.
+pub fn Plan.home_that_night(self) -> Need {
+  claim result.deadline == service.last_minute and result.transfer == @transfer
+  claim result.ready == @hours.until + @transfer
+
+  Need { ..@exact(:homeward), deadline: service.last_minute }
 }

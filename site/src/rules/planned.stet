@@ -42,13 +42,13 @@ pub fn trip(day: Day, plan: Plan, outcome: Outcome) -> Trip? {
 fn schedule_for(day: Day, plan: Plan) -> Schedule? {
   claim (result is not none) == is_offered(day, plan)
   claim if result is some(times) {
-    that_arrival = Need { ..plan.homeward(), deadline: times.gets_home }
-    is_last_start(day.outward, plan.outward(), times.leaves_home)
-      and is_soonest_end(day.homeward, plan.home_in_time(), times.gets_home)
+    that_arrival = Need { ..plan.exact(:homeward), deadline: times.gets_home }
+    is_last_start(day.outward, plan.exact(:outward), times.leaves_home)
+      and is_soonest_end(day.homeward, plan.exact(:homeward), times.gets_home)
       and is_last_start(day.homeward, that_arrival, times.leaves_town)
   }
 
-  (out, back) = (plan.outward(), plan.home_in_time())
+  (out, back) = (plan.exact(:outward), plan.exact(:homeward))
   leaves_home = try last_departure(day.outward, :timetable, out.deadline, plan.transfer)
   gets_home = try first_arrival(day.homeward, :timetable, back.ready, plan.transfer)
   if leaves_home < out.ready or gets_home > back.deadline { return none }
@@ -61,7 +61,7 @@ fn really_ran(schedule: Schedule, day: Day, plan: Plan) -> Bool {
   spec went = any first in day.outward.first_bus {
     first.planned.departs == schedule.leaves_home and any ferry in day.outward.ferry {
       any last in day.outward.last_bus {
-        is_trip(first, ferry, last, :actual, plan.forgiving(plan.outward()))
+        is_trip(first, ferry, last, :actual, plan.forgiving(:outward))
       }
     }
   }
@@ -69,7 +69,7 @@ fn really_ran(schedule: Schedule, day: Day, plan: Plan) -> Bool {
   spec came_back = any first in day.homeward.first_bus {
     first.planned.departs == schedule.leaves_town and any last in day.homeward.last_bus {
       last.planned.arrives == schedule.gets_home and any ferry in day.homeward.ferry {
-        is_trip(first, ferry, last, :actual, plan.forgiving(plan.home_in_time()))
+        is_trip(first, ferry, last, :actual, plan.forgiving(:homeward))
       }
     }
   }
@@ -87,8 +87,8 @@ fn really_ran(schedule: Schedule, day: Day, plan: Plan) -> Bool {
     last_bus: day.homeward.last_bus.filter(bus => bus.planned.arrives == schedule.gets_home),
   }
 
-  can_travel(there, :actual, plan.forgiving(plan.outward()))
-    and can_travel(back, :actual, plan.forgiving(plan.home_in_time()))
+  can_travel(there, :actual, plan.forgiving(:outward))
+    and can_travel(back, :actual, plan.forgiving(:homeward))
 }
 
 // The harm that the panel must never do, said without the rules above: a trip that held really got

@@ -1,7 +1,7 @@
 // The longest that she could stay in town on a day, which answers for all hours at once.
 import ./journey { Transfer, latest_departure, soonest_arrival }
 import ./outcome { gets_home_in_time, gets_there, is_offered }
-import ./plan { Allowance, Hours, Limits, Plan, closing, opening, quarter_hour }
+import ./plan { Hours, Plan, closing, opening, quarter_hour }
 import ./service { Basis, Day, Minute, Way }
 
 // The walks from and to the bus are already taken off, and what she forgives is added.
@@ -19,16 +19,19 @@ pub fn last_departure(way: Way, basis: Basis, deadline: Int, transfer: Transfer)
   latest_departure(way.first_bus, basis, ferry_goes - transfer)
 }
 
-pub fn longest_stay(
-  day: Day,
-  basis: Basis,
-  transfer: Transfer,
-  limits: Limits,
-  allowance: Allowance = 0,
-) -> Stay? {
-  arrives = try first_arrival(day.outward, basis, limits.earliest(), transfer)
-  leaves = try last_departure(day.homeward, basis, limits.latest() + allowance, transfer)
-  Stay { from: arrives + transfer - allowance, until: leaves - transfer }
+// Her hours, stretched by the time that she has to spare at each end, or cut by what she lacks.
+pub fn longest_stay(day: Day, basis: Basis, plan: Plan) -> Stay? {
+  (out, back) = match basis {
+    :timetable => (plan.exact(:outward), plan.exact(:homeward))
+    :actual => (plan.forgiving(:outward), plan.forgiving(:homeward))
+  }
+
+  arrives = try first_arrival(day.outward, basis, out.ready, plan.transfer)
+  leaves = try last_departure(day.homeward, basis, back.deadline, plan.transfer)
+  Stay {
+    from: plan.hours.from - (out.deadline - arrives),
+    until: plan.hours.until + (leaves - back.ready),
+  }
 }
 
 pub fn fits(hours: Hours, longest: Stay?) -> Bool {
@@ -37,12 +40,9 @@ pub fn fits(hours: Hours, longest: Stay?) -> Bool {
 
 // So this short cut always agrees with the way that days are judged.
 pub proof fn fits_exactly_the_round_trips(day: Day, plan: Plan) {
-  claim fits(plan.hours, longest_stay(day, :timetable, plan.transfer, plan.limits))
-    == is_offered(day, plan)
-  claim fits(
-    plan.hours,
-    longest_stay(day, :actual, plan.transfer, plan.limits, allowance: plan.allowance),
-  ) == (gets_there(day, plan) and gets_home_in_time(day, plan))
+  claim fits(plan.hours, longest_stay(day, :timetable, plan)) == is_offered(day, plan)
+  claim fits(plan.hours, longest_stay(day, :actual, plan))
+    == (gets_there(day, plan) and gets_home_in_time(day, plan))
 }
 
 // The time that two stays have in common.

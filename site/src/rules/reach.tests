@@ -1,25 +1,27 @@
-import ./samples { at, calm_day, cancelled, hours, on_time, sailing }
+import ./samples {
+  at, calm_day, cancelled, changing_in, forgiving, home_by, hospital, hours, on_time, sailing,
+}
 
 fn stay(from: Int, until: Int) -> Stay? { Stay { from: at(from), until: at(until) } }
 
 test "the longest stay shrinks when the last ferry is cancelled, though the timetable's doesn't" {
   day = sailing(on_time(645, 730), [on_time(1615, 1700), cancelled(1915, 2000)])
-  expect longest_stay(day, :timetable, 5, Limits {}) == stay(815, 1825)
-  expect longest_stay(day, :actual, 5, Limits {}) == stay(815, 1525)
+  expect longest_stay(day, :timetable, hospital) == stay(815, 1825)
+  expect longest_stay(day, :actual, hospital) == stay(815, 1525)
 }
 
 test "someone who's too slow for the last bus home has to take the earlier ferry" {
-  expect longest_stay(calm_day(), :actual, 11, Limits {}) == stay(821, 1519)
+  expect longest_stay(calm_day(), :actual, changing_in(hospital, 11)) == stay(821, 1519)
 }
 
 test "what she forgives starts a stay sooner, and only ends it later by way of a later trip home" {
-  limits = Limits { home_by: at(2015) }
-  expect longest_stay(calm_day(), :actual, 5, limits, allowance: 10) == stay(805, 1525)
-  expect longest_stay(calm_day(), :actual, 5, limits, allowance: 15) == stay(800, 1825)
+  plan = home_by(hospital, 2015)
+  expect longest_stay(calm_day(), :actual, forgiving(plan, 10)) == stay(805, 1525)
+  expect longest_stay(calm_day(), :actual, forgiving(plan, 15)) == stay(800, 1825)
 }
 
 test "there's no stay without a way there" {
-  expect longest_stay(sailing(cancelled(645, 730), [on_time(1615, 1700)]), :actual, 5, Limits {})
+  expect longest_stay(sailing(cancelled(645, 730), [on_time(1615, 1700)]), :actual, hospital)
     is none
 }
 

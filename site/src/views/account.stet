@@ -38,7 +38,7 @@ pub fn explain(day: Day, plan: Plan) -> Text {
 }
 
 fn how_late(day: Day, plan: Plan) -> Text {
-  back = plan.home_in_time()
+  back = plan.exact(:homeward)
   home = reach.first_arrival(day.homeward, :actual, back.ready, plan.transfer)
     else panic("on a late day she gets home")
   "The soonest you got home was {clock(home)}, {minutes(home - back.deadline)} past your limit of {clock(back.deadline)}."
@@ -75,13 +75,13 @@ fn why_not_offered(day: Day, plan: Plan) -> Text {
     else return "{too_tight} on the way home."
 
   var gaps = List<Text>()
-  if arrives > plan.outward().deadline {
+  if arrives > plan.exact(:outward).deadline {
     gaps.push(
       "The timetable's first way into town arrives at {clock(arrives)}, too late for {clock(plan.hours.from)}."
     )
   }
 
-  if leaves < plan.homeward().ready {
+  if leaves < plan.exact(:homeward).ready {
     gaps.push(
       "The timetable's last way home leaves town at {clock(leaves)}, too early for {clock(plan.hours.until)}."
     )
@@ -98,7 +98,7 @@ fn why_not_offered(day: Day, plan: Plan) -> Text {
 
 fn limits_in_the_way(day: Day, plan: Plan) -> List<Text> {
   var gaps = List<Text>()
-  out = plan.outward()
+  out = plan.exact(:outward)
   if reach.last_departure(day.outward, :timetable, out.deadline, plan.transfer) is some(latest)
       and latest < out.ready {
     gaps.push(
@@ -106,7 +106,7 @@ fn limits_in_the_way(day: Day, plan: Plan) -> List<Text> {
     )
   }
 
-  back = plan.home_in_time()
+  back = plan.exact(:homeward)
   if reach.first_arrival(day.homeward, :timetable, back.ready, plan.transfer) is some(soonest)
       and soonest > back.deadline {
     gaps.push(

@@ -16,6 +16,8 @@ pub view Scoreboard(
   live sailings = days.sum(day => day.sailings)
   live sailings_run = days.sum(day => day.sailings_run)
   live tally = ledger.tally(days)
+  live can_be_late = Focus.home_late.applies(plan.limits)
+  live home_by = words.clock(plan.forgiving(:homeward).deadline)
 
   <section class="scoreboard" aria-label="Outcomes">
     <p class="company">
@@ -25,13 +27,9 @@ pub view Scoreboard(
     </p>
     <div class="resident">
       <Scope plan={plan} day_count={days.size} chosen={edit @chosen}/>
-      <div class="outcomes" class.with-late={plan.limits.home_by is not none}>
+      <div class="outcomes" class.with-late={@can_be_late}>
         <Figure of={:possible} tally={@tally} focus={focus} on.pick={on.pick(value)}>
-          if plan.limits.home_by is some(limit) {
-            "There, and home by {words.clock(limit + plan.allowance)}"
-          } else {
-            "There, and home that night"
-          }
+          if @can_be_late { "There, and home by {@home_by}" } else { "There, and home that night" }
         </Figure>
         <div class="split">
           <Figure of={:impossible} tally={@tally} focus={focus} on.pick={on.pick(value)}>
@@ -42,9 +40,9 @@ pub view Scoreboard(
             <Reason of={:no_way_out} tally={@tally} focus={focus} on.pick={on.pick(value)}/>
           </div>
         </div>
-        if plan.limits.home_by is some(limit) {
+        if @can_be_late {
           <Figure of={:home_late} tally={@tally} focus={focus} on.pick={on.pick(value)}>
-            "Home only after {words.clock(limit + plan.allowance)}"
+            "Home only after {@home_by}"
           </Figure>
         }
         <Figure of={:stranded} tally={@tally} focus={focus} on.pick={on.pick(value)}>
