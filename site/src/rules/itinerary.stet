@@ -7,6 +7,7 @@ import ./service { Day, Direction, Leg, Run, Way }
 
 pub data Ride { direction: Direction, leg: Leg, run: Run }
 
+// One way from end to end.
 data Trip { first: Run, ferry: Run, last: Run }
 
 fn Trip.connects(self, need: Need) -> Bool {

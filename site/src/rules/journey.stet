@@ -1,5 +1,5 @@
 // Whether a traveller can get from one end of a way to the other.
-import ./service { Basis, Run, Way }
+import ./service { Basis, Minute, Run, Way }
 
 // The minutes that it takes to get from one vehicle to the next, or to walk to an appointment.
 pub type Transfer = Int where 0 <= it <= longest_transfer
@@ -29,7 +29,7 @@ pub spec fn has_trip(way: Way, basis: Basis, need: Need) -> Bool {
 
 // The soonest that any of these runs delivers someone who can board from `ready` on. It looks at
 // them all, since a late bus may be overtaken by the one behind it.
-pub fn soonest_arrival(runs: [Run], basis: Basis, ready: Int) -> service.Minute? {
+pub fn soonest_arrival(runs: [Run], basis: Basis, ready: Int) -> Minute? {
   claim if result is some(soonest) {
     any run in runs {
       run.times(basis) is some(t) and ready <= t.departs and t.arrives == soonest
@@ -42,7 +42,7 @@ pub fn soonest_arrival(runs: [Run], basis: Basis, ready: Int) -> service.Minute?
     }
   }
 
-  var best: service.Minute? = none
+  var best: Minute? = none
   for run in runs {
     times = run.times(basis) else continue
     if ready <= times.departs { best = min(times.arrives, best else times.arrives) }
@@ -52,7 +52,7 @@ pub fn soonest_arrival(runs: [Run], basis: Basis, ready: Int) -> service.Minute?
 }
 
 // The latest that she can board any of these runs, and still be off it by `deadline`.
-pub fn latest_departure(runs: [Run], basis: Basis, deadline: Int) -> service.Minute? {
+fn latest_departure(runs: [Run], basis: Basis, deadline: Int) -> Minute? {
   claim if result is some(latest) {
     any run in runs {
       run.times(basis) is some(t) and t.arrives <= deadline and t.departs == latest
@@ -65,7 +65,7 @@ pub fn latest_departure(runs: [Run], basis: Basis, deadline: Int) -> service.Min
     }
   }
 
-  var best: service.Minute? = none
+  var best: Minute? = none
   for run in runs {
     times = run.times(basis) else continue
     if times.arrives <= deadline { best = max(times.departs, best else times.departs) }
@@ -74,12 +74,23 @@ pub fn latest_departure(runs: [Run], basis: Basis, deadline: Int) -> service.Min
   best
 }
 
-// Arriving sooner never loses a connection, so it's enough to take the soonest arrival on each leg.
+// The soonest that she can be at the end of the way. Arriving sooner never loses a connection, so
+// it's enough to take the soonest arrival on each leg.
+pub fn first_arrival(way: Way, basis: Basis, ready: Int, transfer: Transfer) -> Minute? {
+  at_ferry = try soonest_arrival(way.first_bus, basis, ready)
+  ashore = try soonest_arrival(way.ferry, basis, at_ferry + transfer)
+  soonest_arrival(way.last_bus, basis, ashore + transfer)
+}
+
+// The latest that she can set out, and still be at the end of the way by `deadline`.
+pub fn last_departure(way: Way, basis: Basis, deadline: Int, transfer: Transfer) -> Minute? {
+  bus_goes = try latest_departure(way.last_bus, basis, deadline)
+  ferry_goes = try latest_departure(way.ferry, basis, bus_goes - transfer)
+  latest_departure(way.first_bus, basis, ferry_goes - transfer)
+}
+
 pub fn can_travel(way: Way, basis: Basis, need: Need) -> Bool {
   claim result == has_trip(way, basis, need)
 
-  at_ferry = soonest_arrival(way.first_bus, basis, need.ready) else return false
-  ashore = soonest_arrival(way.ferry, basis, at_ferry + need.transfer) else return false
-  at_end = soonest_arrival(way.last_bus, basis, ashore + need.transfer) else return false
-  at_end <= need.deadline
+  first_arrival(way, basis, need.ready, need.transfer) is some(at_end) and at_end <= need.deadline
 }

@@ -13,7 +13,7 @@ pub data Entry {
   sea: Sea,
   outcome: Outcome,
   culprit: Culprit?,
-  trip: planned.Trip?,
+  trip: planned.RoundTrip?,
   promised_stay: Stay?,
   // The part of that stay which she could really have had. No delay makes it longer.
   possible_stay: Stay?,
@@ -22,7 +22,7 @@ pub data Entry {
 } where is_explained_by(outcome, culprit) and goes_with(outcome, trip)
 
 // Just the offered days have a planned trip, and it only holds on a possible one.
-fn goes_with(outcome: Outcome, trip: planned.Trip?) -> Bool {
+fn goes_with(outcome: Outcome, trip: planned.RoundTrip?) -> Bool {
   match outcome {
     :not_offered => trip is none
     :possible => trip is not none

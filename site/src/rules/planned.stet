@@ -1,13 +1,12 @@
-// The one trip that she would plan for a day from the timetable, and whether it held.
-import ./journey { Need, can_travel, has_trip, is_trip }
+// The one round trip that she would plan for a day from the timetable, and whether it held.
+import ./journey { Need, can_travel, first_arrival, has_trip, is_trip, last_departure }
 import ./outcome { Outcome, is_offered, judge }
 import ./plan { Plan }
-import ./reach { first_arrival, last_departure }
 import ./service { Day, Minute, Way }
 
 pub data Schedule { leaves_home: Minute, leaves_town: Minute, gets_home: Minute }
 
-pub data Trip { schedule: Schedule, held: Bool }
+pub data RoundTrip { schedule: Schedule, held: Bool }
 
 // The timetable has a trip from `minute` on, and none that starts any later.
 spec fn is_last_start(way: Way, need: Need, minute: Minute) -> Bool {
@@ -24,7 +23,7 @@ spec fn is_soonest_end(way: Way, need: Need, minute: Minute) -> Bool {
 }
 
 // This is asked of every day at each step of the brush, so the caller passes what it has judged.
-pub fn trip(day: Day, plan: Plan, outcome: Outcome) -> Trip? {
+pub fn trip(day: Day, plan: Plan, outcome: Outcome) -> RoundTrip? {
   proved require outcome == judge(day, plan)
   claim never panics
   claim (result is none) == (judge(day, plan) == :not_offered)
@@ -36,7 +35,7 @@ pub fn trip(day: Day, plan: Plan, outcome: Outcome) -> Trip? {
 
   if outcome == :not_offered { return none }
   schedule = try schedule_for(day, plan)
-  Trip { schedule, held: outcome == :possible and really_ran(schedule, day, plan) }
+  RoundTrip { schedule, held: outcome == :possible and really_ran(schedule, day, plan) }
 }
 
 fn schedule_for(day: Day, plan: Plan) -> Schedule? {

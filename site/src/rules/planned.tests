@@ -6,14 +6,14 @@ import ./samples {
 
 const morning = visit(1000, 1200)
 
-fn trip_on(day: Day, plan: Plan) -> Trip? { trip(day, plan, judge(day, plan)) }
+fn trip_on(day: Day, plan: Plan) -> RoundTrip? { trip(day, plan, judge(day, plan)) }
 
 test "she plans the last bus out, the soonest arrival home, and the last bus that makes it" {
   var day = calm_day()
   day.outward.first_bus.push(on_time(620, 640))
   day.homeward.first_bus.push(on_time(1400, 1430))
   schedule = Schedule { leaves_home: at(620), leaves_town: at(1530), gets_home: at(1730) }
-  expect trip_on(day, morning) == Trip { schedule, held: true }
+  expect trip_on(day, morning) == RoundTrip { schedule, held: true }
   expect trip_on(day, leaving_from(morning, 630)) is none
     and trip_on(day, home_by(morning, 1715)) is none
 }

@@ -1,23 +1,11 @@
 // The longest that she could stay in town on a day, which answers for all hours at once.
-import ./journey { Transfer, latest_departure, soonest_arrival }
+import ./journey { first_arrival, last_departure }
 import ./outcome { gets_home_in_time, gets_there, is_offered }
 import ./plan { Hours, Plan, closing, opening, quarter_hour }
-import ./service { Basis, Day, Minute, Way }
+import ./service { Basis, Day }
 
 // The walks from and to the bus are already taken off, and what she forgives is added.
 pub data Stay { from: Int, until: Int }
-
-pub fn first_arrival(way: Way, basis: Basis, ready: Int, transfer: Transfer) -> Minute? {
-  at_ferry = try soonest_arrival(way.first_bus, basis, ready)
-  ashore = try soonest_arrival(way.ferry, basis, at_ferry + transfer)
-  soonest_arrival(way.last_bus, basis, ashore + transfer)
-}
-
-pub fn last_departure(way: Way, basis: Basis, deadline: Int, transfer: Transfer) -> Minute? {
-  bus_goes = try latest_departure(way.last_bus, basis, deadline)
-  ferry_goes = try latest_departure(way.ferry, basis, bus_goes - transfer)
-  latest_departure(way.first_bus, basis, ferry_goes - transfer)
-}
 
 // Her hours, stretched by the time that she has to spare at each end, or cut by what she lacks.
 pub fn longest_stay(day: Day, basis: Basis, plan: Plan) -> Stay? {

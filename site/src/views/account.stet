@@ -1,9 +1,9 @@
 // Why a day had its outcome, in a sentence or two.
 import ../rules/blame { Culprit }
 import ../rules/itinerary
+import ../rules/journey
 import ../rules/outcome { Outcome, judge }
 import ../rules/plan { Plan }
-import ../rules/reach
 import ../rules/service { Day, Reason, Run }
 import ./route
 import ./words { clock }
@@ -39,7 +39,7 @@ pub fn explain(day: Day, plan: Plan) -> Text {
 
 fn how_late(day: Day, plan: Plan) -> Text {
   back = plan.exact(:homeward)
-  home = reach.first_arrival(day.homeward, :actual, back.ready, plan.transfer)
+  home = journey.first_arrival(day.homeward, :actual, back.ready, plan.transfer)
     else panic("on a late day she gets home")
   "The soonest you got home was {clock(home)}, {minutes(home - back.deadline)} past your limit of {clock(back.deadline)}."
 }
@@ -69,9 +69,9 @@ fn why_not_offered(day: Day, plan: Plan) -> Text {
   if day.outward.ferry.is_empty() { return "The timetable had no sailings at all on this day." }
   to_change = minutes(plan.transfer)
   too_tight = "No connections in the timetable left {to_change} for every change"
-  arrives = reach.first_arrival(day.outward, :timetable, 0, plan.transfer)
+  arrives = journey.first_arrival(day.outward, :timetable, 0, plan.transfer)
     else return "{too_tight} on the way out."
-  leaves = reach.last_departure(day.homeward, :timetable, service.last_minute, plan.transfer)
+  leaves = journey.last_departure(day.homeward, :timetable, service.last_minute, plan.transfer)
     else return "{too_tight} on the way home."
 
   var gaps = List<Text>()
@@ -99,7 +99,7 @@ fn why_not_offered(day: Day, plan: Plan) -> Text {
 fn limits_in_the_way(day: Day, plan: Plan) -> List<Text> {
   var gaps = List<Text>()
   out = plan.exact(:outward)
-  if reach.last_departure(day.outward, :timetable, out.deadline, plan.transfer) is some(latest)
+  if journey.last_departure(day.outward, :timetable, out.deadline, plan.transfer) is some(latest)
       and latest < out.ready {
     gaps.push(
       "You can leave home from {clock(out.ready)}, but the latest bus that gets you there leaves at {clock(latest)}."
@@ -107,7 +107,7 @@ fn limits_in_the_way(day: Day, plan: Plan) -> List<Text> {
   }
 
   back = plan.exact(:homeward)
-  if reach.first_arrival(day.homeward, :timetable, back.ready, plan.transfer) is some(soonest)
+  if journey.first_arrival(day.homeward, :timetable, back.ready, plan.transfer) is some(soonest)
       and soonest > back.deadline {
     gaps.push(
       "You need to be home by {clock(back.deadline)}, but the soonest you could be home is {clock(soonest)}."
