@@ -8,7 +8,7 @@ import ./fault
 import ./journey { Need, has_trip, soonest_arrival }
 import ./outcome { judge }
 import ./plan { Limits, Plan }
-import ./service { Day, Direction, Leg, Run, Way }
+import ./service { Day, Direction, Leg, Minute, Run, Way }
 
 // If a ferry is blamed in place of the village bus that was her last chance, `held_up` is that bus.
 pub data Culprit { direction: Direction, leg: Leg, run: Run, held_up: Run? = none }
@@ -159,6 +159,20 @@ pub fn culprit(day: Day, plan: Plan) -> Culprit? {
   }
 
   Culprit { direction, leg, run }
+}
+
+// When a ferry home was in, and when the village bus that's timed for it left.
+pub data NearMiss { ferry_in: Minute, bus_left: Minute, bus_waited: Bool }
+
+// If that bus was still there when the blamed ferry came in, it's her time to change that lost it.
+// The bus that's timed for a ferry is the first that's due out once it's due in.
+pub fn near_miss(blamed: Culprit, day: Day) -> NearMiss? {
+  if blamed.direction != :homeward or blamed.leg != :ferry { return none }
+  later = day.homeward.last_bus.filter(run => run.planned.departs >= blamed.run.planned.arrives)
+  bus = try later.min_by(run => run.planned.departs)
+  (crossing, ride) = (try blamed.run.times(:actual), try bus.times(:actual))
+  if ride.departs < crossing.arrives { return none }
+  NearMiss { ferry_in: crossing.arrives, bus_left: ride.departs, bus_waited: ride.departs > bus.planned.departs }
 }
 
 // The harms that blame must never do, said without the rule.

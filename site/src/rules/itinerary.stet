@@ -3,7 +3,7 @@ import ./blame { Culprit }
 import ./journey { Need, has_trip, is_trip }
 import ./outcome { judge }
 import ./plan { Plan }
-import ./service { Day, Direction, Leg, Run, Way }
+import ./service { Day, Direction, Leg, Minute, Run, Way }
 
 pub data Ride { direction: Direction, leg: Leg, run: Run }
 
@@ -176,6 +176,11 @@ fn rides_home(day: Day, plan: Plan) -> List<Ride> {
   trip = best_trip(day.homeward, plan.home_that_night(), :soonest_end)
     else panic("the day's outcome says that she got home")
   trip.rides(:homeward)
+}
+
+// The soonest that any real trip got her home after her visit.
+pub fn soonest_home(day: Day, plan: Plan) -> Minute? {
+  journey.first_arrival(day.homeward, :actual, plan.home_that_night().ready, plan.transfer)
 }
 
 // The minutes by which the day's rides were late at one end, if she forgives that many.

@@ -37,6 +37,12 @@ pub fn Run.is_cancelled(self) -> Bool {
   @fate is :cancelled(_)
 }
 
+// How late it arrived, which is 0 if it was cancelled.
+pub fn Run.minutes_late(self) -> Int {
+  actual = @times(:actual) else return 0
+  actual.arrives - @planned.arrives
+}
+
 // A day's runs in one direction. Every trip is a bus, the ferry, and another bus.
 pub data Way { first_bus: List<Run>, ferry: List<Run>, last_bus: List<Run> }
 

@@ -1,7 +1,7 @@
 // Why a day had its outcome, in a sentence or two.
 import ../rules/blame { Culprit }
 import ../rules/itinerary
-import ../rules/journey
+import ../rules/obstacles { Obstacle }
 import ../rules/outcome { Outcome, judge }
 import ../rules/plan { Plan }
 import ../rules/service { Day, Reason, Run }
@@ -38,10 +38,9 @@ pub fn explain(day: Day, plan: Plan) -> Text {
 }
 
 fn how_late(day: Day, plan: Plan) -> Text {
-  back = plan.exact(:homeward)
-  home = journey.first_arrival(day.homeward, :actual, back.ready, plan.transfer)
-    else panic("on a late day she gets home")
-  "The soonest you got home was {clock(home)}, {minutes(home - back.deadline)} past your limit of {clock(back.deadline)}."
+  home = itinerary.soonest_home(day, plan) else panic("on a late day she gets home")
+  limit = plan.exact(:homeward).deadline
+  "The soonest you got home was {clock(home)}, {minutes(home - limit)} past your limit of {clock(limit)}."
 }
 
 fn how_it_went(day: Day, plan: Plan) -> Text {
@@ -66,62 +65,32 @@ fn forgiven_arrival(day: Day, plan: Plan) -> Text? {
 fn with_forgiven(count: Int) -> Text { ", with {minutes(count)} forgiven" }
 
 fn why_not_offered(day: Day, plan: Plan) -> Text {
-  if day.outward.ferry.is_empty() { return "The timetable had no sailings at all on this day." }
-  to_change = minutes(plan.transfer)
-  too_tight = "No connections in the timetable left {to_change} for every change"
-  arrives = journey.first_arrival(day.outward, :timetable, 0, plan.transfer)
-    else return "{too_tight} on the way out."
-  leaves = journey.last_departure(day.homeward, :timetable, service.last_minute, plan.transfer)
-    else return "{too_tight} on the way home."
-
-  var gaps = List<Text>()
-  if arrives > plan.exact(:outward).deadline {
-    gaps.push(
-      "The timetable's first way into town arrives at {clock(arrives)}, too late for {clock(plan.hours.from)}."
-    )
+  found = obstacles.in_the_way(day, plan)
+  var sentences = found.map(obstacle => describe(obstacle, plan))
+  if found is not [:no_sailings | :no_connections(_)] {
+    sentences.push("That allows {minutes(plan.transfer)} for each change and each walk.")
   }
 
-  if leaves < plan.exact(:homeward).ready {
-    gaps.push(
-      "The timetable's last way home leaves town at {clock(leaves)}, too early for {clock(plan.hours.until)}."
-    )
-  }
-
-  // Her limits are only named if the timetable had the trip without them.
-  if gaps.is_empty() { gaps = limits_in_the_way(day, plan) }
-  if gaps.is_empty() {
-    panic("a trip that wasn't offered lacks a way there or a way home")
-  }
-
-  "{gaps.join(" ")} That allows {to_change} for each change and each walk."
+  sentences.join(" ")
 }
 
-fn limits_in_the_way(day: Day, plan: Plan) -> List<Text> {
-  var gaps = List<Text>()
-  out = plan.exact(:outward)
-  if journey.last_departure(day.outward, :timetable, out.deadline, plan.transfer) is some(latest)
-      and latest < out.ready {
-    gaps.push(
-      "You can leave home from {clock(out.ready)}, but the latest bus that gets you there leaves at {clock(latest)}."
-    )
+fn describe(obstacle: Obstacle, plan: Plan) -> Text {
+  match obstacle {
+    :no_sailings => "The timetable had no sailings at all on this day."
+    :no_connections(:outward) => "No connections in the timetable left {minutes(plan.transfer)} for every change on the way out."
+    :no_connections(:homeward) => "No connections in the timetable left {minutes(plan.transfer)} for every change on the way home."
+    :arrives_too_late(first) => "The timetable's first way into town arrives at {clock(first)}, too late for {clock(plan.hours.from)}."
+    :leaves_too_early(last) => "The timetable's last way home leaves town at {clock(last)}, too early for {clock(plan.hours.until)}."
+    :leave_from(latest) => "You can leave home from {clock(plan.limits.earliest())}, but the latest bus that gets you there leaves at {clock(latest)}."
+    :home_by(soonest) => "You need to be home by {clock(plan.limits.latest())}, but the soonest you could be home is {clock(soonest)}."
   }
-
-  back = plan.exact(:homeward)
-  if journey.first_arrival(day.homeward, :timetable, back.ready, plan.transfer) is some(soonest)
-      and soonest > back.deadline {
-    gaps.push(
-      "You need to be home by {clock(back.deadline)}, but the soonest you could be home is {clock(soonest)}."
-    )
-  }
-
-  gaps
 }
 
 fn what_broke(day: Day, plan: Plan, goal: Str) -> Text {
   culprit = blame.culprit(day, plan) else panic("a broken day has a culprit")
   name = "{clock(culprit.run.planned.departs)} {route.vehicle(culprit.direction, culprit.leg)}"
   if culprit.held_up is some(bus) and bus.fate is :ran(ride) {
-    return "The {name} arrived {minutes(minutes_late(culprit.run))} late, and held up your last chance of {goal}: "
+    return "The {name} arrived {minutes(culprit.run.minutes_late())} late, and held up your last chance of {goal}: "
       + "the {clock(bus.planned.departs)} village bus left at {clock(ride.departs)}."
   }
 
@@ -134,7 +103,7 @@ fn trouble(culprit: Culprit, day: Day, plan: Plan) -> Text {
     :ran(actual) => actual.departs - culprit.run.planned.departs
   }
 
-  arrived = "arrived {minutes(minutes_late(culprit.run))} late"
+  arrived = "arrived {minutes(culprit.run.minutes_late())} late"
   match culprit.leg {
     :first_bus => "{arrived}, too late to change to the ferry"
     :ferry => "{arrived}, {near_miss(culprit, day, plan) else "too late to change to the bus"}"
@@ -144,20 +113,10 @@ fn trouble(culprit: Culprit, day: Day, plan: Plan) -> Text {
   }
 }
 
-// If the village bus was still there when this ferry came in, it's her time to change that lost it.
 fn near_miss(ferry: Culprit, day: Day, plan: Plan) -> Text? {
-  if ferry.direction == :outward { return none }
-  later = day.homeward.last_bus.filter(run => run.planned.departs >= ferry.run.planned.arrives)
-  bus = try later.min_by(run => run.planned.departs)
-  (is_in, left) = ((try ferry.run.times(:actual)).arrives, (try bus.times(:actual)).departs)
-  if left < is_in { return none }
-  how = if left > bus.planned.departs { "waited, and left" } else { "left on time," }
-  "and was in at {clock(is_in)}. The village bus {how} at {clock(left)}, but you need {minutes(plan.transfer)} to change"
+  miss = try blame.near_miss(ferry, day)
+  how = if miss.bus_waited { "waited, and left" } else { "left on time," }
+  "and was in at {clock(miss.ferry_in)}. The village bus {how} at {clock(miss.bus_left)}, but you need {minutes(plan.transfer)} to change"
 }
 
 fn minutes(count: Int) -> Text { count.with_noun("minute", "minutes") }
-
-pub fn minutes_late(run: Run) -> Int {
-  actual = run.times(:actual) else return 0
-  actual.arrives - run.planned.arrives
-}

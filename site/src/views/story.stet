@@ -69,7 +69,7 @@ view Rides(direction: Direction, rides: [Ride]) {
 }
 
 view RideRow(ride: Ride) {
-  live minutes_late = account.minutes_late(ride.run)
+  live minutes_late = ride.run.minutes_late()
 
   <li>
     <Icon name={if ride.leg == :ferry { icons.ship } else { icons.bus }}/>
