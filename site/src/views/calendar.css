@@ -5,7 +5,6 @@ h3 { grid-column: 1 / -1; font: 600 0.85rem var(--font-sans) }
 h3 small { margin-inline-start: 0.3rem; color: var(--muted-foreground); font-size: 0.78rem; font-weight: 400 }
 svg { width: 100%; overflow: visible; cursor: pointer }
 .cursor { fill: none; stroke: var(--brush); stroke-width: 1.6; pointer-events: none }
-.years { border-radius: 4px; outline-offset: 4px }
 .blank { fill: var(--muted) }
 .days { fill: var(--tone); transition: opacity 0.2s }
 .faded { opacity: 0.14 }

@@ -1,0 +1,1 @@
+.years { border-radius: 4px; outline-offset: 4px }
