@@ -81,16 +81,35 @@ fn between(a: TownTime, b: TownTime) -> Hours {
 }
 
 // An end that's set past the other end takes the visit along with it.
-pub fn start_at(hours: Hours, from: TownTime) -> Hours {
+fn start_at(hours: Hours, from: TownTime) -> Hours {
   claim if from < closing { result.from == from }
   claim if from < hours.until { result.until == hours.until }
 
   between(from, if from < hours.until { hours.until } else { snap(from + hours.length()) })
 }
 
-pub fn end_at(hours: Hours, until: TownTime) -> Hours {
+fn end_at(hours: Hours, until: TownTime) -> Hours {
   claim if until > opening { result.until == until }
   claim if until > hours.from { result.from == hours.from }
 
   between(if until > hours.from { hours.from } else { snap(until - hours.length()) }, until)
+}
+
+// Each end of a visit has a list, whose times go from `first` to `last`.
+pub table End | label: Str | first: TownTime        | last: TownTime {
+  from        | "From"     | opening                | closing - quarter_hour
+  until       | "Until"    | opening + quarter_hour | closing
+}
+
+pub fn End.choices(self) -> List<Int> {
+  List.filled_by((@last - @first) / quarter_hour + 1, step => @first + step * quarter_hour)
+}
+
+pub fn End.of(self, hours: Hours) -> TownTime {
+  if self == :from { hours.from } else { hours.until }
+}
+
+// The hours, once this end of them is put at one of its times.
+pub fn End.set(self, hours: Hours, minute: Int) -> Hours {
+  if self == :from { start_at(hours, snap(minute)) } else { end_at(hours, snap(minute)) }
 }

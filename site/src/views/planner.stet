@@ -1,14 +1,11 @@
 // The controls with which a resident says what she needs of a day.
-import ../rules/brush
+import ../rules/brush { End }
 import ../rules/journey { Transfer }
-import ../rules/plan {
-  Allowance, Hours, Limit, TownTime, closing, last_limit, opening, quarter_hour,
-}
+import ../rules/plan { Allowance, Hours, Limit, last_limit, opening, quarter_hour }
 import ../rules/ledger { Entry }
-import ./keys
 import ./odds { Advice, Hill, HillKey }
 import ./timeline { Timeline }
-import ./typing { Typed }
+import ./typing { Typing }
 import ./words
 
 table Errand | label: Str | hours: Hours {
@@ -47,22 +44,8 @@ pub view Planner(
     <Timeline hours={edit @hours}><Hill days={days}/></Timeline>
     <HillKey/>
     <div class="fields">
-      <TimeField
-        label="From"
-        minute={@hours.from}
-        first={opening}
-        last={closing - quarter_hour}
-        hours={edit @hours}
-        set={brush.start_at}
-      />
-      <TimeField
-        label="Until"
-        minute={@hours.until}
-        first={opening + quarter_hour}
-        last={closing}
-        hours={edit @hours}
-        set={brush.end_at}
-      />
+      <TimeField end={:from} hours={edit @hours}/>
+      <TimeField end={:until} hours={edit @hours}/>
       <label class="transfer">
         "Time to change"
         <input
@@ -84,44 +67,22 @@ pub view Planner(
   </section>
 }
 
-// What she has typed in a list, with the hours before she began and the hours that it gave.
-data Typing { keys: Typed, before: Hours, after: Hours }
+view TimeField(end: End, edit hours: Hours) {
+  var typed = Typing(@hours)
 
-// `set` gives the hours once this list's end of them is put at a time.
-view TimeField(
-  label: Str,
-  minute: Int,
-  first: Int,
-  last: Int,
-  edit hours: Hours,
-  set: fn(Hours, TownTime) -> Hours,
-) {
-  var typed: Typing? = none
-
-  live choices = List.filled_by((last - first) / quarter_hour + 1, i => first + i * quarter_hour)
-
-  // The 10 on the way to 10:30 can take the other end along, so each key starts from the same
-  // hours.
-  fn type_key(event: KeyEvent) {
-    if keys.is_for_browser(event) or not typing.is_part_of_a_time(event.key) { return }
-    event.prevent_default()
-    var so_far = Typed(), before = @hours
-    if @typed is some(earlier) and earlier.after == @hours {
-      (so_far, before) = (earlier.keys, earlier.before)
-    }
-
-    so_far.add(event.key, event.time_stamp)
-    @hours = so_far.time(@choices).map(time => set(before, brush.snap(time))) else before
-    @typed = Typing { keys: so_far, before, after: @hours }
-  }
+  live choices = end.choices()
 
   <label>
-    {label}
+    {end.label}
     <select
-      value={minute}
-      on.change={@hours = set(@hours, brush.snap(value))}
-      on.keydown={type_key(event)}
-      on.blur={@typed = none}
+      value={end.of(@hours)}
+      on.change={@hours = end.set(@hours, value)}
+      on.keydown={
+        if not typing.is_part_of_a_time(event) { return }
+        event.prevent_default()
+        @hours = @typed.press(event, end, @hours)
+      }
+      on.blur={@typed = Typing(@hours)}
     >
       for choice in @choices { <option value={choice}>{words.clock(choice)}</option> }
     </select>

@@ -1,10 +1,10 @@
-import ../rules/samples { at }
+import ../rules/samples { at, hospital }
 
 const choices = List.filled_by(69, i => at(600) + i * 15)
 
 // A space is a pause.
 fn meant_by(keys: Str) -> Int? {
-  var typed = Typed(), now = 0.0
+  var typed = Typing(hospital.hours), now = 0.0
   for key in keys.chars {
     now += if key == ' ' { 2000.0 } else { 100.0 }
     if key != ' ' { typed.add("{key}", now) }
