@@ -47,7 +47,7 @@ view Dashboard(
 
   <title>"There and Back Today"</title>
   <Masthead/>
-  <main class="dashboard" style.min-height="{anchor.least_dashboard_height}px">
+  <anchor.Main class="dashboard">
     <Planner
       days={@counted}
       hours={edit @hours.value}
@@ -63,7 +63,7 @@ view Dashboard(
       chosen={edit @only.value}
       on.pick={@show = value}
     />
-    <Buses days={@counted} all_days={@entries}/>
+    <anchor.Slack><Buses days={@counted} all_days={@entries}/></anchor.Slack>
     <div class="explore">
       <Calendar days={@counted} focus={@focus} on.open={@day = value}/>
       <Charts
@@ -85,7 +85,7 @@ view Dashboard(
       />
     }
     <tooltips.Tooltips/>
-  </main>
+  </anchor.Main>
 }
 
 view Lost() at else {

@@ -3,7 +3,6 @@ import fields
 import extra/data_table
 import ../rules/ledger { Entry }
 import ../rules/routines { Routine }
-import ./anchor
 import ./words { clock }
 
 pub data Row {
@@ -35,11 +34,7 @@ fn row_of(routine: Routine, all_days: [Entry]) -> Row {
 pub view Buses(days: [Entry], all_days: [Entry]) {
   live rows = routines.gather(days).map(routine => row_of(routine, all_days))
 
-  <section
-    class="panel buses"
-    aria-labelledby="buses-title"
-    style.min-height="{anchor.least_buses_height}px"
-  >
+  <section class="panel buses" aria-labelledby="buses-title">
     <header>
       <hgroup>
         <h2 id="buses-title">"Which buses to take"</h2>

@@ -1,0 +1,1 @@
+#anchor-slack { display: grid; grid-template-columns: minmax(0, 1fr) }
