@@ -17,7 +17,6 @@ pub view Scoreboard(
   live sailings_run = days.sum(day => day.sailings_run)
   live tally = ledger.tally(days)
   live can_be_late = Focus.home_late.applies(plan.limits)
-  live home_by = words.clock(plan.forgiving(:homeward).deadline)
 
   <section class="scoreboard" aria-label="Outcomes">
     <p class="company">
@@ -28,26 +27,31 @@ pub view Scoreboard(
     <div class="resident">
       <Scope plan={plan} day_count={days.size} chosen={edit @chosen}/>
       <div class="outcomes" class.with-late={@can_be_late}>
-        <Figure of={:possible} tally={@tally} focus={focus} on.pick={on.pick(value)}>
-          if @can_be_late { "There, and home by {@home_by}" } else { "There, and home that night" }
-        </Figure>
+        <Figure of={:possible} tally={@tally} plan={plan} focus={focus} on.pick={on.pick(value)}/>
         <div class="split">
-          <Figure of={:impossible} tally={@tally} focus={focus} on.pick={on.pick(value)}>
-            "Appointment not kept"
-          </Figure>
+          <Figure
+            of={:impossible}
+            tally={@tally}
+            plan={plan}
+            focus={focus}
+            on.pick={on.pick(value)}
+          />
           <div class="reasons">
-            <Reason of={:not_offered} tally={@tally} focus={focus} on.pick={on.pick(value)}/>
-            <Reason of={:no_way_out} tally={@tally} focus={focus} on.pick={on.pick(value)}/>
+            for kind in [Focus.not_offered, Focus.no_way_out] {
+              <Figure of={kind} tally={@tally} plan={plan} focus={focus} on.pick={on.pick(value)}/>
+            }
           </div>
         </div>
         if @can_be_late {
-          <Figure of={:home_late} tally={@tally} focus={focus} on.pick={on.pick(value)}>
-            "Home only after {@home_by}"
-          </Figure>
+          <Figure
+            of={:home_late}
+            tally={@tally}
+            plan={plan}
+            focus={focus}
+            on.pick={on.pick(value)}
+          />
         }
-        <Figure of={:stranded} tally={@tally} focus={focus} on.pick={on.pick(value)}>
-          "There, but not back"
-        </Figure>
+        <Figure of={:stranded} tally={@tally} plan={plan} focus={focus} on.pick={on.pick(value)}/>
       </div>
       <div class="shares" aria-hidden="true">
         for outcome in Outcome.all {
@@ -81,27 +85,30 @@ view Scope(plan: Plan, day_count: Int, edit chosen: List<Band>) {
   </div>
 }
 
-view Figure(of: Focus, tally: Tally, focus: Focus, on.pick: Focus, children: view()) {
-  <button
-    class="plain outcome figure {of.name}"
-    aria-pressed={focus == of}
-    on.click={on.pick(focus.toggled(of))}
-  >
-    <span class="name">{of.label}</span>
-    <strong>{words.percent(of.count(tally), tally.total(), with_tenths: true)}</strong>
-    <span class="count">{words.days(of.count(tally))}</span>
-    <span class="meaning">children()</span>
-  </button>
+// The words under a large figure. The two kinds of impossible day have small figures, with none.
+fn meaning(of: Focus, plan: Plan) -> Text? {
+  home_by = words.clock(plan.forgiving(:homeward).deadline)
+  match of {
+    :possible if plan.limits.home_by is none => "There, and home that night"
+    :possible => "There, and home by {home_by}"
+    :impossible => "Appointment not kept"
+    :home_late => "Home only after {home_by}"
+    :stranded => "There, but not back"
+    :not_offered | :no_way_out | :every_day => none
+  }
 }
 
-view Reason(of: Focus, tally: Tally, focus: Focus, on.pick: Focus) {
+view Figure(of: Focus, tally: Tally, plan: Plan, focus: Focus, on.pick: Focus) {
+  live words_under = meaning(of, plan)
+
   <button
-    class="plain outcome reason {of.name}"
+    class="plain outcome {if @words_under is none { "reason" } else { "figure" }} {of.name}"
     aria-pressed={focus == of}
     on.click={on.pick(focus.toggled(of))}
   >
     <span class="name">{of.label}</span>
     <strong>{words.percent(of.count(tally), tally.total(), with_tenths: true)}</strong>
     <span class="count">{words.days(of.count(tally))}</span>
+    if @words_under is some(text) { <span class="meaning">{text}</span> }
   </button>
 }

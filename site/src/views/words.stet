@@ -32,12 +32,20 @@ expect date(time.Date { year: 2024, month: 2, day: 29 }) == "29 February 2024"
 
 pub fn full_date(day: time.Date) -> Text { "{weekday_names[day.weekday() - 1]} {date(day)}" }
 
+// The first and the last of each unbroken range in `numbers`, where `next` gives what follows one.
+fn ranges(numbers: [Int], next: fn(Int) -> Int) -> List<(Int, Int)> {
+  firsts = numbers.filter(number => not numbers.any(before => next(before) == number))
+  firsts.map(first => {
+    var last = first
+    while numbers.has(next(last)) { last = next(last) }
+    (first, last)
+  })
+}
+
 // These count from 1 for Monday, and are in order. Three or more in a row are written as a range.
 pub fn weekdays(numbers: [Int]) -> Text {
   var names = List<Text>()
-  for first in numbers.filter(number => not numbers.has(number - 1)) {
-    var last = first
-    while numbers.has(last + 1) { last += 1 }
+  for (first, last) in ranges(numbers, weekday => weekday + 1) {
     if last - first >= 2 {
       names.push("{weekday_names[first - 1]} to {weekday_names[last - 1]}")
     } else {
@@ -60,15 +68,12 @@ expect weekdays([1, 2, 3, 7]) == "Monday to Wednesday and Sunday"
 // These count from 1 for January, and are in order. A range may go on past December.
 fn months(numbers: [Int]) -> Text {
   if numbers.size == 12 { return "all year" }
-  var ranges = List<Text>()
-  for first in numbers.filter(number => not numbers.has((number + 10) % 12 + 1)) {
-    var last = first
-    while numbers.has(last % 12 + 1) { last = last % 12 + 1 }
+  names = ranges(numbers, month => month % 12 + 1).map(((first, last)) => {
     (from, to) = (time.month_names[first - 1], time.month_names[last - 1])
-    ranges.push(if first == last { "in {from}" } else { "from {from} to {to}" })
-  }
+    if first == last { "in {from}" } else { "from {from} to {to}" }
+  })
 
-  listed(ranges)
+  listed(names)
 }
 
 expect months([1, 2, 3, 4, 10, 11, 12]) == "from October to April"
