@@ -8,22 +8,24 @@ import ../rules/ledger { Entry }
 import ../rules/outcome { Outcome }
 import ../rules/plan { Limits }
 import ../rules/ranking { Standing }
+import ../rules/service { Direction }
 import ./route
 import ./words
 
 const short_list = 6
 
+// The days lost are split in two ways: by what the connection did, and by how her day ended.
 pub data Row {
   name: Text,
   stretch: Text,
   is_ferry: Bool,
-  // What its days came to, apart from the late ones.
-  outcome: Outcome,
+  direction: Direction,
   lost: Int,
-  home_late: Int,
-  endings: Text,
   cancelled: Int,
-  late: Int,
+  ran_late: Int,
+  home_late: Int,
+  // The days when she didn't reach her appointment, or didn't get home at all.
+  cut_off: Int,
   latest: time.Date?,
 }
 
@@ -36,20 +38,24 @@ fn row_of(standing: Standing) -> Row {
     name: "{words.clock(standing.connection.departs)} {route.vehicle(direction, leg)} {way}",
     stretch: route.stretch(direction, leg),
     is_ferry: leg == :ferry,
-    outcome: if direction == :outward { :no_way_out } else { :stranded },
+    direction,
     lost: standing.lost,
-    home_late: standing.home_late,
-    endings: endings(standing),
     cancelled: standing.cancelled,
-    late: standing.lost - standing.cancelled,
+    ran_late: standing.lost - standing.cancelled,
+    home_late: standing.home_late,
+    cut_off: standing.lost - standing.home_late,
     latest: standing.latest,
   }
 }
 
+fn Row.cut_off_outcome(self) -> Outcome {
+  if @direction == :outward { :no_way_out } else { :stranded }
+}
+
 // For example, "80 home late, 2 stranded".
-fn endings(standing: Standing) -> Text {
-  otherwise = if standing.connection.direction == :outward { "trip out broke" } else { "stranded" }
-  [(Int(standing.home_late), "home late"), (standing.lost - standing.home_late, otherwise)]
+fn Row.endings(self) -> Text {
+  cut_off_ending = if @direction == :outward { "trip out broke" } else { "stranded" }
+  [(@home_late, "home late"), (@cut_off, cut_off_ending)]
     .filter(((count, _)) => count > 0)
     .map(((count, ending)) => "{count} {ending}")
     .join(", ")
@@ -120,7 +126,7 @@ view Ranking(rows: [Row], can_be_late: Bool, on.open: time.Date) {
     data_table.column("name", "Connection", sortable: false),
     data_table.column("lost", "Days lost", sortable: false),
     data_table.column("cancelled", "Cancelled", sortable: false),
-    data_table.column("late", "Ran late", sortable: false),
+    data_table.column("ran_late", "Ran late", sortable: false),
     data_table.column("latest", "Last time", sortable: false),
   ]
 
@@ -140,18 +146,18 @@ view Ranking(rows: [Row], can_be_late: Bool, on.open: time.Date) {
           </span>
         }
         "lost" => {
-          <span class="lost {row.outcome.name}">
+          <span class="lost {row.cut_off_outcome().name}">
             <span class="track">
               if row.home_late > 0 {
                 <span class="home_late" style.width="{width_of(row.home_late, @most)}%"></span>
               }
-              if row.lost > row.home_late {
-                <span style.width="{width_of(row.lost - row.home_late, @most)}%"></span>
+              if row.cut_off > 0 {
+                <span style.width="{width_of(row.cut_off, @most)}%"></span>
               }
             </span>
             <b>{row.lost}</b>
           </span>
-          if can_be_late { <small class="endings">{row.endings}</small> }
+          if can_be_late { <small class="endings">{row.endings()}</small> }
         }
         "latest" => if row.latest is some(date) {
           <button class="link" on.click={on.open(date)}>{words.date(date)}</button>
