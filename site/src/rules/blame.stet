@@ -172,7 +172,11 @@ pub fn near_miss(blamed: Culprit, day: Day) -> NearMiss? {
   bus = try later.min_by(run => run.planned.departs)
   (crossing, ride) = (try blamed.run.times(:actual), try bus.times(:actual))
   if ride.departs < crossing.arrives { return none }
-  NearMiss { ferry_in: crossing.arrives, bus_left: ride.departs, bus_waited: ride.departs > bus.planned.departs }
+  NearMiss {
+    ferry_in: crossing.arrives,
+    bus_left: ride.departs,
+    bus_waited: ride.departs > bus.planned.departs,
+  }
 }
 
 // The harms that blame must never do, said without the rule.

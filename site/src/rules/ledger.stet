@@ -7,7 +7,8 @@ import ./planned
 import ./reach { Stay, days_fitting }
 import ./service { Basis, Day, Sea, Way }
 
-// All that the charts need to know about one day.
+// One day as it's judged for a plan. The hill, the figures, the calendar, the charts and both
+// tables are worked out from these.
 pub data Entry {
   date: time.Date,
   sea: Sea,

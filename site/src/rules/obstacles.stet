@@ -24,7 +24,8 @@ pub fn in_the_way(day: Day, plan: Plan) -> List<Obstacle> {
 
 fn in_the_timetable(day: Day, plan: Plan) -> List<Obstacle> {
   if day.outward.ferry.is_empty() { return [:no_sailings] }
-  arrives = first_arrival(day.outward, :timetable, 0, plan.transfer) else return [:no_connections(:outward)]
+  arrives =
+    first_arrival(day.outward, :timetable, 0, plan.transfer) else return [:no_connections(:outward)]
   leaves = last_departure(day.homeward, :timetable, service.last_minute, plan.transfer)
     else return [:no_connections(:homeward)]
 
@@ -37,11 +38,13 @@ fn in_the_timetable(day: Day, plan: Plan) -> List<Obstacle> {
 fn in_her_limits(day: Day, plan: Plan) -> List<Obstacle> {
   (out, back) = (plan.exact(:outward), plan.exact(:homeward))
   var found = List<Obstacle>()
-  if last_departure(day.outward, :timetable, out.deadline, plan.transfer) is some(latest) and latest < out.ready {
+  if last_departure(day.outward, :timetable, out.deadline, plan.transfer) is some(latest)
+      and latest < out.ready {
     found.push(:leave_from(latest))
   }
 
-  if first_arrival(day.homeward, :timetable, back.ready, plan.transfer) is some(soonest) and soonest > back.deadline {
+  if first_arrival(day.homeward, :timetable, back.ready, plan.transfer) is some(soonest)
+      and soonest > back.deadline {
     found.push(:home_by(soonest))
   }
 
