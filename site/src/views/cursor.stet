@@ -9,14 +9,9 @@ import ../records/history { first_year, last_year }
 import ./grid
 import ./keys
 
-// This is measured from the top left corner of the window.
-data Point { x: F64, y: F64 }
-
 pub type Cursor {
   pointed_at: time.Date? = none,
   walked_to: time.Date? = none,
-  // Where the pointer rests, since scrolling brings another day under it.
-  resting_at: Point? = none,
   // A click opens this day, since its own position is rounded, and by then a finger has left.
   released_on: time.Date? = none,
 }
@@ -27,36 +22,18 @@ pub fn Cursor.outlined(self) -> time.Date? {
   if @pointed_at is none { @walked_to } else { @pointed_at }
 }
 
-fn Cursor.point(edit self, at: Point?) {
-  @resting_at = at
-  @pointed_at = if at is some(point) { date_under(point) } else { none }
-}
-
-// A finger makes no move before it presses, and nor may a mouse after the keys or a story.
-fn Cursor.press(edit self, event: PointerEvent) {
-  if event.touch or event.pen or @pointed_at is none { @point(point_of(event)) }
-}
-
-// A finger rolls as it lifts, so a tap goes by where it landed.
-fn Cursor.move(edit self, event: PointerEvent) {
-  if not event.touch { @point(point_of(event)) }
-}
+// The date is none if the pointer is on no square.
+fn Cursor.point_at(edit self, date: time.Date?) { @pointed_at = date }
 
 fn Cursor.release(edit self) { @released_on = @pointed_at }
 
 // Returns the day to open, if the pointer was let go on one.
 fn Cursor.click(edit self) -> time.Date? { @released_on.take() }
 
-fn Cursor.scroll(edit self) { @point(@resting_at) }
-
-// Tabbing to the calendar scrolls it, and the keys have to go on from the day that was outlined.
-fn Cursor.focus(edit self) { @resting_at = none }
-
 // Returns the day that the keys have reached.
 fn Cursor.walk(edit self, days: Int) -> time.Date {
   date = history.step(@outlined() else history.first_date, days)
-  @point(none)
-  @walked_to = date
+  (@pointed_at, @walked_to) = (none, date)
   date
 }
 
@@ -70,16 +47,40 @@ table days_moved_by(key: Str) -> Int? {
   else         => none
 }
 
+// This is measured from the top left corner of the window.
+data Point { x: F64, y: F64 }
+
 // Passes the pointer, the keys and scrolling on to the cursor. Each year in `children` has to have
 // its `year_id`, and its squares in an svg.
 pub view DayPicker(edit cursor: Cursor, on.open: time.Date, children: view()) {
-  // The browser reports no move when the calendar is scrolled under a resting mouse.
+  // Where the pointer rests. Any edit to the cursor draws the calendar again, so this is kept out of
+  // it, and a move within one square leaves it alone.
+  var pointer: Point? = none
+
+  fn point(at: Point?) {
+    @pointer = at
+    date = if at is some(place) { date_under(place) } else { none }
+    if date != @cursor.pointed_at { @cursor.point_at(date) }
+  }
+
+  // A finger makes no move before it presses, and nor may a mouse after the keys or a story.
+  fn press(event: PointerEvent) {
+    if event.touch or event.pen or @cursor.pointed_at is none { point(point_of(event)) }
+  }
+
+  // A finger rolls as it lifts, so a tap goes by where it landed.
+  fn move(event: PointerEvent) {
+    if not event.touch { point(point_of(event)) }
+  }
+
+  // The browser reports no move when the calendar is scrolled under a resting mouse. Tabbing to it
+  // or pressing a key can scroll it too, so those forget where the pointer is.
   task follow_scrolling {
-    run while @cursor.resting_at is not none
+    run while @pointer is not none
 
     loop {
       await Window.wait_for(["scroll"])
-      @cursor.scroll()
+      point(@pointer)
     }
   }
 
@@ -88,6 +89,7 @@ pub view DayPicker(edit cursor: Cursor, on.open: time.Date, children: view()) {
     opens = event.key is "Enter" | " "
     moved = if opens { 0 } else { days_moved_by(event.key) else return }
     date = @cursor.walk(moved)
+    @pointer = none
     Window.scroll_into_view(year_id(date.year))
     if opens { on.open(date) }
     event.prevent_default()
@@ -99,13 +101,13 @@ pub view DayPicker(edit cursor: Cursor, on.open: time.Date, children: view()) {
     tabindex="0"
     aria-label="Calendar. The arrow keys choose a day, and Enter opens it."
     on.keydown={press_key(event)}
-    on.focus={@cursor.focus()}
+    on.focus={@pointer = none}
   >
     <div
       role="presentation"
-      on.pointerdown={@cursor.press(event)}
-      on.pointermove={@cursor.move(event)}
-      on.pointerleave={@cursor.point(none)}
+      on.pointerdown={press(event)}
+      on.pointermove={move(event)}
+      on.pointerleave={point(none)}
       on.pointerup={@cursor.release()}
       on.click={if @cursor.click() is some(date) { on.open(date) }}
     >
