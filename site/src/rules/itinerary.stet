@@ -107,19 +107,17 @@ pub spec fn is_whole_trip(taken: [Ride], day: Day, plan: Plan, direction: Direct
 
 // No trip really got her home before this bus did.
 pub spec fn is_soonest_home(bus: Run, day: Day, plan: Plan) -> Bool {
-  bus.fate is :ran(t) and not has_trip(day.homeward, :actual, Need {
-    ..plan.home_that_night(),
-    deadline: t.arrives - 1,
-  })
+  need = plan.home_that_night()
+  bus.fate is :ran(t)
+    and not has_trip(day.homeward, :actual, Need { ..need, deadline: t.arrives - 1 })
 }
 
 // This bus got her to town exactly in time, or else no trip got her there before it did.
 pub spec fn is_exact_or_soonest_there(bus: Run, day: Day, plan: Plan) -> Bool {
+  need = plan.exact(:outward)
   bus.fate is :ran(t)
-    and (t.arrives <= plan.exact(:outward).deadline or not has_trip(day.outward, :actual, Need {
-      ..plan.exact(:outward),
-      deadline: t.arrives - 1,
-    }))
+    and (t.arrives <= need.deadline
+      or not has_trip(day.outward, :actual, Need { ..need, deadline: t.arrives - 1 }))
 }
 
 pub spec fn is_broken_trip(taken: [Ride], day: Day, plan: Plan, direction: Direction) -> Bool {

@@ -53,8 +53,8 @@ data Point { x: F64, y: F64 }
 // Passes the pointer, the keys and scrolling on to the cursor. Each year in `children` has to have
 // its `year_id`, and its squares in an svg.
 pub view DayPicker(edit cursor: Cursor, on.open: time.Date, children: view()) {
-  // Where the pointer rests. Any edit to the cursor draws the calendar again, so this is kept out of
-  // it, and a move within one square leaves it alone.
+  // Where the pointer rests. Any edit to the cursor draws the calendar again, so this is kept out
+  // of it, and a move within one square leaves it alone.
   var pointer: Point? = none
 
   fn point(at: Point?) {
